@@ -1,0 +1,104 @@
+// How a trait is written in a cell: "two pairs, absent" for several values, "?" for unknown and
+// "n/a" for not applicable.
+import unicode
+
+import ./traits { Answer }
+
+const unknown_marks: List<Text> = ["?", "unknown"]
+const not_applicable_marks: List<Text> = ["n/a", "na", "not applicable", "-", "–", "—"]
+
+// A word that was typed is the start of more than one value.
+pub data Ambiguous { word: Text, values: List<Text> }
+
+Ambiguous is Shown {
+  fn text(self) -> LogLine {
+    "“{@word}” could be {@values.join(" or ")}. Type a little more."
+  }
+}
+
+pub fn label(answer: Answer) -> Text {
+  match answer {
+    :value(value) => value
+    :not_applicable => "n/a"
+  }
+}
+
+pub fn write(answers: [Answer]) -> Text {
+  if answers.is_empty() { "?" } else { answers.map(label).join(", ") }
+}
+
+// Writes a trait for a sentence, as in "thread or beaded".
+pub fn describe(answers: [Answer]) -> Text {
+  answers.map(answer => if answer is :value(value) { value } else { "not applicable" }).join(" or ")
+}
+
+// Reads a cell whose values are spelled out. A word that isn't among `values` is a new value.
+pub fn read(text: Str, values: [Text]) -> List<Answer> { read_words(words_of(text), values) }
+
+// Reads a cell in which the first letters of a value may stand for it.
+pub fn read_typed(text: Str, values: [Text]) -> List<Answer> fails Ambiguous {
+  read_words(words_of(text).map(word => complete(word, values)), values)
+}
+
+// Whether a cell could hold this as a value, and be read back as the same one.
+pub fn can_be_value(name: Str) -> Bool { read(name, []) == [Answer.value(name)] }
+
+// Trims a name, and makes each run of spaces in it one space.
+pub fn tidy(name: Str) -> Text { unicode.words(name).map(word => Text(word)).join(" ") }
+
+pub fn is_same_name(a: Str, b: Str) -> Bool { unicode.name_key(a) == unicode.name_key(b) }
+
+fn is_among(word: Str, names: [Text]) -> Bool { names.any(name => is_same_name(name, word)) }
+
+// The answers come in the feature's order, so that equal traits are written alike.
+fn read_words(words: [Text], values: [Text]) -> List<Answer> {
+  // "Thread, or I don't know" could be anything, so it mustn't be narrowed to "thread".
+  if words.any(word => is_among(word, unknown_marks)) { return [] }
+
+  var found = values.filter(value => is_among(value, words))
+  for word in words {
+    if not is_among(word, not_applicable_marks) and not is_among(word, found) { found.push(word) }
+  }
+
+  var answers = found.map(value => Answer.value(value))
+  if words.any(word => is_among(word, not_applicable_marks)) { answers.push(:not_applicable) }
+  answers
+}
+
+fn complete(word: Str, values: [Text]) -> Text fails Ambiguous {
+  is_mark = is_among(word, unknown_marks) or is_among(word, not_applicable_marks)
+
+  // A count of 1 isn't short for a count of 12.
+  if is_mark or is_among(word, values) or word.to_int() is not none { return word }
+
+  start = unicode.fold_full(word)
+  match values.filter(value => unicode.fold_full(value).starts_with(start)) {
+    [] => word
+    [only] => only
+    several => fail Ambiguous { word, values: several }
+  }
+}
+
+fn words_of(text: Str) -> List<Text> {
+  var words = List<Text>()
+  for part in text.replace(";", ",").replace("|", ",").split(',') {
+    words.extend(split_at_slashes(part))
+  }
+
+  words.filter(word => not word.is_empty())
+}
+
+// A slash separates values too, unless it's the one in "n/a".
+fn split_at_slashes(text: Str) -> List<Text> {
+  var words = List<Text>()
+  for part in text.split('/') {
+    word = tidy(part)
+    if word is "a" | "A" and edit words.last() is some(last) and last is "n" | "N" {
+      last = "n/a"
+    } else {
+      words.push(word)
+    }
+  }
+
+  words
+}

@@ -1,0 +1,43 @@
+// What's recorded about an insect. The trait for one feature is a list of the answers that it may
+// give. A trait with several answers is any one of them, and a trait with none is unknown.
+import json { Json }
+
+pub type FeatureId = Int
+
+pub type Answer = value(Text) | not_applicable
+pub Answer is Json
+
+// The traits of one group, or of one specimen.
+pub data Row is Json { traits: Map<FeatureId, List<Answer>> = Map() }
+
+pub fn Row.answers(self, feature: FeatureId) -> [Answer] {
+  if @traits.get(feature) is some(answers) { answers } else { [] }
+}
+
+pub fn Row.knows(self, feature: FeatureId) -> Bool { not @answers(feature).is_empty() }
+
+// Whether this insect could give the answer. An unknown trait could give any.
+pub fn Row.allows(self, feature: FeatureId, answer: Answer) -> Bool {
+  answers = @answers(feature)
+  answers.is_empty() or answers.has(answer)
+}
+
+// Whether both rows record the feature, and have no answer in common.
+pub fn Row.clashes_with(self, other: Row, feature: FeatureId) -> Bool {
+  @knows(feature) and not @answers(feature).any(answer => other.allows(feature, answer))
+}
+
+pub fn Row.record(edit self, feature: FeatureId, answers: [Answer]) {
+  claim @answers(feature) == answers
+  claim every other: FeatureId {
+    other == feature or @answers(other) == (old self).answers(other)
+  }
+
+  if answers.is_empty() { _ = @traits.swap_remove(feature) } else { @traits[feature] = answers }
+}
+
+pub fn Row.recording(self, feature: FeatureId, answers: [Answer]) -> Row {
+  var row = self
+  row.record(feature, answers)
+  row
+}
