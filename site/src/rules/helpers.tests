@@ -1,0 +1,57 @@
+import random
+
+import ./features { Ease, Feature, Need }
+import ./matrix { Group, Matrix }
+import ./notation
+import ./spreadsheet
+import ./traits { Answer, Row }
+
+// Builds a matrix from the lines of a CSV file, in which "/" separates a cell's values.
+pub fn matrix_of(lines: [Text]) -> Matrix { spreadsheet.read(lines.join("\n")) }
+
+// Builds a row from the names of features and what's typed for each.
+pub fn row_of(matrix: Matrix, cells: [(Str, Str)]) -> Row {
+  var row = Row {}
+  for (name, text) in cells {
+    feature = matrix.feature_named(name) else panic("there's no such feature")
+    row.record(feature.id, notation.read(text, feature.values))
+  }
+
+  row
+}
+
+// A small matrix with chains of dependent features, and every kind of cell in every place.
+pub fn random_matrix(seed: u64) -> Matrix {
+  var rng = random.new(seed), features = List<Feature>()
+  for id in 0..1 + rng.below(5) {
+    values: List<Text> = if rng.below(2) == 0 { ["x", "y"] } else { ["x", "y", "z"] }
+    var feature = Feature { id, name: "F{id}", values, ease: Ease.all[rng.below(3)] }
+    if id > 0 and rng.below(2) == 0 {
+      present: List<Text> = if rng.below(2) == 0 { ["x"] } else { ["x", "y"] }
+      feature.need = Need { parent: rng.below(id), values: present }
+    }
+
+    features.push(feature)
+  }
+
+  var groups = List<Group>()
+  for id in 0..rng.below(7) {
+    groups.push(Group { id, name: "G{id}", row: random_row(features, u64(rng.below(1 << 30))) })
+  }
+
+  Matrix { features, groups }
+}
+
+pub fn random_row(features: [Feature], seed: u64) -> Row {
+  var rng = random.new(seed), row = Row {}
+  for feature in features {
+    answers = feature.answers()
+    match rng.below(6) {
+      0 => {}
+      1 | 2 => row.record(feature.id, answers.filter(_ => rng.below(2) == 0))
+      else => row.record(feature.id, [answers[rng.below(feature.values.size)]])
+    }
+  }
+
+  row
+}

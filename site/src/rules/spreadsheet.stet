@@ -1,0 +1,167 @@
+// A matrix as a CSV file. It has a row of headings, four optional rows that describe the features,
+// and a row for each group:
+//
+//     Group,    Note,       Wings,             Wing veins
+//     #values,  ,           "present, absent", "few, many"
+//     #ease,    ,           easy,              tricky
+//     #parent,  ,           ,                  Wings
+//     #present, ,           ,                  present
+//     Ants,     Formicidae, "present, absent", few
+import csv
+import unicode
+
+import ./features { Ease, Feature, Need }
+import ./matrix { Group, Matrix, in_family_order, list_values }
+import ./notation
+import ./traits { Answer, Row }
+
+pub data Unreadable { reason: Text }
+
+type Detail = values | ease | parent | present
+
+// A file's cells, with the columns of names and notes set apart from those of features.
+data Line { name: Text, note: Text, cells: List<Text> }
+
+pub fn write(matrix: Matrix) -> Text {
+  var out = csv.Writer.for_people(',')
+  out.write_row(["Group", "Note"] + matrix.features.map(feature => feature.name))
+  for detail in Detail.all {
+    cells = matrix.features.map(feature => detail_text(detail, feature, matrix))
+    out.write_row(["#{detail.name}", ""] + cells)
+  }
+
+  for group in matrix.groups {
+    cells = matrix.features.map(feature => notation.write(group.row.answers(feature.id)))
+    out.write_row([group.name, group.note] + cells)
+  }
+
+  // Excel needs this mark to read the file as UTF-8.
+  "\u{feff}{out.take_text()}"
+}
+
+fn detail_text(detail: Detail, feature: Feature, matrix: Matrix) -> Text {
+  match detail {
+    :values => feature.values.join(", ")
+    :ease => feature.ease.name
+    :parent => if feature.need is some(need) {
+      matrix.feature(need.parent)?.name else ""
+    } else {
+      ""
+    }
+    :present => if feature.need is some(need) { need.values.join(", ") } else { "" }
+  }
+}
+
+pub fn read(text: Str) -> Matrix fails Unreadable {
+  var lines = lines_of(text)
+  names = lines.remove(0).cells
+  check_names(names, "feature")
+
+  listed = take_detail(edit lines, :values, names.size)
+  eases = take_detail(edit lines, :ease, names.size)
+  parents = take_detail(edit lines, :parent, names.size)
+  present = take_detail(edit lines, :present, names.size)
+  check_names(lines.map(line => line.name), "group")
+
+  var features =
+    List.filled_by(names.size, at => read_feature(at, names[at], listed[at], eases[at]))
+  var groups = List<Group>()
+  for id, line in lines {
+    groups.push(Group { id, name: line.name, note: line.note, row: read_row(line, edit features) })
+  }
+
+  for at in 0..names.size {
+    features[at].need = read_need(names[at], parents[at], present[at], features)
+  }
+
+  ordered = in_family_order(features)
+  if ordered.size < features.size {
+    fail Unreadable { reason: "Its features depend on each other in a circle." }
+  }
+
+  Matrix { features: ordered, groups }
+}
+
+// Returns the headings and then the other rows, all of one length.
+fn lines_of(text: Str) -> List<Line> fails Unreadable {
+  parsed = csv.rows(text, csv.guess_separator(text)) catch error {
+    fail Unreadable { reason: "It isn't CSV: {error}." }
+  }
+
+  rows = parsed
+    .map(row => row.map(cell => notation.tidy(csv.unescape_formula(cell))))
+    .filter(row => row.any(cell => not cell.is_empty()))
+  headings = rows.first() else fail Unreadable { reason: "It's empty." }
+  has_notes = headings.size > 1 and notation.is_same_name(headings[1], "Note")
+  width = filled_width(headings)
+
+  rows.map(row => {
+    if filled_width(row) > width {
+      fail Unreadable { reason: "The row “{row[0]}” has more cells than there are headings." }
+    }
+
+    cells = List.filled_by(width, at => Text(row.get(at) else ""))
+    if has_notes {
+      Line { name: cells[0], note: cells[1], cells: cells[2..] }
+    } else {
+      Line { name: cells[0], note: "", cells: cells[1..] }
+    }
+  })
+}
+
+// Spreadsheets often leave empty cells at the ends of rows.
+fn filled_width(row: [Text]) -> Int {
+  (row.find_last_where(cell => not cell.is_empty()) else -1) + 1
+}
+
+fn take_detail(edit lines: List<Line>, detail: Detail, count: Int) -> List<Text> {
+  at = lines.find_where(line => line.name == "#{detail.name}") else return List.filled(count, "")
+  lines.remove(at).cells
+}
+
+fn check_names(names: [Text], noun: Str) fails Unreadable {
+  var seen = Set<Text>()
+  for name in names {
+    if name.is_empty() { fail Unreadable { reason: "A {noun} has no name." } }
+    if not seen.add(unicode.name_key(name)) {
+      fail Unreadable { reason: "It has the {noun} “{name}” twice." }
+    }
+  }
+}
+
+fn read_feature(id: Int, name: Str, values: Str, ease_name: Str) -> Feature fails Unreadable {
+  ease = Ease.from_name(if ease_name.is_empty() { "easy" } else { ease_name.lower_ascii() })
+    else fail Unreadable { reason: "The ease of “{name}” has to be easy, tricky or hard." }
+
+  var feature = Feature { id, name, ease }
+  list_values(edit feature, notation.read(values, []))
+  feature
+}
+
+fn read_row(line: Line, edit features: List<Feature>) -> Row {
+  var row = Row {}
+  for at, edit feature in features {
+    answers = notation.read(line.cells[at], feature.values)
+    list_values(edit feature, answers)
+    row.record(feature.id, answers)
+  }
+
+  row
+}
+
+fn read_need(name: Str, parent_name: Str, present: Str, features: [Feature]) -> Need?
+    fails Unreadable {
+  if parent_name.is_empty() { return none }
+  parent = features.first_where(feature => notation.is_same_name(feature.name, parent_name))
+    else fail Unreadable { reason: "“{name}” depends on “{parent_name}”, which has no column." }
+
+  answers = notation.read(present, parent.values)
+  values = parent.values.filter(value => answers.has(:value(value)))
+  if values.is_empty() or values.size < answers.size {
+    fail Unreadable {
+      reason: "The #present cell of “{name}” has to list values of “{parent.name}”.",
+    }
+  }
+
+  Need { parent: parent.id, values }
+}

@@ -1,0 +1,59 @@
+import ./helpers { matrix_of, random_matrix }
+import ./sample
+
+fn refusal(lines: [Text]) -> Text {
+  _ = read(lines.join("\n")) catch problem { return problem.reason }
+  "accepted"
+}
+
+test "a plain spreadsheet needs no rows of details" {
+  matrix = matrix_of(["Taxon;Wings;Legs;", "Ants;two/none;?", "Flies; One ;-", "Bees;TWO"])
+  expect matrix.features.map(feature => feature.values.join("+")) == ["two+none+One", ""]
+  expect matrix.groups.map(group => notation.write(group.row.answers(0)))
+    == ["two, none", "One", "two"]
+  expect matrix.groups.map(group => notation.write(group.row.answers(1))) == ["?", "n/a", "?"]
+}
+
+test "a dependent column is moved to follow its parent" {
+  matrix =
+    matrix_of(["Group,Veins,Wings", "#parent,Wings", "#present,yes", "#ease,Hard", "Ants,few,yes"])
+  expect matrix.features.map(feature => (feature.name, feature.ease.name[..]))
+    == [("Wings", "easy"), ("Veins", "hard")]
+  expect matrix.features[1].need == Need { parent: 1, values: ["yes"] }
+}
+
+test "a file that makes no sense is refused with a reason" {
+  expect refusal([" ", ",,"]) == "It's empty."
+  expect refusal(["Group,A,a"]) == "It has the feature “a” twice."
+  expect refusal(["Group,,A"]) == "A feature has no name."
+  expect refusal(["Group,A", "Ants,x", "ants,y"]) == "It has the group “ants” twice."
+  expect refusal(["Group,A", "Ants,x,y"])
+    == "The row “Ants” has more cells than there are headings."
+  expect refusal(["Group,A", "#ease,simple"]) == "The ease of “A” has to be easy, tricky or hard."
+  expect refusal(["Group,A", "#parent,B"]) == "“A” depends on “B”, which has no column."
+  expect refusal(["Group,A,B", "#parent,,A", "#present,,y", "Ants,x,x"])
+    == "The #present cell of “B” has to list values of “A”."
+  expect refusal(["Group,A,B", "#parent,B,A", "#present,x,x", "Ants,x,x"])
+    == "Its features depend on each other in a circle."
+  expect refusal(["Group,\"A"]).starts_with("It isn't CSV")
+}
+
+test "the sample reads back as it was written" {
+  expect (sample.amber_insects.groups.size, sample.amber_insects.features.size) == (14, 11)
+  expect read(write(sample.amber_insects)) == sample.amber_insects
+}
+
+test "any matrix reads back as it was written" (seed: u64) {
+  matrix = random_matrix(seed)
+  again = read(write(matrix))
+  expect write(again) == write(Matrix { ..matrix, features: in_family_order(matrix.features) })
+}
+
+test "names that look like formulas or details survive the trip" {
+  features: List<Feature> = [Feature { id: 0, name: "Note", values: ["=1+1", "-3", "'"] }]
+  row = Row {}.recording(0, [:value("-3")])
+  matrix = Matrix { features, groups: [Group { id: 0, name: "#ease", note: "a; b; c", row }] }
+  expect read(write(matrix)) == matrix
+}
+
+test "no text makes the reader panic" (text: Text) { _ = refusal([text]) }
