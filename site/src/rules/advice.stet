@@ -1,0 +1,97 @@
+// Which feature to look at next. Both the key and the help with a specimen go by this.
+import ./features { Feature }
+import ./matrix { Group }
+import ./traits { Answer, FeatureId, Row }
+
+// Gains are counted in sixtieths of a group, so that they're whole numbers.
+const parts = 60
+
+// `worth` is how many groups the feature is expected to rule out, weighted by its ease.
+pub data Suggestion { feature: Feature, worth: Int }
+
+// The features that could be looked at now. `hidden` has those that can't be seen on this insect.
+pub fn open_features(features: [Feature], seen: Row, hidden: [FeatureId]) -> List<Feature> {
+  features.filter(
+    feature => not seen.knows(feature.id)
+      and not hidden.has(feature.id)
+      and feature.applies_to(seen, features)
+  )
+}
+
+// The features that would help to choose among the groups, best first.
+pub fn suggest(
+  features: [Feature],
+  groups: [Group],
+  seen: Row,
+  hidden: [FeatureId] = [],
+) -> List<Suggestion> {
+  claim every suggestion in result {
+    suggestion.feature.applies_to(seen, features)
+      and not seen.knows(suggestion.feature.id)
+      and not hidden.has(suggestion.feature.id)
+  }
+
+  claim every suggestion in result {
+    if suggestion.feature.need is some(need) { need.is_met_by(seen) }
+  }
+
+  visible = features.filter(feature => not hidden.has(feature.id))
+  open_features(features, seen, hidden)
+    .map(feature => Suggestion {
+      feature,
+      worth: worth(feature, visible, groups, feature.ease.weight),
+    })
+    .filter(suggestion => suggestion.worth > 0)
+    .sorted_by(suggestion => (-suggestion.worth, -suggestion.feature.ease.weight))
+}
+
+// The features that no two groups are known to differ in, but that would still rule out those that
+// have them recorded, if the specimen turned out to be unlike those. The easiest come first.
+pub fn long_shots(
+  features: [Feature],
+  groups: [Group],
+  seen: Row,
+  hidden: [FeatureId],
+) -> List<Feature> {
+  claim every feature in result { feature.applies_to(seen, features) }
+
+  open_features(features, seen, hidden)
+    .filter(feature => 0 < groups.count(group => group.row.knows(feature.id)) < groups.size)
+    .sorted_by(feature => -feature.ease.weight)
+}
+
+pub fn allowing(groups: [Group], feature: FeatureId, answer: Answer) -> Int {
+  groups.count(group => group.row.allows(feature, answer))
+}
+
+// A parent can also be worth asking about for the sake of a dependent. That takes two questions, so
+// it counts for half, and it's only as easy as the harder of them.
+fn worth(feature: Feature, features: [Feature], groups: [Group], weight: Int) -> Int {
+  var best = weight * gain(feature, groups)
+  for at, dependent in features {
+    need = dependent.need else continue
+    if need.parent != feature.id { continue }
+
+    holders = groups.filter(group => need.might_be_met_by(group.row))
+    later = worth(dependent, features[at + 1..], holders, min(weight, dependent.ease.weight))
+    best = max(best, later.ceil_div(2))
+  }
+
+  best
+}
+
+// Takes each group in turn to be the specimen, and adds up how many others its answer rules out.
+// A group with several answers is as likely to give one as another, and an unknown one adds
+// nothing.
+fn gain(feature: Feature, groups: [Group]) -> Int {
+  var total = 0
+  for answer in feature.answers() {
+    ruled_out = groups.size - allowing(groups, feature.id, answer)
+    for group in groups {
+      answers = group.row.answers(feature.id)
+      if answers.has(answer) { total += (ruled_out * parts).ceil_div(answers.size) }
+    }
+  }
+
+  total
+}

@@ -1,0 +1,46 @@
+import ./helpers { matrix_of, row_of }
+import ./matrix { Matrix }
+
+fn ranking(matrix: Matrix, seen: [(Str, Str)] = [], hidden: [FeatureId] = []) -> Text {
+  suggest(matrix.features, matrix.groups, row_of(matrix, seen), hidden)
+    .map(suggestion => "{suggestion.feature.name} {suggestion.worth}")
+    .join(", ")
+}
+
+test "an even split beats a lopsided one, and no split isn't suggested" {
+  matrix = matrix_of(["Group,Same,Odd,Even", "A,x,x,x", "B,x,y,x", "C,x,y,y", "D,x,y,y"])
+
+  // Even rules out 2 + 2 + 2 + 2 groups and Odd 3 + 1 + 1 + 1, times 60, times 4 for being easy.
+  expect ranking(matrix) == "Even 1920, Odd 1440"
+}
+
+test "an easy feature beats a hard one that tells more" {
+  matrix = matrix_of(["Group,Toes,Tail", "#ease,hard,easy", "A,1,x", "B,2,x", "C,3,y"])
+  expect ranking(matrix) == "Tail 960, Toes 360"
+}
+
+test "a tie goes to the easier feature" {
+  matrix =
+    matrix_of(["Group,Toes,Tail", "#ease,tricky,easy", "A,1,x", "B,2,x/y", "C,2,y/x", "D,?,y"])
+  expect ranking(matrix) == "Tail 960, Toes 480"
+  tied = matrix_of(["Group,Toes,Tail", "#ease,tricky,easy", "A,1,x/y", "B,2,y/z"])
+  expect ranking(tied) == "Tail 240, Toes 240"
+}
+
+test "a parent that separates nothing is suggested for the sake of its dependent" {
+  matrix = matrix_of([
+    "Group,Wings,Veins", "#ease,easy,tricky", "#parent,,Wings", "#present,,yes", "A,yes,few",
+    "B,yes,many",
+  ])
+  expect ranking(matrix) == "Wings 120"
+  expect ranking(matrix, [("Wings", "yes")]) == "Veins 240"
+  expect ranking(matrix, hidden: [0]) == ""
+  expect ranking(matrix, hidden: [1]) == ""
+}
+
+test "a feature that only one of two groups has recorded is a long shot" {
+  matrix = matrix_of(["Group,Same,Half,Neither", "A,x,x,?", "B,x,?,?"])
+  expect ranking(matrix) == ""
+  expect long_shots(matrix.features, matrix.groups, Row {}, []).map(feature => feature.name)
+    == ["Half"]
+}
