@@ -1,0 +1,173 @@
+// The branching identification key.
+import ./advice
+import ./features { Feature }
+import ./matrix { Group, GroupId, Matrix }
+import ./traits { Answer, FeatureId, Row }
+
+// A group with an unknown trait goes down every branch, so a matrix that's mostly blank could give
+// a key of millions of questions.
+pub const max_questions = 1000
+
+// An ending `is_cut_short` if another question would have helped, but the key had no room for it.
+pub type Branch =
+  | ending(groups: List<GroupId>, is_cut_short: Bool)
+  | question(feature: Feature, leads: List<Lead>)
+
+// One way out of a question, which is taken for any of its answers.
+pub data Lead { answers: List<Answer>, next: Branch }
+
+pub fn build(matrix: Matrix, budget: Size = max_questions) -> Branch {
+  claim every group in matrix.groups { always_reaches(result, group) }
+  claim respects_parents(result, Row {})
+
+  grow(matrix.features, matrix.groups, Row {}, budget)
+}
+
+// Whether an insect with these traits could take the lead. With an unknown trait, it could take
+// any.
+pub fn is_open_to(answers: [Answer], feature: FeatureId, row: Row) -> Bool {
+  answers.any(answer => row.allows(feature, answer))
+}
+
+// `seen` has the answers that led here, and `budget` is how many questions the branch may have.
+fn grow(features: [Feature], groups: [Group], seen: Row, budget: Int) -> Branch {
+  claim every group in groups { always_reaches(result, group) }
+  claim respects_parents(result, seen)
+
+  ids = groups.map(group => group.id)
+  suggestions = advice.suggest(features, groups, seen)
+  feature = (suggestions.first() else return :ending(ids, false)).feature
+  if budget <= 0 { return :ending(ids, true) }
+
+  choices = bundle(possible_answers(feature, groups), feature.id, features, groups)
+  if choices.is_empty() { return :ending(ids, false) }
+  demand = choices.sum(answers => share_of(followers(groups, feature.id, answers)))
+
+  var leads = List<Lead>()
+  for at, answers in choices {
+    invariant leads.size == at and every i in 0..at { leads[i].answers == choices[i] }
+    invariant every lead in leads {
+      every group in groups {
+        if is_open_to(lead.answers, feature.id, group.row) { always_reaches(lead.next, group) }
+      }
+    }
+
+    invariant every lead in leads {
+      respects_parents(lead.next, seen.recording(feature.id, lead.answers))
+    }
+
+    remaining = followers(groups, feature.id, answers)
+    allowance = (budget - 1) * share_of(remaining) / max(demand, 1)
+    next = grow(features, remaining, seen.recording(feature.id, answers), allowance)
+    leads.push(Lead { answers, next })
+  }
+
+  prove every group in groups {
+    every answer in group.row.answers(feature.id) {
+      any lead in leads { lead.answers.has(answer) }
+    }
+  }
+
+  prove every lead in leads { lead.answers.size > 0 }
+  prove every group in groups { always_reaches(:question(feature, leads), group) } by {
+    question_keeps(feature, leads, group)
+  }
+
+  :question(feature, leads)
+}
+
+fn followers(groups: [Group], feature: FeatureId, answers: [Answer]) -> List<Group> {
+  groups.filter(group => is_open_to(answers, feature, group.row))
+}
+
+// A branch's share of the budget goes by the questions that its groups would need if all were
+// known.
+fn share_of(groups: [Group]) -> Int { max(groups.size - 1, 0) }
+
+// The answers that one of the groups could give. "Not applicable" is offered only if it's recorded.
+fn possible_answers(feature: Feature, groups: [Group]) -> List<Answer> {
+  claim every group in groups {
+    every answer in group.row.answers(feature.id) { result.has(answer) }
+  }
+
+  listed = feature.values
+    .map(value => Answer.value(value))
+    .filter(answer => groups.any(group => group.row.allows(feature.id, answer)))
+  recorded = groups.flat_map(group => group.row.answers(feature.id).list())
+  Set.of(listed + recorded).keys()
+}
+
+// Puts answers in one lead if what follows them would be the same.
+fn bundle(
+  answers: [Answer],
+  feature: FeatureId,
+  features: [Feature],
+  groups: [Group],
+) -> List<List<Answer>> {
+  claim every answer in answers {
+    any lead in result { lead.has(answer) }
+  }
+
+  answers.group_by(answer => outcome(answer, feature, features, groups)).values()
+}
+
+// The groups that an answer leaves, and the features that it opens for telling those apart.
+fn outcome(
+  answer: Answer,
+  feature: FeatureId,
+  features: [Feature],
+  groups: [Group],
+) -> (List<GroupId>, List<FeatureId>) {
+  left = groups.filter(group => group.row.allows(feature, answer))
+  opened = features.filter(other => left.size > 1 and other.is_opened_by(feature, answer))
+  (left.map(group => group.id), opened.map(other => other.id))
+}
+
+// At each question, every answer that's recorded for the group has a lead, and so does an unknown
+// one. Whichever of those leads is taken, the ending has the group.
+spec fn always_reaches(branch: Branch, group: Group) -> Bool {
+  match branch {
+    :ending(groups, _) => groups.has(group.id)
+    :question(feature, leads) => {
+      recorded = group.row.answers(feature.id)
+      leads.size > 0
+        and (every answer in recorded {
+          any lead in leads { lead.answers.has(answer) }
+        })
+        and every lead in leads {
+          if recorded.size == 0 or any answer in recorded { lead.answers.has(answer) } {
+            always_reaches(lead.next, group)
+          }
+        }
+    }
+  }
+}
+
+// A dependent feature is asked about only below a lead whose every answer says that its parent is
+// present. `seen` has the answers of the leads that were taken to get here.
+spec fn respects_parents(branch: Branch, seen: Row) -> Bool {
+  :question(feature, leads) = branch else return true
+  has_parent = if feature.need is some(need) {
+    given = seen.answers(need.parent)
+    given.size > 0 and every answer in given { answer is :value(value) and need.values.has(value) }
+  } else {
+    true
+  }
+
+  has_parent and every lead in leads {
+    respects_parents(lead.next, seen.recording(feature.id, lead.answers))
+  }
+}
+
+proof fn question_keeps(feature: Feature, leads: List<Lead>, group: Group) {
+  require leads.size > 0 and every lead in leads { lead.answers.size > 0 }
+  require every answer in group.row.answers(feature.id) {
+    any lead in leads { lead.answers.has(answer) }
+  }
+
+  require every lead in leads {
+    if is_open_to(lead.answers, feature.id, group.row) { always_reaches(lead.next, group) }
+  }
+
+  claim always_reaches(:question(feature, leads), group)
+}
