@@ -1,0 +1,94 @@
+import ./branching { Branch }
+import ./helpers { matrix_of, random_matrix }
+import ./sample
+
+fn names(pair: Pair, matrix: Matrix) -> Text {
+  "{matrix.groups[pair.first].name}={matrix.groups[pair.second].name}"
+}
+
+fn pairs_of(lines: [Text]) -> Text {
+  matrix = matrix_of(lines)
+  find(matrix).map(pair => names(pair, matrix)).join(" ")
+}
+
+const wings: List<Text> = ["Group,Wings,Veins", "#parent,,Wings", "#present,,yes"]
+
+expect pairs_of(["Group,Tail", "A,x", "B,y", "C,?", "D,y/z"]) == "A=C B=C B=D C=D"
+expect pairs_of(wings + ["A,yes/no,few", "B,yes,many"]) == ""
+expect pairs_of(wings + ["A,yes/no,few", "B,yes/no,many"]) == "A=B"
+expect pairs_of(wings + ["A,no,few", "B,no,many", "C,yes,few"]) == "A=B"
+
+// Every insect that there could be. It has an answer for just the features that apply to it.
+fn every_insect(features: [Feature]) -> List<Row> {
+  var insects: List<Row> = [Row {}]
+  for feature in features {
+    insects = insects.flat_map(insect => {
+      if not feature.applies_to(insect, features) { return [insect] }
+      feature.answers().map(answer => insect.recording(feature.id, [answer]))
+    })
+  }
+
+  insects
+}
+
+fn fits(insect: Row, group: Group) -> Bool {
+  insect.traits.all(
+    (id, seen) => group.row.answers(id).is_empty() or group.row.answers(id).has(seen[0])
+  )
+}
+
+test "a pair is listed just if some insect fits both groups" (seed: u64) {
+  matrix = random_matrix(seed)
+  insects = every_insect(matrix.features)
+  expect find(matrix) == every_pair(matrix.groups.size).filter(pair => {
+    insects.any(
+      insect => fits(insect, matrix.groups[pair.first]) and fits(insect, matrix.groups[pair.second])
+    )
+  })
+}
+
+fn share_an_ending(branch: Branch, a: Group, b: Group) -> Bool {
+  match branch {
+    :ending(ids, _) => ids.has(a.id) and ids.has(b.id)
+    :question(_, leads) => leads.any(lead => share_an_ending(lead.next, a, b))
+  }
+}
+
+test "the key separates every pair that isn't listed" (seed: u64) {
+  matrix = random_matrix(seed)
+  (root, listed) = (branching.build(matrix), find(matrix))
+  for pair in every_pair(matrix.groups.size) {
+    if share_an_ending(root, matrix.groups[pair.first], matrix.groups[pair.second]) {
+      expect listed.has(pair)
+    }
+  }
+}
+
+test "the sample has two pairs of look-alikes" {
+  matrix = sample.amber_insects
+  expect find(matrix).map(pair => names(pair, matrix))
+    == ["Cockroaches=Alienopterids", "Biting midges=Lake midges"]
+}
+
+test "a gap is a blank that could settle the matter" {
+  matrix = matrix_of([
+    "Group,Toes,Wings,Veins,Tail,Eyes,Legs",
+    "#values,,yes/no",
+    "#ease,hard",
+    "#parent,,,Wings",
+    "#present,,,yes",
+    "A,?,no,?,x,?,x/y",
+    "B,4,no,few,?,?,y",
+  ])
+  (a, b) = (matrix.groups[0], matrix.groups[1])
+  expect gaps(a, b, matrix.features).map(gap => "{gap.group.name} {gap.feature.name}")
+    == ["B Tail", "A Toes"]
+  expect overlaps(a.row, b.row, matrix.features).map(feature => feature.name) == ["Legs"]
+}
+
+test "a close call hangs on one feature" {
+  matrix = matrix_of(["Group,F,G", "A,x,x", "B,x,y", "C,y,y", "D,y,y"])
+  expect close_calls(matrix).map(call => "{names(call.pair, matrix)} {call.feature.name}")
+    == ["A=B G", "B=C F", "B=D F"]
+  expect close_calls(matrix_of(wings + ["A,yes/no,few", "B,yes/no,many"])).is_empty()
+}
