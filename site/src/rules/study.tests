@@ -1,0 +1,58 @@
+import ./helpers { matrix_of, row_of }
+
+fn insects() -> Study {
+  Study {
+    matrix: matrix_of([
+      "Group,Wings,Veins", "#parent,,Wings", "#present,,yes", "Ants,yes/no,few", "Flies,yes,?",
+    ]),
+  }
+}
+
+fn column(study: Study, feature: FeatureId) -> List<Text> {
+  study.matrix.groups.map(group => notation.write(group.row.answers(feature)))
+}
+
+test "a new word becomes one value, however it's spelled in later cells" {
+  var study = insects()
+  study.write_cells([
+    Entry { group: 0, feature: 1, text: "Many" },
+    Entry { group: 1, feature: 1, text: "many/few" },
+  ])
+  expect study.matrix.features[1].values == ["few", "Many"]
+  expect column(study, 1) == ["Many", "few, Many"]
+  expect column(study, 0) == ["yes, no", "yes"]
+}
+
+test "a group needs a name of its own" {
+  var study = insects()
+  expect study.add_group("  ", "") fails Refusal { reason: "Give the group a name." }
+  expect study.add_group(" ANTS", "") fails Refusal {
+    reason: "There's already a group called “Ants”.",
+  }
+
+  expect study.rename_group(1, "ants", "") fails Refusal { .. }
+  expect study == insects()
+
+  study.rename_group(0, "ANTS", " Formicidae ")
+  study.remove_group(1)
+  study.add_group("Bees", "")
+  expect study.matrix.groups.map(group => "{group.name}/{group.note}")
+    == ["ANTS/Formicidae", "Bees/"]
+  expect column(study, 0) == ["yes, no", "?"]
+}
+
+test "a feature is either seen or hidden" {
+  var study = insects()
+  study.observe(0, [:value("yes")])
+  study.hide(0)
+  expect study.specimen == Row {} and study.hidden == [0]
+  study.observe(0, [:value("no"), :value("unheard of")])
+  expect study.specimen == row_of(study.matrix, [("Wings", "no")]) and study.hidden.is_empty()
+}
+
+test "veins aren't observed on a specimen that has turned out to be wingless" {
+  var study = insects()
+  study.observe(1, [:value("few")])
+  study.observe(0, [:value("no")])
+  expect study.observed() == row_of(study.matrix, [("Wings", "no")])
+}
