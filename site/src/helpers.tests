@@ -1,0 +1,33 @@
+import json
+import test_tabs { BrowserTab, css, open_blank_tab }
+
+import ./rules/helpers { matrix_of }
+import ./rules/study { Study }
+
+// It has several values, an unknown, a recorded "not applicable" and a dependent feature.
+pub const small_matrix: List<Text> = [
+  "Group,Note,Wings,Veins,Tail",
+  "#values,,two/one/none,few/many,short/long/spiny",
+  "#ease,,easy,hard,tricky",
+  "#parent,,,Wings",
+  "#present,,,two/one",
+  "Ants,Formicidae,two/none,few,short",
+  "Mayflies,,two,many,long",
+  "Beetles,,two,n/a,short",
+  "Flies,,one,few,?",
+  "Midges,,one,few,short",
+  "Fleas,,none,,spiny",
+]
+
+// Opens the page with a matrix already saved in the browser.
+pub fn open_with(lines: [Text] = small_matrix) -> BrowserTab {
+  tab = open_blank_tab()
+  tab.store(:local, "study", json.encode(Study { matrix: matrix_of(lines) }))
+  tab.visit("/")
+  tab
+}
+
+// The cells of one row of the grid, which counts from 0.
+pub fn row_text(tab: BrowserTab, line: Int) -> Text {
+  tab.texts(css("#grid tbody tr:nth-child({line + 1}) td")).join(" | ").replace(" , ", ", ")
+}
