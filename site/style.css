@@ -34,6 +34,8 @@ body { background: var(--paper); }
 
 .masthead h1 { margin: 0; font-size: 1.2rem; line-height: 1.2; }
 
+.toolbar { display: flex; align-items: center; gap: 0.15rem; margin-inline-start: auto; background: none; }
+
 .panel {
   border: 1px solid var(--border);
   border-radius: 0.75rem;
@@ -65,6 +67,16 @@ body { background: var(--paper); }
   font-weight: 500;
   line-height: 1.3;
   white-space: nowrap;
+}
+
+/* A value as a button, which has its color while it's chosen. */
+.choice { min-height: 1.9rem; padding: 0 0.75rem; border-radius: 1rem; font-size: 0.85rem; }
+
+.choice[aria-pressed="true"] {
+  border-color: var(--ink);
+  background: var(--tint);
+  box-shadow: inset 0 0 0 1px var(--ink);
+  color: var(--ink);
 }
 
 .tint-0 { --tint: var(--secondary); --ink: var(--muted-foreground); }

@@ -31,3 +31,14 @@ pub fn open_with(lines: [Text] = small_matrix) -> BrowserTab {
 pub fn row_text(tab: BrowserTab, line: Int) -> Text {
   tab.texts(css("#grid tbody tr:nth-child({line + 1}) td")).join(" | ").replace(" , ", ", ")
 }
+
+pub fn click_cell(tab: BrowserTab, line: Int, column: Int) {
+  tab.click(css("#cell-{line}-{column}"))
+}
+
+// Presses each character's key, wherever the focus is.
+pub fn type_keys(tab: BrowserTab, text: Str) {
+  for letter in text.chars {
+    tab.press(if letter == ' ' { "space" } else { "{letter}" })
+  }
+}

@@ -1,14 +1,43 @@
 // The study that's open, which is kept in the browser, and what follows from it.
 import storage
+import extra/undo
 
 import ./rules/sample
 import ./rules/study { Study }
 
+const max_undo_steps = 200
+
 pub const sample_study = Study { title: "Insects in amber", matrix: sample.amber_insects }
 
-live saved = storage.slot("study", sample_study)
+var history = undo.History<Study>.new(max_undo_steps)
+
+// Undoing past another tab's change would erase that tab's work.
+live saved = storage.slot("study", sample_study, on.outside_change: @history.clear())
 
 pub live title = @saved.value.title
-pub live features = @saved.value.matrix.features
-pub live groups = @saved.value.matrix.groups
 pub live matrix = @saved.value.matrix
+pub live features = @matrix.features
+pub live groups = @matrix.groups
+
+pub live can_undo = @history.can_undo()
+pub live can_redo = @history.can_redo()
+
+// Makes and saves a change, as one step for Undo. If it fails, nothing is changed.
+pub fn change<E>(make_change: fn(edit Study) fails E) fails E {
+  var next = copy @saved.value
+  make_change(edit next)
+  if next == @saved.value { return }
+
+  @history.record(@saved.value)
+  @saved.set(next)
+}
+
+pub fn undo_change() {
+  var current = copy @saved.value
+  if @history.undo(edit current) { @saved.set(current) }
+}
+
+pub fn redo_change() {
+  var current = copy @saved.value
+  if @history.redo(edit current) { @saved.set(current) }
+}

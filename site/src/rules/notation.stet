@@ -10,10 +10,8 @@ const not_applicable_marks: List<Text> = ["n/a", "na", "not applicable", "-", "�
 // A word that was typed is the start of more than one value.
 pub data Ambiguous { word: Text, values: List<Text> }
 
-Ambiguous is Shown {
-  fn text(self) -> LogLine {
-    "“{@word}” could be {@values.join(" or ")}. Type a little more."
-  }
+pub fn Ambiguous.advice(self) -> Text {
+  "“{@word}” could be {@values.join(" or ")}. Type a little more."
 }
 
 pub fn label(answer: Answer) -> Text {

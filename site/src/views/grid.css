@@ -69,6 +69,26 @@ small {
 
 tbody small { font-style: italic; }
 
+table:focus-visible { outline: 0; }
+
+td { position: relative; cursor: cell; user-select: none; }
+td[aria-selected="true"] { background: var(--selected); }
+td.current { box-shadow: inset 0 0 0 1px var(--input); }
+table:focus-within td.current { box-shadow: inset 0 0 0 2px var(--ring); }
+
+td input {
+  position: absolute;
+  inset: 0;
+  width: 100%;
+  height: 100%;
+  min-height: 0;
+  padding: 0 0.5rem;
+  border-radius: 0;
+  background: var(--card);
+  outline: 2px solid var(--ring);
+  outline-offset: -2px;
+}
+
 .moot { padding-inline: 0.45rem; color: var(--input); }
 
 .unknown {

@@ -1,4 +1,7 @@
 // The grid of groups against features.
+import extra/data_table/cells { Cell }
+
+import ../cursor
 import ../rules/coverage
 import ../rules/features { Feature }
 import ../rules/matrix { Group }
@@ -7,7 +10,16 @@ import ./marks { EaseDots, TraitChips }
 
 pub view Grid() {
   <div class="scroller">
-    <table id="grid" aria-label="Traits of each group">
+    <table
+      id="grid"
+      role="grid"
+      tabindex="0"
+      aria-label="Traits of each group"
+      aria-multiselectable="true"
+      aria-activedescendant={cursor.cell.map(at => cursor.id_of(at))}
+      on.keydown={if event.target_is_self { cursor.press(event) }}
+      on.paste={if not event.in_text_field { cursor.paste(event.text) }}
+    >
       <thead>
         <tr>
           <th scope="col" class="corner">"Group"</th>
@@ -15,10 +27,12 @@ pub view Grid() {
         </tr>
       </thead>
       <tbody>
-        for group in workbench.groups {
+        for line, group in workbench.groups {
           <tr>
             <GroupHeading group={group}/>
-            for feature in workbench.features { <TraitCell group={group} feature={feature}/> }
+            for column, feature in workbench.features {
+              <TraitCell group={group} feature={feature} at={Cell { line, column }}/>
+            }
           </tr>
         }
       </tbody>
@@ -43,16 +57,41 @@ view GroupHeading(group: Group) {
   </th>
 }
 
-view TraitCell(group: Group, feature: Feature) {
+view TraitCell(group: Group, feature: Feature, at: Cell) {
   live standing = coverage.standing(feature, group.row, workbench.features)
+  live is_current = cursor.cell == at
+  live is_selected = cursor.block is some(block) and block.has(at)
+  live is_typed_in =
+    cursor.typing is some(typed) and typed.group == group.id and typed.feature == feature.id
 
-  <td class.ignored={@standing is :ignored(_)}>
+  <td
+    id={cursor.id_of(at)}
+    aria-selected={@is_selected}
+    class.current={@is_current}
+    class.ignored={@standing is :ignored(_)}
+    on.mousedown={cursor.point_at(at, extend: event.shift)}
+    on.dblclick={if not @is_typed_in { cursor.begin_typing() }}
+  >
     match @standing {
       :unknown => <span class="unknown">"?"</span>
       :moot(_) => <span class="moot" role="img" aria-label="Doesn't apply">"–"</span>
       :recorded | :ignored(_) => <TraitChips
         feature={feature}
         answers={group.row.answers(feature.id)}
+      />
+    }
+    if @is_typed_in {
+      <input
+        id="cell-field"
+        aria-label="{feature.name} of {group.name}"
+        aria-describedby="cell-hint"
+        autofocus
+        autocomplete="off"
+        autocapitalize="off"
+        value={cursor.typing?.text else ""}
+        on.input={cursor.set_text(value)}
+        on.keydown={cursor.press_in_cell(event)}
+        on.blur={cursor.leave_cell()}
       />
     }
   </td>

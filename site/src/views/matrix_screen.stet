@@ -1,6 +1,8 @@
 // The screen on which a curator fills in the matrix.
+import ../cursor
 import ../rules/coverage
 import ../workbench
+import ./cell_bar { CellBar }
 import ./grid { Grid }
 
 pub view MatrixScreen() {
@@ -16,6 +18,9 @@ pub view MatrixScreen() {
         </p>
       </header>
       <Grid/>
+      if cursor.group is some(group) and cursor.feature is some(feature) {
+        <CellBar group={group} feature={feature}/>
+      }
     </section>
   </div>
 }

@@ -1,0 +1,131 @@
+import test_tabs { css, open_tab }
+import extra/data_table/clipboard_text
+
+import ./helpers { click_cell, open_with, row_text, type_keys }
+
+with test_tabs
+
+test "a row is typed with first letters, Tab and Enter, and is there after a reload" {
+  tab = open_with()
+  click_cell(tab, 1, 0)
+  type_keys(tab, "no,o")
+  expect tab.texts(css(".choice[aria-pressed=true]")) == ["one", "none"]
+  tab.press("tab")
+  type_keys(tab, "-")
+  tab.press("right")
+  type_keys(tab, "?")
+  tab.press("enter")
+  expect tab.texts(css("#cell-name")) == ["Beetles · Tail"]
+  tab.reload()
+  expect row_text(tab, 1) == "one, none | n/a | ?"
+}
+
+test "Enter opens a cell to be added to, and Escape leaves it as it was" {
+  tab = open_with()
+  click_cell(tab, 1, 2)
+  tab.press("enter")
+  type_keys(tab, "/sp")
+  expect tab.value("Tail of Mayflies") == "long/sp"
+  tab.press("escape")
+  expect row_text(tab, 1) == "two | many | long" and tab.is_focused(css("#grid"))
+}
+
+test "letters that fit two values are refused until there are more" {
+  tab = open_with()
+  click_cell(tab, 3, 2)
+  type_keys(tab, "s")
+  tab.press("enter")
+  expect tab.texts(css("#cell-hint")) == ["“s” could be short or spiny. Type a little more."]
+  type_keys(tab, "p")
+  tab.press("enter")
+  expect row_text(tab, 3) == "one | few | spiny"
+}
+
+test "clicking another cell keeps what was typed in the first, if it's clear" {
+  tab = open_with()
+  click_cell(tab, 3, 2)
+  type_keys(tab, "l")
+  click_cell(tab, 4, 2)
+  type_keys(tab, "s")
+  click_cell(tab, 0, 0)
+  expect (row_text(tab, 3), row_text(tab, 4)) == ("one | few | long", "one | few | short")
+  expect tab.has_text(css(".toasts"), "The cell wasn't changed.")
+}
+
+test "a new word is announced, and Undo takes back both it and the cell" {
+  tab = open_with()
+  click_cell(tab, 3, 2)
+  type_keys(tab, "forked tip")
+  expect tab.texts(css("#cell-hint")) == ["Enter adds a new value to Tail: forked tip"]
+  tab.press("enter")
+  expect tab.has_text(css(".toasts"), "New in Tail: forked tip")
+  tab.press("ctrl+z")
+  expect row_text(tab, 3) == "one | few | ?"
+  expect tab.texts(css(".choice")) == ["short", "long", "spiny", "n/a", "unknown"]
+  tab.click("Redo")
+  expect row_text(tab, 3) == "one | few | forked tip" and tab.is_disabled("Redo")
+}
+
+test "the buttons under the grid switch values on and off" {
+  tab = open_with()
+  click_cell(tab, 1, 2)
+  tab.click("short")
+  expect row_text(tab, 1) == "two | many | short, long"
+  tab.click("long")
+  expect row_text(tab, 1) == "two | many | short"
+  tab.click("unknown")
+  expect row_text(tab, 1) == "two | many | ?"
+  type_keys(tab, "s")
+  tab.click("spiny")
+  expect row_text(tab, 1) == "two | many | spiny" and tab.count(css("#cell-field")) == 0
+}
+
+test "a trait under an absent parent is kept, and said to be ignored" {
+  tab = open_with()
+  click_cell(tab, 1, 0)
+  type_keys(tab, "none")
+  tab.press("tab")
+  expect tab.texts(css("td.ignored")) == ["many"]
+  expect tab.texts(css("#cell-hint")) == ["This is ignored, since Wings is “none”."]
+  tab.press("delete")
+  expect tab.texts(css("#cell-hint")) == ["This doesn't apply, since Wings is “none”."]
+}
+
+test "a block is copied, pasted and cleared" {
+  tab = open_with()
+  click_cell(tab, 0, 0)
+  for key in ["shift+down", "shift+right", "ctrl+c"] { tab.press(key) }
+  copied = tab.copied() else ""
+  expect clipboard_text.read(copied).map(line => line.join(" | "))
+    == ["two, none | few", "two | many"]
+  tab.press("delete")
+  expect (row_text(tab, 0), row_text(tab, 1)) == ("? | ? | short", "? | ? | long")
+
+  click_cell(tab, 4, 0)
+  tab.paste(css("#grid"), copied)
+  expect (row_text(tab, 4), row_text(tab, 5)) == ("two, none | few | short", "two | many | spiny")
+}
+
+test "a paste that doesn't fit changes nothing" {
+  tab = open_with()
+  click_cell(tab, 5, 2)
+  tab.paste(css("#grid"), "long\nshort")
+  expect tab.has_text(css(".toasts"), "Those cells don't fit here.") and tab.is_disabled("Undo")
+}
+
+test "two tabs keep each other's changes, and Undo can't erase the other's" {
+  first = open_with()
+  second = open_tab("/")
+  click_cell(first, 3, 2)
+  first.click("long")
+  click_cell(first, 1, 2)
+  type_keys(first, "sp")
+  click_cell(second, 0, 2)
+  second.click("long")
+  expect first.is_disabled("Undo")
+  first.press("enter")
+  for tab in [first, second] {
+    expect tab.texts(css("td:last-child .value"))
+      == ["short", "long", "spiny", "short", "long", "short", "spiny"]
+  }
+}
