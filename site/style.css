@@ -48,10 +48,12 @@ body { background: var(--paper); }
   flex-wrap: wrap;
   align-items: center;
   gap: 0.5rem;
-  padding: 0.6rem 1rem;
+  min-height: 3.25rem;
+  padding: 0.5rem 1rem;
   border-bottom: 1px solid var(--border);
 }
 
+.panel > header h2 { font-size: 1.1rem; }
 .panel > header > :first-child { margin: 0 auto 0 0; }
 
 /* A trait's values */

@@ -50,6 +50,12 @@ pub fn go_to(target: Cell, extend: Bool = false) {
   Window.scroll_into_view(id_of(target))
 }
 
+pub fn go_to_trait(group_id: GroupId, feature_id: FeatureId) {
+  line = workbench.groups.find_where(group => group.id == group_id) else return
+  column = workbench.features.find_where(feature => feature.id == feature_id) else return
+  go_to(Cell { line, column })
+}
+
 fn move(direction: Move, extend: Bool = false) {
   if @cell is some(from) and @last is some(corner) {
     go_to(from.after(direction, corner, lines_in_a_page), extend)

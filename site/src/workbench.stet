@@ -2,6 +2,7 @@
 import storage
 import extra/undo
 
+import ./rules/look_alikes
 import ./rules/sample
 import ./rules/study { Study }
 
@@ -18,6 +19,7 @@ pub live title = @saved.value.title
 pub live matrix = @saved.value.matrix
 pub live features = @matrix.features
 pub live groups = @matrix.groups
+pub live look_alike_pairs = look_alikes.find(@matrix)
 
 pub live can_undo = @history.can_undo()
 pub live can_redo = @history.can_redo()

@@ -4,6 +4,7 @@ import ../rules/coverage
 import ../workbench
 import ./cell_bar { CellBar }
 import ./grid { Grid }
+import ./look_alike_list { LookAlikeList }
 
 pub view MatrixScreen() {
   live unknown = coverage.count_unknown(workbench.matrix)
@@ -22,5 +23,6 @@ pub view MatrixScreen() {
         <CellBar group={group} feature={feature}/>
       }
     </section>
+    <LookAlikeList/>
   </div>
 }
