@@ -34,6 +34,34 @@ body { background: var(--paper); }
 
 .masthead h1 { margin: 0; font-size: 1.2rem; line-height: 1.2; }
 
+.screens {
+  gap: 0.25rem;
+  margin: 0 0 0 1.5rem;
+  padding: 0.2rem;
+  border: 0;
+  border-radius: 2rem;
+  background: #ffffff14;
+  box-shadow: none;
+}
+
+.screens [role="tab"] {
+  min-height: 2.1rem;
+  margin: 0;
+  padding: 0 1.1rem;
+  border: 0;
+  border-radius: 2rem;
+  box-shadow: none;
+  color: #f0dcba;
+  font-weight: 600;
+}
+
+.screens [role="tab"][aria-selected="true"] {
+  background: linear-gradient(160deg, var(--resin-light), var(--resin));
+  color: var(--resin-ink);
+}
+
+[role="tabpanel"] { height: 100%; margin: 0; padding: 0; }
+
 .toolbar { display: flex; align-items: center; gap: 0.15rem; margin-inline-start: auto; background: none; }
 
 .panel {

@@ -1,10 +1,18 @@
+import icons { Icon }
 import widgets/shortcuts { Command }
+import widgets/tabs
 import widgets/toasts
 import widgets/tooltips
 
+import ./views/key_screen { KeyScreen }
 import ./views/matrix_screen { MatrixScreen }
 import ./views/toolbar { Toolbar }
 import ./workbench
+
+table Screen | label: Str | icon: icons.Drawing {
+  matrix     | "Matrix"   | icons.grid_3x3
+  key        | "Key"      | icons.git_fork
+}
 
 type Shortcut = undo | redo
 
@@ -15,6 +23,7 @@ const commands: List<Command<Shortcut>> = [
 ]
 
 view Page() {
+  var screen = Screen.matrix
   var listener = shortcuts.Listener()
 
   fn press(event: KeyEvent) {
@@ -29,9 +38,26 @@ view Page() {
     <header class="masthead">
       <img src="/amber.svg" alt="" width="44" height="44"/>
       <h1>"Amber Specimen Trait Matrix"</h1>
+      <tabs.Tabs
+        id="screens"
+        class="screens"
+        aria-label="Screens"
+        items={Screen.all}
+        selected={@screen}
+        on.select={@screen = value}
+      >
+        view label(screen) { <Icon name={screen.icon}/>{screen.label} }
+      </tabs.Tabs>
       <Toolbar/>
     </header>
-    <main><MatrixScreen/></main>
+    <main>
+      <tabs.Panel id="screens">
+        match @screen {
+          :matrix => <MatrixScreen/>
+          :key => <KeyScreen/>
+        }
+      </tabs.Panel>
+    </main>
     <toasts.ToastList/>
     <tooltips.Tooltips/>
   </div>

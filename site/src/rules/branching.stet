@@ -29,6 +29,34 @@ pub fn is_open_to(answers: [Answer], feature: FeatureId, row: Row) -> Bool {
   answers.any(answer => row.allows(feature, answer))
 }
 
+pub data Totals {
+  questions: Int = 0,
+  endings: Int = 0,
+  shared_endings: Int = 0,
+  longest_route: Int = 0,
+  is_cut_short: Bool = false,
+}
+
+pub fn totals(branch: Branch) -> Totals {
+  match branch {
+    :ending(groups, is_cut_short) => Totals {
+      endings: 1,
+      shared_endings: if groups.size > 1 { 1 } else { 0 },
+      is_cut_short,
+    }
+    :question(_, leads) => {
+      parts = leads.map(lead => totals(lead.next))
+      Totals {
+        questions: 1 + parts.sum(part => part.questions),
+        endings: parts.sum(part => part.endings),
+        shared_endings: parts.sum(part => part.shared_endings),
+        longest_route: 1 + (parts.map(part => part.longest_route).max() else 0),
+        is_cut_short: parts.any(part => part.is_cut_short),
+      }
+    }
+  }
+}
+
 // `seen` has the answers that led here, and `budget` is how many questions the branch may have.
 fn grow(features: [Feature], groups: [Group], seen: Row, budget: Int) -> Branch {
   claim every group in groups { always_reaches(result, group) }

@@ -22,11 +22,6 @@ fn key_of(lines: [Text], budget: Size = 100) -> Text {
   outline(build(matrix, budget), matrix)
 }
 
-fn count_questions(branch: Branch) -> Int {
-  :question(_, leads) = branch else return 0
-  1 + leads.sum(lead => count_questions(lead.next))
-}
-
 expect key_of(["Group,Wings"]) == ""
 expect key_of(["Group,Wings", "A,yes"]) == "A"
 expect key_of(["Group,Wings", "A,yes", "B,?"]) == "A B"
@@ -58,7 +53,7 @@ test "a key that runs out of room says where it stopped" {
 
 test "a key never has more questions than its budget" (seed: u64) {
   budget = each(0, 1, 2, 5)
-  expect count_questions(build(random_matrix(seed), budget)) <= budget
+  expect totals(build(random_matrix(seed), budget)).questions <= budget
 }
 
 // Checks each ending against the answers that lead to it.

@@ -54,6 +54,10 @@ pub fn Matrix.group_named(self, name: Str) -> read Group? {
   @groups.first_where(group => notation.is_same_name(group.name, name))
 }
 
+pub fn Matrix.names_of(self, ids: [GroupId]) -> List<Text> {
+  @groups.filter(group => ids.has(group.id)).map(group => group.name)
+}
+
 // Puts each feature's dependents straight after it. One whose parent is missing, or that depends
 // on itself, is left out.
 pub fn in_family_order(features: [Feature]) -> List<Feature> {

@@ -1,0 +1,8 @@
+.panel { max-width: 88rem; margin-inline: auto; }
+
+hgroup p { margin: 0; font-size: 0.85rem; }
+
+select { width: auto; max-width: 14rem; }
+
+.alert,
+.empty { margin: 1rem; }
