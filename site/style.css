@@ -129,3 +129,9 @@ body { background: var(--paper); }
 }
 
 .ease .lit { background: var(--warning-mark); }
+
+@media print {
+  body { background: none; }
+  .masthead { display: none; }
+  .panel { border: 0; box-shadow: none; }
+}

@@ -1,5 +1,6 @@
 // The key as a tree that branches from left to right.
 import ../rules/branching { Branch }
+import ../rules/couplets
 import ../rules/matrix { GroupId }
 import ../rules/traits { Row }
 import ../workbench
@@ -45,7 +46,6 @@ view Limb(branch: Branch, follow: Row?) {
 
 view Ending(groups: [GroupId], is_cut_short: Bool, is_lit: Bool) {
   <div class="ending" class.shared={groups.size > 1} class.lit={is_lit}>
-    {workbench.matrix.names_of(groups).join(" or ")}
-    if is_cut_short { <small>" (cut short)"</small> }
+    {couplets.ending_text(groups, is_cut_short, workbench.matrix)}
   </div>
 }

@@ -6,3 +6,7 @@ select { width: auto; max-width: 14rem; }
 
 .alert,
 .empty { margin: 1rem; }
+
+@media print {
+  .controls { display: none; }
+}

@@ -1,43 +1,84 @@
 // The screen that shows the identification key.
-import ../rules/branching
+import browser
+import icons { Icon }
+
+import ../rules/branching { Totals }
+import ../rules/couplets
 import ../rules/traits { Row }
 import ../workbench
 import ./key_diagram { KeyDiagram }
+import ./numbered_key { NumberedKey }
+
+var is_numbered = false
 
 pub view KeyScreen() {
   var followed_name = ""
 
+  live title = "Key to {workbench.title}"
   live root = branching.build(workbench.matrix)
   live totals = branching.totals(@root)
+  live numbered = couplets.number(@root, workbench.matrix)
   live followed: Row? = workbench.matrix.group_named(@followed_name)?.row
+
+  fn download() {
+    Files.download(File([couplets.as_text(@title, @numbered)], "{@title}.txt"))
+  }
 
   <section class="panel" aria-label="Key">
     <header>
       <hgroup>
-        <h2>"Key to {workbench.title}"</h2>
-        if @totals.questions > 0 {
-          <p id="key-totals">
-            "{@totals.questions.with_noun("question", "questions")}, and at most {@totals.longest_route} on any route. "
-            "{@totals.shared_endings} of {@totals.endings.with_noun("ending", "endings")} with more than one group."
-          </p>
-        }
+        <h2>{@title}</h2>
+        if @totals.questions > 0 { <p id="key-totals">{summary(@totals)}</p> }
       </hgroup>
-      <select aria-label="Follow a group" value={edit @followed_name}>
-        <option value="">"Follow a group…"</option>
-        for group in workbench.groups { <option value={group.name}>{group.name}</option> }
-      </select>
+      if @totals.questions > 0 {
+        <div class="row controls">
+          if @is_numbered {
+            <button class="ghost" on.click={download()}>
+              <Icon name={icons.download}/>"Download"
+            </button>
+            <button class="ghost" on.click={Window.print()}>
+              <Icon name={icons.printer}/>"Print"
+            </button>
+          } else {
+            <select aria-label="Follow a group" value={edit @followed_name}>
+              <option value="">"Follow a group…"</option>
+              for group in workbench.groups { <option value={group.name}>{group.name}</option> }
+            </select>
+          }
+          <div class="segmented" role="group" aria-label="Form of the key">
+            <button aria-pressed={not @is_numbered} on.click={@is_numbered = false}>
+              "Diagram"
+            </button>
+            <button aria-pressed={@is_numbered} on.click={@is_numbered = true}>"Numbered"</button>
+          </div>
+        </div>
+      }
     </header>
     if @totals.is_cut_short {
       <p class="alert warning">
-        "So many traits are unknown that some branches were cut short. Filling in blanks will mend that."
+        "So many traits are unknown or overlap that some branches were cut short. "
+        "The Identify screen still uses every feature."
       </p>
     }
     if @totals.questions == 0 {
       <p class="empty">
         "There's nothing to ask yet. The key begins once two groups differ in a feature."
       </p>
+    } else if @is_numbered {
+      <NumberedKey all={@numbered}/>
     } else {
       <KeyDiagram root={@root} follow={@followed}/>
     }
   </section>
+}
+
+fn summary(totals: Totals) -> Text {
+  questions = totals.questions.with_noun("question", "questions")
+  shared = match totals.shared_endings {
+    0 => "Every ending names one group."
+    1 => "1 of the {totals.endings} endings names more than one group."
+    else => "{totals.shared_endings} of the {totals.endings} endings name more than one group."
+  }
+
+  "{questions}, and at most {totals.longest_route} on any route. {shared}"
 }

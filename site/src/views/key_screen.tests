@@ -14,7 +14,7 @@ test "the diagram asks the easy question first, and veins only under wings" {
     "none", "Tail", "short", "Ants", "spiny", "Fleas",
   ]
   expect tab.texts(css("#key-totals"))
-    == ["4 questions, and at most 3 on any route. 1 of 6 endings with more than one group."]
+    == ["4 questions, and at most 3 on any route. 1 of the 6 endings names more than one group."]
 }
 
 test "following a group lights each route that it could take" {
@@ -40,4 +40,40 @@ test "with nothing to ask, the key says so" {
   tab = open_with(["Group,Tail", "Ants,short", "Flies,?"])
   tab.click("Key")
   expect tab.has_text(css(".empty"), "There's nothing to ask yet.")
+}
+
+test "the numbered key has the same routes, and can be followed and downloaded" {
+  tab = open_with()
+  tab.click("Key")
+  tab.click("Numbered")
+  expect tab.texts(css("li > b")) == ["1", "2 (1)", "3 (2)", "4 (1)"]
+  expect tab.texts(css("#couplet-1 .line > :first-child"))
+    == ["Wings: two", "Wings: one", "Wings: none"]
+  expect tab.texts(css(".line > :last-child"))
+    == ["2", "Flies or Midges", "4", "3", "Mayflies", "Ants", "Beetles", "Ants", "Fleas"]
+  tab.click("Go to couplet 4")
+  expect tab.is_focused(css("#couplet-4"))
+
+  tab.click("Download")
+  expect tab.downloads()[0].text() == """
+    Key to Untitled matrix
+
+    1
+      Wings: two ... 2
+      Wings: one ... Flies or Midges
+      Wings: none ... 4
+
+    2 (1)
+      Tail: short ... 3
+      Tail: long ... Mayflies
+
+    3 (2)
+      Veins: few ... Ants
+      Veins: not applicable ... Beetles
+
+    4 (1)
+      Tail: short ... Ants
+      Tail: spiny ... Fleas
+
+    """
 }
