@@ -4,6 +4,7 @@ import widgets/tabs
 import widgets/toasts
 import widgets/tooltips
 
+import ./views/identify_screen { IdentifyScreen }
 import ./views/key_screen { KeyScreen }
 import ./views/matrix_screen { MatrixScreen }
 import ./views/toolbar { Toolbar }
@@ -12,6 +13,7 @@ import ./workbench
 table Screen | label: Str | icon: icons.Drawing {
   matrix     | "Matrix"   | icons.grid_3x3
   key        | "Key"      | icons.git_fork
+  identify   | "Identify" | icons.microscope
 }
 
 type Shortcut = undo | redo
@@ -55,6 +57,7 @@ view Page() {
         match @screen {
           :matrix => <MatrixScreen/>
           :key => <KeyScreen/>
+          :identify => <IdentifyScreen/>
         }
       </tabs.Panel>
     </main>

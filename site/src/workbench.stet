@@ -2,6 +2,7 @@
 import storage
 import extra/undo
 
+import ./rules/candidates
 import ./rules/look_alikes
 import ./rules/sample
 import ./rules/study { Study }
@@ -20,6 +21,11 @@ pub live matrix = @saved.value.matrix
 pub live features = @matrix.features
 pub live groups = @matrix.groups
 pub live look_alike_pairs = look_alikes.find(@matrix)
+
+pub live specimen = @saved.value.specimen
+pub live hidden = @saved.value.hidden
+pub live observed = @saved.value.observed()
+pub live remaining = candidates.remaining(@matrix, @specimen)
 
 pub live can_undo = @history.can_undo()
 pub live can_redo = @history.can_redo()

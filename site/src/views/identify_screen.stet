@@ -1,0 +1,18 @@
+// The screen on which a new specimen is compared with the groups.
+import ../workbench
+import ./candidate_list { CandidateList }
+import ./specimen_form { SpecimenForm }
+
+pub view IdentifyScreen() {
+  if workbench.groups.is_empty() or workbench.features.is_empty() {
+    <p class="empty">
+      "Add some groups and features to the matrix first, and then bring a specimen here."
+    </p>
+    return
+  }
+
+  <div class="identify">
+    <div class="specimen"><SpecimenForm/></div>
+    <div class="results"><CandidateList/></div>
+  </div>
+}

@@ -1,0 +1,73 @@
+import test_tabs { BrowserTab, css }
+
+import ../helpers { open_with }
+
+with test_tabs
+
+fn open_identify() -> BrowserTab {
+  tab = open_with()
+  tab.click("Identify")
+  tab
+}
+
+fn enter(tab: BrowserTab, feature: Str, letters: Str) {
+  tab.type(feature, letters)
+  tab.press("enter")
+  tab.press("escape")
+}
+
+fn candidates_of(tab: BrowserTab) -> Text { tab.texts(css(".gem b")).join(" ") }
+
+test "a trait narrows the candidates, and a group that lacks a record of it stays" {
+  tab = open_identify()
+  expect tab.texts(css("#candidate-count")) == ["6 of 6"]
+  enter(tab, "Tail", "lo")
+  expect candidates_of(tab) == "Mayflies Flies"
+  expect tab.texts(css(".gem small")) == ["Matches 1 trait", "Not recorded: Tail"]
+  expect tab.texts(css("#candidate-count")) == ["2 of 6"]
+
+  enter(tab, "Tail", "sp")
+  expect candidates_of(tab) == "Mayflies Fleas Flies"
+}
+
+test "each group that's ruled out says why, and the nearest come first" {
+  tab = open_identify()
+  enter(tab, "Wings", "o")
+  enter(tab, "Tail", "sh")
+  expect candidates_of(tab) == "Midges Flies"
+  expect tab.texts(css(".ruled-out b")) == ["Ants", "Beetles", "Mayflies", "Fleas"]
+  expect tab.texts(css(".ruled-out span"))
+    == ["Wings: two or none", "Wings: two", "Wings: two · Tail: long", "Wings: none · Tail: spiny"]
+}
+
+test "veins are asked about only while the wings are certainly there" {
+  tab = open_identify()
+  expect tab.texts(css(".locked")) == ["Only if Wings is two or one"]
+  enter(tab, "Wings", "two")
+  enter(tab, "Veins", "many")
+  expect candidates_of(tab) == "Mayflies"
+
+  enter(tab, "Wings", "none")
+  expect tab.texts(css(".locked")) == ["Only if Wings is two or one"]
+  expect candidates_of(tab) == "Ants Mayflies Beetles Fleas"
+
+  tab.click(css(".chip:first-of-type .chip-remove"))
+  expect tab.texts(css(".locked")) == ["Doesn't apply"]
+  expect candidates_of(tab) == "Ants Fleas"
+}
+
+test "a specimen outlasts a reload, until a new one is begun" {
+  tab = open_identify()
+  enter(tab, "Wings", "none")
+  tab.reload()
+  tab.click("Identify")
+  expect candidates_of(tab) == "Ants Fleas"
+  tab.click("New specimen")
+  expect tab.texts(css("#candidate-count")) == ["6 of 6"] and tab.is_disabled("New specimen")
+}
+
+test "a word that isn't a value rules nothing out" {
+  tab = open_identify()
+  enter(tab, "Tail", "curly")
+  expect tab.texts(css("#candidate-count")) == ["6 of 6"]
+}

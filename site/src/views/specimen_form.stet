@@ -1,0 +1,105 @@
+// The specimen's row, with a field for each feature.
+import icons { Icon }
+import text_search
+import widgets/combobox { MultiSelect, Option }
+
+import ../rules/features { Feature }
+import ../rules/notation
+import ../rules/traits { Answer }
+import ../workbench
+import ./marks { EaseDots }
+
+pub view SpecimenForm() {
+  live is_blank = workbench.specimen.traits.is_empty() and workbench.hidden.is_empty()
+
+  <section class="panel" aria-labelledby="specimen-heading">
+    <header>
+      <h2 id="specimen-heading">"What you can see"</h2>
+      <button
+        class="ghost small"
+        disabled={@is_blank}
+        on.click={workbench.change(it => it.clear_specimen())}
+      >
+        <Icon name={icons.rotate_ccw}/>"New specimen"
+      </button>
+    </header>
+    <p class="muted">
+      "Leave out whatever the amber hides. If it could be either of two values, give both."
+    </p>
+    for feature in workbench.features { <SpecimenField feature={feature}/> }
+  </section>
+}
+
+view SpecimenField(feature: Feature) {
+  live is_hidden = workbench.hidden.has(feature.id)
+
+  <div class="trait" class.dependent={feature.need is not none}>
+    <label for="seen-{feature.id}">{feature.name}</label>
+    <EaseDots ease={feature.ease}/>
+    if feature.applies_to(workbench.specimen, workbench.features) {
+      <AnswerField feature={feature} is_hidden={@is_hidden}/>
+      <button
+        class="ghost icon small"
+        aria-label="{feature.name} can't be seen"
+        data-tip="Can't be seen"
+        aria-pressed={@is_hidden}
+        on.click={workbench.change(it => if @is_hidden {
+          it.observe(feature.id, [])
+        } else {
+          it.hide(feature.id)
+        })}
+      >
+        <Icon name={icons.eye_off}/>
+      </button>
+    } else {
+      <p class="locked">{why_locked(feature)}</p>
+    }
+  </div>
+}
+
+fn why_locked(feature: Feature) -> Text {
+  if feature.absent_parent(workbench.observed, workbench.features) is not none {
+    return "Doesn't apply"
+  }
+
+  need = feature.need else return ""
+  "Only if {workbench.matrix.feature(need.parent)?.name else ""} is {need.values.join(" or ")}"
+}
+
+view AnswerField(feature: Feature, is_hidden: Bool) {
+  var search = ""
+
+  // The values that begin with what's typed come first, since Enter picks the first.
+  live matching = feature.answers()
+    .map(option_for)
+    .filter(option => text_search.contains(option.label, @search.trim()))
+    .sorted_by(
+      option => not text_search.fold(option.label).starts_with(text_search.fold(@search.trim()))
+    )
+
+  fn observe(chosen: [Option]) {
+    answers = feature.answers().filter(answer => chosen.has(option_for(answer)))
+    workbench.change(it => it.observe(feature.id, answers))
+  }
+
+  <MultiSelect
+    id="seen-{feature.id}"
+    placeholder={
+      if is_hidden {
+        "can't be seen"
+      } else if workbench.specimen.knows(feature.id) {
+        ""
+      } else {
+        "?"
+      }
+    }
+    chosen={workbench.specimen.answers(feature.id).map(option_for)}
+    options={@matching}
+    on.search={@search = value}
+    on.change={observe(value)}
+  />
+}
+
+fn option_for(answer: Answer) -> Option {
+  Option { value: notation.label(answer), label: notation.label(answer) }
+}
