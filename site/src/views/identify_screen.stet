@@ -1,6 +1,7 @@
 // The screen on which a new specimen is compared with the groups.
 import ../workbench
 import ./candidate_list { CandidateList }
+import ./next_look { NextLook }
 import ./specimen_form { SpecimenForm }
 
 pub view IdentifyScreen() {
@@ -12,7 +13,8 @@ pub view IdentifyScreen() {
   }
 
   <div class="identify">
+    <NextLook/>
     <div class="specimen"><SpecimenForm/></div>
-    <div class="results"><CandidateList/></div>
+    <CandidateList/>
   </div>
 }

@@ -26,4 +26,4 @@ li > b { color: var(--primary-text); }
 
 strong { text-align: end; }
 
-button { min-width: 1.5rem; justify-content: end; font: inherit; }
+button { min-width: 1.5rem; text-align: end; font: inherit; }
