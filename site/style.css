@@ -84,6 +84,8 @@ body { background: var(--paper); }
 .panel > header h2 { font-size: 1.1rem; }
 .panel > header > :first-child { margin: 0 auto 0 0; }
 
+dialog footer .apart { margin-inline-end: auto; }
+
 /* A trait's values */
 
 .chips { display: inline-flex; flex-wrap: wrap; gap: 0.1rem 0.2rem; position: relative; }

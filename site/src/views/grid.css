@@ -58,7 +58,8 @@ tbody th {
   white-space: normal;
 }
 
-.name { display: block; font-weight: 600; }
+.name { display: block; min-height: 0; padding: 0; font: inherit; font-weight: 600; text-align: start; white-space: inherit; }
+.name:hover { background: none; color: var(--primary-text); text-decoration: underline; }
 
 small {
   display: block;

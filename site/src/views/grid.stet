@@ -4,11 +4,11 @@ import extra/data_table/cells { Cell }
 import ../cursor
 import ../rules/coverage
 import ../rules/features { Feature }
-import ../rules/matrix { Group }
+import ../rules/matrix { Group, GroupId }
 import ../workbench
 import ./marks { EaseDots, TraitChips }
 
-pub view Grid() {
+pub view Grid(on.edit_group: GroupId) {
   <div class="scroller">
     <table
       id="grid"
@@ -29,7 +29,7 @@ pub view Grid() {
       <tbody>
         for line, group in workbench.groups {
           <tr>
-            <GroupHeading group={group}/>
+            <GroupHeading group={group} on.edit={on.edit_group(group.id)}/>
             for column, feature in workbench.features {
               <TraitCell group={group} feature={feature} at={Cell { line, column }}/>
             }
@@ -50,9 +50,11 @@ view FeatureHeading(feature: Feature) {
   </th>
 }
 
-view GroupHeading(group: Group) {
+view GroupHeading(group: Group, on.edit) {
   <th scope="row">
-    <span class="name">{group.name}</span>
+    <button class="plain name" aria-label="Edit {group.name}" on.click={on.edit()}>
+      {group.name}
+    </button>
     <small>{group.note}</small>
   </th>
 }

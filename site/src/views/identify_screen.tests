@@ -1,6 +1,6 @@
 import test_tabs { BrowserTab, css }
 
-import ../helpers { open_with }
+import ../helpers { open_with, row_text }
 
 with test_tabs
 
@@ -70,4 +70,17 @@ test "a word that isn't a value rules nothing out" {
   tab = open_identify()
   enter(tab, "Tail", "curly")
   expect tab.texts(css("#candidate-count")) == ["6 of 6"]
+}
+
+test "a specimen can be added to the matrix as a group" {
+  tab = open_identify()
+  expect tab.is_disabled("Add as a new group")
+  enter(tab, "Wings", "none")
+  enter(tab, "Tail", "long")
+  tab.click("Add as a new group")
+  tab.type("Name", "Bristletails")
+  tab.click("Save")
+  expect candidates_of(tab) == "Bristletails"
+  tab.click("Matrix")
+  expect row_text(tab, 6) == "none | – | long"
 }

@@ -1,12 +1,21 @@
 // The screen on which a curator fills in the matrix.
+import icons { Icon }
+import extra/data_table/cells { Cell }
+
 import ../cursor
 import ../rules/coverage
+import ../rules/matrix { GroupId }
 import ../workbench
 import ./cell_bar { CellBar }
 import ./grid { Grid }
+import ./group_dialog { GroupDialog }
 import ./look_alike_list { LookAlikeList }
 
+type OpenDialog = new_group | group(GroupId)
+
 pub view MatrixScreen() {
+  var open: OpenDialog? = none
+
   live unknown = coverage.count_unknown(workbench.matrix)
 
   <div class="matrix-screen">
@@ -17,12 +26,25 @@ pub view MatrixScreen() {
           "{workbench.features.size.with_noun("feature", "features")} · "
           "{@unknown.with_noun("unknown trait", "unknown traits")}"
         </p>
+        <button class="small" on.click={@open = :new_group}>
+          <Icon name={icons.plus}/>"Add group"
+        </button>
       </header>
-      <Grid/>
+      <Grid on.edit_group={@open = :group(value)}/>
       if cursor.group is some(group) and cursor.feature is some(feature) {
         <CellBar group={group} feature={feature}/>
       }
     </section>
     <LookAlikeList/>
+    match @open {
+      none => {}
+      some(:new_group) => <GroupDialog
+        on.add={cursor.go_to(Cell { line: workbench.groups.size - 1, column: 0 })}
+        on.close={@open = none}
+      />
+      some(:group(id)) => if workbench.matrix.group(id) is some(group) {
+        <GroupDialog key={id} group={group} on.close={@open = none}/>
+      }
+    }
   </div>
 }

@@ -2,6 +2,8 @@
 
 .muted { margin: 0.6rem 1rem; font-size: 0.85rem; }
 
+footer { margin: 0.5rem 1rem 0.25rem; }
+
 .trait {
   display: grid;
   grid-template-columns: 7.25rem auto minmax(0, 1fr) 2rem;

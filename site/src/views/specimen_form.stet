@@ -2,14 +2,18 @@
 import icons { Icon }
 import text_search
 import widgets/combobox { MultiSelect, Option }
+import widgets/toasts
 
 import ../rules/features { Feature }
 import ../rules/notation
 import ../rules/traits { Answer }
 import ../workbench
+import ./group_dialog { GroupDialog }
 import ./marks { EaseDots }
 
 pub view SpecimenForm() {
+  var is_adding = false
+
   live is_blank = workbench.specimen.traits.is_empty() and workbench.hidden.is_empty()
 
   <section class="panel" aria-labelledby="specimen-heading">
@@ -27,6 +31,22 @@ pub view SpecimenForm() {
       "Leave out whatever the amber hides. If it could be either of two values, give both."
     </p>
     for feature in workbench.features { <SpecimenField feature={feature}/> }
+    <footer>
+      <button
+        class="small"
+        disabled={workbench.observed.traits.is_empty()}
+        on.click={@is_adding = true}
+      >
+        <Icon name={icons.plus}/>"Add as a new group"
+      </button>
+    </footer>
+    if @is_adding {
+      <GroupDialog
+        traits={workbench.observed}
+        on.add={toasts.show("It's in the matrix.", kind: :success)}
+        on.close={@is_adding = false}
+      />
+    }
   </section>
 }
 

@@ -1,0 +1,121 @@
+import ./helpers { matrix_of, random_matrix, random_row, row_of }
+import ./spreadsheet
+
+fn insects() -> Study {
+  matrix = matrix_of([
+    "Group,Wings,Veins,Tips,Tail",
+    "#values,two/one/none,net/few,forked/plain,short/long",
+    "#parent,,Wings,Veins",
+    "#present,,two/one,net",
+    "Ants,two/none,few,,short",
+    "Flies,one,few,,-",
+  ])
+  Study { matrix, specimen: row_of(matrix, [("Wings", "one")]), hidden: [1] }
+}
+
+// Returns the study after one of its features has been edited.
+fn edited(at: Int, change: fn(edit Draft)) -> Study {
+  var study = insects()
+  var draft = Draft.of(study.matrix.features[at])
+  change(edit draft)
+  save(edit study, draft)
+  study
+}
+
+fn refusal(at: Int, change: fn(edit Draft)) -> Text {
+  _ = edited(at, change) catch Refusal(problem) { return problem.reason }
+  "accepted"
+}
+
+fn wings_of(study: Study) -> List<Text> {
+  (study.matrix.groups.map(group => group.row) + [study.specimen]).map(
+    row => notation.write(row.answers(0))
+  )
+}
+
+expect edited(each(0..4), _ => {}) == insects()
+
+test "cells, the specimen and dependents follow values that swap names" {
+  study = edited(0, draft => {
+    draft.values[1].name = "none"
+    draft.values[2].name = "one"
+  })
+
+  expect wings_of(study) == ["two, one", "none", "none"]
+  expect study.matrix.features[1].need == Need { parent: 0, values: ["two", "none"] }
+}
+
+test "a trait whose only value is removed becomes unknown" {
+  expect wings_of(edited(0, draft => _ = draft.values.remove(1))) == ["two, none", "?", "?"]
+}
+
+test "a feature moves to follow its new parent, and brings its dependents" {
+  study = edited(1, draft => draft.depend_on(insects().matrix.features[3]))
+  expect study.matrix.features.map(feature => feature.name) == ["Wings", "Tail", "Veins", "Tips"]
+}
+
+test "a draft that would spoil the matrix is refused" {
+  expect refusal(0, draft => draft.name = " ") == "Give the feature a name."
+  expect refusal(0, draft => draft.name = "TAIL") == "There's already a feature called “Tail”."
+  expect refusal(0, draft => draft.values[0].name = "")
+    == "Give the value “two” a name, or remove it."
+  expect refusal(0, draft => draft.values[0].name = "One") == "“one” is listed twice."
+  expect refusal(0, draft => draft.values[0].name = "a/b").starts_with("“a/b” can't be a value")
+  expect refusal(0, draft => draft.parent = 2) == "Choose another feature to depend on."
+  expect refusal(1, draft => draft.present.clear())
+    == "Tick the values of Wings that mean it's present."
+  expect refusal(1, draft => _ = draft.values.remove(0))
+    == "Tips depends on “net”. Change that feature first."
+  expect refusal(0, draft => draft.original = Feature { id: 0, name: "Old" })
+    .contains("another tab")
+}
+
+test "when a feature is deleted, its dependents need what it did" {
+  var study = insects()
+  remove(edit study, 1)
+  expect study.matrix.features[1].need == Need { parent: 0, values: ["two", "one"] }
+  expect study.hidden.is_empty()
+}
+
+type Few = Int where 0 <= it <= 5
+
+type Step =
+  | add
+  | delete(Few)
+  | drop_value(Few, Few)
+  | rename_value(Few, Few, Text)
+  | depend(Few, Few)
+
+fn take_step(edit study: Study, step: Step) fails Refusal {
+  features = copy study.matrix.features
+  var draft = match step {
+    :add => Draft { name: "New {features.size}" }
+    :delete(id) => return remove(edit study, id)
+    :drop_value(at, _) | :rename_value(at, _, _) | :depend(at, _) =>
+      Draft.of(features.get(at) else return)
+  }
+
+  match step {
+    :drop_value(_, id) => draft.values.retain(value => value.id != id)
+    :rename_value(_, at, name) => if edit draft.values.get(at) is some(value) { value.name = name }
+    :depend(_, at) => draft.depend_on(features.get(at))
+    else => {}
+  }
+
+  save(edit study, draft)
+}
+
+// Making a Matrix or a Study that breaks its conditions panics, which would fail this test.
+test "no run of edits spoils a study, or stops it from being saved as CSV" (
+  seed: u64,
+  steps: List<Step>,
+) {
+  matrix = random_matrix(seed)
+  var study = Study { matrix, specimen: random_row(matrix.features, seed) }
+  for step in steps {
+    count = study.matrix.features.size
+    take_step(edit study, step) catch _ { continue }
+    if step is not :delete(_) { expect study.matrix.features.size >= count }
+    expect spreadsheet.read(spreadsheet.write(study.matrix)).groups.size == matrix.groups.size
+  }
+}
