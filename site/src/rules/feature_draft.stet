@@ -21,6 +21,11 @@ pub data Draft {
 // From each old value that's kept to its new name.
 type Renames = Map<Text, Text>
 
+// It has room for two values, and one that's left blank is dropped.
+pub fn Draft.blank() -> Draft {
+  Draft { values: List.filled_by(2, id => ValueDraft { id, was: none, name: "" }) }
+}
+
 pub fn Draft.of(feature: Feature) -> Draft {
   Draft {
     original: feature,

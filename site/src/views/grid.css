@@ -61,6 +61,8 @@ tbody th {
 .name { display: block; min-height: 0; padding: 0; font: inherit; font-weight: 600; text-align: start; white-space: inherit; }
 .name:hover { background: none; color: var(--primary-text); text-decoration: underline; }
 
+.rating { width: auto; min-height: 1.4rem; margin-inline-start: -0.3rem; padding: 0 0.3rem; border-radius: 0.3rem; }
+
 small {
   display: block;
   color: var(--muted-foreground);

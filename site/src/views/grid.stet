@@ -1,14 +1,16 @@
 // The grid of groups against features.
 import extra/data_table/cells { Cell }
+import widgets/menus
 
 import ../cursor
 import ../rules/coverage
-import ../rules/features { Feature }
+import ../rules/features { Ease, Feature }
 import ../rules/matrix { Group, GroupId }
+import ../rules/traits { FeatureId }
 import ../workbench
 import ./marks { EaseDots, TraitChips }
 
-pub view Grid(on.edit_group: GroupId) {
+pub view Grid(on.edit_group: GroupId, on.edit_feature: FeatureId) {
   <div class="scroller">
     <table
       id="grid"
@@ -23,7 +25,9 @@ pub view Grid(on.edit_group: GroupId) {
       <thead>
         <tr>
           <th scope="col" class="corner">"Group"</th>
-          for feature in workbench.features { <FeatureHeading feature={feature}/> }
+          for feature in workbench.features {
+            <FeatureHeading feature={feature} on.edit={on.edit_feature(feature.id)}/>
+          }
         </tr>
       </thead>
       <tbody>
@@ -40,14 +44,35 @@ pub view Grid(on.edit_group: GroupId) {
   </div>
 }
 
-view FeatureHeading(feature: Feature) {
+view FeatureHeading(feature: Feature, on.edit) {
   <th scope="col">
     if feature.need is some(need) and workbench.matrix.feature(need.parent) is some(parent) {
       <small class="parent">"↳ {parent.name}"</small>
     }
-    <span class="name">{feature.name}</span>
-    <EaseDots ease={feature.ease}/>
+    <button class="plain name" aria-label="Edit {feature.name}" on.click={on.edit()}>
+      {feature.name}
+    </button>
+    <EaseMenu feature={feature}/>
   </th>
+}
+
+view EaseMenu(feature: Feature) {
+  <menus.Menu
+    class="plain rating"
+    aria-label="Rate {feature.name}"
+    data-tip="{feature.ease.label} to see"
+  >
+    view label() { <EaseDots ease={feature.ease}/> }
+    for ease in Ease.all {
+      <menus.RadioItem
+        aria-label="{ease.label} to see"
+        checked={feature.ease == ease}
+        on.click={workbench.change(it => it.rate(feature.id, ease))}
+      >
+        <EaseDots ease={ease}/>"{ease.label} to see"
+      </menus.RadioItem>
+    }
+  </menus.Menu>
 }
 
 view GroupHeading(group: Group, on.edit) {

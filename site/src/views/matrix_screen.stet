@@ -5,13 +5,15 @@ import extra/data_table/cells { Cell }
 import ../cursor
 import ../rules/coverage
 import ../rules/matrix { GroupId }
+import ../rules/traits { FeatureId }
 import ../workbench
 import ./cell_bar { CellBar }
+import ./feature_dialog { FeatureDialog }
 import ./grid { Grid }
 import ./group_dialog { GroupDialog }
 import ./look_alike_list { LookAlikeList }
 
-type OpenDialog = new_group | group(GroupId)
+type OpenDialog = new_group | group(GroupId) | new_feature | feature(FeatureId)
 
 pub view MatrixScreen() {
   var open: OpenDialog? = none
@@ -29,8 +31,11 @@ pub view MatrixScreen() {
         <button class="small" on.click={@open = :new_group}>
           <Icon name={icons.plus}/>"Add group"
         </button>
+        <button class="small" on.click={@open = :new_feature}>
+          <Icon name={icons.plus}/>"Add feature"
+        </button>
       </header>
-      <Grid on.edit_group={@open = :group(value)}/>
+      <Grid on.edit_group={@open = :group(value)} on.edit_feature={@open = :feature(value)}/>
       if cursor.group is some(group) and cursor.feature is some(feature) {
         <CellBar group={group} feature={feature}/>
       }
@@ -42,6 +47,10 @@ pub view MatrixScreen() {
         on.add={cursor.go_to(Cell { line: workbench.groups.size - 1, column: 0 })}
         on.close={@open = none}
       />
+      some(:new_feature) => <FeatureDialog on.close={@open = none}/>
+      some(:feature(id)) => if workbench.matrix.feature(id) is some(feature) {
+        <FeatureDialog key={id} feature={feature} on.close={@open = none}/>
+      }
       some(:group(id)) => if workbench.matrix.group(id) is some(group) {
         <GroupDialog key={id} group={group} on.close={@open = none}/>
       }
