@@ -64,6 +64,11 @@ body { background: var(--paper); }
 
 .toolbar { display: flex; align-items: center; gap: 0.15rem; margin-inline-start: auto; background: none; }
 
+@media (max-width: 68rem) {
+  .roomy { display: none; }
+  .toolbar button { padding-inline: 0.5rem; }
+}
+
 .panel {
   border: 1px solid var(--border);
   border-radius: 0.75rem;

@@ -1,4 +1,5 @@
 import icons { Icon }
+import widgets/dialog
 import widgets/shortcuts { Command }
 import widgets/tabs
 import widgets/toasts
@@ -52,6 +53,11 @@ view Page() {
       </tabs.Tabs>
       <Toolbar/>
     </header>
+    if workbench.is_unreadable {
+      <p class="alert warning" role="alert">
+        "What this browser had saved couldn't be read, so this is the sample."
+      </p>
+    }
     <main>
       <tabs.Panel id="screens">
         match @screen {
@@ -61,6 +67,7 @@ view Page() {
         }
       </tabs.Panel>
     </main>
+    <dialog.ConfirmDialog/>
     <toasts.ToastList/>
     <tooltips.Tooltips/>
   </div>

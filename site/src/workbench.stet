@@ -16,6 +16,7 @@ var history = undo.History<Study>.new(max_undo_steps)
 // Undoing past another tab's change would erase that tab's work.
 live saved = storage.slot("study", sample_study, on.outside_change: @history.clear())
 
+pub live is_unreadable = @saved.is_unreadable
 pub live title = @saved.value.title
 pub live matrix = @saved.value.matrix
 pub live features = @matrix.features

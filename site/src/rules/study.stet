@@ -22,6 +22,12 @@ pub data Entry { group: GroupId, feature: FeatureId, text: Text }
 
 pub fn next_id(ids: [Int]) -> Int { (ids.max() else -1) + 1 }
 
+// A blank title leaves the old one.
+pub fn Study.retitle(edit self, title: Str) {
+  tidied = notation.tidy(title)
+  if not tidied.is_empty() { @title = tidied }
+}
+
 // Any word that's new is added to its feature's values.
 pub fn Study.write_cells(edit self, entries: [Entry]) {
   var features = @matrix.features, groups = @matrix.groups

@@ -23,6 +23,13 @@ pub view MatrixScreen() {
   <div class="matrix-screen">
     <section class="panel sheet" aria-label="Matrix">
       <header>
+        <input
+          class="title"
+          aria-label="Title"
+          autocomplete="off"
+          value={workbench.title}
+          on.change={workbench.change(it => it.retitle(value))}
+        />
         <p id="totals" class="muted">
           "{workbench.groups.size.with_noun("group", "groups")} · "
           "{workbench.features.size.with_noun("feature", "features")} · "
@@ -38,6 +45,11 @@ pub view MatrixScreen() {
       <Grid on.edit_group={@open = :group(value)} on.edit_feature={@open = :feature(value)}/>
       if cursor.group is some(group) and cursor.feature is some(feature) {
         <CellBar group={group} feature={feature}/>
+      } else {
+        <p class="empty">
+          "Add the insect groups that you want to tell apart, and the features that you look at. "
+          "Or open a CSV file that has a row for each group and a column for each feature."
+        </p>
       }
     </section>
     <LookAlikeList/>

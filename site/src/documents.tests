@@ -1,0 +1,93 @@
+import test_tabs { BrowserTab, css, open_blank_tab, open_tab }
+
+import ./helpers { click_cell, open_with, row_text, type_keys }
+
+with test_tabs
+
+fn choose_file(tab: BrowserTab, name: Str, contents: [u8]) {
+  tab.add_file(name, "text/csv", contents)
+  tab.type(css("input[type=file]"), name)
+}
+
+test "a downloaded matrix opens in another browser, under its title" {
+  tab = open_with()
+  tab.type("Title", "Baltic drawer 3.1")
+  tab.click("Download CSV")
+  file = tab.downloads()[0]
+
+  other = open_tab("/", browser: "other")
+  choose_file(other, file.name, file.body)
+  expect other.value("Title") == "Baltic drawer 3.1"
+  for line in 0..6 { expect row_text(other, line) == row_text(tab, line) }
+}
+
+test "a bad file says what's wrong, and changes nothing" {
+  tab = open_with()
+  choose_file(tab, "twice.csv", "Group,Tail\nAnts,short\nAnts,long".bytes)
+  expect tab.has_text(
+    css(".toasts"),
+    "twice.csv couldn't be opened. It has the group “Ants” twice.",
+  )
+  choose_file(tab, "photo.csv", [0xff, 0xd8, 0xff])
+  expect tab.has_text(css(".toasts"), "It isn't UTF-8 text.") and tab.is_disabled("Undo")
+}
+
+test "a curator's own work is replaced only if they agree, and Undo brings it back" {
+  tab = open_with()
+  for (answer, groups) in [("Cancel", 6), ("Replace", 14)] {
+    tab.click("More")
+    tab.click("Load the sample")
+    tab.click(answer)
+    expect tab.count(css("tbody tr")) == groups
+  }
+
+  tab.click("Undo")
+  expect tab.count(css("tbody tr")) == 6
+}
+
+test "a key can be made from nothing" {
+  tab = open_tab("/")
+  tab.click("More")
+  tab.click("Start a blank matrix")
+  expect tab.has_text(css(".empty"), "Add the insect groups")
+  tab.click("Identify")
+  expect tab.has_text(css(".empty"), "Add some groups and features")
+  tab.click("Matrix")
+  tab.click("Add feature")
+  tab.type("Name", "Wings")
+  tab.click("Save")
+  for (name, wings) in [("Fleas", "none"), ("Flies", "one pair")] {
+    tab.click("Add group")
+    tab.type("Name", name)
+    tab.press("enter")
+    type_keys(tab, wings)
+    tab.press("enter")
+  }
+
+  tab.click("Key")
+  expect tab.texts(css(".lead, .ending")) == ["none", "Fleas", "one pair", "Flies"]
+}
+
+test "a blank title isn't kept" {
+  tab = open_with()
+  tab.type("Title", " ")
+  tab.press("enter")
+  expect tab.value("Title") == "Untitled matrix"
+}
+
+test "saved features that depend on each other are reported, and not followed for ever" {
+  tab = open_blank_tab()
+  feature = `{"id":0,"name":"Loop","values":["x"],"need":{"parent":0,"values":["x"]}}`
+  tab.store(:local, "study", "\{\"matrix\":\{\"features\":[{feature}]}}")
+  tab.visit("/")
+  expect tab.has_text(css(".alert"), "couldn't be read") and tab.count(css("tbody tr")) == 14
+}
+
+test "with the browser's storage full, an edit still shows and can be downloaded" {
+  tab = open_with()
+  tab.set_storage_full(true)
+  click_cell(tab, 3, 2)
+  tab.click("long")
+  tab.click("Download CSV")
+  expect tab.downloads()[0].text().contains("Flies,,one,few,long")
+}
