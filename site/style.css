@@ -69,6 +69,16 @@ body { background: var(--paper); }
   .toolbar button { padding-inline: 0.5rem; }
 }
 
+@media (max-width: 56rem) {
+  .masthead { gap: 0.4rem 0.5rem; padding-inline: 0.6rem; }
+  .masthead img { width: 2.25rem; height: 2.25rem; }
+  .masthead h1 { flex: 1 1 7rem; font-size: 1rem; }
+  .toolbar { gap: 0; }
+  .screens { order: 1; width: 100%; margin: 0; }
+  .screens [role="tab"] { flex: 1; justify-content: center; padding-inline: 0.5rem; }
+  .app > main { padding: 0.5rem; }
+}
+
 .panel {
   border: 1px solid var(--border);
   border-radius: 0.75rem;
@@ -86,7 +96,7 @@ body { background: var(--paper); }
   border-bottom: 1px solid var(--border);
 }
 
-.panel > header h2 { font-size: 1.1rem; }
+.panel > header h2 { font-family: var(--font-heading); font-size: 1.2rem; font-weight: 700; }
 .panel > header > :first-child { margin: 0 auto 0 0; }
 
 dialog footer .apart { margin-inline-end: auto; }

@@ -36,7 +36,7 @@ pub fn Row.record(edit self, feature: FeatureId, answers: [Answer]) {
   if answers.is_empty() { _ = @traits.swap_remove(feature) } else { @traits[feature] = answers }
 }
 
-pub fn Row.recording(self, feature: FeatureId, answers: [Answer]) -> Row {
+pub fn Row.recording(take self, feature: FeatureId, answers: [Answer]) -> Row {
   var row = self
   row.record(feature, answers)
   row

@@ -46,7 +46,7 @@ thead .corner {
   border-right: 1px solid var(--border);
 }
 
-thead .corner { z-index: 3; }
+thead .corner { z-index: 3; font-weight: 600; white-space: normal; }
 
 tbody th {
   z-index: 1;
@@ -75,7 +75,7 @@ tbody small { font-style: italic; }
 table:focus-visible { outline: 0; }
 
 td { position: relative; cursor: cell; user-select: none; }
-td[aria-selected="true"] { background: var(--selected); }
+td[aria-selected="true"] { background: color-mix(in srgb, var(--resin) 14%, transparent); }
 td.current { box-shadow: inset 0 0 0 1px var(--input); }
 table:focus-within td.current { box-shadow: inset 0 0 0 2px var(--ring); }
 

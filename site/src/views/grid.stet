@@ -24,7 +24,10 @@ pub view Grid(on.edit_group: GroupId, on.edit_feature: FeatureId) {
     >
       <thead>
         <tr>
-          <th scope="col" class="corner">"Group"</th>
+          <th scope="col" class="corner">
+            "Group"
+            <small>"More dots: easier to see"</small>
+          </th>
           for feature in workbench.features {
             <FeatureHeading feature={feature} on.edit={on.edit_feature(feature.id)}/>
           }

@@ -67,3 +67,23 @@ li.lit > .lead::after,
 
 .question.lit { border-color: var(--ring); }
 .ending.lit { box-shadow: 0 0 0.8rem var(--resin); }
+
+/* On a phone or on paper, the tree runs down the page as an outline. */
+@media (max-width: 48rem), print {
+  .diagram { display: block; padding: 0.75rem; }
+  .diagram > .question { width: max-content; }
+
+  ul { flex-basis: 100%; min-width: 0; padding-left: 0.4rem; }
+  ul::before { display: none; }
+
+  li { flex-wrap: wrap; padding-left: 0.6rem; }
+  li::after { top: 1.1rem; width: 0.6rem; }
+  li:first-child::before { top: 0; }
+  li:last-child::before { bottom: auto; height: 1.1rem; }
+
+  .lead { min-height: 2.3rem; margin: 0; }
+  .lead::after { width: 0.5rem; }
+
+  .question,
+  .ending { max-width: 100%; margin-block: 0.15rem; }
+}

@@ -2,7 +2,7 @@
 
 hgroup p { margin: 0; font-size: 0.85rem; }
 
-select { width: auto; max-width: 14rem; }
+select { width: 9.75rem; }
 
 .alert,
 .empty { margin: 1rem; }

@@ -4,7 +4,7 @@ import icons { Icon }
 
 import ../rules/branching { Totals }
 import ../rules/couplets
-import ../rules/traits { Row }
+import ../rules/matrix { Group }
 import ../workbench
 import ./key_diagram { KeyDiagram }
 import ./numbered_key { NumberedKey }
@@ -18,7 +18,7 @@ pub view KeyScreen() {
   live root = branching.build(workbench.matrix)
   live totals = branching.totals(@root)
   live numbered = couplets.number(@root, workbench.matrix)
-  live followed: Row? = workbench.matrix.group_named(@followed_name)?.row
+  live followed: Group? = workbench.matrix.group_named(@followed_name)
 
   fn download() {
     Files.download(File([couplets.as_text(@title, @numbered)], "{@title}.txt"))
@@ -40,7 +40,11 @@ pub view KeyScreen() {
               <Icon name={icons.printer}/>"Print"
             </button>
           } else {
-            <select aria-label="Follow a group" value={edit @followed_name}>
+            <select
+              aria-label="Follow a group"
+              value={Text(@followed?.name else "")}
+              on.change={@followed_name = value}
+            >
               <option value="">"Follow a group…"</option>
               for group in workbench.groups { <option value={group.name}>{group.name}</option> }
             </select>
@@ -67,7 +71,7 @@ pub view KeyScreen() {
     } else if @is_numbered {
       <NumberedKey all={@numbered}/>
     } else {
-      <KeyDiagram root={@root} follow={@followed}/>
+      <KeyDiagram root={@root} follow={@followed?.row}/>
     }
   </section>
 }

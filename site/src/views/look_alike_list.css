@@ -37,7 +37,7 @@ p { margin: 0.25rem 0; font-size: 0.8125rem; }
 
 .gap:hover { border-style: solid; }
 
-.subheading { margin: 1.25rem 0 0; font-size: 1.05rem; }
+.subheading { margin: 1.25rem 0 0; font-family: var(--font-heading); font-size: 1.1rem; }
 
 .close-call { margin: 0; padding: 0.4rem 0; border-top: 1px solid var(--border); font-size: 0.85rem; }
 .close-call:first-child { margin-top: 0.5rem; }

@@ -1,6 +1,6 @@
 .matrix-screen { display: grid; gap: 1rem; }
 
-.sheet { display: flex; flex-direction: column; min-width: 0; max-height: 88dvh; overflow: hidden; }
+.sheet { display: flex; flex-direction: column; min-width: 0; max-height: 84dvh; overflow: hidden; }
 
 .sheet > header > .title {
   flex: 0 1 auto;
@@ -19,7 +19,7 @@
 
 #totals { margin: 0 auto 0 0; font-size: 0.85rem; }
 
-.empty { flex: 2; margin: 1rem; }
+.empty { flex: 3; margin: 1rem; }
 
 @media screen and (min-width: 64rem) {
   .matrix-screen { grid-template: minmax(0, 1fr) / minmax(0, 1fr) 18.5rem; height: 100%; min-height: 26rem; }

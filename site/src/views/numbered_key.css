@@ -21,7 +21,8 @@ li:focus { background: var(--resin-wash); }
 
 li > b { color: var(--primary-text); }
 
-.line { display: flex; align-items: last baseline; gap: 0.4rem; margin: 0; }
+.line { display: flex; align-items: baseline; gap: 0.4rem; margin: 0; }
+.line > :first-child { flex: none; max-width: 65%; }
 .leader { flex: 1; min-width: 1rem; border-bottom: 2px dotted var(--input); }
 
 strong { text-align: end; }
