@@ -1,6 +1,6 @@
 // A feature while it's being added or edited, and what saving or deleting one does to the study.
 import ./features { Ease, Feature, Need }
-import ./matrix { Group, Matrix, family_of, in_family_order }
+import ./matrix { Group, Matrix, family_of, in_family_order, max_features }
 import ./notation
 import ./study { Refusal, Study, next_id }
 import ./traits { Answer, FeatureId, Row }
@@ -69,6 +69,10 @@ pub fn save(edit study: Study, draft: Draft) fails Refusal {
     fail Refusal {
       reason: "This feature has been changed in another tab. Cancel, and open it again.",
     }
+  }
+
+  if draft.original is none and study.matrix.features.size >= max_features {
+    fail Refusal { reason: "A matrix can have up to {max_features} features." }
   }
 
   feature = finish(draft, study.matrix)

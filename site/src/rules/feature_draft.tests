@@ -119,3 +119,12 @@ test "no run of edits spoils a study, or stops it from being saved as CSV" (
     expect spreadsheet.read(spreadsheet.write(study.matrix)).groups.size == matrix.groups.size
   }
 }
+
+test "no feature is added that would stop the matrix from being opened again" {
+  var study = Study { matrix: matrix_of([List.filled_by(100, n => "F{n}").join(",")]) }
+  save(edit study, Draft { name: "The 100th" })
+  save(edit study, Draft.of(study.matrix.features[0]))
+  expect save(edit study, Draft { name: "Another" }) fails Refusal {
+    reason: "A matrix can have up to 100 features.",
+  }
+}

@@ -5,6 +5,11 @@ import ./features { Feature }
 import ./notation
 import ./traits { Answer, FeatureId, Row }
 
+// Every pair of groups is compared after each edit. Far past these sizes, a file that was opened by
+// mistake would freeze the page, and do so again at each visit.
+pub const max_groups = 500
+pub const max_features = 100
+
 pub type GroupId = Int
 
 pub data Group is Json { key id: GroupId, name: Text, note: Text = "", row: Row = Row {} }

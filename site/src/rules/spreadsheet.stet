@@ -11,7 +11,7 @@ import csv
 import unicode
 
 import ./features { Ease, Feature, Need }
-import ./matrix { Group, Matrix, in_family_order, list_values }
+import ./matrix { Group, Matrix, in_family_order, list_values, max_features, max_groups }
 import ./notation
 import ./traits { Answer, Row }
 
@@ -55,13 +55,13 @@ fn detail_text(detail: Detail, feature: Feature, matrix: Matrix) -> Text {
 pub fn read(text: Str) -> Matrix fails Unreadable {
   var lines = lines_of(text)
   names = lines.remove(0).cells
-  check_names(names, "feature")
+  check_names(names, "feature", max_features)
 
   listed = take_detail(edit lines, :values, names.size)
   eases = take_detail(edit lines, :ease, names.size)
   parents = take_detail(edit lines, :parent, names.size)
   present = take_detail(edit lines, :present, names.size)
-  check_names(lines.map(line => line.name), "group")
+  check_names(lines.map(line => line.name), "group", max_groups)
 
   var features =
     List.filled_by(names.size, at => read_feature(at, names[at], listed[at], eases[at]))
@@ -119,7 +119,11 @@ fn take_detail(edit lines: List<Line>, detail: Detail, count: Int) -> List<Text>
   lines.remove(at).cells
 }
 
-fn check_names(names: [Text], noun: Str) fails Unreadable {
+fn check_names(names: [Text], noun: Str, limit: Int) fails Unreadable {
+  if names.size > limit {
+    fail Unreadable { reason: "It has more than {limit} {noun}s." }
+  }
+
   var seen = Set<Text>()
   for name in names {
     if name.is_empty() { fail Unreadable { reason: "A {noun} has no name." } }

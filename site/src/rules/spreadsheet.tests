@@ -57,3 +57,10 @@ test "names that look like formulas or details survive the trip" {
 }
 
 test "no text makes the reader panic" (text: Text) { _ = refusal([text]) }
+
+test "a file may have 500 groups and 100 features, and no more" {
+  expect refusal(List.filled_by(501, n => "G{n}")) == "accepted"
+  expect refusal(List.filled_by(502, n => "G{n}")) == "It has more than 500 groups."
+  expect refusal([List.filled_by(101, n => "F{n}").join(",")]) == "accepted"
+  expect refusal([List.filled_by(102, n => "F{n}").join(",")]) == "It has more than 100 features."
+}

@@ -2,7 +2,7 @@
 import json { Json }
 
 import ./features { Ease, Feature }
-import ./matrix { Group, GroupId, Matrix, has_only_listed_values, list_values }
+import ./matrix { Group, GroupId, Matrix, has_only_listed_values, list_values, max_groups }
 import ./notation
 import ./traits { Answer, FeatureId, Row }
 
@@ -53,6 +53,10 @@ pub fn Study.rate(edit self, id: FeatureId, ease: Ease) {
 }
 
 pub fn Study.add_group(edit self, name: Str, note: Str, row: Row = Row {}) fails Refusal {
+  if @matrix.groups.size >= max_groups {
+    fail Refusal { reason: "A matrix can have up to {max_groups} groups." }
+  }
+
   id = next_id(@matrix.groups.map(group => group.id))
   group = Group { id, name: @free_group_name(name, id), note: notation.tidy(note), row }
   @matrix = Matrix { ..@matrix, groups: @matrix.groups + [group] }

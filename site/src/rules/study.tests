@@ -56,3 +56,11 @@ test "veins aren't observed on a specimen that has turned out to be wingless" {
   study.observe(0, [:value("no")])
   expect study.observed() == row_of(study.matrix, [("Wings", "no")])
 }
+
+test "no group is added that would stop the matrix from being opened again" {
+  var study = Study { matrix: matrix_of(List.filled_by(500, n => "G{n}")) }
+  study.add_group("The 500th", "")
+  expect study.add_group("Another", "") fails Refusal {
+    reason: "A matrix can have up to 500 groups.",
+  }
+}
