@@ -36,8 +36,8 @@ pub fn Row.record(edit self, feature: FeatureId, answers: [Answer]) {
   if answers.is_empty() { _ = @traits.swap_remove(feature) } else { @traits[feature] = answers }
 }
 
-pub fn Row.recording(take self, feature: FeatureId, answers: [Answer]) -> Row {
-  var row = self
+pub fn Row.recording(self, feature: FeatureId, answers: [Answer]) -> Row {
+  var row = copy self
   row.record(feature, answers)
   row
 }

@@ -1,4 +1,4 @@
-import test_tabs { BrowserTab, css }
+import test_tabs { BrowserTab, css, role }
 
 import ../helpers { open_with, row_text }
 
@@ -83,4 +83,42 @@ test "a specimen can be added to the matrix as a group" {
   expect candidates_of(tab) == "Bristletails"
   tab.click("Matrix")
   expect row_text(tab, 6) == "none | – | long"
+}
+
+test "Tab keeps the value whose first letters were typed, and skips an empty field" {
+  tab = open_identify()
+  tab.type("Tail", "sp")
+  tab.press("tab")
+  expect candidates_of(tab) == "Fleas Flies" and tab.value("Tail") == ""
+  tab.press_in("Wings", "tab")
+  expect candidates_of(tab) == "Fleas Flies"
+}
+
+test "a dash is not applicable here too" {
+  tab = open_identify()
+  enter(tab, "Wings", "two")
+  enter(tab, "Veins", "-")
+  expect candidates_of(tab) == "Beetles"
+}
+
+test "letters that fit two values, or none, are refused when the field is left" {
+  tab = open_identify()
+  for (letters, warning) in [
+    ("s", "“s” could be short or spiny."),
+    ("curly", "Tail has no value “curly”."),
+  ] {
+    tab.type("Tail", letters)
+    tab.press("tab")
+    expect tab.has_text(css(".toasts"), warning) and tab.is_focused("Tail can't be seen")
+    expect tab.texts(css("#candidate-count")) == ["6 of 6"]
+  }
+}
+
+test "letters that were used to pick a value aren't kept a second time" {
+  tab = open_identify()
+  tab.type("Tail", "sp")
+  tab.click(role(:option, "spiny"))
+  tab.press("backspace")
+  tab.press("tab")
+  expect tab.texts(css("#candidate-count")) == ["6 of 6"]
 }

@@ -89,13 +89,30 @@ fn why_locked(feature: Feature) -> Text {
 view AnswerField(feature: Feature, is_hidden: Bool) {
   var search = ""
 
-  // The values that begin with what's typed come first, since Enter picks the first.
-  live matching = feature.answers()
-    .map(option_for)
-    .filter(option => text_search.contains(option.label, @search.trim()))
-    .sorted_by(
-      option => not text_search.fold(option.label).starts_with(text_search.fold(@search.trim()))
-    )
+  // A MultiSelect owns its text, so it takes a new key to empty it.
+  var times_emptied = 0
+
+  // Leaving the field keeps what was typed there, as it does in the grid.
+  fn keep_typed() {
+    if @search.is_blank() { return }
+    typed = replace(edit @search, "")
+    @times_emptied += 1
+
+    answers = notation.read_typed(typed, feature.values) catch problem {
+      return toasts.show(problem.advice(), kind: :warning)
+    }
+
+    if answers.any(answer => not feature.answers().has(answer)) {
+      return toasts.show("{feature.name} has no value “{typed}”.", kind: :warning)
+    }
+
+    workbench.change(it => {
+      it.observe(
+        feature.id,
+        if answers.is_empty() { [] } else { it.specimen.answers(feature.id) + answers },
+      )
+    })
+  }
 
   fn observe(chosen: [Option]) {
     answers = feature.answers().filter(answer => chosen.has(option_for(answer)))
@@ -103,6 +120,7 @@ view AnswerField(feature: Feature, is_hidden: Bool) {
   }
 
   <MultiSelect
+    key={@times_emptied}
     id="seen-{feature.id}"
     placeholder={
       if is_hidden {
@@ -114,10 +132,21 @@ view AnswerField(feature: Feature, is_hidden: Bool) {
       }
     }
     chosen={workbench.specimen.answers(feature.id).map(option_for)}
-    options={@matching}
+    options={offered(feature, @search).map(option_for)}
     on.search={@search = value}
     on.change={observe(value)}
+    on.blur={keep_typed()}
   />
+}
+
+// The answers that begin with what's typed come first, since Enter picks the first.
+fn offered(feature: Feature, typed: Str) -> List<Answer> {
+  if typed.trim() == "-" { return [:not_applicable] }
+
+  start = text_search.fold(typed.trim())
+  feature.answers()
+    .filter(answer => text_search.contains(notation.label(answer), start))
+    .sorted_by(answer => not text_search.fold(notation.label(answer)).starts_with(start))
 }
 
 fn option_for(answer: Answer) -> Option {
