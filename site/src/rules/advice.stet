@@ -25,6 +25,7 @@ pub fn suggest(
   seen: Row,
   hidden: [FeatureId] = [],
 ) -> List<Suggestion> {
+  claim every suggestion in result { features.has(suggestion.feature) }
   claim every suggestion in result {
     suggestion.feature.applies_to(seen, features)
       and not seen.knows(suggestion.feature.id)

@@ -18,7 +18,8 @@ pub data Lead { answers: List<Answer>, next: Branch }
 
 pub fn build(matrix: Matrix, budget: Size = max_questions) -> Branch {
   claim every group in matrix.groups { always_reaches(result, group) }
-  claim respects_parents(result, Row {})
+  claim respects_parents(result, matrix.features, Row {})
+  claim terminates
 
   grow(matrix.features, matrix.groups, Row {}, budget)
 }
@@ -60,7 +61,8 @@ pub fn totals(branch: Branch) -> Totals {
 // `seen` has the answers that led here, and `budget` is how many questions the branch may have.
 fn grow(features: [Feature], groups: [Group], seen: Row, budget: Int) -> Branch {
   claim every group in groups { always_reaches(result, group) }
-  claim respects_parents(result, seen)
+  claim respects_parents(result, features, seen)
+  decreases max(budget, 0)
 
   ids = groups.map(group => group.id)
   suggestions = advice.suggest(features, groups, seen)
@@ -81,7 +83,7 @@ fn grow(features: [Feature], groups: [Group], seen: Row, budget: Int) -> Branch 
     }
 
     invariant every lead in leads {
-      respects_parents(lead.next, seen.recording(feature.id, lead.answers))
+      respects_parents(lead.next, features, seen.recording(feature.id, lead.answers))
     }
 
     remaining = followers(groups, feature.id, answers)
@@ -173,7 +175,7 @@ spec fn always_reaches(branch: Branch, group: Group) -> Bool {
 
 // A dependent feature is asked about only below a lead whose every answer says that its parent is
 // present. `seen` has the answers of the leads that were taken to get here.
-spec fn respects_parents(branch: Branch, seen: Row) -> Bool {
+spec fn respects_parents(branch: Branch, features: [Feature], seen: Row) -> Bool {
   :question(feature, leads) = branch else return true
   has_parent = if feature.need is some(need) {
     given = seen.answers(need.parent)
@@ -182,11 +184,12 @@ spec fn respects_parents(branch: Branch, seen: Row) -> Bool {
     true
   }
 
-  has_parent and every lead in leads {
-    respects_parents(lead.next, seen.recording(feature.id, lead.answers))
+  features.has(feature) and has_parent and every lead in leads {
+    respects_parents(lead.next, features, seen.recording(feature.id, lead.answers))
   }
 }
 
+// A question keeps a group if its leads cover the group's answers, and each open one keeps it.
 proof fn question_keeps(feature: Feature, leads: List<Lead>, group: Group) {
   require leads.size > 0 and every lead in leads { lead.answers.size > 0 }
   require every answer in group.row.answers(feature.id) {

@@ -32,6 +32,7 @@ pub fn can_tell_apart(a: Row, b: Row, features: [Feature]) -> Bool {
 // Whether the feature tells the groups apart, by itself or with its dependents, which are among
 // `later`. Each answer that the groups share has to open a dependent in which they differ.
 fn separates(feature: Feature, later: [Feature], a: Row, b: Row) -> Bool {
+  decreases (later.size, 1)
   claim if a.clashes_with(b, feature.id) { result }
   claim if result {
     a.clashes_with(b, feature.id) or any other in later { a.clashes_with(b, other.id) }
@@ -53,6 +54,7 @@ fn separates(feature: Feature, later: [Feature], a: Row, b: Row) -> Bool {
 }
 
 fn separates_below(parent: FeatureId, answer: Answer, later: [Feature], a: Row, b: Row) -> Bool {
+  decreases (later.size, 0)
   claim if result {
     any other in later { a.clashes_with(b, other.id) }
   }
@@ -67,6 +69,7 @@ fn separates_below(parent: FeatureId, answer: Answer, later: [Feature], a: Row, 
 }
 
 pub fn find(matrix: Matrix) -> List<Pair> {
+  claim terminates
   claim every second in 0..matrix.groups.size {
     every first in 0..second {
       result.has(Pair { first, second })

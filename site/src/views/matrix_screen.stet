@@ -61,10 +61,10 @@ pub view MatrixScreen() {
       />
       some(:new_feature) => <FeatureDialog on.close={@open = none}/>
       some(:feature(id)) => if workbench.matrix.feature(id) is some(feature) {
-        <FeatureDialog key={id} feature={feature} on.close={@open = none}/>
+        <FeatureDialog key={id} feature={copy feature} on.close={@open = none}/>
       }
       some(:group(id)) => if workbench.matrix.group(id) is some(group) {
-        <GroupDialog key={id} group={group} on.close={@open = none}/>
+        <GroupDialog key={id} group={copy group} on.close={@open = none}/>
       }
     }
   </div>
