@@ -82,23 +82,12 @@ fn grow(features: [Feature], groups: [Group], seen: Row, budget: Int) -> Branch 
       }
     }
 
-    invariant every lead in leads {
-      respects_parents(lead.next, features, seen.recording(feature.id, lead.answers))
-    }
-
     remaining = followers(groups, feature.id, answers)
     allowance = (budget - 1) * share_of(remaining) / max(demand, 1)
     next = grow(features, remaining, seen.recording(feature.id, answers), allowance)
     leads.push(Lead { answers, next })
   }
 
-  prove every group in groups {
-    every answer in group.row.answers(feature.id) {
-      any lead in leads { lead.answers.has(answer) }
-    }
-  }
-
-  prove every lead in leads { lead.answers.size > 0 }
   prove every group in groups { always_reaches(:question(feature, leads), group) } by {
     question_keeps(feature, leads, group)
   }

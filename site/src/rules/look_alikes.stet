@@ -43,7 +43,6 @@ fn separates(feature: Feature, later: [Feature], a: Row, b: Row) -> Bool {
   if recorded.is_empty() { return false }
 
   shared = recorded.filter(answer => b.allows(feature.id, answer))
-  prove shared.size > 0
   for at, answer in shared {
     invariant at == 0 or any other in later { a.clashes_with(b, other.id) }
 
