@@ -21,6 +21,15 @@ var tail = Cell { line: 0, column: 0 }
 
 pub var typing: Typing? = none
 
+// Another tab can delete the cell that's being typed in, and its field then goes without a blur.
+task drop_orphaned_typing {
+  run while @typing is some(typed)
+    and (workbench.matrix.group(typed.group) is none
+      or workbench.matrix.feature(typed.feature) is none)
+
+  @typing = none
+}
+
 live last: Cell? = if workbench.groups.is_empty() or workbench.features.is_empty() {
   none
 } else {

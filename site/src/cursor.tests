@@ -129,3 +129,13 @@ test "two tabs keep each other's changes, and Undo can't erase the other's" {
       == ["short", "long", "spiny", "short", "long", "short", "spiny"]
   }
 }
+
+test "typing is dropped if another tab deletes its group" {
+  first = open_with()
+  second = open_tab("/")
+  click_cell(first, 3, 2)
+  type_keys(first, "sp")
+  second.click("Edit Flies")
+  second.click("Delete")
+  expect first.texts(css("#cell-name, .choice[aria-pressed=true]")) == ["Midges · Tail", "short"]
+}

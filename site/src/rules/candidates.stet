@@ -8,7 +8,10 @@ import ./traits { FeatureId, Row }
 pub fn mismatches(specimen: Row, group: Row, features: [Feature]) -> List<Feature> {
   claim every feature in result { are_recorded_differently(specimen, group, feature.id) }
 
-  features.filter(feature => rules_out(feature, specimen, group, features))
+  // If the group lacks a parent, then that's the reason, and not whatever is recorded under it.
+  features.filter(feature => {
+    rules_out(feature, specimen, group, features) and feature.absent_parent(group, features) is none
+  })
 }
 
 fn rules_out(feature: Feature, specimen: Row, group: Row, features: [Feature]) -> Bool {

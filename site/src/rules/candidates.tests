@@ -1,4 +1,4 @@
-import ./helpers { matrix_of, row_of }
+import ./helpers { matrix_of, random_matrix, random_row, row_of }
 
 fn insects() -> Matrix {
   matrix_of([
@@ -35,4 +35,20 @@ test "the evidence for and against a group is listed by feature" {
   expect mismatches(specimen, flies, matrix.features).map(feature => feature.name) == ["Wings"]
   expect found.matching.map(feature => feature.name) == ["Veins"]
   expect found.unrecorded.map(feature => feature.name) == ["Tail"]
+}
+
+test "a trait that's recorded under an absent parent isn't given as a reason" {
+  matrix = insects()
+  specimen = row_of(matrix, [("Wings", "two"), ("Veins", "few")])
+  wingless = row_of(matrix, [("Wings", "none"), ("Veins", "many")])
+  expect mismatches(specimen, wingless, matrix.features).map(feature => feature.name) == ["Wings"]
+}
+
+test "a group is ruled out just if there's a reason to give" (seed: u64) {
+  matrix = random_matrix(seed)
+  specimen = random_row(matrix.features, seed)
+  for group in matrix.groups {
+    expect could_be(specimen, group.row, matrix.features)
+      == mismatches(specimen, group.row, matrix.features).is_empty()
+  }
 }

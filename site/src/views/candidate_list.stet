@@ -9,7 +9,7 @@ pub view CandidateList() {
   // The groups that the record bears out best come first, and so do those that were nearest misses.
   live ranked = workbench.remaining.sorted_by(group => -support_for(group).matching.size)
   live ruled_out = workbench.groups
-    .filter(group => not mismatches_of(group).is_empty())
+    .filter(group => not candidates.could_be(workbench.specimen, group.row, workbench.features))
     .sorted_by(group => mismatches_of(group).size)
 
   <section class="panel" aria-labelledby="candidates-heading">
