@@ -63,7 +63,8 @@ that cells hold only their features' values.
   parent is kept, but struck out and ignored. The key asks about the parent first even if every
   group has it.
 - A question's worth is how many groups it's expected to rule out, times 4 if it's easy to see, 2 if
-  it's tricky and 1 if it's hard. A parent also gets half the worth of its best dependent.
+  it's tricky and 1 if it's hard. A parent can also be asked about for the sake of a dependent,
+  which counts for half.
 - The key has room for 1,000 questions, which are shared among its branches. A branch that uses up
   its share ends early with all its groups, and says so.
 - A value can't contain `,` `;` `/` or `|`. Removing one takes it out of every cell.

@@ -44,3 +44,11 @@ test "a feature that only one of two groups has recorded is a long shot" {
   expect long_shots(matrix.features, matrix.groups, Row {}, []).map(feature => feature.name)
     == ["Half"]
 }
+
+test "an easy dependent is no easier to reach than its hard parent" {
+  matrix = matrix_of([
+    "Group,Eyes,Color", "#ease,hard,easy", "#parent,,Eyes", "#present,,yes", "A,yes,red",
+    "B,yes,black",
+  ])
+  expect ranking(matrix) == "Eyes 60"
+}

@@ -49,6 +49,7 @@ test "veins are asked about only under wings, even if every group has wings" {
 
 test "a key that runs out of room says where it stopped" {
   expect key_of(["Group,F,G", "A,x,x", "B,x,y", "C,y,y"], budget: 1) == "F(x: A B… | y: C)"
+  expect totals(build(matrix_of(["Group,F,G", "A,x,x", "B,x,y", "C,y,y"]), 1)).is_cut_short
 }
 
 test "a key never has more questions than its budget" (seed: u64) {

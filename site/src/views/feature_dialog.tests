@@ -71,3 +71,17 @@ test "rating a feature as hard to see changes what the key asks first" {
   tab.click("Key")
   expect tab.texts(css(".diagram > .question")) == ["Tail"]
 }
+
+test "values can be put in another order, and the ease set, in the dialog" {
+  tab = open_with()
+  tab.click("Edit Tail")
+  tab.press_in(css(".values li:first-child button:not(.ghost)"), "space")
+  tab.press("down")
+  tab.press("space")
+  tab.click("Hard")
+  tab.click("Save")
+  click_cell(tab, 0, 2)
+  expect tab.texts(css(".choice")) == ["long", "short", "spiny", "n/a", "unknown"]
+  expect row_text(tab, 0) == "two, none | few | short"
+  expect tab.count(css("thead th:last-child .rating .lit")) == 1
+}

@@ -75,6 +75,11 @@ test "a word that isn't a value rules nothing out" {
 test "a specimen can be added to the matrix as a group" {
   tab = open_identify()
   expect tab.is_disabled("Add as a new group")
+
+  // These veins are left behind when the wings are changed.
+  enter(tab, "Wings", "two")
+  enter(tab, "Veins", "few")
+  tab.click("Wings can't be seen")
   enter(tab, "Wings", "none")
   enter(tab, "Tail", "long")
   tab.click("Add as a new group")

@@ -77,3 +77,18 @@ test "the numbered key has the same routes, and can be followed and downloaded" 
 
     """
 }
+
+test "a key that would be too long is cut short, and says so" {
+  set_time_limit(60s)
+
+  // Each feature separates one pair and is unknown for the rest, so each doubles the key.
+  var lines: List<Text> = ["Group," + List.filled_by(11, n => "F{n}").join(",")]
+  for n in 0..11 {
+    for side in ["x", "y"] { lines.push("{side}{n}{",".repeat(n + 1)}{side}") }
+  }
+
+  tab = open_with(lines)
+  tab.click("Key")
+  expect tab.has_text(css(".alert"), "some branches were cut short")
+  expect tab.has_text(css(".ending"), "(cut short)")
+}

@@ -20,6 +20,7 @@ test "following the advice identifies a specimen" {
   expect advice_of(tab) == "Look next at: Tail"
   answer_with(tab, "short")
   expect advice_of(tab) == "Look next at: Veins"
+  expect tab.texts(css(".subject > span")) == ["Hard to see"]
   answer_with(tab, "n/a")
   expect advice_of(tab) == "Only one group fits: Beetles"
 }
