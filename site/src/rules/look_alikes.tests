@@ -86,9 +86,67 @@ test "a gap is a blank that could settle the matter" {
   expect overlaps(a.row, b.row, matrix.features).map(feature => feature.name) == ["Legs"]
 }
 
+fn calls_of(matrix: Matrix) -> List<Text> {
+  close_calls(matrix).map(call => "{names(call.pair, matrix)} {call.feature.name}")
+}
+
+const winged: List<Text> = [
+  "Group,Wings,Veins,Tail",
+  "#values,present/absent,few/many,short/long",
+  "#parent,,Wings",
+  "#present,,present",
+]
+
+fn calls_among(groups: [Text]) -> List<Text> { calls_of(matrix_of(winged + groups)) }
+
 test "a close call hangs on one feature" {
-  matrix = matrix_of(["Group,F,G", "A,x,x", "B,x,y", "C,y,y", "D,y,y"])
-  expect close_calls(matrix).map(call => "{names(call.pair, matrix)} {call.feature.name}")
+  expect calls_of(matrix_of(["Group,F,G", "A,x,x", "B,x,y", "C,y,y", "D,y,y"]))
     == ["A=B G", "B=C F", "B=D F"]
   expect close_calls(matrix_of(wings + ["A,yes/no,few", "B,yes/no,many"])).is_empty()
+}
+
+test "the sample has eight close calls" {
+  expect calls_of(sample.amber_insects) == [
+    "Cockroaches=Mantises Legs",
+    "Alienopterids=Mantises Legs",
+    "Alienopterids=Earwigs Tail",
+    "Click beetles=Lacewings Wings",
+    "Click beetles=Biting midges Wings",
+    "Lacewings=Biting midges Wings",
+    "Caddisflies=Biting midges Wings",
+    "Caddisflies=Lake midges Wings",
+  ]
+}
+
+test "what's recorded under an absent parent doesn't keep a pair off the list" {
+  veins = each("?", "-", "many")
+  expect calls_among(["Flies,present,few,short", "Fleas,absent,{veins},short"])
+    == ["Flies=Fleas Wings"]
+}
+
+test "nor does a difference there count as a second feature" {
+  expect calls_among(["Fleas,absent,few,short", "Lice,absent,many,long"]) == ["Fleas=Lice Tail"]
+}
+
+test "veins are no help with groups that both have wingless forms" {
+  expect calls_among(["Ants,present/absent,few,short", "Termites,present/absent,many,long"])
+    == ["Ants=Termites Tail"]
+}
+
+test "a dependent is named rather than its parent" {
+  expect calls_among(["Flies,present,few,short", "Moths,present,many,short"])
+    == ["Flies=Moths Veins"]
+  expect calls_among(["Flies,present,few,short", "Moths,present,many,long"]).is_empty()
+}
+
+test "if several dependents would do, the first is named" {
+  matrix = matrix_of([
+    "Group,Wings,Veins,Color",
+    "#values,two/one/absent,few/many,clear/dark",
+    "#parent,,Wings,Wings",
+    "#present,,two,one",
+    "A,two/one,few,clear",
+    "B,two/one,many,dark",
+  ])
+  expect calls_of(matrix) == ["A=B Veins"]
 }

@@ -1,4 +1,4 @@
-import test_tabs { css }
+import test_tabs { BrowserTab, css }
 
 import ../helpers { click_cell, open_with, type_keys }
 
@@ -25,12 +25,40 @@ test "a pair that overlaps says where" {
   expect tab.texts(css(".overlap")) == ["Wings: both can be none.", "Tail: both can be short."]
 }
 
+fn close_calls_in(tab: BrowserTab) -> List<Text> {
+  features = tab.texts(css(".close-call small"))
+  pairs = tab.texts(css(".close-call > span"))
+  List.filled_by(pairs.size, at => "{pairs[at]} ({features[at]})")
+}
+
 test "pairs that hang on one feature are listed with it" {
-  tab = open_with()
-  expect tab.texts(css(".close-call > span")) == [
-    "Ants and Beetles", "Ants and Flies", "Ants and Midges", "Ants and Fleas", "Flies and Fleas",
+  expect close_calls_in(open_with()) == [
+    "Ants and Beetles (Veins)",
+    "Ants and Flies (Wings)",
+    "Mayflies and Flies (Wings)",
+    "Beetles and Flies (Wings)",
+    "Ants and Midges (Wings)",
+    "Beetles and Midges (Wings)",
+    "Ants and Fleas (Tail)",
+    "Flies and Fleas (Wings)",
   ]
-  expect tab.texts(css(".close-call small")) == ["Veins", "Wings", "Wings", "Tail", "Wings"]
+}
+
+test "a pair stays listed when a trait that doesn't apply is typed" {
+  tab = open_with([
+    "Group,Wings,Veins",
+    "#parent,,Wings",
+    "#present,,present",
+    "Flies,present,few",
+    "Fleas,absent,?",
+  ])
+  expect close_calls_in(tab) == ["Flies and Fleas (Wings)"]
+
+  click_cell(tab, 1, 1)
+  type_keys(tab, "-")
+  tab.press("enter")
+  expect not tab.is_disabled("Undo")
+  expect close_calls_in(tab) == ["Flies and Fleas (Wings)"]
 }
 
 test "a long list of pairs comes in batches" {
