@@ -55,3 +55,31 @@ pub fn random_row(features: [Feature], seed: u64) -> Row {
 
   row
 }
+
+// A small matrix of groups that are much alike, in which most features have a parent. Dependents of
+// one parent often need different values of it, and no feature's id is its column.
+pub fn random_relatives(seed: u64) -> Matrix {
+  var rng = random.new(seed), features = List<Feature>()
+  for column in 0..2 + rng.below(6) {
+    var feature = Feature { id: 20 - column, name: "F{column}", values: ["x", "y"] }
+    if column > 0 and rng.below(5) > 0 {
+      needs: List<List<Text>> = [["x"], ["y"], ["x", "y"]]
+      feature.need = Need { parent: features[rng.below(column)].id, values: needs[rng.below(3)] }
+    }
+
+    features.push(feature)
+  }
+
+  var groups = List<Group>()
+  for id in 0..5 {
+    var row = random_row(features, u64(rng.below(1 << 30)))
+    for feature in features {
+      is_parent = features.any(other => other.need?.parent == feature.id)
+      if is_parent and rng.below(2) == 0 { row.record(feature.id, [:value("x"), :value("y")]) }
+    }
+
+    groups.push(Group { id, name: "G{id}", row })
+  }
+
+  Matrix { features, groups }
+}

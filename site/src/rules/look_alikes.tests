@@ -1,5 +1,6 @@
 import ./branching { Branch }
-import ./helpers { matrix_of, random_matrix }
+import ./helpers { matrix_of, random_matrix, random_relatives }
+import ./matrix { family_of }
 import ./sample
 
 fn names(pair: Pair, matrix: Matrix) -> Text {
@@ -149,4 +150,34 @@ test "if several dependents would do, the first is named" {
     "B,two/one,many,dark",
   ])
   expect calls_of(matrix) == ["A=B Veins"]
+}
+
+// Whether one insect could fit both groups, going by these features alone.
+fn look_alike(a: Group, b: Group, features: [Feature]) -> Bool {
+  every_insect(features).any(insect => fits(insect, a) and fits(insect, b))
+}
+
+// Hides each feature in turn, with its dependents.
+fn calls_by_trial(matrix: Matrix) -> List<Text> {
+  features = matrix.features
+  every_pair(matrix.groups.size).filter_map(pair => {
+    (a, b) = (matrix.groups[pair.first], matrix.groups[pair.second])
+    if look_alike(a, b, features) { return none }
+
+    needed = features.filter(feature => {
+      hidden = family_of(feature, features)
+      look_alike(a, b, features.filter(other => not hidden.has(other)))
+    })
+
+    named = try needed.first_where(
+      feature => not family_of(feature, features)[1..].any(below => needed.has(below))
+    )
+    "{names(pair, matrix)} {named.name}"
+  })
+}
+
+test "the close calls are those that hiding each feature in turn finds" (seed: u64) {
+  for matrix in [random_matrix(seed), random_relatives(seed)] {
+    expect calls_of(matrix) == calls_by_trial(matrix)
+  }
 }
