@@ -13,7 +13,8 @@ that it opens with is simplified for teaching, and isn't for naming real fossils
 unknown and `-` for not applicable, or use the buttons under the grid. A new word becomes a new
 value. The arrows, Shift, copy, paste, Delete and Undo work as in a spreadsheet. Click a feature's
 dots to rate how easily it's seen, and its name to edit its values or give it a parent. Beside the
-grid are the pairs that can't be told apart, each with the blanks that could separate it.
+grid are the pairs that can't be told apart, each with the blanks that could separate it. Under
+those, "One feature apart" lists the pairs that would look alike if the amber hid one feature.
 
 **Key.** See the key as a tree, and light the routes that a group takes. Or print or download it as
 numbered couplets.
@@ -41,6 +42,9 @@ These are proved for every matrix, of the functions in [site/src/rules](site/src
 4. **Unknowns never tell two groups apart.** A pair is left off the list of look-alikes only if some
    feature is recorded for both with no shared answer. If that feature has no parent, the pair is
    always left off. (`look_alikes.stet`)
+5. **A pair is "one feature apart" just when it can be told apart, but couldn't be if some one
+   feature were hidden.** Hiding a feature also hides all that depend on it, directly or not. Hiding
+   the feature that the list names does make the pair look alike. (`look_alikes.stet`)
 
 These are only tested.
 
@@ -49,6 +53,9 @@ These are only tested.
 - Easy, informative questions come first.
 - With dependent features, a pair is listed just if one insect could fit both groups. A test
   compares that with a search through every possible insect.
+- "One feature apart" has each pair once, in the same order as the look-alikes. If several features
+  would do, it passes over any that has another of them below it, and names the first of the rest in
+  the grid's order. A test compares the list with hiding each feature in turn.
 - Reading cells and CSV files, editing, saving, Undo, numbering the key, and all that's drawn,
   including which of the specimen's fields are open.
 
@@ -78,8 +85,8 @@ that cells hold only their features' values.
     stet test --thorough --scripts
     stet release                        # writes the site to site/dist
 
-In site/src, rules/ has the plain functions and their claims, and views/ has the screens.
-workbench.stet, cursor.stet and documents.stet have the state.
+In site/src, rules/ has the plain functions and their claims, rules/proofs/ has the longer lemmas,
+and views/ has the screens. workbench.stet, cursor.stet and documents.stet have the state.
 
 The page uses Stet's look, tabs, dialogs, menus, toasts, tooltips, shortcuts, MultiSelect, sortable,
 undo, file button and icons. It leaves these parts.

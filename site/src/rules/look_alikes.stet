@@ -3,11 +3,16 @@ import ./features { Feature }
 import ./matrix { Group, Matrix }
 import ./traits { Answer, FeatureId, Row }
 
+part proofs/look_alikes
+
 // Two groups, by their places in the matrix.
 pub data Pair { first: Size, second: Size }
 
-// A pair that only one feature tells apart, and so can't be if that's hidden.
+// A pair that can be told apart, but not if the feature is hidden, and its dependents with it.
 pub data CloseCall { pair: Pair, feature: Feature }
+
+// The column of a dependent whose family tells two groups apart, and that family's weak spot.
+data Clue { column: Size, weak_spot: Size }
 
 // An unknown trait of one group that might tell it from the other, if it were filled in.
 pub data Gap { group: Group, feature: Feature }
@@ -41,12 +46,10 @@ fn separates(feature: Feature, later: [Feature], a: Row, b: Row) -> Bool {
   }
 
   if a.clashes_with(b, feature.id) { return true }
-  recorded = if a.knows(feature.id) { a.answers(feature.id) } else { b.answers(feature.id) }
-  if recorded.is_empty() { return false }
+  shared = shared_answers(a, b, feature.id)
+  if shared.is_empty() { return false }
 
-  shared = recorded.filter(answer => b.allows(feature.id, answer))
   for at, answer in shared {
-    invariant at == 0 or any other in later { a.clashes_with(b, other.id) }
     invariant every done in 0..at { tells_below(feature.id, shared[done], later, a, b, none) }
 
     if not separates_below(feature.id, answer, later, a, b) { return false }
@@ -69,6 +72,19 @@ fn separates_below(parent: FeatureId, answer: Answer, later: [Feature], a: Row, 
   }
 
   false
+}
+
+// The answers that both groups could give, or nothing if neither has the feature recorded.
+fn shared_answers(a: Row, b: Row, feature: FeatureId) -> List<Answer> {
+  claim every answer: Answer {
+    result.has(answer)
+      == ((a.knows(feature) or b.knows(feature))
+        and a.allows(feature, answer)
+        and b.allows(feature, answer))
+  }
+
+  recorded = if a.knows(feature) { a.answers(feature) } else { b.answers(feature) }
+  recorded.filter(answer => b.allows(feature, answer))
 }
 
 pub fn find(matrix: Matrix) -> List<Pair> {
@@ -99,14 +115,137 @@ pub fn close_calls(matrix: Matrix) -> List<CloseCall> {
     }
   }
 
-  every_pair(matrix.groups.size).filter_map(pair => {
+  dependents = dependents_of(matrix.features)
+  pairs = every_pair(matrix.groups.size)
+  var calls = List<CloseCall>()
+  for at, pair in pairs {
+    invariant every done in 0..at {
+      if any feature in matrix.features { hangs_on(pairs[done], feature, matrix) } {
+        any call in calls { call.pair == pairs[done] }
+      }
+    }
+
     (a, b) = (matrix.groups[pair.first].row, matrix.groups[pair.second].row)
-    [feature] = matrix.features.filter(feature => a.clashes_with(b, feature.id)) else return none
-    if can_tell_apart(a, b, matrix.features) { CloseCall { pair, feature } } else { none }
+    column = weak_spot(a, b, matrix.features, dependents) else continue
+    calls.push(CloseCall { pair, feature: matrix.features[column] })
+  }
+
+  calls
+}
+
+// For each column, the columns that depend directly on it. With these, a pair takes at most one
+// look at each feature.
+fn dependents_of(features: [Feature]) -> List<List<Size>> {
+  claim lists_dependents(result, features)
+
+  List.filled_by(features.size, parent => {
+    var columns = List<Size>()
+    for column in parent + 1..features.size {
+      if features[column].need?.parent == features[parent].id { columns.push(column) }
+    }
+
+    columns
   })
 }
 
+// The column to name if the groups are a close call. A family is a feature and all that depend on
+// it, and if two separate families tell the groups apart, hiding one feature can't spoil both.
+fn weak_spot(a: Row, b: Row, features: [Feature], dependents: [List<Size>]) -> Size? {
+  proved require lists_dependents(dependents, features) and have_distinct_ids(features)
+  claim if result is some(spot) {
+    spot < features.size
+      and are_told_apart(a, b, features, none)
+      and not are_told_apart(a, b, features, features[spot].id)
+  }
+
+  claim if result is none and are_told_apart(a, b, features, none) {
+    every feature in features { are_told_apart(a, b, features, feature.id) }
+  }
+
+  var found: Size? = none
+  for column, feature in features {
+    invariant (found is none) == every at in 0..column { not root_tells(at, features, a, b, none) }
+    invariant if found is some(spot) {
+      spot < features.size
+        and every at in 0..column { not root_tells(at, features, a, b, features[spot].id) }
+    }
+
+    if feature.need is not none { continue }
+    spot = weak_spot_of_family(column, a, b, features, dependents) else continue
+    if found is not none {
+      proof two_families_survive_hiding(column, features, a, b)
+      return none
+    }
+
+    found = spot
+  }
+
+  found
+}
+
+// Returns none unless the family of the feature in `head` tells the groups apart. Hiding the head
+// would stop that, and so might hiding a feature further down. Of those that would, this is the
+// first that has no other below it.
+fn weak_spot_of_family(
+  head: Size,
+  a: Row,
+  b: Row,
+  features: [Feature],
+  dependents: [List<Size>],
+) -> Size? {
+  proved require head < features.size and lists_dependents(dependents, features)
+  decreases features.size - head
+  claim (result is not none) == family_tells(head, features, a, b, none)
+  claim if result is some(spot) { family_hangs_on(head, spot, features, a, b) }
+
+  id = features[head].id
+  if a.clashes_with(b, id) { return head }
+
+  var clues = List<Clue>()
+  for column in dependents[head] {
+    invariant every clue in clues {
+      head < clue.column and family_hangs_on(clue.column, clue.weak_spot, features, a, b)
+    }
+
+    spot = weak_spot_of_family(column, a, b, features, dependents) else continue
+    clues.push(Clue { column, weak_spot: spot })
+  }
+
+  prove every column in head + 1..features.size {
+    if features[column].need?.parent == id and family_tells(column, features, a, b, none) {
+      any clue in clues { clue.column == column }
+    }
+  }
+
+  proof unfold_family(head, features, a, b, none)
+
+  if clues.is_empty() { return none }
+  shared = shared_answers(a, b, id)
+  if shared.is_empty() { return none }
+
+  // Each shared answer has to open a clue. If it opens just one, that clue can't be spared.
+  var spots = List<Size>()
+  for at, answer in shared {
+    invariant every done in 0..at { opens_a_clue(head, shared[done], features, a, b, none) }
+    invariant every spot in spots {
+      spot < features.size and not family_tells(head, features, a, b, features[spot].id)
+    }
+
+    match clues.filter(clue => features[clue.column].is_opened_by(id, answer)) {
+      [] => return none
+      [only] => {
+        proof unfold_family(head, features, a, b, features[only.weak_spot].id)
+        spots.push(only.weak_spot)
+      }
+      else => {}
+    }
+  }
+
+  spots.min() else head
+}
+
 fn every_pair(count: Size) -> List<Pair> {
+  claim every pair in result { pair.first < pair.second < count }
   claim every second in 0..count {
     every first in 0..second { result.has(Pair { first, second }) }
   }
