@@ -87,6 +87,28 @@ test "a gap is a blank that could settle the matter" {
   expect overlaps(a.row, b.row, matrix.features).map(feature => feature.name) == ["Legs"]
 }
 
+fn overlaps_of(first: Str, second: Str) -> List<Text> {
+  matrix = matrix_of([
+    "Group,Wings,Veins,Tips",
+    "#values,yes/no,net/few,forked/plain",
+    "#parent,,Wings,Veins",
+    "#present,,yes,net",
+    "A,{first}",
+    "B,{second}",
+  ])
+  overlaps(matrix.groups[0].row, matrix.groups[1].row, matrix.features).map(feature => feature.name)
+}
+
+// An overlap is left out if either group lacks a feature above it, and not if it only might.
+test overlaps_of {
+  "yes/no,net,forked/plain", "yes/no,net,forked" => ["Tips"]
+  "?,?,forked/plain", "yes,net,forked"           => ["Tips"]
+  "no,net,forked/plain", "yes/no,net,forked"     => ["Wings"]
+  "yes/no,net,forked/plain", "no,net,forked"     => ["Wings"]
+  "yes,net/few,forked/plain", "yes,few,forked"   => ["Veins"]
+  "-,net/few,forked", "?,net,forked"             => []
+}
+
 fn calls_of(matrix: Matrix) -> List<Text> {
   close_calls(matrix).map(call => "{names(call.pair, matrix)} {call.feature.name}")
 }

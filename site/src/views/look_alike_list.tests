@@ -25,6 +25,19 @@ test "a pair that overlaps says where" {
   expect tab.texts(css(".overlap")) == ["Wings: both can be none.", "Tail: both can be short."]
 }
 
+test "a card says nothing of what's recorded under an absent parent" {
+  tab = open_with([
+    "Group,Wings,Veins,Tail",
+    "#values,present/absent,few/many,short/long",
+    "#parent,,Wings",
+    "#present,,present",
+    "Fleas,absent,few/many,short",
+    "Lice,absent,few,short",
+  ])
+  expect tab.texts(css(".pair h3")) == ["Fleas ≈ Lice"]
+  expect tab.texts(css(".overlap")).is_empty()
+}
+
 fn close_calls_in(tab: BrowserTab) -> List<Text> {
   features = tab.texts(css(".close-call small"))
   pairs = tab.texts(css(".close-call > span"))
