@@ -275,6 +275,10 @@ fn gaps_of(group: Group, other: Group, features: [Feature]) -> List<Gap> {
 
 // The features that are recorded differently for the two groups, but not differently enough.
 pub fn overlaps(a: Row, b: Row, features: [Feature]) -> List<Feature> {
+  claim every feature in result {
+    feature.absent_parent(a, features) is none and feature.absent_parent(b, features) is none
+  }
+
   features.filter(feature => {
     (ours, theirs) = (a.answers(feature.id), b.answers(feature.id))
     ours.any(answer => theirs.has(answer)) and Set.of(ours) != Set.of(theirs)

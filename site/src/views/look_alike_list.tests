@@ -1,6 +1,10 @@
 import test_tabs { BrowserTab, css }
 
 import ../helpers { click_cell, open_with, type_keys }
+import ../rules/coverage
+import ../rules/helpers as rule_helpers { random_relatives, random_row }
+import ../rules/matrix { Matrix }
+import ../rules/spreadsheet
 
 with test_tabs
 
@@ -72,6 +76,30 @@ test "a pair stays listed when a trait that doesn't apply is typed" {
   tab.press("enter")
   expect not tab.is_disabled("Undo")
   expect close_calls_in(tab) == ["Flies and Fleas (Wings)"]
+}
+
+fn panel_of(matrix: Matrix) -> List<Text> {
+  tab = open_with(spreadsheet.write(matrix).lines().map(line => Text(line)))
+  expect tab.count(css("#grid tbody tr")) == matrix.groups.size
+  text = tab.texts(css("aside"))
+  tab.close()
+  text
+}
+
+test "what's recorded under an absent parent changes nothing in the panel" {
+  seed = u64(each(0..24))
+  matrix = random_relatives(seed)
+  var groups = matrix.groups
+  for at, edit group in groups {
+    other = random_row(matrix.features, seed * 10 + u64(at))
+    for feature in matrix.features {
+      if coverage.standing(feature, group.row, matrix.features) is :moot(_) | :ignored(_) {
+        group.row.record(feature.id, other.answers(feature.id))
+      }
+    }
+  }
+
+  expect panel_of(Matrix { ..matrix, groups }) == panel_of(matrix)
 }
 
 test "a long list of pairs comes in batches" {
