@@ -45,6 +45,8 @@ These are proved for every matrix, of the functions in [site/src/rules](site/src
 5. **A pair is "one feature apart" just when it can be told apart, but couldn't be if some one
    feature were hidden.** Hiding a feature also hides all that depend on it, directly or not. Hiding
    the feature that the list names does make the pair look alike. (`look_alikes.stet`)
+6. **A look-alike's card has no "both can be" line for a feature whose parent, or a feature above
+   that, is absent in either group.** (`look_alikes.stet`)
 
 These are only tested.
 

@@ -273,7 +273,8 @@ fn gaps_of(group: Group, other: Group, features: [Feature]) -> List<Gap> {
     .map(feature => Gap { group, feature })
 }
 
-// The features that are recorded differently for the two groups, but not differently enough.
+// The features that are recorded differently for the two groups, but not differently enough. One
+// that's under an absent parent in either group doesn't count.
 pub fn overlaps(a: Row, b: Row, features: [Feature]) -> List<Feature> {
   claim every feature in result {
     feature.absent_parent(a, features) is none and feature.absent_parent(b, features) is none
@@ -281,7 +282,10 @@ pub fn overlaps(a: Row, b: Row, features: [Feature]) -> List<Feature> {
 
   features.filter(feature => {
     (ours, theirs) = (a.answers(feature.id), b.answers(feature.id))
-    ours.any(answer => theirs.has(answer)) and Set.of(ours) != Set.of(theirs)
+    ours.any(answer => theirs.has(answer))
+      and Set.of(ours) != Set.of(theirs)
+      and feature.absent_parent(a, features) is none
+      and feature.absent_parent(b, features) is none
   })
 }
 
