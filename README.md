@@ -45,8 +45,9 @@ These are proved for every matrix, of the functions in [site/src/rules](site/src
 5. **A pair is "one feature apart" just when it can be told apart, but couldn't be if some one
    feature were hidden.** Hiding a feature also hides all that depend on it, directly or not. Hiding
    the feature that the list names does make the pair look alike. (`look_alikes.stet`)
-6. **A look-alike's card has no "both can be" line for a feature whose parent, or a feature above
-   that, is absent in either group.** (`look_alikes.stet`)
+6. **What's recorded under a parent that a group lacks never puts a pair on either list, or takes it
+   off.** And a look-alike's card has no "both can be" line for a feature whose parent, or a feature
+   above that, is absent in either group. (`look_alikes.stet`)
 
 These are only tested.
 
@@ -58,6 +59,7 @@ These are only tested.
 - "One feature apart" has each pair once, in the same order as the look-alikes. If several features
   would do, it passes over any that has another of them below it, and names the first of the rest in
   the grid's order. A test compares the list with hiding each feature in turn.
+- What's recorded under an absent parent changes nothing else in the panel beside the grid either.
 - Reading cells and CSV files, editing, saving, Undo, numbering the key, and all that's drawn,
   including which of the specimen's fields are open.
 
@@ -69,7 +71,8 @@ that cells hold only their features' values.
 - Several values mean "any one of these". "Not applicable" is an answer like any other, so unlike
   "unknown" it can rule a group out.
 - A dependent feature names the values of its parent that count as present. A trait under an absent
-  parent is kept, but struck out and ignored. The key asks about the parent first even if every
+  parent is kept, but struck out and ignored. A new word that's typed there still becomes one of the
+  feature's values, which any group could have. The key asks about the parent first even if every
   group has it.
 - A question's worth is how many groups it's expected to rule out, times 4 if it's easy to see, 2 if
   it's tricky and 1 if it's hard. A parent can also be asked about for the sake of a dependent,

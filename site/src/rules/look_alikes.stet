@@ -334,3 +334,37 @@ spec fn tells_below(
     later[at].is_opened_by(parent, answer) and tells(later[at], later[at + 1..], a, b, hidden)
   }
 }
+
+// `other` is `row` with any changes to what's recorded under the parents that it lacks.
+spec fn differ_in_ignored_traits(row: Row, other: Row, features: [Feature]) -> Bool {
+  every feature in features {
+    feature.absent_parent(row, features) is not none
+      or other.answers(feature.id) == row.answers(feature.id)
+  }
+}
+
+// What's recorded under an absent parent never puts a pair on either list, or takes it off.
+pub proof fn ignored_traits_move_no_pair(
+  matrix: Matrix,
+  a: Row,
+  b: Row,
+  other_a: Row,
+  other_b: Row,
+  hidden: FeatureId?,
+) {
+  spec features = matrix.features
+
+  require differ_in_ignored_traits(a, other_a, features)
+  require differ_in_ignored_traits(b, other_b, features)
+
+  claim are_told_apart(a, b, features, hidden) == are_told_apart(other_a, other_b, features, hidden)
+
+  prove every head in 0..features.size {
+    if features[head].need is none {
+      family_tells(head, features, a, b, hidden)
+        == family_tells(head, features, other_a, other_b, hidden)
+    }
+  } by {
+    family_skips_ignored_traits(head, features, a, b, other_a, other_b, hidden)
+  }
+}

@@ -1,4 +1,4 @@
-// The lemmas behind the claims about close calls. They name features by their columns.
+// The lemmas behind the claims about pairs. They name features by their columns.
 part of look_alikes
 
 spec fn have_distinct_ids(features: [Feature]) -> Bool {
@@ -120,4 +120,57 @@ proof fn two_families_survive_hiding(second: Int, features: [Feature], a: Row, b
       hiding_spares_other_families(head, hidden, features, a, b)
     }
   }
+}
+
+proof fn family_skips_ignored_traits(
+  head: Int,
+  features: [Feature],
+  a: Row,
+  b: Row,
+  other_a: Row,
+  other_b: Row,
+  hidden: FeatureId?,
+) {
+  require have_distinct_ids(features) and 0 <= head < features.size
+  require differ_in_ignored_traits(a, other_a, features)
+  require differ_in_ignored_traits(b, other_b, features)
+  require features[head].absent_parent(a, features) is none
+  require features[head].absent_parent(b, features) is none
+  decreases features.size - head
+  claim family_tells(head, features, a, b, hidden)
+    == family_tells(head, features, other_a, other_b, hidden)
+
+  id = features[head].id
+  prove every answer: Answer {
+    if a.allows(id, answer) and b.allows(id, answer) {
+      opens_a_clue(head, answer, features, a, b, hidden)
+        == opens_a_clue(head, answer, features, other_a, other_b, hidden)
+    }
+  } by {
+    prove every column in head + 1..features.size {
+      if features[column].is_opened_by(id, answer) {
+        family_tells(column, features, a, b, hidden)
+          == family_tells(column, features, other_a, other_b, hidden)
+      }
+    } by {
+      // The answer is one that each group could give, so neither lacks the parent.
+      opened_is_not_ignored(head, column, answer, features, a)
+      opened_is_not_ignored(head, column, answer, features, b)
+      family_skips_ignored_traits(column, features, a, b, other_a, other_b, hidden)
+    }
+  }
+}
+
+proof fn opened_is_not_ignored(
+  parent: Int,
+  column: Int,
+  answer: Answer,
+  features: [Feature],
+  row: Row,
+) {
+  require have_distinct_ids(features) and 0 <= parent < column < features.size
+  require features[parent].absent_parent(row, features) is none
+  require row.allows(features[parent].id, answer)
+  require features[column].is_opened_by(features[parent].id, answer)
+  claim features[column].absent_parent(row, features) is none
 }
