@@ -106,6 +106,7 @@ pub fn find(matrix: Matrix) -> List<Pair> {
 }
 
 pub fn close_calls(matrix: Matrix) -> List<CloseCall> {
+  claim terminates
   claim every call in result { hangs_on(call.pair, call.feature, matrix) }
   claim every second in 0..matrix.groups.size {
     every first in 0..second {
@@ -195,6 +196,7 @@ fn weak_spot_of_family(
 ) -> Size? {
   proved require head < features.size and lists_dependents(dependents, features)
   decreases features.size - head
+  claim terminates
   claim (result is not none) == family_tells(head, features, a, b, none)
   claim if result is some(spot) { family_hangs_on(head, spot, features, a, b) }
 
