@@ -47,19 +47,21 @@ These are proved for every matrix, of the functions in [site/src/rules](site/src
    the feature that the list names does make the pair look alike. (`look_alikes.stet`)
 6. **What's recorded under a parent that a group lacks never puts a pair on either list, or takes it
    off.** And a look-alike's card has no "both can be" line for a feature whose parent, or a feature
-   above that, is absent in either group. (`look_alikes.stet`)
+   above that, is absent in either group. Finding the absent parents, as the grid does to strike
+   cells out, is only tested. (`look_alikes.stet`)
 
 These are only tested.
 
 - The key is useful as well as safe. Each ending has just the groups that fit its answers, and the
   key separates every pair that isn't listed, unless it was cut short.
 - Easy, informative questions come first.
-- With dependent features, a pair is listed just if one insect could fit both groups. A test
-  compares that with a search through every possible insect.
+- With dependent features, a pair is listed as look-alikes just if one insect could fit both groups.
+  A test compares that with a search through every possible insect.
 - "One feature apart" has each pair once, in the same order as the look-alikes. If several features
   would do, it passes over any that has another of them below it, and names the first of the rest in
   the grid's order. A test compares the list with hiding each feature in turn.
 - What's recorded under an absent parent changes nothing else in the panel beside the grid either.
+  A card keeps its "both can be" lines for the other features.
 - Reading cells and CSV files, editing, saving, Undo, numbering the key, and all that's drawn,
   including which of the specimen's fields are open.
 

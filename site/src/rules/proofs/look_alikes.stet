@@ -153,8 +153,10 @@ proof fn family_skips_ignored_traits(
           == family_tells(column, features, other_a, other_b, hidden)
       }
     } by {
-      // The answer is one that each group could give, so neither lacks the parent.
+      // The first group could give this answer, so it doesn't lack the parent.
       opened_is_not_ignored(head, column, answer, features, a)
+
+      // Nor does the second.
       opened_is_not_ignored(head, column, answer, features, b)
       family_skips_ignored_traits(column, features, a, b, other_a, other_b, hidden)
     }
