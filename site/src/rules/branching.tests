@@ -1,5 +1,6 @@
 import ./candidates
-import ./helpers { matrix_of, random_matrix, random_row }
+import ./helpers { matrix_of, random_matrix, random_row, random_survey }
+import ./matrix { max_features, max_groups }
 import ./notation
 import ./sample
 
@@ -57,12 +58,14 @@ test "a key never has more questions than its budget" (seed: u64) {
   expect totals(build(random_matrix(seed), budget)).questions <= budget
 }
 
-// Checks each ending against the answers that lead to it.
+// Checks each ending against the answers that lead to it. It says that it was cut short just if
+// there's still something to ask.
 fn check_endings(branch: Branch, matrix: Matrix, seen: Row) {
   match branch {
     :ending(ids, is_cut_short) => {
-      expect not ids.is_empty() and not is_cut_short
-      expect ids == candidates.remaining(matrix, seen).map(group => group.id)
+      remaining = candidates.remaining(matrix, seen)
+      expect not ids.is_empty() and ids == remaining.map(group => group.id)
+      expect is_cut_short == not advice.suggest(matrix.features, remaining, seen).is_empty()
     }
     :question(feature, leads) => {
       answers = leads.flat_map(lead => lead.answers)
@@ -76,9 +79,55 @@ fn check_endings(branch: Branch, matrix: Matrix, seen: Row) {
 
 test "an ending has just the groups that a specimen with its answers could be" (seed: u64) {
   matrix = random_matrix(seed)
+  expect not totals(build(matrix)).is_cut_short
   if not matrix.groups.is_empty() { check_endings(build(matrix), matrix, Row {}) }
 }
 
 test "the sample's key is sound too" {
+  expect not totals(build(sample.amber_insects)).is_cut_short
   check_endings(build(sample.amber_insects), sample.amber_insects, Row {})
+}
+
+test "the key to a survey is sound, whether or not it's cut short" (seed: u64) {
+  set_time_limit(120s)
+  matrix = random_survey(seed)
+  check_endings(build(matrix), matrix, Row {})
+}
+
+// Whether `short` is `whole` with some of its questions replaced by endings that say so.
+fn is_cut_from(short: Branch, whole: Branch) -> Bool {
+  match (short, whole) {
+    (:ending(_, true), :question(_, _)) => true
+    (:question(feature, leads), :question(same, all)) => feature == same
+      and leads.map(lead => lead.answers) == all.map(lead => lead.answers)
+      and List.filled_by(leads.size, at => at).all(at => is_cut_from(leads[at].next, all[at].next))
+    else => short == whole
+  }
+}
+
+// These really do run out of room, and the last would need more than twice what there is.
+test "a key that runs out of its real room is the start of the whole key" {
+  set_time_limit(120s)
+  (seed, group_count, asked, needed) =
+    each((1, 30, 257, 259), (0, 60, 552, 782), (0, 100, 630, 2049))
+  matrix = random_survey(u64(seed), Size(group_count))
+  (short, whole) = (build(matrix), build(matrix, budget: 1_000_000))
+  expect totals(short).is_cut_short and not totals(whole).is_cut_short
+  expect (totals(short).questions, totals(whole).questions) == (asked, needed)
+  expect is_cut_from(short, whole)
+  check_endings(short, matrix, Row {})
+}
+
+test "the key to the largest matrix fits its room, and is sound" {
+  set_time_limit(120s)
+  matrix = random_survey(0, max_groups, max_features)
+  root = build(matrix)
+  expect totals(root).is_cut_short and 500 <= totals(root).questions <= 1000
+  check_endings(root, matrix, Row {})
+}
+
+test "500 groups whose traits are all known have room for an ending each" {
+  rows = List.filled_by(500, n => "G{n}," + List.filled_by(9, bit => "{(n >> bit) & 1}").join(","))
+  matrix = matrix_of(["Group,A,B,C,D,E,F,G,H,I"] + rows)
+  expect totals(build(matrix)) == Totals { questions: 499, endings: 500, longest_route: 9 }
 }

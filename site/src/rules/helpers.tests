@@ -83,3 +83,37 @@ pub fn random_relatives(seed: u64) -> Matrix {
 
   Matrix { features, groups }
 }
+
+// A matrix of a real survey's size, in which a third of the traits are unknown. A quarter of its
+// features have a parent, and no id is a column or a row's place.
+pub fn random_survey(seed: u64, group_count: Size = 30, feature_count: Size = 20) -> Matrix {
+  var rng = random.new(seed), features = List<Feature>()
+  for column in 0..feature_count {
+    values: List<Text> = if rng.below(4) > 0 { ["x", "y"] } else { ["x", "y", "z"] }
+    ease = Ease.all[rng.below(3)]
+    var feature = Feature { id: 2 * (feature_count - column), name: "F{column}", values, ease }
+    if column > 0 and rng.below(4) == 0 {
+      parent = features[rng.below(column)]
+      feature.need = Need { parent: parent.id, values: parent.values[..1 + rng.below(2)] }
+    }
+
+    features.push(feature)
+  }
+
+  var groups = List<Group>()
+  for place in 0..group_count {
+    var row = Row {}
+    for feature in features {
+      answers = feature.answers()
+      match rng.below(12) {
+        0..=3 => {}
+        4 => row.record(feature.id, answers.filter(_ => rng.below(2) == 0))
+        else => row.record(feature.id, [answers[rng.below(feature.values.size)]])
+      }
+    }
+
+    groups.push(Group { id: 3 * (group_count - place), name: "G{place}", row })
+  }
+
+  Matrix { features, groups }
+}

@@ -1,6 +1,6 @@
 import ./branching { Branch }
-import ./helpers { matrix_of, random_matrix, random_relatives }
-import ./matrix { family_of }
+import ./helpers { matrix_of, random_matrix, random_relatives, random_survey }
+import ./matrix { GroupId, family_of }
 import ./sample
 
 fn names(pair: Pair, matrix: Matrix) -> Text {
@@ -62,6 +62,24 @@ test "the key separates every pair that isn't listed" (seed: u64) {
     if share_an_ending(root, matrix.groups[pair.first], matrix.groups[pair.second]) {
       expect listed.has(pair)
     }
+  }
+}
+
+// The groups at each ending that doesn't say that it was cut short.
+fn finished_endings(branch: Branch) -> List<List<GroupId>> {
+  match branch {
+    :ending(ids, is_cut_short) => if is_cut_short { [] } else { [ids] }
+    :question(_, leads) => leads.flat_map(lead => finished_endings(lead.next))
+  }
+}
+
+test "in the key to a survey, only look-alikes share an ending that isn't cut short" (seed: u64) {
+  set_time_limit(120s)
+  matrix = random_survey(seed)
+  (endings, listed) = (finished_endings(branching.build(matrix)), find(matrix))
+  for pair in every_pair(matrix.groups.size) {
+    (a, b) = (matrix.groups[pair.first], matrix.groups[pair.second])
+    if endings.any(ids => ids.has(a.id) and ids.has(b.id)) { expect listed.has(pair) }
   }
 }
 
