@@ -1,0 +1,103 @@
+import ./helpers { matrix_of, random_matrix, random_relatives, random_survey }
+import ./matrix { Group }
+import ./sample
+import ./traits { Row }
+
+// A couplet as it's read off the paper, where "Tail: x or y ... 4" is a line.
+data PrintedCouplet { heading: Text, lines: List<PrintedLine> }
+data PrintedLine { feature: Text, answers: List<Text>, target: Text }
+
+fn printed_key(matrix: Matrix) -> Text { as_text("Key", number(branching.build(matrix), matrix)) }
+
+fn read_key(text: Str) -> List<PrintedCouplet> {
+  var key = List<PrintedCouplet>()
+  for line in text.lines()[1..] {
+    if line.strip_prefix("  ") is some(indented) {
+      (feature, some(rest)) = indented.cut_text(": ") else panic("a line has a feature")
+      (answers, some(target)) = rest.cut_text(" ... ") else panic("a line has a target")
+      key[key.size - 1].lines.push(PrintedLine { feature, answers: alternatives(answers), target })
+    } else if not line.is_empty() {
+      key.push(PrintedCouplet { heading: line, lines: [] })
+    }
+  }
+
+  key
+}
+
+fn alternatives(text: Str) -> List<Text> { text.split_text(" or ").map(part => Text(part)) }
+
+// Follows every route that's open to the group from couplet `at`, and returns their endings.
+// `taken` has the lines that led here.
+fn follow(
+  key: [PrintedCouplet],
+  at: Int,
+  taken: [PrintedLine],
+  group: Group,
+  matrix: Matrix,
+) -> List<Text> {
+  lines = key[at - 1].lines
+  feature = matrix.feature_named(lines[0].feature) else panic("the matrix has this feature")
+  expect lines.all(line => line.feature == feature.name)
+  if feature.need is some(need) {
+    parent = matrix.feature(need.parent) else panic("the matrix has this parent")
+    expect taken.any(
+      line => line.feature == parent.name and line.answers.all(value => need.values.has(value))
+    )
+  }
+
+  recorded: List<Text> = group.row.answers(feature.id).map(answer => match answer {
+    :value(value) => value
+    :not_applicable => "not applicable"
+  })
+
+  expect recorded.all(answer => lines.count(line => line.answers.has(answer)) == 1)
+  lines
+    .filter(line => recorded.is_empty() or line.answers.any(answer => recorded.has(answer)))
+    .flat_map(line => {
+      next = line.target.to_int() else return [line.target]
+      expect next > at and key[next - 1].heading == "{next} ({at})"
+      follow(key, next, taken + [line], group, matrix)
+    })
+}
+
+// Each group's routes all end at its name, and it's named nowhere that it can't reach.
+fn check_printed_key(matrix: Matrix) {
+  key = read_key(printed_key(matrix))
+  totals = branching.totals(branching.build(matrix))
+  expect key.size == totals.questions
+  if key.is_empty() { return }
+
+  expect key[0].heading == "1"
+  targets = key.flat_map(couplet => couplet.lines).map(line => line.target)
+  expect targets.any(target => target.ends_with(" (cut short)")) == totals.is_cut_short
+  named = targets.map(target => alternatives(target.strip_suffix(" (cut short)") else target))
+  for group in matrix.groups {
+    reached = follow(key, 1, [], group, matrix)
+    expect not reached.is_empty() and reached.size == named.count(names => names.has(group.name))
+    for ending in reached {
+      expect alternatives(ending.strip_suffix(" (cut short)") else ending).has(group.name)
+    }
+  }
+}
+
+test "following the printed key with a group's traits always ends at its name" (seed: u64) {
+  for matrix in [random_matrix(seed), random_relatives(seed)] { check_printed_key(matrix) }
+}
+
+test "it does in the key to a survey too" (seed: u64) {
+  set_time_limit(120s)
+  check_printed_key(random_survey(seed))
+}
+
+test "and in a key that's cut short" {
+  set_time_limit(120s)
+  matrix = random_survey(1, each(30, 100))
+  expect printed_key(matrix).contains(" (cut short)")
+  check_printed_key(matrix)
+}
+
+test "and in the sample's" { check_printed_key(sample.amber_insects) }
+
+test "a key with nothing to ask has no couplets" {
+  expect printed_key(matrix_of(["Group,Tail", "Ants,short", "Flies,?"])) == "Key\n"
+}
