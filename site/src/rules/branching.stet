@@ -18,7 +18,7 @@ pub data Lead { answers: List<Answer>, next: Branch }
 
 pub fn build(matrix: Matrix, budget: Size = max_questions) -> Branch {
   claim every group in matrix.groups { always_reaches(result, group) }
-  claim respects_parents(result, matrix.features, Row {})
+  claim respects_parents(result, matrix.features, SpecMap())
   claim terminates
 
   grow(matrix.features, matrix.groups, Row {}, budget)
@@ -61,7 +61,10 @@ pub fn totals(branch: Branch) -> Totals {
 // `seen` has the answers that led here, and `budget` is how many questions the branch may have.
 fn grow(features: [Feature], groups: [Group], seen: Row, budget: Int) -> Branch {
   claim every group in groups { always_reaches(result, group) }
-  claim respects_parents(result, features, seen)
+  claim every taken: Taken {
+    if agrees_with(taken, seen) { respects_parents(result, features, taken) }
+  }
+
   decreases max(budget, 0)
 
   ids = groups.map(group => group.id)
@@ -79,6 +82,14 @@ fn grow(features: [Feature], groups: [Group], seen: Row, budget: Int) -> Branch 
     invariant every lead in leads {
       every group in groups {
         if is_open_to(lead.answers, feature.id, group.row) { always_reaches(lead.next, group) }
+      }
+    }
+
+    invariant every lead in leads {
+      every taken: Taken {
+        if agrees_with(taken, seen) {
+          respects_parents(lead.next, features, taken.with_entry(feature.id, lead.answers))
+        }
       }
     }
 
@@ -144,7 +155,7 @@ fn outcome(
 
 // At each question, every answer that's recorded for the group has a lead, and so does an unknown
 // one. Whichever of those leads is taken, the ending has the group.
-spec fn always_reaches(branch: Branch, group: Group) -> Bool {
+pub spec fn always_reaches(branch: Branch, group: Group) -> Bool {
   match branch {
     :ending(groups, _) => groups.has(group.id)
     :question(feature, leads) => {
@@ -162,20 +173,26 @@ spec fn always_reaches(branch: Branch, group: Group) -> Bool {
   }
 }
 
-// A dependent feature is asked about only below a lead whose every answer says that its parent is
-// present. `seen` has the answers of the leads that were taken to get here.
-spec fn respects_parents(branch: Branch, features: [Feature], seen: Row) -> Bool {
-  :question(feature, leads) = branch else return true
-  has_parent = if feature.need is some(need) {
-    given = seen.answers(need.parent)
-    given.size > 0 and every answer in given { answer is :value(value) and need.values.has(value) }
-  } else {
-    true
-  }
+// The answers of the leads that were taken to get somewhere, by the feature that was asked about.
+pub type Taken = SpecMap<FeatureId, List<Answer>>
 
-  features.has(feature) and has_parent and every lead in leads {
-    respects_parents(lead.next, features, seen.recording(feature.id, lead.answers))
+// A dependent feature is asked about only below a lead whose every answer says that its parent is
+// present.
+pub spec fn respects_parents(branch: Branch, features: [Feature], seen: Taken) -> Bool {
+  :question(feature, leads) = branch else return true
+  features.has(feature) and shows_parent(seen, feature) and every lead in leads {
+    respects_parents(lead.next, features, seen.with_entry(feature.id, lead.answers))
   }
+}
+
+spec fn agrees_with(taken: Taken, seen: Row) -> Bool {
+  every id: FeatureId { (taken.get(id) else []) == seen.answers(id) }
+}
+
+pub spec fn shows_parent(seen: Taken, feature: Feature) -> Bool {
+  need = feature.need else return true
+  given = seen.get(need.parent) else return false
+  given.size > 0 and every answer in given { answer is :value(value) and need.values.has(value) }
 }
 
 // A question keeps a group if its leads cover the group's answers, and each open one keeps it.

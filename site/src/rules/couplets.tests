@@ -1,7 +1,6 @@
 import ./helpers { matrix_of, random_matrix, random_relatives, random_survey }
 import ./matrix { Group }
 import ./sample
-import ./traits { Row }
 
 // A couplet as it's read off the paper, where "Tail: x or y ... 4" is a line.
 data PrintedCouplet { heading: Text, lines: List<PrintedLine> }

@@ -46,6 +46,6 @@ view Limb(branch: Branch, follow: Row?) {
 
 view Ending(groups: [GroupId], is_cut_short: Bool, is_lit: Bool) {
   <div class="ending" class.shared={groups.size > 1} class.lit={is_lit}>
-    {couplets.ending_text(groups, is_cut_short, workbench.matrix)}
+    {couplets.ending(groups, is_cut_short, workbench.matrix).text()}
   </div>
 }

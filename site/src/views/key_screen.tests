@@ -1,6 +1,8 @@
 import test_tabs { css }
 
 import ../helpers { click_cell, open_with }
+import ../rules/helpers as matrices { random_survey }
+import ../rules/spreadsheet
 
 with test_tabs
 
@@ -91,4 +93,19 @@ test "a key that would be too long is cut short, and says so" {
   tab.click("Key")
   expect tab.has_text(css(".alert"), "some branches were cut short")
   expect tab.has_text(css(".ending"), "(cut short)")
+}
+
+// The tests of couplets.stet follow the text, so this carries their findings over to the screen.
+test "a survey's numbered key reads the same on the screen as in its download" {
+  set_time_limit(120s)
+  tab = open_with(spreadsheet.write(random_survey(1)).lines().map(line => Text(line)))
+  tab.click("Key")
+  tab.click("Numbered")
+  tab.click("Download")
+  text = tab.downloads()[0].text()
+  pieces = text.lines()[1..]
+    .filter(line => not line.is_empty())
+    .flat_map(line => line.trim().split_text(" ... ").map(piece => Text(piece)))
+  expect text.contains(" (cut short)")
+  expect tab.texts(css("li > b, .line > :first-child, .line > :last-child")) == pieces
 }

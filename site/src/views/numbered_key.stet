@@ -9,10 +9,10 @@ pub view NumberedKey(all: [Couplet]) {
         <div>
           for at, line in couplet.lines key at {
             <p class="line">
-              <span>{line.condition}</span>
+              <span>{couplet.condition(line)}</span>
               <span class="leader"></span>
               match line.target {
-                :groups(names) => <strong>{names}</strong>
+                :groups(_, _) => <strong>{line.target.text()}</strong>
                 :couplet(next) => <button
                   class="link"
                   aria-label="Go to couplet {next}"
