@@ -19,6 +19,8 @@ pub data Lead { answers: List<Answer>, next: Branch }
 pub fn build(matrix: Matrix, budget: Size = max_questions) -> Branch {
   claim every group in matrix.groups { always_reaches(result, group) }
   claim respects_parents(result, matrix.features, SpecMap())
+  claim keeps_only_followers(result, matrix.groups)
+  claim question_count(result) <= budget
   claim terminates
 
   grow(matrix.features, matrix.groups, Row {}, budget)
@@ -65,6 +67,8 @@ fn grow(features: [Feature], groups: [Group], seen: Row, budget: Int) -> Branch 
     if agrees_with(taken, seen) { respects_parents(result, features, taken) }
   }
 
+  claim keeps_only_followers(result, groups)
+  claim question_count(result) <= max(budget, 0)
   decreases max(budget, 0)
 
   ids = groups.map(group => group.id)
@@ -74,7 +78,8 @@ fn grow(features: [Feature], groups: [Group], seen: Row, budget: Int) -> Branch 
 
   choices = bundle(possible_answers(feature, groups), feature.id, features, groups)
   if choices.is_empty() { return :ending(ids, false) }
-  demand = choices.sum(answers => share_of(followers(groups, feature.id, answers)))
+  shares = choices.map(answers => share_of(followers(groups, feature.id, answers)))
+  demand = max(shares.sum(), 1)
 
   var leads = List<Lead>()
   for at, answers in choices {
@@ -93,8 +98,17 @@ fn grow(features: [Feature], groups: [Group], seen: Row, budget: Int) -> Branch 
       }
     }
 
+    invariant every lead in leads {
+      keeps_only_followers(lead.next, could_take(groups, feature.id, lead.answers))
+    }
+
+    invariant leads.sum(lead => question_count(lead.next)) * demand
+      <= (budget - 1) * shares[..at].sum()
+
     remaining = followers(groups, feature.id, answers)
-    allowance = (budget - 1) * share_of(remaining) / max(demand, 1)
+    prove 0 <= shares[at] <= demand
+    allowance = (budget - 1) * shares[at] / demand
+    prove allowance < budget
     next = grow(features, remaining, seen.recording(feature.id, answers), allowance)
     leads.push(Lead { answers, next })
   }
@@ -107,6 +121,14 @@ fn grow(features: [Feature], groups: [Group], seen: Row, budget: Int) -> Branch 
 }
 
 fn followers(groups: [Group], feature: FeatureId, answers: [Answer]) -> List<Group> {
+  claim if answers.size > 0 { identical(result, could_take(groups, feature, answers)) }
+
+  prove every group in groups {
+    if answers.size > 0 {
+      is_open_to(answers, feature, group.row) == could_give(group.row, feature, answers)
+    }
+  }
+
   groups.filter(group => is_open_to(answers, feature, group.row))
 }
 
@@ -137,6 +159,8 @@ fn bundle(
   claim every answer in answers {
     any lead in result { lead.has(answer) }
   }
+
+  claim every lead in result { lead.size > 0 }
 
   answers.group_by(answer => outcome(answer, feature, features, groups)).values()
 }
@@ -171,6 +195,30 @@ pub spec fn always_reaches(branch: Branch, group: Group) -> Bool {
         }
     }
   }
+}
+
+// An ending has just the groups that could have taken every lead on the way to it.
+spec fn keeps_only_followers(branch: Branch, groups: [Group]) -> Bool {
+  match branch {
+    :ending(ids, _) => ids == groups.map(group => group.id)
+    :question(feature, leads) => every lead in leads {
+      keeps_only_followers(lead.next, could_take(groups, feature.id, lead.answers))
+    }
+  }
+}
+
+spec fn could_take(groups: [Group], feature: FeatureId, answers: [Answer]) -> [Group] {
+  groups.filter(group => could_give(group.row, feature, answers))
+}
+
+spec fn could_give(row: Row, feature: FeatureId, answers: [Answer]) -> Bool {
+  recorded = row.answers(feature)
+  recorded.size == 0 or any answer in recorded { answers.has(answer) }
+}
+
+spec fn question_count(branch: Branch) -> Int {
+  :question(_, leads) = branch else return 0
+  1 + leads.sum(lead => question_count(lead.next))
 }
 
 // The answers of the leads that were taken to get somewhere, by the feature that was asked about.
