@@ -1,8 +1,9 @@
 // The pairs of groups that can't be told apart, and what could be done about them.
 import ./features { Feature }
-import ./matrix { Group, Matrix }
+import ./matrix { Group, Matrix, has_only_listed_values }
 import ./traits { Answer, FeatureId, Row }
 
+part proofs/insects
 part proofs/look_alikes
 
 // Two groups, by their places in the matrix.
@@ -94,6 +95,20 @@ pub fn find(matrix: Matrix) -> List<Pair> {
       result.has(Pair { first, second })
         == not can_tell_apart(matrix.groups[first].row, matrix.groups[second].row, matrix.features)
     }
+  }
+
+  claim every pair in result { pair.first < pair.second < matrix.groups.size }
+  claim every second in 0..matrix.groups.size {
+    every first in 0..second {
+      result.has(Pair { first, second }) == one_insect_fits_both(
+        matrix.groups[first].row,
+        matrix.groups[second].row,
+        matrix.features,
+        none,
+      )
+    }
+  } by {
+    told_apart_just_if_no_insect_fits(matrix, first, second, none)
   }
 
   every_pair(matrix.groups.size).filter(pair => {
@@ -334,6 +349,67 @@ spec fn tells_below(
 
   any at in 0..later.size {
     later[at].is_opened_by(parent, answer) and tells(later[at], later[at + 1..], a, b, hidden)
+  }
+}
+
+// An insect is a list with one of each feature's answers. Only those that it shows count.
+spec fn one_insect_fits_both(a: Row, b: Row, features: [Feature], hidden: FeatureId?) -> Bool {
+  any insect: List<Answer> {
+    is_insect(insect, features)
+      and fits(insect, a, features, hidden)
+      and fits(insect, b, features, hidden)
+  }
+}
+
+spec fn is_insect(insect: [Answer], features: [Feature]) -> Bool {
+  insect.size == features.size and every column, answer in insect {
+    if answer is :value(value) { features[column].values.has(value) }
+  }
+}
+
+// All that the insect shows is either recorded for the group, or unknown.
+spec fn fits(insect: [Answer], group: Row, features: [Feature], hidden: FeatureId?) -> Bool {
+  insect.size == features.size and every column in 0..features.size {
+    recorded = group.answers(features[column].id)
+    if shows(insect, column, features, hidden) {
+      recorded.size == 0 or recorded.has(insect[column])
+    }
+  }
+}
+
+// An insect shows a dependent feature if it shows the parent, with a value that counts as present.
+spec fn shows(insect: [Answer], column: Int, features: [Feature], hidden: FeatureId?) -> Bool {
+  decreases max(column, 0)
+
+  feature = features.get(column) else return false
+  if feature.id == hidden { return false }
+  need = feature.need else return true
+  any parent in 0..column {
+    features[parent].id == need.parent
+      and shows(insect, parent, features, hidden)
+      and insect.get(parent) is some(:value(value))
+      and need.values.has(value)
+  }
+}
+
+// This gives both lists their meaning, whether or not a feature is hidden.
+pub proof fn told_apart_just_if_no_insect_fits(
+  matrix: Matrix,
+  first: Size,
+  second: Size,
+  hidden: FeatureId?,
+) {
+  require first < matrix.groups.size and second < matrix.groups.size
+
+  spec a = matrix.groups[first].row
+  spec b = matrix.groups[second].row
+  spec features = matrix.features
+  claim are_told_apart(a, b, features, hidden) == not one_insect_fits_both(a, b, features, hidden)
+
+  if are_told_apart(a, b, features, hidden) {
+    no_insect_fits(a, b, features, hidden)
+  } else {
+    an_insect_fits(a, b, features, hidden)
   }
 }
 

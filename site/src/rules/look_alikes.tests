@@ -32,7 +32,7 @@ fn every_insect(features: [Feature]) -> List<Row> {
   insects
 }
 
-fn fits(insect: Row, group: Group) -> Bool {
+fn matches(insect: Row, group: Group) -> Bool {
   insect.traits.all(
     (id, seen) => group.row.answers(id).is_empty() or group.row.answers(id).has(seen[0])
   )
@@ -43,7 +43,8 @@ test "a pair is listed just if some insect fits both groups" (seed: u64) {
   insects = every_insect(matrix.features)
   expect find(matrix) == every_pair(matrix.groups.size).filter(pair => {
     insects.any(
-      insect => fits(insect, matrix.groups[pair.first]) and fits(insect, matrix.groups[pair.second])
+      insect => matches(insect, matrix.groups[pair.first])
+        and matches(insect, matrix.groups[pair.second])
     )
   })
 }
@@ -194,7 +195,7 @@ test "if several dependents would do, the first is named" {
 
 // Whether one insect could fit both groups, going by these features alone.
 fn look_alike(a: Group, b: Group, features: [Feature]) -> Bool {
-  every_insect(features).any(insect => fits(insect, a) and fits(insect, b))
+  every_insect(features).any(insect => matches(insect, a) and matches(insect, b))
 }
 
 // Hides each feature in turn, with its dependents.
