@@ -1,6 +1,9 @@
 // A feature while it's being added or edited, and what saving or deleting one does to the study.
 import ./features { Ease, Feature, Need }
-import ./matrix { Group, Matrix, family_of, in_family_order, max_features }
+import ./matrix {
+  Group, Matrix, family_of, has_only_listed_values, have_distinct_ids, have_earlier_parents,
+  in_family_order, is_listed, keeps_other_values, stays_listed, max_features,
+}
 import ./notation
 import ./study { Refusal, Study, next_id }
 import ./traits { Answer, FeatureId, Row }
@@ -93,16 +96,47 @@ pub fn save(edit study: Study, draft: Draft) fails Refusal {
 
 // The feature's dependents then need whatever it did.
 pub fn remove(edit study: Study, id: FeatureId) {
+  spec before = old study.matrix.features
+  claim never panics
+  claim keeps_other_cells(old study, study, id)
+  claim study.matrix.features.map(feature => feature.id)
+    == before.map(feature => feature.id).filter(other => other != id)
+  claim every gone in before {
+    every feature in before {
+      if gone.id == id and feature.id != id {
+        need = if feature.need?.parent == id { gone.need } else { feature.need }
+        study.matrix.features.has(Feature { ..feature, need })
+      }
+    }
+  }
+
+  claim every other: FeatureId {
+    if other != id { study.hidden.has(other) == (old study).hidden.has(other) }
+  }
+
   gone = copy (study.matrix.feature(id) else return)
   features = study.matrix.features.filter(feature => feature.id != id).map(feature => {
     if feature.need?.parent == id { Feature { ..feature, need: gone.need } } else { feature }
   })
 
   groups = study.matrix.groups.map(group => Group { ..group, row: group.row.recording(id, []) })
+  prove have_distinct_ids(before) and have_earlier_parents(before)
+  prove have_distinct_ids(features)
+  prove have_earlier_parents(features)
+  prove keeps_other_values(before, features, id)
+  prove every at, group in groups { is_listed(group.row, features) } by {
+    stays_listed(study.matrix.groups[at].row, before, group.row, features, id)
+  }
+
+  specimen = study.specimen.recording(id, [])
+  proof stays_listed(study.specimen, before, specimen, features, id)
+  prove has_only_listed_values(specimen, features)
+  prove every group in groups { has_only_listed_values(group.row, features) }
+  prove groups.map(group => group.id) == study.matrix.groups.map(group => group.id)
   study = Study {
     title: study.title,
     matrix: Matrix { features, groups },
-    specimen: study.specimen.recording(id, []),
+    specimen,
     hidden: study.hidden.filter(other => other != id),
   }
 }
@@ -193,4 +227,20 @@ fn renamed(row: Row, id: FeatureId, renames: Renames) -> Row {
     :value(value) = answer else return answer
     Answer.value(try renames.get(value))
   }))
+}
+
+// The title and the groups are as they were, and so is every trait outside one feature's column.
+spec fn keeps_other_cells(before: Study, after: Study, id: FeatureId) -> Bool {
+  after.title == before.title
+    and agree_outside(before.specimen, after.specimen, id)
+    and after.matrix.groups.size == before.matrix.groups.size
+    and every at, group in after.matrix.groups {
+      was = before.matrix.groups[at]
+      (group.id, group.name, group.note) == (was.id, was.name, was.note)
+        and agree_outside(was.row, group.row, id)
+    }
+}
+
+spec fn agree_outside(before: Row, after: Row, id: FeatureId) -> Bool {
+  every other: FeatureId { other == id or after.answers(other) == before.answers(other) }
 }

@@ -1,6 +1,6 @@
 // The pairs of groups that can't be told apart, and what could be done about them.
 import ./features { Feature }
-import ./matrix { Group, Matrix, has_only_listed_values }
+import ./matrix { Group, Matrix, has_only_listed_values, have_distinct_ids }
 import ./traits { Answer, FeatureId, Row }
 
 part proofs/insects

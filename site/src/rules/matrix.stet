@@ -1,9 +1,9 @@
 // The grid of insect groups against features.
 import json { Json }
 
-import ./features { Feature }
+import ./features { Feature, Need }
 import ./notation
-import ./traits { Answer, FeatureId, Row }
+import ./traits { Answer, FeatureId, Row, differs_only_in }
 
 // Every pair of groups is compared after each edit. Far past these sizes, a file that was opened by
 // mistake would freeze the page, and do so again at each visit.
@@ -25,6 +25,8 @@ fn are_distinct(ids: [Int]) -> Bool { Set.of(ids).size == ids.size }
 
 // This also means that no feature depends on itself, however indirectly.
 fn parents_come_first(features: [Feature]) -> Bool {
+  claim if have_distinct_ids(features) { result == have_earlier_parents(features) }
+
   for at, feature in features {
     need = feature.need else continue
     parent = features[..at].first_where(other => other.id == need.parent) else return false
@@ -37,6 +39,8 @@ fn parents_come_first(features: [Feature]) -> Bool {
 }
 
 pub fn has_only_listed_values(row: Row, features: [Feature]) -> Bool {
+  claim if have_distinct_ids(features) { result == is_listed(row, features) }
+
   row.traits.all((id, answers) => {
     feature = features.first_where(feature => feature.id == id) else return false
     answers.all(answer => if answer is :value(value) { feature.values.has(value) } else { true })
@@ -80,4 +84,62 @@ pub fn list_values(edit feature: Feature, answers: [Answer]) {
   for answer in answers {
     if answer is :value(value) and not feature.values.has(value) { feature.values.push(value) }
   }
+}
+
+// These say what a matrix's conditions mean, for the proofs that edits keep them.
+pub spec fn have_distinct_ids(features: [Feature]) -> Bool {
+  every second in 0..features.size {
+    every first in 0..second { features[first].id != features[second].id }
+  }
+}
+
+pub spec fn have_earlier_parents(features: [Feature]) -> Bool {
+  every at, feature in features {
+    if feature.need is some(need) {
+      any earlier in 0..at { can_meet(features[earlier], need) }
+    }
+  }
+}
+
+pub spec fn can_meet(parent: Feature, need: Need) -> Bool {
+  parent.id == need.parent
+    and need.values.size > 0
+    and every value in need.values { parent.values.has(value) }
+}
+
+pub spec fn is_listed(row: Row, features: [Feature]) -> Bool {
+  every id, answers in row.traits {
+    any feature in features { feature.id == id and has_answers(feature, answers) }
+  }
+}
+
+pub spec fn has_answers(feature: Feature, answers: [Answer]) -> Bool {
+  every answer in answers {
+    if answer is :value(value) { feature.values.has(value) }
+  }
+}
+
+// Every feature but this one is still there, with the same values.
+pub spec fn keeps_other_values(before: [Feature], after: [Feature], id: FeatureId) -> Bool {
+  every was in before {
+    was.id == id or any feature in after { feature.id == was.id and feature.values == was.values }
+  }
+}
+
+// A change to one feature leaves a row listed, if the row's trait for it is put right.
+pub proof fn stays_listed(
+  row: Row,
+  before: [Feature],
+  new_row: Row,
+  after: [Feature],
+  id: FeatureId,
+) {
+  spec answers = new_row.answers(id)
+
+  require is_listed(row, before) and keeps_other_values(before, after, id)
+  require differs_only_in(row, new_row, id, answers)
+  require answers.size == 0
+    or any feature in after { feature.id == id and has_answers(feature, answers) }
+
+  claim is_listed(new_row, after)
 }

@@ -37,7 +37,27 @@ pub fn Row.record(edit self, feature: FeatureId, answers: [Answer]) {
 }
 
 pub fn Row.recording(self, feature: FeatureId, answers: [Answer]) -> Row {
+  claim differs_only_in(self, result, feature, answers)
+  claim result.answers(feature) == answers
+  claim every other: FeatureId { other == feature or result.answers(other) == @answers(other) }
+
   var row = copy self
   row.record(feature, answers)
   row
+}
+
+// `after` has no entries but those of `before`, and these answers for the feature.
+pub spec fn differs_only_in(
+  before: Row,
+  after: Row,
+  feature: FeatureId,
+  answers: [Answer],
+) -> Bool {
+  every id, entry in after.traits {
+    if id == feature {
+      entry == answers and answers.size > 0
+    } else {
+      before.traits.get(id) == entry
+    }
+  }
 }

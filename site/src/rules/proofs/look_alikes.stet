@@ -1,12 +1,6 @@
 // The lemmas behind the claims about pairs. They name features by their columns.
 part of look_alikes
 
-spec fn have_distinct_ids(features: [Feature]) -> Bool {
-  every second in 0..features.size {
-    every first in 0..second { features[first].id != features[second].id }
-  }
-}
-
 spec fn lists_dependents(dependents: [List<Size>], features: [Feature]) -> Bool {
   dependents.size == features.size and every parent in 0..features.size {
     every column: Size {
