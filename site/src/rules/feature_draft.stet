@@ -1,12 +1,15 @@
 // A feature while it's being added or edited, and what saving or deleting one does to the study.
 import ./features { Ease, Feature, Need }
 import ./matrix {
-  Group, Matrix, family_of, has_only_listed_values, have_distinct_ids, have_earlier_parents,
-  in_family_order, is_listed, keeps_other_values, stays_listed, max_features,
+  Group, Matrix, can_meet, family_of, follows_parent, includes_dependents, has_only_listed_values,
+  have_distinct_ids, have_earlier_parents, in_family_order, is_listed, keeps_other_values,
+  stays_listed, max_features,
 }
 import ./notation
 import ./study { Refusal, Study, next_id }
-import ./traits { Answer, FeatureId, Row }
+import ./traits { Answer, FeatureId, Row, differs_only_in }
+
+part proofs/feature_draft
 
 // `was` is the value's name before the edit, by which its cells follow a new name.
 pub data ValueDraft { key id: Int, was: Text?, name: Text }
@@ -53,7 +56,22 @@ pub fn Draft.add_value(edit self) -> Int {
 
 // A feature can't depend on itself, or on one of its own dependents.
 pub fn Draft.possible_parents(self, features: [Feature]) -> List<Feature> {
+  claim every parent in result { features.has(parent) }
+  claim every column, feature in features {
+    if @original is some(original) and result.has(feature) {
+      not is_in_family(column, original.id, features)
+    }
+  }
+
   family = if @original is some(feature) { family_of(feature, features) } else { [] }
+  prove every column, feature in features {
+    if @original is some(original) and is_in_family(column, original.id, features) {
+      any member in family { member.id == feature.id }
+    }
+  } by {
+    if @original is some(original) { family_is_whole(family, original.id, column, features) }
+  }
+
   features.filter(
     feature => not feature.values.is_empty() and not family.any(member => member.id == feature.id)
   )
@@ -68,6 +86,29 @@ pub fn Draft.depend_on(edit self, parent: Feature?) {
 }
 
 pub fn save(edit study: Study, draft: Draft) fails Refusal {
+  spec before = old study.matrix.features
+  spec id = draft.original?.id else next_id(before.map(feature => feature.id))
+  claim never panics except [next_id, "deep recursion"]
+  claim if fails { identical(study, old study) }
+  claim if succeeds {
+    keeps_other_cells(old study, study, id) and study.hidden == old study.hidden
+  }
+
+  claim if succeeds {
+    follows_draft((old study).specimen.answers(id), study.specimen.answers(id), draft)
+      and every at, group in study.matrix.groups {
+        follows_draft((old study).matrix.groups[at].row.answers(id), group.row.answers(id), draft)
+      }
+  }
+
+  claim if succeeds {
+    keeps_other_features(before, study.matrix.features, id, draft)
+  }
+
+  claim if succeeds {
+    any feature in study.matrix.features { feature.id == id and is_as_drafted(feature, draft) }
+  }
+
   if draft.original is some(original) and study.matrix.feature(original.id) != original {
     fail Refusal {
       reason: "This feature has been changed in another tab. Cancel, and open it again.",
@@ -79,19 +120,27 @@ pub fn save(edit study: Study, draft: Draft) fails Refusal {
   }
 
   feature = finish(draft, study.matrix)
-  var renames = Renames()
-  for value in draft.values {
-    if value.was is some(was) { renames[was] = notation.tidy(value.name) }
+  prove every column in 0..before.size {
+    if draft.original is none { not is_in_family(column, feature.id, before) }
+  } by {
+    new_feature_has_no_family(feature.id, column, before)
   }
 
-  var features = study.matrix.features.map(other => if other.id == feature.id {
-    feature
-  } else {
-    following(other, feature.id, renames)
-  })
+  renames = renames_of(draft)
+  features = with_feature(study.matrix.features, feature, renames)
+  prove every was in before {
+    every other in features {
+      if is_following(was, other, feature.id, renames) {
+        other.id == was.id and is_kept(was, other, id, draft)
+      }
+    }
+  } by {
+    following_keeps_a_feature(was, other, id, renames, draft)
+  }
 
-  if draft.original is none { features.push(feature) }
-  study = revised(study, in_family_order(features), feature.id, renames)
+  prove feature.id == id and features.has(feature)
+  prove keeps_other_features(before, features, id, draft)
+  study = revised(study, features, feature.id, renames)
 }
 
 // The feature's dependents then need whatever it did.
@@ -142,6 +191,18 @@ pub fn remove(edit study: Study, id: FeatureId) {
 }
 
 fn finish(draft: Draft, matrix: Matrix) -> Feature fails Refusal {
+  claim if succeeds {
+    result.id == (draft.original?.id else next_id(matrix.features.map(feature => feature.id)))
+  }
+
+  claim if succeeds {
+    is_as_drafted(result, draft) and names_kept_values(result.values, draft)
+  }
+
+  claim if succeeds and result.need is some(need) {
+    has_outside_parent(need, draft.original?.id, matrix.features)
+  }
+
   id = draft.original?.id else next_id(matrix.features.map(feature => feature.id))
   name = notation.tidy(draft.name)
   if name.is_empty() { fail Refusal { reason: "Give the feature a name." } }
@@ -159,6 +220,8 @@ fn finish(draft: Draft, matrix: Matrix) -> Feature fails Refusal {
 }
 
 fn finish_values(draft: Draft) -> List<Text> fails Refusal {
+  claim if succeeds { names_kept_values(result, draft) }
+
   var names = List<Text>()
   for value in draft.values {
     name = notation.tidy(value.name)
@@ -184,6 +247,11 @@ fn finish_values(draft: Draft) -> List<Text> fails Refusal {
 }
 
 fn finish_need(draft: Draft, matrix: Matrix) -> Need? fails Refusal {
+  claim if succeeds { result?.parent == draft.parent }
+  claim if succeeds and result is some(need) {
+    has_outside_parent(need, draft.original?.id, matrix.features)
+  }
+
   id = try draft.parent
   parents = draft.possible_parents(matrix.features)
   parent = parents.first_where(feature => feature.id == id)
@@ -197,8 +265,68 @@ fn finish_need(draft: Draft, matrix: Matrix) -> Need? fails Refusal {
   Need { parent: id, values }
 }
 
+fn renames_of(draft: Draft) -> Renames {
+  claim are_renames_of(result, draft)
+
+  var renames = Renames()
+  for value in draft.values {
+    if value.was is some(was) { renames[was] = notation.tidy(value.name) }
+  }
+
+  renames
+}
+
+// Puts the feature in place of the one with its id, or adds it.
+fn with_feature(features: [Feature], feature: Feature, renames: Renames) -> List<Feature>
+    fails Refusal {
+  proved require have_distinct_ids(features) and have_earlier_parents(features)
+  proved require every _, name in renames { feature.values.has(name) }
+  proved require if feature.need is some(need) { has_outside_parent(need, feature.id, features) }
+  claim if succeeds {
+    have_distinct_ids(result) and have_earlier_parents(result) and result.has(feature)
+  }
+
+  claim if succeeds {
+    every was in features {
+      was.id == feature.id or any other in result { is_following(was, other, feature.id, renames) }
+    }
+  }
+
+  claim if succeeds {
+    every other in result {
+      other == feature or any was in features { was.id == other.id }
+    }
+  }
+
+  var changed = List<Feature>()
+  for at, other in features {
+    invariant changed.size == at and every column in 0..at {
+      changed[column].id == features[column].id
+        and if features[column].id == feature.id {
+          changed[column] == feature
+        } else {
+          is_following(features[column], changed[column], feature.id, renames)
+        }
+    }
+
+    changed.push(
+      if other.id == feature.id { feature } else { following(other, feature.id, renames) }
+    )
+  }
+
+  if not features.any(other => other.id == feature.id) { changed.push(feature) }
+  prove is_revision(features, changed, feature, renames)
+  ordered = in_family_order(changed)
+  proof no_feature_is_lost(features, changed, ordered, feature, renames)
+  proof needs_can_be_met(features, changed, feature, renames)
+  prove have_earlier_parents(ordered)
+  ordered
+}
+
 // Brings a dependent of `parent` into line with that one's new values.
 fn following(feature: Feature, parent: FeatureId, renames: Renames) -> Feature fails Refusal {
+  claim if succeeds { is_following(feature, result, parent, renames) }
+
   need = feature.need else return feature
   if need.parent != parent { return feature }
 
@@ -213,16 +341,45 @@ fn following(feature: Feature, parent: FeatureId, renames: Renames) -> Feature f
 }
 
 fn revised(study: Study, features: List<Feature>, id: FeatureId, renames: Renames) -> Study {
+  spec before = study.matrix.features
+  proved require have_distinct_ids(features) and have_earlier_parents(features)
+  proved require keeps_other_values(before, features, id)
+  proved require any feature in features {
+    feature.id == id and every _, name in renames { feature.values.has(name) }
+  }
+
+  claim never panics
+  claim keeps_other_cells(study, result, id)
+    and result.hidden == study.hidden
+    and result.matrix.features == features
+  claim are_renamed(study.specimen.answers(id), result.specimen.answers(id), renames)
+  claim every at, group in result.matrix.groups {
+    are_renamed(study.matrix.groups[at].row.answers(id), group.row.answers(id), renames)
+  }
+
   groups = study.matrix.groups.map(group => Group { ..group, row: renamed(group.row, id, renames) })
+  specimen = renamed(study.specimen, id, renames)
+  prove every at, group in groups { is_listed(group.row, features) } by {
+    stays_listed(study.matrix.groups[at].row, before, group.row, features, id)
+  }
+
+  proof stays_listed(study.specimen, before, specimen, features, id)
+  prove has_only_listed_values(specimen, features)
+  prove every group in groups { has_only_listed_values(group.row, features) }
+  prove groups.map(group => group.id) == study.matrix.groups.map(group => group.id)
   Study {
-    ..study,
+    title: study.title,
     matrix: Matrix { features, groups },
-    specimen: renamed(study.specimen, id, renames),
+    specimen,
+    hidden: copy study.hidden,
   }
 }
 
 // A trait that loses its only value becomes unknown.
 fn renamed(row: Row, id: FeatureId, renames: Renames) -> Row {
+  claim differs_only_in(row, result, id, result.answers(id)) and agree_outside(row, result, id)
+  claim are_renamed(row.answers(id), result.answers(id), renames)
+
   row.recording(id, row.answers(id).filter_map(answer => {
     :value(value) = answer else return answer
     Answer.value(try renames.get(value))
@@ -243,4 +400,76 @@ spec fn keeps_other_cells(before: Study, after: Study, id: FeatureId) -> Bool {
 
 spec fn agree_outside(before: Row, after: Row, id: FeatureId) -> Bool {
   every other: FeatureId { other == id or after.answers(other) == before.answers(other) }
+}
+
+// A cell keeps "not applicable", and has the new name of each of its values that the draft keeps.
+spec fn follows_draft(before: [Answer], after: [Answer], draft: Draft) -> Bool {
+  before.has(:not_applicable) == after.has(:not_applicable)
+    and (every answer in after {
+      if answer is :value(name) {
+        any earlier in before { earlier is :value(was) and gives_name(draft, was, name) }
+      }
+    })
+    and every answer in before {
+      if answer is :value(was) and keeps_value(draft, was) {
+        any later in after { later is :value(name) and gives_name(draft, was, name) }
+      }
+    }
+}
+
+spec fn keeps_other_features(
+  before: [Feature],
+  after: [Feature],
+  id: FeatureId,
+  draft: Draft,
+) -> Bool {
+  (every was in before {
+    was.id == id or any feature in after { is_kept(was, feature, id, draft) }
+  })
+    and every feature in after {
+      feature.id == id or any was in before { was.id == feature.id }
+    }
+}
+
+spec fn is_as_drafted(feature: Feature, draft: Draft) -> Bool {
+  feature.name == notation.tidy(draft.name)
+    and feature.ease == draft.ease
+    and feature.need?.parent == draft.parent
+}
+
+// Another feature is unchanged, except that what it needs of feature `id` follows the draft.
+spec fn is_kept(before: Feature, after: Feature, id: FeatureId, draft: Draft) -> Bool {
+  if before.need is some(need) and need.parent == id {
+    after == Feature { ..before, need: after.need }
+      and after.need is some(now)
+      and now.parent == id
+      and (every name in now.values {
+        any was in need.values { gives_name(draft, was, name) }
+      })
+      and every was in need.values {
+        if keeps_value(draft, was) {
+          any name in now.values { gives_name(draft, was, name) }
+        }
+      }
+  } else {
+    after == before
+  }
+}
+
+spec fn keeps_value(draft: Draft, was: Text) -> Bool {
+  any value in draft.values { value.was == was }
+}
+
+spec fn gives_name(draft: Draft, was: Text, name: Text) -> Bool {
+  any value in draft.values { value.was == was and notation.tidy(value.name) == name }
+}
+
+// The feature in this column is feature `id`, or depends on it, directly or not.
+spec fn is_in_family(column: Int, id: FeatureId, features: [Feature]) -> Bool {
+  decreases max(column, 0)
+
+  feature = features.get(column) else return false
+  feature.id == id or any parent in 0..column {
+    feature.need?.parent == features[parent].id and is_in_family(parent, id, features)
+  }
 }

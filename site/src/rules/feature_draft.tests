@@ -1,4 +1,4 @@
-import ./helpers { matrix_of, random_matrix, random_row, row_of }
+import ./helpers { matrix_of, random_matrix, random_relatives, random_row, random_survey, row_of }
 import ./spreadsheet
 
 fn insects() -> Study {
@@ -117,6 +117,48 @@ test "no run of edits spoils a study, or stops it from being saved as CSV" (
     take_step(edit study, step) catch _ { continue }
     if step is not :delete(_) { expect study.matrix.features.size >= count }
     expect spreadsheet.read(spreadsheet.write(study.matrix)).groups.size == matrix.groups.size
+  }
+}
+
+// Returns the feature as it's saved, or none if the draft is refused.
+fn saved(matrix: Matrix, draft: Draft) -> Feature? {
+  var study = Study { matrix }
+  save(edit study, draft) catch _ { return none }
+  study.matrix.feature_named(draft.name)
+}
+
+fn is_at_or_below(feature: Feature, head: Feature, matrix: Matrix) -> Bool {
+  if feature.id == head.id { return true }
+  need = feature.need else return false
+  is_at_or_below(matrix.feature(need.parent) else panic("it has its parent"), head, matrix)
+}
+
+// A `save` that refused everything would keep all its claims, so these say what it has to accept.
+test "a feature can be given any parent outside its own family" (seed: u64) {
+  matrix = random_relatives(seed)
+  for feature in matrix.features {
+    for parent in matrix.features {
+      var draft = Draft.of(feature)
+      draft.depend_on(parent)
+      moved = Feature { ..feature, need: Need { parent: parent.id, values: parent.values } }
+      expect saved(matrix, draft)
+        == if is_at_or_below(parent, feature, matrix) { none } else { some(moved) }
+    }
+  }
+}
+
+test "a value can be removed unless it's all that a dependent needs" (seed: u64) {
+  set_time_limit(120s)
+  matrix = random_survey(seed, group_count: 5)
+  for feature in matrix.features {
+    for at, value in feature.values {
+      var draft = Draft.of(feature)
+      draft.values.remove(at)
+      is_needed =
+        matrix.features.any(other => other.need == Need { parent: feature.id, values: [value] })
+      trimmed = Feature { ..feature, values: feature.values.filter(other => other != value) }
+      expect saved(matrix, draft) == if is_needed { none } else { some(trimmed) }
+    }
   }
 }
 

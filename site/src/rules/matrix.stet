@@ -70,13 +70,65 @@ pub fn Matrix.names_of(self, ids: [GroupId]) -> List<Text> {
 // Puts each feature's dependents straight after it. One whose parent is missing, or that depends
 // on itself, is left out.
 pub fn in_family_order(features: [Feature]) -> List<Feature> {
-  features.filter(feature => feature.need is none).flat_map(root => family_of(root, features))
+  proved require have_distinct_ids(features)
+  claim every feature in result { features.has(feature) }
+  claim every feature in features {
+    if feature.need is none { result.has(feature) }
+  }
+
+  claim includes_dependents(result, features)
+  claim have_distinct_ids(result)
+  claim terminates
+  claim every at, feature in result { follows_parent(feature, result[..at]) }
+
+  var ordered = List<Feature>()
+  var waiting = features.filter(feature => feature.need is none).reversed()
+  while waiting.pop() is some(next) {
+    decreases features.size - ordered.size
+    invariant every feature in ordered { features.has(feature) }
+    invariant every feature in waiting {
+      features.has(feature) and follows_parent(feature, ordered)
+    }
+
+    invariant every at, feature in ordered { follows_parent(feature, ordered[..at]) }
+    invariant every feature in features {
+      if follows_parent(feature, ordered) { ordered.has(feature) or waiting.has(feature) }
+    }
+
+    invariant have_distinct_ids(ordered) and have_distinct_ids(waiting)
+    invariant every a in ordered {
+      every b in waiting { a.id != b.id }
+    }
+
+    waiting.extend(features.filter(feature => feature.need?.parent == next.id).reversed())
+    ordered.push(next)
+    proof pigeonhole(ordered, feature => feature.id, features.map(feature => feature.id))
+  }
+
+  ordered
 }
 
 // Returns a feature, and then all that depend on it, directly or not.
 pub fn family_of(head: Feature, features: [Feature]) -> List<Feature> {
-  dependents = features.filter(feature => feature.need?.parent == head.id)
-  [head] + dependents.flat_map(dependent => family_of(dependent, features))
+  claim result.has(head) and includes_dependents(result, features)
+
+  var family: List<Feature> = [head]
+  for at, feature in features {
+    invariant family.has(head)
+    invariant every member in family {
+      member == head or every other in features {
+        if other.need?.parent == member.id { family.has(other) }
+      }
+    }
+
+    invariant every other in features[..at] {
+      if other.need?.parent == head.id { family.has(other) }
+    }
+
+    if feature.need?.parent == head.id { family.append(family_of(feature, features)) }
+  }
+
+  family
 }
 
 // Adds any of the answers that are new to the feature's values.
@@ -142,4 +194,18 @@ pub proof fn stays_listed(
     or any feature in after { feature.id == id and has_answers(feature, answers) }
 
   claim is_listed(new_row, after)
+}
+
+// With any feature, `chosen` has all of `features` that depend on it.
+pub spec fn includes_dependents(chosen: [Feature], features: [Feature]) -> Bool {
+  every parent in chosen {
+    every feature in features {
+      if feature.need?.parent == parent.id { chosen.has(feature) }
+    }
+  }
+}
+
+pub spec fn follows_parent(feature: Feature, earlier: [Feature]) -> Bool {
+  need = feature.need else return true
+  any parent in earlier { parent.id == need.parent }
 }

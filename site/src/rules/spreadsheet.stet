@@ -67,10 +67,15 @@ pub fn read(text: Str) -> Matrix fails Unreadable {
     List.filled_by(names.size, at => read_feature(at, names[at], listed[at], eases[at]))
   var groups = List<Group>()
   for id, line in lines {
+    invariant features.size == names.size and every at, feature in features { feature.id == at }
+
     groups.push(Group { id, name: line.name, note: line.note, row: read_row(line, edit features) })
   }
 
   for at in 0..names.size {
+    invariant features.size == names.size
+      and every column, feature in features { feature.id == column }
+
     features[at].need = read_need(names[at], parents[at], present[at], features)
   }
 
@@ -134,6 +139,8 @@ fn check_names(names: [Text], noun: Str, limit: Int) fails Unreadable {
 }
 
 fn read_feature(id: Int, name: Str, values: Str, ease_name: Str) -> Feature fails Unreadable {
+  claim if succeeds { result.id == id }
+
   ease = Ease.from_name(if ease_name.is_empty() { "easy" } else { ease_name.lower_ascii() })
     else fail Unreadable { reason: "The ease of “{name}” has to be easy, tricky or hard." }
 
@@ -143,6 +150,9 @@ fn read_feature(id: Int, name: Str, values: Str, ease_name: Str) -> Feature fail
 }
 
 fn read_row(line: Line, edit features: List<Feature>) -> Row {
+  claim features.size == old features.size
+    and every at, feature in features { feature.id == (old features)[at].id }
+
   var row = Row {}
   for at, edit feature in features {
     answers = notation.read(line.cells[at], feature.values)

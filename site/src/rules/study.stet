@@ -20,7 +20,11 @@ pub data Refusal { reason: Text }
 // What's to be written in one cell.
 pub data Entry { group: GroupId, feature: FeatureId, text: Text }
 
-pub fn next_id(ids: [Int]) -> Int { (ids.max() else -1) + 1 }
+pub fn next_id(ids: [Int]) -> Int {
+  claim not ids.has(result)
+
+  (ids.max() else -1) + 1
+}
 
 // A blank title leaves the old one.
 pub fn Study.retitle(edit self, title: Str) {

@@ -1,0 +1,174 @@
+// Why saving a feature keeps the matrix's conditions, and loses no other feature.
+part of feature_draft
+
+spec fn are_renames_of(renames: Renames, draft: Draft) -> Bool {
+  (every was, name in renames { gives_name(draft, was, name) }) and every value in draft.values {
+    if value.was is some(was) { renames.has(was) }
+  }
+}
+
+spec fn names_kept_values(names: [Text], draft: Draft) -> Bool {
+  every value in draft.values { value.was is none or names.has(notation.tidy(value.name)) }
+}
+
+spec fn are_renamed(before: [Answer], after: [Answer], renames: Renames) -> Bool {
+  before.has(:not_applicable) == after.has(:not_applicable)
+    and (every answer in after {
+      if answer is :value(name) {
+        any earlier in before { earlier is :value(was) and renames.get(was) == name }
+      }
+    })
+    and every answer in before {
+      if answer is :value(was) and renames.get(was) is some(name) { after.has(:value(name)) }
+    }
+}
+
+spec fn is_following(before: Feature, after: Feature, id: FeatureId, renames: Renames) -> Bool {
+  if before.need is some(need) and need.parent == id {
+    after == Feature { ..before, need: after.need }
+      and after.need is some(now)
+      and now.parent == id
+      and now.values.size > 0
+      and (every name in now.values {
+        any was in need.values { renames.get(was) == name }
+      })
+      and every was in need.values {
+        if renames.get(was) is some(name) { now.values.has(name) }
+      }
+  } else {
+    after == before
+  }
+}
+
+// The need can be met, by a feature that's outside the family of feature `id`.
+spec fn has_outside_parent(need: Need, id: FeatureId?, features: [Feature]) -> Bool {
+  any column in 0..features.size {
+    can_meet(features[column], need)
+      and if id is some(head) { not is_in_family(column, head, features) }
+  }
+}
+
+// `after` is `before` with the feature in its old column, or else at the end.
+spec fn is_revision(
+  before: [Feature],
+  after: [Feature],
+  feature: Feature,
+  renames: Renames,
+) -> Bool {
+  before.size <= after.size
+    and after.has(feature)
+    and have_distinct_ids(after)
+    and (every column in before.size..after.size { after[column] == feature })
+    and every column, was in before {
+      if was.id == feature.id {
+        after[column] == feature
+      } else {
+        is_following(was, after[column], feature.id, renames)
+      }
+    }
+}
+
+proof fn family_is_whole(family: [Feature], id: FeatureId, column: Int, features: [Feature]) {
+  require includes_dependents(family, features) and any head in family { head.id == id }
+  require 0 <= column < features.size
+  decreases column
+  claim if is_in_family(column, id, features) {
+    any member in family { member.id == features[column].id }
+  }
+
+  prove every parent in 0..column {
+    if is_in_family(parent, id, features) {
+      any member in family { member.id == features[parent].id }
+    }
+  } by {
+    family_is_whole(family, id, parent, features)
+  }
+}
+
+// A feature that isn't there has no dependents.
+proof fn new_feature_has_no_family(id: FeatureId, column: Int, features: [Feature]) {
+  require every feature in features { feature.id != id }
+  decreases max(column, 0)
+  claim not is_in_family(column, id, features)
+
+  prove every parent in 0..column { not is_in_family(parent, id, features) } by {
+    new_feature_has_no_family(id, parent, features)
+  }
+}
+
+// The features outside the family are reached as before. The saved feature's parent is one of
+// those, so it's reached too, and then so is its family.
+proof fn no_feature_is_lost(
+  before: [Feature],
+  after: [Feature],
+  ordered: [Feature],
+  feature: Feature,
+  renames: Renames,
+) {
+  require have_earlier_parents(before) and is_revision(before, after, feature, renames)
+  require is_closed(ordered, after)
+  require if feature.need is some(need) { has_outside_parent(need, feature.id, before) }
+  claim every other in after { ordered.has(other) }
+
+  prove every column in 0..before.size {
+    if not is_in_family(column, feature.id, before) { ordered.has(after[column]) }
+  } by {
+    column_is_reached(column, before, after, ordered, feature, renames)
+  }
+
+  prove ordered.has(feature)
+  prove every column in 0..before.size { ordered.has(after[column]) } by {
+    column_is_reached(column, before, after, ordered, feature, renames)
+  }
+}
+
+spec fn is_closed(ordered: [Feature], features: [Feature]) -> Bool {
+  includes_dependents(ordered, features) and every feature in features {
+    if feature.need is none { ordered.has(feature) }
+  }
+}
+
+proof fn column_is_reached(
+  column: Int,
+  before: [Feature],
+  after: [Feature],
+  ordered: [Feature],
+  feature: Feature,
+  renames: Renames,
+) {
+  require have_earlier_parents(before) and is_revision(before, after, feature, renames)
+  require is_closed(ordered, after) and 0 <= column < before.size
+  require ordered.has(feature) or not is_in_family(column, feature.id, before)
+  decreases column
+  claim ordered.has(after[column])
+
+  if before[column].id == feature.id { return }
+  need = before[column].need else return
+  prove every parent in 0..column {
+    if before[parent].id == need.parent { ordered.has(after[parent]) }
+  } by {
+    column_is_reached(parent, before, after, ordered, feature, renames)
+  }
+}
+
+proof fn needs_can_be_met(before: [Feature], after: [Feature], feature: Feature, renames: Renames) {
+  require have_earlier_parents(before) and is_revision(before, after, feature, renames)
+  require every _, name in renames { feature.values.has(name) }
+  require if feature.need is some(need) { has_outside_parent(need, feature.id, before) }
+  claim every other in after {
+    if other.need is some(need) {
+      any parent in after { can_meet(parent, need) }
+    }
+  }
+}
+
+proof fn following_keeps_a_feature(
+  before: Feature,
+  after: Feature,
+  id: FeatureId,
+  renames: Renames,
+  draft: Draft,
+) {
+  require are_renames_of(renames, draft) and is_following(before, after, id, renames)
+  claim after.id == before.id and is_kept(before, after, id, draft)
+}
