@@ -133,7 +133,11 @@ pub fn family_of(head: Feature, features: [Feature]) -> List<Feature> {
 
 // Adds any of the answers that are new to the feature's values.
 pub fn list_values(edit feature: Feature, answers: [Answer]) {
-  for answer in answers {
+  claim has_answers(feature, answers) and only_gains_values(old feature, feature)
+
+  for at, answer in answers {
+    invariant has_answers(feature, answers[..at]) and only_gains_values(old feature, feature)
+
     if answer is :value(value) and not feature.values.has(value) { feature.values.push(value) }
   }
 }
@@ -169,6 +173,12 @@ pub spec fn has_answers(feature: Feature, answers: [Answer]) -> Bool {
   every answer in answers {
     if answer is :value(value) { feature.values.has(value) }
   }
+}
+
+pub spec fn only_gains_values(before: Feature, after: Feature) -> Bool {
+  after == Feature { ..before, values: after.values }
+    and before.values.size <= after.values.size
+    and every at, value in before.values { after.values[at] == value }
 }
 
 // Every feature but this one is still there, with the same values.

@@ -2,7 +2,10 @@
 import json { Json }
 
 import ./features { Ease, Feature }
-import ./matrix { Group, GroupId, Matrix, has_only_listed_values, list_values, max_groups }
+import ./matrix {
+  Group, GroupId, Matrix, can_meet, has_answers, has_only_listed_values, have_distinct_ids,
+  have_earlier_parents, is_listed, list_values, only_gains_values, stays_listed, max_groups,
+}
 import ./notation
 import ./traits { Answer, FeatureId, Row }
 
@@ -34,25 +37,59 @@ pub fn Study.retitle(edit self, title: Str) {
 
 // Any word that's new is added to its feature's values.
 pub fn Study.write_cells(edit self, entries: [Entry]) {
+  claim never panics
+  claim identical(self, Study { ..old self, matrix: @matrix })
+  claim only_gain_values(old @matrix.features, @matrix.features)
+  claim keeps_unwritten_cells(old @matrix.groups, @matrix.groups, entries)
+
   var features = @matrix.features, groups = @matrix.groups
   for entry in entries {
-    edit group = groups.first_where(group => group.id == entry.group) else continue
-    edit feature = features.first_where(feature => feature.id == entry.feature) else continue
-    answers = notation.read(entry.text, feature.values)
-    list_values(edit feature, answers)
-    group.row.record(feature.id, answers)
+    invariant only_gain_values(@matrix.features, features)
+    invariant keeps_unwritten_cells(@matrix.groups, groups, entries)
+    invariant every group in groups { is_listed(group.row, features) }
+
+    line = groups.find_where(group => group.id == entry.group) else continue
+    column = features.find_where(feature => feature.id == entry.feature) else continue
+    answers = notation.read(entry.text, features[column].values)
+    spec narrower = features
+    spec earlier = groups
+    list_values(edit features[column], answers)
+    prove only_gain_values(narrower, features)
+    prove every group in groups { is_listed(group.row, features) } by {
+      more_values_keep_a_row_listed(group.row, narrower, features)
+    }
+
+    groups[line].row.record(entry.feature, answers)
+    proof stays_listed(earlier[line].row, features, groups[line].row, features, entry.feature)
   }
 
+  proof more_values_keep_the_conditions(@matrix.features, features)
+  proof more_values_keep_a_row_listed(@specimen, @matrix.features, features)
+  prove has_only_listed_values(@specimen, features)
+  prove every group in groups { has_only_listed_values(group.row, features) }
+  prove groups.map(group => group.id) == @matrix.groups.map(group => group.id)
   @matrix = Matrix { features, groups }
 }
 
 pub fn Study.rate(edit self, id: FeatureId, ease: Ease) {
+  claim never panics
+  claim identical(self, Study { ..old self, matrix: @matrix })
+    and identical(@matrix.groups, old @matrix.groups)
+  claim @matrix.features.size == old @matrix.features.size
+    and every at, was in old @matrix.features {
+      @matrix.features[at] == Feature { ..was, ease: if was.id == id { ease } else { was.ease } }
+    }
+
   features = @matrix.features.map(feature => if feature.id == id {
     Feature { ..feature, ease }
   } else {
     feature
   })
 
+  prove have_distinct_ids(features) and have_earlier_parents(features)
+  prove every group in @matrix.groups { is_listed(group.row, features) }
+  prove every group in @matrix.groups { has_only_listed_values(group.row, features) }
+  prove is_listed(@specimen, features) and has_only_listed_values(@specimen, features)
   @matrix = Matrix { ..@matrix, features }
 }
 
@@ -120,4 +157,31 @@ pub fn Study.observed(self) -> Row {
   }
 
   row
+}
+
+spec fn only_gain_values(before: [Feature], after: [Feature]) -> Bool {
+  after.size == before.size and every at, was in before { only_gains_values(was, after[at]) }
+}
+
+// The groups are as they were, and so is each cell that no entry names.
+spec fn keeps_unwritten_cells(before: [Group], after: [Group], entries: [Entry]) -> Bool {
+  after.size == before.size and every at, was in before {
+    (after[at].id, after[at].name, after[at].note) == (was.id, was.name, was.note)
+      and every id: FeatureId {
+        after[at].row.answers(id) == was.row.answers(id)
+          or any entry in entries { entry.group == was.id and entry.feature == id }
+      }
+  }
+}
+
+proof fn more_values_keep_a_row_listed(row: Row, before: [Feature], after: [Feature]) {
+  require only_gain_values(before, after) and is_listed(row, before)
+  claim is_listed(row, after)
+}
+
+proof fn more_values_keep_the_conditions(before: [Feature], after: [Feature]) {
+  require only_gain_values(before, after)
+    and have_distinct_ids(before)
+    and have_earlier_parents(before)
+  claim have_distinct_ids(after) and have_earlier_parents(after)
 }

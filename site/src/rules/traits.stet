@@ -28,7 +28,7 @@ pub fn Row.clashes_with(self, other: Row, feature: FeatureId) -> Bool {
 }
 
 pub fn Row.record(edit self, feature: FeatureId, answers: [Answer]) {
-  claim @answers(feature) == answers
+  claim @answers(feature) == answers and differs_only_in(old self, self, feature, answers)
   claim every other: FeatureId {
     other == feature or @answers(other) == (old self).answers(other)
   }
