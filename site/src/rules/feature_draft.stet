@@ -11,6 +11,9 @@ import ./traits { Answer, FeatureId, Row, differs_only_in }
 
 part proofs/feature_draft
 
+// Any change that's written here has to be proved to keep the conditions of a matrix and a study.
+must only panic explicitly
+
 // `was` is the value's name before the edit, by which its cells follow a new name.
 pub data ValueDraft { key id: Int, was: Text?, name: Text }
 

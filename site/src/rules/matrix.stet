@@ -21,7 +21,11 @@ pub data Matrix is Json { features: List<Feature> = [], groups: List<Group> = []
     and parents_come_first(features)
     and groups.all(group => has_only_listed_values(group.row, features))
 
-fn are_distinct(ids: [Int]) -> Bool { Set.of(ids).size == ids.size }
+fn are_distinct(ids: [Int]) -> Bool {
+  claim result == ids.all_distinct(id => id)
+
+  Set.of(ids).size == ids.size
+}
 
 // This also means that no feature depends on itself, however indirectly.
 fn parents_come_first(features: [Feature]) -> Bool {

@@ -9,10 +9,15 @@ import ./matrix {
 import ./notation
 import ./traits { Answer, FeatureId, Row }
 
+// Any change that's written here has to be proved to keep the conditions of a matrix and a study.
+must only panic explicitly
+
+const blank_matrix = Matrix {}
+
 // `hidden` has the features that can't be seen on the specimen.
 pub data Study is Json {
   title: Text = "Untitled matrix",
-  matrix: Matrix = Matrix {},
+  matrix: Matrix = blank_matrix,
   specimen: Row = Row {},
   hidden: List<FeatureId> = [],
 } where has_only_listed_values(specimen, matrix.features)
@@ -26,7 +31,7 @@ pub data Entry { group: GroupId, feature: FeatureId, text: Text }
 pub fn next_id(ids: [Int]) -> Int {
   claim not ids.has(result)
 
-  (ids.max() else -1) + 1
+  (ids.max() else -1).checked_add(1) else panic("ids count up from 0")
 }
 
 // A blank title leaves the old one.
@@ -94,16 +99,40 @@ pub fn Study.rate(edit self, id: FeatureId, ease: Ease) {
 }
 
 pub fn Study.add_group(edit self, name: Str, note: Str, row: Row = Row {}) fails Refusal {
+  require has_only_listed_values(row, @matrix.features)
+  spec count = old @matrix.groups.size
+  claim if fails { identical(self, old self) }
+  claim changes_only_groups(old self, self)
+  claim if succeeds {
+    @matrix.groups.size == count + 1
+      and identical(@matrix.groups[..count], old @matrix.groups)
+      and identical(@matrix.groups[count].row, row)
+  }
+
   if @matrix.groups.size >= max_groups {
     fail Refusal { reason: "A matrix can have up to {max_groups} groups." }
   }
 
   id = next_id(@matrix.groups.map(group => group.id))
   group = Group { id, name: @free_group_name(name, id), note: notation.tidy(note), row }
-  @matrix = Matrix { ..@matrix, groups: @matrix.groups + [group] }
+  groups = @matrix.groups + [group]
+  prove groups.all_distinct(other => other.id)
+  prove groups.map(other => other.id).all_distinct(other => other)
+  prove every other in groups { has_only_listed_values(other.row, @matrix.features) }
+  @matrix = Matrix { ..@matrix, groups }
 }
 
 pub fn Study.rename_group(edit self, id: GroupId, name: Str, note: Str) fails Refusal {
+  claim if fails { identical(self, old self) }
+  claim changes_only_groups(old self, self)
+  claim @matrix.groups.size == old @matrix.groups.size and every at, was in old @matrix.groups {
+    group = @matrix.groups[at]
+    identical(
+      group,
+      if was.id == id { Group { ..was, name: group.name, note: group.note } } else { was },
+    )
+  }
+
   free_name = @free_group_name(name, id)
   groups = @matrix.groups.map(group => {
     if group.id == id {
@@ -117,6 +146,9 @@ pub fn Study.rename_group(edit self, id: GroupId, name: Str, note: Str) fails Re
 }
 
 pub fn Study.remove_group(edit self, id: GroupId) {
+  claim changes_only_groups(old self, self)
+  claim identical(@matrix.groups, (old @matrix.groups).filter(group => group.id != id))
+
   @matrix = Matrix { ..@matrix, groups: @matrix.groups.filter(group => group.id != id) }
 }
 
@@ -157,6 +189,12 @@ pub fn Study.observed(self) -> Row {
   }
 
   row
+}
+
+spec fn changes_only_groups(before: Study, after: Study) -> Bool {
+  (after.title, after.hidden, after.matrix.features)
+      == (before.title, before.hidden, before.matrix.features)
+    and identical(after.specimen, before.specimen)
 }
 
 spec fn only_gain_values(before: [Feature], after: [Feature]) -> Bool {
