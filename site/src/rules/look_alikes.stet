@@ -39,7 +39,7 @@ pub fn can_tell_apart(a: Row, b: Row, features: [Feature]) -> Bool {
 // Whether the feature tells the groups apart, by itself or with its dependents, which are among
 // `later`. Each answer that the groups share has to open a dependent in which they differ.
 fn separates(feature: Feature, later: [Feature], a: Row, b: Row) -> Bool {
-  decreases (later.size, 1)
+  decreases later.size
   claim result == tells(feature, later, a, b, none)
   claim if a.clashes_with(b, feature.id) { result }
   claim if result {
@@ -47,28 +47,24 @@ fn separates(feature: Feature, later: [Feature], a: Row, b: Row) -> Bool {
   }
 
   if a.clashes_with(b, feature.id) { return true }
-  shared = shared_answers(a, b, feature.id)
-  if shared.is_empty() { return false }
+  var unsettled = shared_answers(a, b, feature.id)
+  if unsettled.is_empty() { return false }
 
-  for at, answer in shared {
-    invariant every done in 0..at { tells_below(feature.id, shared[done], later, a, b, none) }
-
-    if not separates_below(feature.id, answer, later, a, b) { return false }
-  }
-
-  true
-}
-
-fn separates_below(parent: FeatureId, answer: Answer, later: [Feature], a: Row, b: Row) -> Bool {
-  decreases (later.size, 0)
-  claim result == tells_below(parent, answer, later, a, b, none)
-  claim if result {
-    any other in later { a.clashes_with(b, other.id) }
-  }
-
+  // A dependent is searched at most once, however many of the answers open it.
   for at, dependent in later {
-    if dependent.is_opened_by(parent, answer) and separates(dependent, later[at + 1..], a, b) {
-      return true
+    invariant unsettled.size > 0 and every answer: Answer {
+      unsettled.has(answer)
+        == (a.allows(feature.id, answer) and b.allows(feature.id, answer) and every done in 0..at {
+          not (later[done].is_opened_by(feature.id, answer)
+            and tells(later[done], later[done + 1..], a, b, none))
+        })
+    }
+
+    if dependent.need?.parent != feature.id { continue }
+    if unsettled.any(answer => dependent.is_opened_by(feature.id, answer))
+        and separates(dependent, later[at + 1..], a, b) {
+      unsettled.retain(answer => not dependent.is_opened_by(feature.id, answer))
+      if unsettled.is_empty() { return true }
     }
   }
 

@@ -84,6 +84,19 @@ test "in the key to a survey, only look-alikes share an ending that isn't cut sh
   }
 }
 
+// If each of a parent's two present values had its own search, this would take 2^99 steps.
+test "a chain of 100 dependents is followed to its end" {
+  cells = ",x/y".repeat(99)
+  expect pairs_of([
+    "Group," + List.filled_by(100, n => "F{n}").join(","),
+    "#parent,," + List.filled_by(99, n => "F{n}").join(","),
+    "#present,{cells}",
+    "A{cells},x",
+    "B{cells},y",
+    "C{cells},x",
+  ]) == "A=C"
+}
+
 test "the sample has two pairs of look-alikes" {
   matrix = sample.amber_insects
   expect find(matrix).map(pair => names(pair, matrix))
