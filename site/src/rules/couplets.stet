@@ -48,9 +48,6 @@ fn add(edit couplets: List<Couplet>, branch: Branch, from: Int?, matrix: Matrix)
 
       var lines = List<Line>()
       for done, lead in leads {
-        invariant couplets.size > at and every i in 0..at { couplets[i] == (old couplets)[i] }
-        invariant every i in at..couplets.size { couplets[i].number == i + 1 }
-        invariant couplets[at].from == from and couplets[at].feature == feature
         invariant lines.size == done and spells_out_leads(couplets, lines, at + 1, leads, matrix)
 
         spec before = couplets

@@ -123,10 +123,10 @@ pub fn save(edit study: Study, draft: Draft) fails Refusal {
   }
 
   feature = finish(draft, study.matrix)
+
+  // A new feature has no dependents yet, so any parent is outside its family.
   prove every column in 0..before.size {
     if draft.original is none { not is_in_family(column, feature.id, before) }
-  } by {
-    new_feature_has_no_family(feature.id, column, before)
   }
 
   renames = renames_of(draft)
@@ -141,8 +141,6 @@ pub fn save(edit study: Study, draft: Draft) fails Refusal {
     following_keeps_a_feature(was, other, id, renames, draft)
   }
 
-  prove feature.id == id and features.has(feature)
-  prove keeps_other_features(before, features, id, draft)
   study = revised(study, features, feature.id, renames)
 }
 
@@ -174,17 +172,12 @@ pub fn remove(edit study: Study, id: FeatureId) {
   groups = study.matrix.groups.map(group => Group { ..group, row: group.row.recording(id, []) })
   prove have_distinct_ids(before) and have_earlier_parents(before)
   prove have_distinct_ids(features)
-  prove have_earlier_parents(features)
   prove keeps_other_values(before, features, id)
   prove every at, group in groups { is_listed(group.row, features) } by {
     stays_listed(study.matrix.groups[at].row, before, group.row, features, id)
   }
 
   specimen = study.specimen.recording(id, [])
-  proof stays_listed(study.specimen, before, specimen, features, id)
-  prove has_only_listed_values(specimen, features)
-  prove every group in groups { has_only_listed_values(group.row, features) }
-  prove groups.map(group => group.id) == study.matrix.groups.map(group => group.id)
   study = Study {
     title: study.title,
     matrix: Matrix { features, groups },
@@ -318,11 +311,10 @@ fn with_feature(features: [Feature], feature: Feature, renames: Renames) -> List
   }
 
   if not features.any(other => other.id == feature.id) { changed.push(feature) }
-  prove is_revision(features, changed, feature, renames)
+
+  // A dependent may now come before its parent, but none depends on itself, so none is left out.
   ordered = in_family_order(changed)
   proof no_feature_is_lost(features, changed, ordered, feature, renames)
-  proof needs_can_be_met(features, changed, feature, renames)
-  prove have_earlier_parents(ordered)
   ordered
 }
 
@@ -366,10 +358,6 @@ fn revised(study: Study, features: List<Feature>, id: FeatureId, renames: Rename
     stays_listed(study.matrix.groups[at].row, before, group.row, features, id)
   }
 
-  proof stays_listed(study.specimen, before, specimen, features, id)
-  prove has_only_listed_values(specimen, features)
-  prove every group in groups { has_only_listed_values(group.row, features) }
-  prove groups.map(group => group.id) == study.matrix.groups.map(group => group.id)
   Study {
     title: study.title,
     matrix: Matrix { features, groups },

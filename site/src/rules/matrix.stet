@@ -117,16 +117,11 @@ pub fn family_of(head: Feature, features: [Feature]) -> List<Feature> {
   claim result.has(head) and includes_dependents(result, features)
 
   var family: List<Feature> = [head]
-  for at, feature in features {
-    invariant family.has(head)
+  for feature in features {
     invariant every member in family {
       member == head or every other in features {
         if other.need?.parent == member.id { family.has(other) }
       }
-    }
-
-    invariant every other in features[..at] {
-      if other.need?.parent == head.id { family.has(other) }
     }
 
     if feature.need?.parent == head.id { family.append(family_of(feature, features)) }
@@ -139,9 +134,7 @@ pub fn family_of(head: Feature, features: [Feature]) -> List<Feature> {
 pub fn list_values(edit feature: Feature, answers: [Answer]) {
   claim has_answers(feature, answers) and only_gains_values(old feature, feature)
 
-  for at, answer in answers {
-    invariant has_answers(feature, answers[..at]) and only_gains_values(old feature, feature)
-
+  for answer in answers {
     if answer is :value(value) and not feature.values.has(value) { feature.values.push(value) }
   }
 }

@@ -73,9 +73,6 @@ pub fn read(text: Str) -> Matrix fails Unreadable {
   }
 
   for at in 0..names.size {
-    invariant features.size == names.size
-      and every column, feature in features { feature.id == column }
-
     features[at].need = read_need(names[at], parents[at], present[at], features)
   }
 

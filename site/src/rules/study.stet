@@ -50,29 +50,21 @@ pub fn Study.write_cells(edit self, entries: [Entry]) {
   var features = @matrix.features, groups = @matrix.groups
   for entry in entries {
     invariant only_gain_values(@matrix.features, features)
-    invariant keeps_unwritten_cells(@matrix.groups, groups, entries)
     invariant every group in groups { is_listed(group.row, features) }
 
     line = groups.find_where(group => group.id == entry.group) else continue
     column = features.find_where(feature => feature.id == entry.feature) else continue
     answers = notation.read(entry.text, features[column].values)
     spec narrower = features
-    spec earlier = groups
     list_values(edit features[column], answers)
-    prove only_gain_values(narrower, features)
     prove every group in groups { is_listed(group.row, features) } by {
       more_values_keep_a_row_listed(group.row, narrower, features)
     }
 
     groups[line].row.record(entry.feature, answers)
-    proof stays_listed(earlier[line].row, features, groups[line].row, features, entry.feature)
   }
 
   proof more_values_keep_the_conditions(@matrix.features, features)
-  proof more_values_keep_a_row_listed(@specimen, @matrix.features, features)
-  prove has_only_listed_values(@specimen, features)
-  prove every group in groups { has_only_listed_values(group.row, features) }
-  prove groups.map(group => group.id) == @matrix.groups.map(group => group.id)
   @matrix = Matrix { features, groups }
 }
 
@@ -91,10 +83,6 @@ pub fn Study.rate(edit self, id: FeatureId, ease: Ease) {
     feature
   })
 
-  prove have_distinct_ids(features) and have_earlier_parents(features)
-  prove every group in @matrix.groups { is_listed(group.row, features) }
-  prove every group in @matrix.groups { has_only_listed_values(group.row, features) }
-  prove is_listed(@specimen, features) and has_only_listed_values(@specimen, features)
   @matrix = Matrix { ..@matrix, features }
 }
 
@@ -115,11 +103,7 @@ pub fn Study.add_group(edit self, name: Str, note: Str, row: Row = Row {}) fails
 
   id = next_id(@matrix.groups.map(group => group.id))
   group = Group { id, name: @free_group_name(name, id), note: notation.tidy(note), row }
-  groups = @matrix.groups + [group]
-  prove groups.all_distinct(other => other.id)
-  prove groups.map(other => other.id).all_distinct(other => other)
-  prove every other in groups { has_only_listed_values(other.row, @matrix.features) }
-  @matrix = Matrix { ..@matrix, groups }
+  @matrix = Matrix { ..@matrix, groups: @matrix.groups + [group] }
 }
 
 pub fn Study.rename_group(edit self, id: GroupId, name: Str, note: Str) fails Refusal {

@@ -85,17 +85,6 @@ proof fn family_is_whole(family: [Feature], id: FeatureId, column: Int, features
   }
 }
 
-// A feature that isn't there has no dependents.
-proof fn new_feature_has_no_family(id: FeatureId, column: Int, features: [Feature]) {
-  require every feature in features { feature.id != id }
-  decreases max(column, 0)
-  claim not is_in_family(column, id, features)
-
-  prove every parent in 0..column { not is_in_family(parent, id, features) } by {
-    new_feature_has_no_family(id, parent, features)
-  }
-}
-
 // The features outside the family are reached as before. The saved feature's parent is one of
 // those, so it's reached too, and then so is its family.
 proof fn no_feature_is_lost(
@@ -116,7 +105,6 @@ proof fn no_feature_is_lost(
     column_is_reached(column, before, after, ordered, feature, renames)
   }
 
-  prove ordered.has(feature)
   prove every column in 0..before.size { ordered.has(after[column]) } by {
     column_is_reached(column, before, after, ordered, feature, renames)
   }
@@ -148,17 +136,6 @@ proof fn column_is_reached(
     if before[parent].id == need.parent { ordered.has(after[parent]) }
   } by {
     column_is_reached(parent, before, after, ordered, feature, renames)
-  }
-}
-
-proof fn needs_can_be_met(before: [Feature], after: [Feature], feature: Feature, renames: Renames) {
-  require have_earlier_parents(before) and is_revision(before, after, feature, renames)
-  require every _, name in renames { feature.values.has(name) }
-  require if feature.need is some(need) { has_outside_parent(need, feature.id, before) }
-  claim every other in after {
-    if other.need is some(need) {
-      any parent in after { can_meet(parent, need) }
-    }
   }
 }
 

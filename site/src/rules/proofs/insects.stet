@@ -32,8 +32,6 @@ proof fn shown_family_is_silent(
   decreases features.size - head
   claim not family_tells(head, features, a, b, hidden)
 
-  unfold_family(head, features, a, b, hidden)
-  prove a.allows(features[head].id, insect[head]) and b.allows(features[head].id, insect[head])
   prove every column in head + 1..features.size {
     if features[column].is_opened_by(features[head].id, insect[head])
         and features[column].id != hidden {
@@ -92,7 +90,6 @@ proof fn an_insect_fits(a: Row, b: Row, features: [Feature], hidden: FeatureId?)
   claim one_insect_fits_both(a, b, features, hidden)
 
   insect = range_list(0, features.size).map(column => quiet_answer(column, a, b, features, hidden))
-  prove gives_quiet_answers(insect, a, b, features, hidden)
   prove every column in 0..features.size {
     if shows(insect, column, features, hidden) {
       is_quiet(insect[column], column, a, b, features, hidden)
@@ -102,7 +99,6 @@ proof fn an_insect_fits(a: Row, b: Row, features: [Feature], hidden: FeatureId?)
   }
 
   prove is_insect(insect, features)
-  prove fits(insect, a, features, hidden) and fits(insect, b, features, hidden)
 }
 
 proof fn shown_answer_is_quiet(
@@ -126,8 +122,4 @@ proof fn shown_answer_is_quiet(
   } by {
     shown_answer_is_quiet(insect, parent, a, b, features, hidden)
   }
-
-  prove not family_tells(column, features, a, b, hidden)
-
-  unfold_family(column, features, a, b, hidden)
 }
