@@ -33,40 +33,65 @@ These are proved for every matrix, of the functions in [site/src/rules](site/src
 1. **An unknown trait never rules out a candidate.** A group is ruled out just when, for a feature
    that applies to the specimen, both have a trait recorded and they share no answer. Making any of
    the specimen's or the group's traits unknown never loses a candidate. (`candidates.stet`)
-2. **A dependent feature is asked about only when its parent is present.** In the key, it comes only
-   below a lead whose every answer says that the parent is present (`branching.stet`). It's suggested
-   for a specimen only if the specimen's row says the same (`advice.stet`).
+2. **A dependent feature is asked about only when its parent is present.** In the key, as a tree or
+   numbered, it comes only below a lead whose every answer says that the parent is present
+   (`branching.stet`, `couplets.stet`). It's suggested for a specimen only if the specimen's row says
+   the same (`advice.stet`).
 3. **Following the key with a group's recorded traits always reaches an ending that has that
-   group.** Each of the group's answers has a lead, and it doesn't matter which of them you take, or
-   which lead you take where its trait is unknown. (`branching.stet`)
-4. **Unknowns never tell two groups apart.** A pair is left off the list of look-alikes only if some
+   group,** even if the key is cut short. Each of the group's answers has a lead, and it doesn't
+   matter which of them you take, or which lead you take where its trait is unknown. An ending has no
+   group that couldn't have taken every lead to it, and the key never has more questions than it has
+   room for. (`branching.stet`)
+4. **So does following the numbered key from couplet 1,** whenever there's a question to ask. It has
+   the tree's questions, answers and groups. A line only ever sends you to a later couplet, which is
+   there, and whose number in brackets leads back. The proof stops at each line's answers and its
+   list of names. Putting those into words is only tested. (`couplets.stet`)
+5. **A pair is listed as look-alikes just if one insect could fit both groups.** Such an insect has
+   one answer for each feature whose parent it has, and each group either records that answer or
+   has the trait unknown. So unknowns never tell two groups apart: a pair is left off only if some
    feature is recorded for both with no shared answer. If that feature has no parent, the pair is
    always left off. (`look_alikes.stet`)
-5. **A pair is "one feature apart" just when it can be told apart, but couldn't be if some one
+6. **A pair is "one feature apart" just when it can be told apart, but couldn't be if some one
    feature were hidden.** Hiding a feature also hides all that depend on it, directly or not. Hiding
    the feature that the list names does make the pair look alike. (`look_alikes.stet`)
-6. **What's recorded under a parent that a group lacks never puts a pair on either list, or takes it
+7. **What's recorded under a parent that a group lacks never puts a pair on either list, or takes it
    off.** And a look-alike's card has no "both can be" line for a feature whose parent, or a feature
    above that, is absent in either group. Finding the absent parents, as the grid does to strike
    cells out, is only tested. (`look_alikes.stet`)
+8. **Edits keep the matrix's conditions.** Those are that no two features or groups share an id,
+   that a dependent comes after its parent and needs some of that one's values, so that none depends
+   on itself, and that the cells and the specimen hold only their features' values. This covers
+   every change in `study.stet` and `feature_draft.stet`, including any that's added later. That a
+   new group starts with only listed values is checked on every call.
+9. **Saving or deleting a feature leaves every other column's cells alone,** and the groups, and the
+   specimen's other traits. In its own column, a renamed value follows its new name, a removed one
+   is taken out, and nothing else comes or goes. No other feature is lost or changed, except in what
+   a dependent needs: that follows the new names, or becomes what the deleted feature needed. A save
+   that's refused changes nothing. (`feature_draft.stet`)
+10. **Writing in cells changes no other cell,** and only adds to features' values. Rating a feature,
+    and adding, renaming or deleting a group, leave the other features and groups as they were. That
+    a written cell then holds what was typed is only tested. (`study.stet`)
 
-These are only tested.
+These are only tested. Many of the tests draw small matrices at random. Those of the key also draw
+surveys of 30 groups by 20 features with a third of their traits unknown, and try a few of up to 500
+by 100 that run out of room.
 
-- The key is useful as well as safe. Each ending has just the groups that fit its answers, and the
-  key separates every pair that isn't listed, unless it was cut short.
+- The key is useful as well as safe. No answer is on two leads of a question, and only look-alikes
+  share an ending, unless it says that it was cut short. It says so just if there was more to ask.
 - Easy, informative questions come first.
-- With dependent features, a pair is listed as look-alikes just if one insect could fit both groups.
-  A test compares that with a search through every possible insect.
+- The numbered key's wording. A test reads the downloaded text as a curator would, and follows every
+  route of every group. Another compares that text with the screen.
+- A sensible edit is accepted, and the feature then has the values that were listed for it, and
+  stands with its family in the grid.
 - "One feature apart" has each pair once, in the same order as the look-alikes. If several features
   would do, it passes over any that has another of them below it, and names the first of the rest in
   the grid's order. A test compares the list with hiding each feature in turn.
 - What's recorded under an absent parent changes nothing else in the panel beside the grid either.
   A card keeps its "both can be" lines for the other features.
-- Reading cells and CSV files, editing, saving, Undo, numbering the key, and all that's drawn,
-  including which of the specimen's fields are open.
+- Reading cells and CSV files, keeping the matrix in the browser, Undo, what the dialogs and the grid
+  pass to the rules, and all that's drawn, including which of the specimen's fields are open.
 
-It's checked at each change, and when a saved matrix is read, that no feature depends on itself and
-that cells hold only their features' values.
+The matrix's conditions are also checked when a CSV file or a saved matrix is read.
 
 ## Choices where the brief is silent
 
@@ -80,7 +105,9 @@ that cells hold only their features' values.
   it's tricky and 1 if it's hard. A parent can also be asked about for the sake of a dependent,
   which counts for half.
 - The key has room for 1,000 questions, which are shared among its branches. A branch that uses up
-  its share ends early with all its groups, and says so.
+  its share ends early with all its groups, and says so. What one branch doesn't use isn't passed to
+  another, so a key can be cut short though the whole of it would fit. One in the tests stops at 257
+  questions, and needs 259.
 - A value can't contain `,` `;` `/` or `|`. Removing one takes it out of every cell.
 - A matrix has up to 500 groups and 100 features. On the machine that it was built on, an edit took
   about a tenth of a second at 100 by 40, and up to half a second at 300 by 60.
