@@ -127,3 +127,19 @@ test "letters that were used to pick a value aren't kept a second time" {
   tab.press("tab")
   expect tab.texts(css("#candidate-count")) == ["6 of 6"]
 }
+
+test "a value that's typed in full isn't taken for a longer one" {
+  tab = open_with(["Group,Antennae,Segments", "Midges,thread with hairs,12", "Wasps,thread,1"])
+  tab.click("Identify")
+  enter(tab, "Antennae", "thread")
+  expect candidates_of(tab) == "Wasps"
+  enter(tab, "Segments", "1")
+  expect candidates_of(tab) == "Wasps"
+}
+
+test "a question mark rules nothing out, even if a value has one" {
+  tab = open_with(["Group,Sting", "Ants,present?", "Flies,absent"])
+  tab.click("Identify")
+  enter(tab, "Sting", "?")
+  expect candidates_of(tab) == "Ants Flies"
+}
