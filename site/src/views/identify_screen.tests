@@ -1,3 +1,4 @@
+import random
 import test_tabs { BrowserTab, css, role }
 
 import ../helpers { open_with, row_text }
@@ -142,4 +143,33 @@ test "a question mark rules nothing out, even if a value has one" {
   tab.click("Identify")
   enter(tab, "Sting", "?")
   expect candidates_of(tab) == "Ants Flies"
+}
+
+// Values that begin with each other, or with or around the ways to write "unknown" and "n/a".
+const tangled_values: List<Text> = [
+  "1", "12", "21", "hairy", "hairy tip", "not hairy", "hairy?", "epine", "épine", "unknown kind",
+  "not applicable yet", "3-5",
+]
+
+test "a trait that's typed in full is recorded as just that, by Enter or by Tab" (seed: u64) {
+  set_time_limit(120s)
+  var rng = random.new(seed), values = copy tangled_values
+  rng.shuffle(edit values)
+  tab = open_with(["Group,Tail", "#values,{values.join("/")}", "Ants,?"])
+  tab.click("Identify")
+
+  marks: List<(Text, List<Text>)> = [
+    ("?", []),
+    ("Unknown", []),
+    ("-", ["n/a"]),
+    ("not applicable", ["n/a"]),
+  ]
+  for (typed, meant) in marks + values[..4].map(value => (value, [value].list())) {
+    for key in ["enter", "tab"] {
+      tab.type("Tail", typed)
+      tab.press(key)
+      expect tab.texts(css(".chip")) == meant.map(label => "{label} ×")
+      if not meant.is_empty() { tab.click("New specimen") }
+    }
+  }
 }
