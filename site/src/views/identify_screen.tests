@@ -1,4 +1,3 @@
-import random
 import test_tabs { BrowserTab, css, role }
 
 import ../helpers { open_with, row_text }
@@ -151,10 +150,9 @@ const tangled_values: List<Text> = [
   "not applicable yet", "3-5",
 ]
 
-test "a trait that's typed in full is recorded as just that, by Enter or by Tab" (seed: u64) {
+test "a trait that's typed in full is recorded as just that, by Enter or by Tab" {
   set_time_limit(120s)
-  var rng = random.new(seed), values = copy tangled_values
-  rng.shuffle(edit values)
+  values = if each(false, true) { tangled_values.reversed() } else { copy tangled_values }
   tab = open_with(["Group,Tail", "#values,{values.join("/")}", "Ants,?"])
   tab.click("Identify")
 
@@ -164,7 +162,7 @@ test "a trait that's typed in full is recorded as just that, by Enter or by Tab"
     ("-", ["n/a"]),
     ("not applicable", ["n/a"]),
   ]
-  for (typed, meant) in marks + values[..4].map(value => (value, [value].list())) {
+  for (typed, meant) in marks + values.map(value => (value, [value].list())) {
     for key in ["enter", "tab"] {
       tab.type("Tail", typed)
       tab.press(key)

@@ -139,14 +139,18 @@ view AnswerField(feature: Feature, is_hidden: Bool) {
   />
 }
 
-// The answers that begin with what's typed come first, since Enter picks the first.
+// Enter picks the first, so that's the answer that's been typed in full, if there is one. Next come
+// those that begin with what's typed. A trait that's typed as unknown has nothing to pick.
 fn offered(feature: Feature, typed: Str) -> List<Answer> {
-  if typed.trim() == "-" { return [:not_applicable] }
+  spelled_out = notation.read(typed, feature.values)
+  if spelled_out.is_empty() and not typed.is_blank() { return [] }
 
   start = text_search.fold(typed.trim())
   feature.answers()
-    .filter(answer => text_search.contains(notation.label(answer), start))
-    .sorted_by(answer => not text_search.fold(notation.label(answer)).starts_with(start))
+    .filter(answer => spelled_out == [answer] or text_search.contains(notation.label(answer), start))
+    .sorted_by(answer => {
+      (spelled_out != [answer], not text_search.fold(notation.label(answer)).starts_with(start))
+    })
 }
 
 fn option_for(answer: Answer) -> Option {
