@@ -1,4 +1,4 @@
-import test_tabs { BrowserTab, css }
+import test_tabs { BrowserTab, css, open_tab }
 
 import ../helpers { open_with }
 
@@ -59,4 +59,20 @@ test "a double click answers only one question" {
   tab.click("Identify")
   tab.double_click(css(".answer:first-child"))
   expect advice_of(tab) == "Look next at: Tail"
+}
+
+test "the page doesn't give up while a dependent could still rule a group out" {
+  tab = open_tab("/")
+  tab.click("Identify")
+  for (feature, value) in [("Tail", "short"), ("Antennae", "thread"), ("Legs", "walking")] {
+    tab.type(feature, value)
+    tab.press("tab")
+  }
+
+  expect tab.texts(css(".gem b")) == ["Cockroaches", "Alienopterids"]
+  expect advice_of(tab) == "A long shot: Wings"
+  answer_with(tab, "two pairs")
+  expect advice_of(tab) == "A long shot: Wing veins"
+  answer_with(tab, "few")
+  expect advice_of(tab) == "Only one group fits: Alienopterids"
 }
