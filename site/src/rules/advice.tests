@@ -1,5 +1,7 @@
-import ./helpers { matrix_of, row_of }
+import ./candidates
+import ./helpers { matrix_of, random_matrix, random_relatives, random_row, row_of }
 import ./matrix { Matrix }
+import ./study { Study }
 
 fn ranking(matrix: Matrix, seen: [(Str, Str)] = [], hidden: [FeatureId] = []) -> Text {
   suggest(matrix.features, matrix.groups, row_of(matrix, seen), hidden)
@@ -51,4 +53,42 @@ test "an easy dependent is no easier to reach than its hard parent" {
     "B,yes,black",
   ])
   expect ranking(matrix) == "Eyes 60"
+}
+
+// Every row that the specimen could have once more of it has been looked at.
+fn further_looks(specimen: Row, features: [Feature], hidden: [FeatureId]) -> List<Row> {
+  var rows: List<Row> = [specimen]
+  for feature in features {
+    if specimen.knows(feature.id) or hidden.has(feature.id) { continue }
+    rows += rows
+      .filter(row => feature.applies_to(row, features))
+      .flat_map(row => feature.answers().map(answer => row.recording(feature.id, [answer])))
+  }
+
+  rows
+}
+
+test "there's advice just if looking further could rule out some candidates and keep others" (
+  seed: u64,
+) {
+  for matrix in [random_matrix(seed), random_relatives(seed)] {
+    features = matrix.features
+    hidden = features.map(feature => feature.id).filter(id => (seed >> (id % 8)) % 7 == 1)
+    var study = Study { matrix, specimen: random_row(features, seed +% 1) }
+    for id in hidden { study.hide(id) }
+
+    for specimen in [Row {}, study.observed()] {
+      looks = further_looks(specimen, features, hidden)
+      fitting = candidates.remaining(matrix, specimen)
+
+      // Two neighbors are far likelier than a whole matrix to leave only long shots.
+      for groups in fitting.chunks(2) {
+        has_advice = not suggest(features, groups, specimen, hidden).is_empty()
+          or not long_shots(features, groups, specimen, hidden).is_empty()
+        expect has_advice == looks.any(row => {
+          0 < groups.count(group => candidates.could_be(row, group.row, features)) < groups.size
+        })
+      }
+    }
+  }
 }
