@@ -46,8 +46,8 @@ pub fn suggest(
     .sorted_by(suggestion => (-suggestion.worth, -suggestion.feature.ease.weight))
 }
 
-// The features that no two groups are known to differ in, but that would still rule out those that
-// have them recorded, if the specimen turned out to be unlike those. The easiest come first.
+// The features that could rule out some groups and keep others, by themselves or through a
+// dependent, even if no two groups are known to differ in them. The easiest come first.
 pub fn long_shots(
   features: [Feature],
   groups: [Group],
@@ -56,9 +56,28 @@ pub fn long_shots(
 ) -> List<Feature> {
   claim every feature in result { feature.applies_to(seen, features) }
 
+  visible = features.filter(feature => not hidden.has(feature.id))
   open_features(features, seen, hidden)
-    .filter(feature => 0 < groups.count(group => group.row.knows(feature.id)) < groups.size)
-    .sorted_by(feature => -feature.ease.weight)
+    .filter(feature => ease_of_narrowing(feature, visible, groups) > 0)
+    .sorted_by(feature => -ease_of_narrowing(feature, visible, groups))
+}
+
+// The weight of the easiest way to rule out some groups and keep others, starting at this feature,
+// or 0 if there's none. A way through a dependent is only as easy as its hardest step.
+fn ease_of_narrowing(feature: Feature, features: [Feature], groups: [Group]) -> Int {
+  if feature.answers().any(answer => 0 < allowing(groups, feature.id, answer) < groups.size) {
+    return feature.ease.weight
+  }
+
+  var best = 0
+  for at, dependent in features {
+    need = dependent.need else continue
+    if need.parent == feature.id and groups.all(group => need.might_be_met_by(group.row)) {
+      best = max(best, ease_of_narrowing(dependent, features[at + 1..], groups))
+    }
+  }
+
+  min(best, feature.ease.weight)
 }
 
 pub fn allowing(groups: [Group], feature: FeatureId, answer: Answer) -> Int {

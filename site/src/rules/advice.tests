@@ -92,3 +92,12 @@ test "there's advice just if looking further could rule out some candidates and 
     }
   }
 }
+
+test "a long shot through a dependent is as hard as that dependent" {
+  matrix = matrix_of([
+    "Group,Wings,Veins,Tail", "#ease,easy,hard,tricky", "#parent,,Wings", "#present,,yes",
+    "A,yes,few,long", "B,yes,?,?",
+  ])
+  expect long_shots(matrix.features, matrix.groups, Row {}, []).map(feature => feature.name)
+    == ["Tail", "Wings"]
+}

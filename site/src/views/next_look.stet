@@ -37,7 +37,8 @@ pub view NextLook() {
     } else if @long_shots.first() is some(feature) {
       <Question feature={feature} lead_in="A long shot"/>
       <p>
-        "These groups aren't known to differ in this, but it could rule out those that have it recorded."
+        "These groups aren't known to differ in this, but it could still rule some of them out, "
+        "by itself or through a feature that depends on it."
       </p>
     } else {
       <Verdict lead_in="As far as it goes" title="{workbench.remaining.size} groups still fit">
