@@ -1,4 +1,4 @@
-import test_tabs { css, role }
+import test_tabs { css, open_tab, role }
 
 import ../helpers { click_cell, open_with, row_text, type_keys }
 
@@ -37,4 +37,26 @@ test "the group under the cursor can be deleted, and brought back" {
   expect tab.texts(css("#cell-name")) == ["Midges · Tail"]
   tab.click("Undo")
   expect row_text(tab, 5) == "none | – | spiny" and tab.count(role(:dialog)) == 0
+}
+
+test "a new name doesn't erase a note that another tab has just written" {
+  tab = open_with()
+  tab.click("Edit Flies")
+  other = open_tab("/")
+  other.click("Edit Flies")
+  other.type("Note", "Diptera")
+  other.click("Save")
+  tab.type("Name", "Gnats")
+  tab.click("Save")
+  expect other.texts(css("tbody th"))[3] == "Flies Diptera"
+  expect tab.has_text(css("dialog .alert"), "changed in another tab")
+}
+
+test "a dialog that's been left open doesn't delete a group of the next matrix" {
+  tab = open_with()
+  tab.click("Edit Flies")
+  other = open_tab("/")
+  for step in ["More", "Load the sample", "Replace"] { other.click(step) }
+  tab.click("Delete")
+  expect other.count(css("tbody tr")) == 14
 }
