@@ -1,6 +1,6 @@
-import test_tabs { css, open_tab }
+import test_tabs { BrowserTab, css, open_tab }
 
-import ./helpers { open_with, row_text }
+import ./helpers { click_cell, open_with, row_text }
 
 with test_tabs
 
@@ -30,4 +30,45 @@ test "every screen fits a phone" {
 test "a session of random steps doesn't break the page" {
   set_time_limit(120s)
   open_with().run_random_steps(100)
+}
+
+fn saved_study(tab: BrowserTab) -> Text { tab.stored(:local, "study") else "" }
+
+test "a dialog changes nothing unless its group or feature is as it was when it opened" {
+  (name, button) = (each("Flies", "Tail"), each("Save", "Delete"))
+  tab = open_with()
+  tab.click("Edit {name}")
+  tab.type("Name", "Mine")
+
+  other = open_tab("/")
+  match each("rename", "delete", "replace") {
+    "rename" => {
+      other.click("Edit {name}")
+      other.type("Name", "Theirs")
+      other.click("Save")
+    }
+    "delete" => for step in ["Edit {name}", "Delete"] { other.click(step) }
+    else => for step in ["More", "Load the sample", "Replace"] { other.click(step) }
+  }
+
+  theirs = saved_study(other)
+  expect tab.value("Name") == "Mine"
+  tab.click(button)
+  expect saved_study(tab) == theirs
+  expect tab.has_text(css("dialog .alert"), "changed in another tab")
+  expect not tab.has_text(css(".toasts"), "Deleted")
+}
+
+test "a dialog still works after another tab has filled in one of its cells" {
+  (name, button) = (each("Flies", "Wings"), each("Save", "Delete"))
+  tab = open_with()
+  tab.click("Edit {name}")
+  tab.type("Name", "Mine")
+
+  other = open_tab("/")
+  click_cell(other, 3, 0)
+  other.click("two")
+  tab.click(button)
+  expect not other.is_visible("Edit {name}") and other.is_visible("Edit Mine") == (button == "Save")
+  if button == "Save" { expect row_text(other, 3) == "two, one | few | ?" }
 }
