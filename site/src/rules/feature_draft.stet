@@ -6,7 +6,7 @@ import ./matrix {
   stays_listed, max_features,
 }
 import ./notation
-import ./study { Refusal, Study, next_id }
+import ./study { Refusal, Study, changed_elsewhere, next_id }
 import ./traits { Answer, FeatureId, Row, differs_only_in }
 
 part proofs/feature_draft
@@ -93,6 +93,7 @@ pub fn save(edit study: Study, draft: Draft) fails Refusal {
   spec id = draft.original?.id else next_id(before.map(feature => feature.id))
   claim never panics except [next_id, "deep recursion"]
   claim if fails { identical(study, old study) }
+  claim if succeeds and draft.original is some(original) { before.has(original) }
   claim if succeeds {
     keeps_other_cells(old study, study, id) and study.hidden == old study.hidden
   }
@@ -113,9 +114,7 @@ pub fn save(edit study: Study, draft: Draft) fails Refusal {
   }
 
   if draft.original is some(original) and study.matrix.feature(original.id) != original {
-    fail Refusal {
-      reason: "This feature has been changed in another tab. Cancel, and open it again.",
-    }
+    fail changed_elsewhere("feature")
   }
 
   if draft.original is none and study.matrix.features.size >= max_features {
@@ -144,8 +143,21 @@ pub fn save(edit study: Study, draft: Draft) fails Refusal {
   study = revised(study, features, feature.id, renames)
 }
 
+// `opened` is the feature as it was when the curator began to edit it.
+pub fn delete(edit study: Study, opened: Feature) fails Refusal {
+  claim succeeds == (old study).matrix.features.has(opened)
+  claim if fails {
+    identical(study, old study)
+  } else {
+    keeps_other_cells(old study, study, opened.id)
+  }
+
+  if study.matrix.feature(opened.id) != opened { fail changed_elsewhere("feature") }
+  remove(edit study, opened.id)
+}
+
 // The feature's dependents then need whatever it did.
-pub fn remove(edit study: Study, id: FeatureId) {
+fn remove(edit study: Study, id: FeatureId) {
   spec before = old study.matrix.features
   claim never panics
   claim keeps_other_cells(old study, study, id)

@@ -25,6 +25,10 @@ pub data Study is Json {
 // Why a change wasn't made, in words for the curator.
 pub data Refusal { reason: Text }
 
+pub fn changed_elsewhere(noun: Str) -> Refusal {
+  Refusal { reason: "This {noun} has been changed in another tab. Cancel, and open it again." }
+}
+
 // What's to be written in one cell.
 pub data Entry { group: GroupId, feature: FeatureId, text: Text }
 
@@ -106,20 +110,22 @@ pub fn Study.add_group(edit self, name: Str, note: Str, row: Row = Row {}) fails
   @matrix = Matrix { ..@matrix, groups: @matrix.groups + [group] }
 }
 
-pub fn Study.rename_group(edit self, id: GroupId, name: Str, note: Str) fails Refusal {
-  claim if fails { identical(self, old self) }
+// `opened` is the group as it was when the curator began to edit it.
+pub fn Study.rename_group(edit self, opened: Group, name: Str, note: Str) fails Refusal {
+  claim if fails { identical(self, old self) } else { still_has(old @matrix.groups, opened) }
   claim changes_only_groups(old self, self)
   claim @matrix.groups.size == old @matrix.groups.size and every at, was in old @matrix.groups {
     group = @matrix.groups[at]
     identical(
       group,
-      if was.id == id { Group { ..was, name: group.name, note: group.note } } else { was },
+      if was.id == opened.id { Group { ..was, name: group.name, note: group.note } } else { was },
     )
   }
 
-  free_name = @free_group_name(name, id)
+  @check_unchanged(opened)
+  free_name = @free_group_name(name, opened.id)
   groups = @matrix.groups.map(group => {
-    if group.id == id {
+    if group.id == opened.id {
       Group { ..group, name: free_name, note: notation.tidy(note) }
     } else {
       group
@@ -129,11 +135,22 @@ pub fn Study.rename_group(edit self, id: GroupId, name: Str, note: Str) fails Re
   @matrix = Matrix { ..@matrix, groups }
 }
 
-pub fn Study.remove_group(edit self, id: GroupId) {
+pub fn Study.remove_group(edit self, opened: Group) fails Refusal {
+  claim succeeds == still_has(old @matrix.groups, opened)
+  claim if fails { identical(self, old self) }
   claim changes_only_groups(old self, self)
-  claim identical(@matrix.groups, (old @matrix.groups).filter(group => group.id != id))
+  claim if succeeds {
+    identical(@matrix.groups, (old @matrix.groups).filter(group => group.id != opened.id))
+  }
 
-  @matrix = Matrix { ..@matrix, groups: @matrix.groups.filter(group => group.id != id) }
+  @check_unchanged(opened)
+  @matrix = Matrix { ..@matrix, groups: @matrix.groups.filter(group => group.id != opened.id) }
+}
+
+// An id alone won't do, since another tab may have given it to a different group.
+fn Study.check_unchanged(self, opened: Group) fails Refusal {
+  now = @matrix.group(opened.id)
+  if now?.name != opened.name or now?.note != opened.note { fail changed_elsewhere("group") }
 }
 
 fn Study.free_group_name(self, typed: Str, id: GroupId) -> Text fails Refusal {
@@ -179,6 +196,12 @@ spec fn changes_only_groups(before: Study, after: Study) -> Bool {
   (after.title, after.hidden, after.matrix.features)
       == (before.title, before.hidden, before.matrix.features)
     and identical(after.specimen, before.specimen)
+}
+
+spec fn still_has(groups: [Group], opened: Group) -> Bool {
+  any group in groups {
+    (group.id, group.name, group.note) == (opened.id, opened.name, opened.note)
+  }
 }
 
 spec fn only_gain_values(before: [Feature], after: [Feature]) -> Bool {

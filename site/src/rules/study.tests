@@ -30,11 +30,12 @@ test "a group needs a name of its own" {
     reason: "There's already a group called “Ants”.",
   }
 
-  expect study.rename_group(1, "ants", "") fails Refusal { .. }
+  [ants, flies] = insects().matrix.groups else panic("there are two groups")
+  expect study.rename_group(flies, "ants", "") fails Refusal { .. }
   expect study == insects()
 
-  study.rename_group(0, "ANTS", " Formicidae ")
-  study.remove_group(1)
+  study.rename_group(ants, "ANTS", " Formicidae ")
+  study.remove_group(flies)
   study.add_group("Bees", "")
   expect study.matrix.groups.map(group => "{group.name}/{group.note}")
     == ["ANTS/Formicidae", "Bees/"]

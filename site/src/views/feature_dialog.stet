@@ -26,9 +26,13 @@ pub view FeatureDialog(feature: Feature? = none, on.close) {
   }
 
   fn delete(known: Feature) {
+    workbench.change(it => feature_draft.delete(edit it, known)) catch refusal {
+      @problem = refusal.reason
+      return
+    }
+
     toasts.show("Deleted {known.name}. Undo brings it back.")
     on.close()
-    workbench.change(it => feature_draft.remove(edit it, known.id))
   }
 
   <dialog.AlertDialog aria-label={@title} on.close={on.close()}>

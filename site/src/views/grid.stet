@@ -5,12 +5,11 @@ import widgets/menus
 import ../cursor
 import ../rules/coverage
 import ../rules/features { Ease, Feature }
-import ../rules/matrix { Group, GroupId }
-import ../rules/traits { FeatureId }
+import ../rules/matrix { Group }
 import ../workbench
 import ./marks { EaseDots, TraitChips }
 
-pub view Grid(on.edit_group: GroupId, on.edit_feature: FeatureId) {
+pub view Grid(on.edit_group: Group, on.edit_feature: Feature) {
   <div class="scroller">
     <table
       id="grid"
@@ -29,14 +28,14 @@ pub view Grid(on.edit_group: GroupId, on.edit_feature: FeatureId) {
             <small>"More dots: easier to see"</small>
           </th>
           for feature in workbench.features {
-            <FeatureHeading feature={feature} on.edit={on.edit_feature(feature.id)}/>
+            <FeatureHeading feature={feature} on.edit={on.edit_feature(feature)}/>
           }
         </tr>
       </thead>
       <tbody>
         for line, group in workbench.groups {
           <tr>
-            <GroupHeading group={group} on.edit={on.edit_group(group.id)}/>
+            <GroupHeading group={group} on.edit={on.edit_group(group)}/>
             for column, feature in workbench.features {
               <TraitCell group={group} feature={feature} at={Cell { line, column }}/>
             }

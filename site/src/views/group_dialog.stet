@@ -17,7 +17,7 @@ pub view GroupDialog(group: Group? = none, traits: Row = Row {}, on.close, on.ad
   fn save() {
     workbench.change(it => {
       if group is some(known) {
-        it.rename_group(known.id, @name, @note)
+        it.rename_group(known, @name, @note)
       } else {
         it.add_group(@name, @note, traits)
       }
@@ -31,9 +31,13 @@ pub view GroupDialog(group: Group? = none, traits: Row = Row {}, on.close, on.ad
   }
 
   fn delete(known: Group) {
+    workbench.change(it => it.remove_group(known)) catch refusal {
+      @problem = refusal.reason
+      return
+    }
+
     toasts.show("Deleted {known.name}. Undo brings it back.")
     on.close()
-    workbench.change(it => it.remove_group(known.id))
   }
 
   <dialog.AlertDialog aria-label={@title} on.close={on.close()}>

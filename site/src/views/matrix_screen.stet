@@ -4,8 +4,8 @@ import extra/data_table/cells { Cell }
 
 import ../cursor
 import ../rules/coverage
-import ../rules/matrix { GroupId }
-import ../rules/traits { FeatureId }
+import ../rules/features { Feature }
+import ../rules/matrix { Group }
 import ../workbench
 import ./cell_bar { CellBar }
 import ./feature_dialog { FeatureDialog }
@@ -13,7 +13,8 @@ import ./grid { Grid }
 import ./group_dialog { GroupDialog }
 import ./look_alike_list { LookAlikeList }
 
-type OpenDialog = new_group | group(GroupId) | new_feature | feature(FeatureId)
+// A dialog keeps what it was opened for, whatever another tab then does to the matrix.
+type OpenDialog = new_group | group(Group) | new_feature | feature(Feature)
 
 pub view MatrixScreen() {
   var open: OpenDialog? = none
@@ -60,12 +61,16 @@ pub view MatrixScreen() {
         on.close={@open = none}
       />
       some(:new_feature) => <FeatureDialog on.close={@open = none}/>
-      some(:feature(id)) => if workbench.matrix.feature(id) is some(feature) {
-        <FeatureDialog key={id} feature={copy feature} on.close={@open = none}/>
-      }
-      some(:group(id)) => if workbench.matrix.group(id) is some(group) {
-        <GroupDialog key={id} group={copy group} on.close={@open = none}/>
-      }
+      some(:feature(feature)) => <FeatureDialog
+        key={feature.id}
+        feature={copy feature}
+        on.close={@open = none}
+      />
+      some(:group(group)) => <GroupDialog
+        key={group.id}
+        group={copy group}
+        on.close={@open = none}
+      />
     }
   </div>
 }

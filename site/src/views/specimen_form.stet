@@ -147,7 +147,9 @@ fn offered(feature: Feature, typed: Str) -> List<Answer> {
 
   start = text_search.fold(typed.trim())
   feature.answers()
-    .filter(answer => spelled_out == [answer] or text_search.contains(notation.label(answer), start))
+    .filter(
+      answer => spelled_out == [answer] or text_search.contains(notation.label(answer), start)
+    )
     .sorted_by(answer => {
       (spelled_out != [answer], not text_search.fold(notation.label(answer)).starts_with(start))
     })
