@@ -100,3 +100,20 @@ test "and in the sample's" { check_printed_key(sample.amber_insects) }
 test "a key with nothing to ask has no couplets" {
   expect printed_key(matrix_of(["Group,Tail", "Ants,short", "Flies,?"])) == "Key\n"
 }
+
+test "a name can't be taken for a couplet's number, or for two names" {
+  matrix =
+    matrix_of(["Group,Eyes,Tail", "1,red,long", "Ant or wasp,red,long or short", "2,black,long"])
+  expect printed_key(matrix) == """
+    Key
+
+    1
+      Eyes: red ... 2
+      Eyes: black ... group “2”
+
+    2 (1)
+      Tail: long ... group “1”
+      Tail: “long or short” ... “Ant or wasp”
+
+    """
+}
