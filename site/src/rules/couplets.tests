@@ -1,6 +1,7 @@
 import ./helpers { matrix_of, random_matrix, random_relatives, random_survey }
 import ./matrix { Group }
 import ./sample
+import ./spreadsheet
 
 // A couplet as it's read off the paper, where "Tail: x or y ... 4" is a line.
 data PrintedCouplet { heading: Text, lines: List<PrintedLine> }
@@ -23,7 +24,17 @@ fn read_key(text: Str) -> List<PrintedCouplet> {
   key
 }
 
-fn alternatives(text: Str) -> List<Text> { text.split_text(" or ").map(part => Text(part)) }
+// The words between each "or". What's in quotes is one name, whatever it says.
+fn alternatives(text: Str) -> List<Text> {
+  (first, rest) = if (text.strip_prefix("“") else text.strip_prefix("group “")) is some(quoted) {
+    (name, after) = quoted.cut_text("”")
+    (name, after?.strip_prefix(" or "))
+  } else {
+    text.cut_text(" or ")
+  }
+
+  [Text(first)] + (rest.map(others => alternatives(others)) else [])
+}
 
 // Follows every route that's open to the group from couplet `at`, and returns their endings.
 // `taken` has the lines that led here.
@@ -81,6 +92,23 @@ fn check_printed_key(matrix: Matrix) {
 
 test "following the printed key with a group's traits always ends at its name" (seed: u64) {
   for matrix in [random_matrix(seed), random_relatives(seed)] { check_printed_key(matrix) }
+}
+
+// Gives the groups and the values names that are made of the key's own numbers and words.
+fn with_awkward_names(matrix: Matrix) -> Matrix {
+  names: List<Text> = ["2", "1", "2 or 1", "03", "group 2", "4"]
+  awkward =
+    spreadsheet.read(spreadsheet.write(matrix).replace(" z", " x or y").replace(",z", ",x or y"))
+  Matrix {
+    ..awkward,
+    groups: awkward.groups.map(group => Group { ..group, name: names[group.id] }),
+  }
+}
+
+test "it does whatever the groups and the values are called" (seed: u64) {
+  for matrix in [random_matrix(seed), random_relatives(seed)] {
+    check_printed_key(with_awkward_names(matrix))
+  }
 }
 
 test "it does in the key to a survey too" (seed: u64) {
