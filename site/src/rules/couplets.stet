@@ -75,15 +75,26 @@ pub fn Couplet.heading(self) -> Text {
 
 // What to look for, as in "Wings: absent".
 pub fn Couplet.condition(self, line: Line) -> Text {
-  "{@feature.name}: {notation.describe(line.answers)}"
+  answers = line.answers.map(answer => as_one_name(notation.describe([answer])))
+  "{@feature.name}: {answers.join(" or ")}"
 }
 
 pub fn Target.text(self) -> Text {
   match self {
     :couplet(next) => "{next}"
-    :groups(names, false) => names.join(" or ")
-    :groups(names, true) => "{names.join(" or ")} (cut short)"
+    :groups(names, false) => names.map(as_group).join(" or ")
+    :groups(names, true) => "{names.map(as_group).join(" or ")} (cut short)"
   }
+}
+
+// A bare number would send a reader to the couplet that has it.
+fn as_group(name: Text) -> Text {
+  if name.to_int() is none { as_one_name(name) } else { "group “{name}”" }
+}
+
+// The key puts "or" between names, so one that has that word goes in quotes.
+fn as_one_name(name: Str) -> Text {
+  if name.contains(" or ") { "“{name}”" } else { Text(name) }
 }
 
 pub fn as_text(title: Str, couplets: [Couplet]) -> Text {

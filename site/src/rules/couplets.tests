@@ -80,7 +80,9 @@ fn check_printed_key(matrix: Matrix) {
   expect key[0].heading == "1"
   targets = key.flat_map(couplet => couplet.lines).map(line => line.target)
   expect targets.any(target => target.ends_with(" (cut short)")) == totals.is_cut_short
-  named = targets.map(target => alternatives(target.strip_suffix(" (cut short)") else target))
+  named = targets
+    .filter(target => target.to_int() is none)
+    .map(target => alternatives(target.strip_suffix(" (cut short)") else target))
   for group in matrix.groups {
     reached = follow(key, 1, [], group, matrix)
     expect not reached.is_empty() and reached.size == named.count(names => names.has(group.name))
