@@ -131,3 +131,9 @@ test "500 groups whose traits are all known have room for an ending each" {
   matrix = matrix_of(["Group,A,B,C,D,E,F,G,H,I"] + rows)
   expect totals(build(matrix)) == Totals { questions: 499, endings: 500, longest_route: 9 }
 }
+
+test "a key isn't cut short while the whole of it would fit" {
+  (seed, group_count, needed) = each((1, 30, 259), (0, 60, 782))
+  found = totals(build(random_survey(u64(seed), Size(group_count))))
+  expect (found.questions, found.is_cut_short) == (needed, false)
+}
