@@ -1,5 +1,5 @@
 import ./candidates
-import ./helpers { matrix_of, random_matrix, random_row, random_survey }
+import ./helpers { matrix_of, random_matrix, random_relatives, random_row, random_survey }
 import ./matrix { max_features, max_groups }
 import ./notation
 import ./sample
@@ -136,4 +136,16 @@ test "a key isn't cut short while the whole of it would fit" {
   (seed, group_count, needed) = each((1, 30, 259), (0, 60, 782))
   found = totals(build(random_survey(u64(seed), Size(group_count))))
   expect (found.questions, found.is_cut_short) == (needed, false)
+}
+
+test "a key is whole just if its room is enough, to the last question" (seed: u64) {
+  for matrix in [random_matrix(seed), random_relatives(seed), random_survey(seed, 12, 10)] {
+    whole = build(matrix, budget: 1_000_000)
+    needed = totals(whole).questions
+    expect not totals(whole).is_cut_short and build(matrix, needed) == whole
+    if needed > 0 {
+      short = build(matrix, needed - 1)
+      expect totals(short).is_cut_short and is_cut_from(short, whole)
+    }
+  }
 }
