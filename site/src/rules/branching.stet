@@ -16,6 +16,10 @@ pub type Branch =
 // One way out of a question, which is taken for any of its answers.
 pub data Lead { answers: List<Answer>, next: Branch }
 
+// How a question's room goes to its leads. Each may use all that those before it have left, or has
+// a share that goes by its number of groups.
+type Sharing = first_come | by_size
+
 pub fn build(matrix: Matrix, budget: Size = max_questions) -> Branch {
   claim every group in matrix.groups { always_reaches(result, group) }
   claim respects_parents(result, matrix.features, SpecMap())
@@ -23,7 +27,11 @@ pub fn build(matrix: Matrix, budget: Size = max_questions) -> Branch {
   claim question_count(result) <= budget
   claim terminates
 
-  grow(matrix.features, matrix.groups, Row {}, budget)
+  whole = grow(matrix.features, matrix.groups, Row {}, budget, :first_come)
+  if not totals(whole).is_cut_short { return whole }
+
+  // It doesn't fit, and its first branches mustn't take all the room.
+  grow(matrix.features, matrix.groups, Row {}, budget, :by_size)
 }
 
 // Whether an insect with these traits could take the lead. With an unknown trait, it could take
@@ -41,6 +49,8 @@ pub data Totals {
 }
 
 pub fn totals(branch: Branch) -> Totals {
+  claim result.questions == question_count(branch) and result.questions >= 0
+
   match branch {
     :ending(groups, is_cut_short) => Totals {
       endings: 1,
@@ -61,7 +71,7 @@ pub fn totals(branch: Branch) -> Totals {
 }
 
 // `seen` has the answers that led here, and `budget` is how many questions the branch may have.
-fn grow(features: [Feature], groups: [Group], seen: Row, budget: Int) -> Branch {
+fn grow(features: [Feature], groups: [Group], seen: Row, budget: Int, sharing: Sharing) -> Branch {
   claim every group in groups { always_reaches(result, group) }
   claim every taken: Taken {
     if agrees_with(taken, seen) { respects_parents(result, features, taken) }
@@ -81,7 +91,7 @@ fn grow(features: [Feature], groups: [Group], seen: Row, budget: Int) -> Branch 
   shares = choices.map(answers => share_of(followers(groups, feature.id, answers)))
   demand = max(shares.sum(), 1)
 
-  var leads = List<Lead>()
+  var leads = List<Lead>(), used = 0
   for at, answers in choices {
     invariant leads.size == at and every i in 0..at { leads[i].answers == choices[i] }
     invariant every lead in leads {
@@ -102,14 +112,22 @@ fn grow(features: [Feature], groups: [Group], seen: Row, budget: Int) -> Branch 
       keeps_only_followers(lead.next, could_take(groups, feature.id, lead.answers))
     }
 
-    invariant leads.sum(lead => question_count(lead.next)) * demand
-      <= (budget - 1) * shares[..at].sum()
+    invariant 0 <= used and used == leads.sum(lead => question_count(lead.next))
+    invariant match sharing {
+      :first_come => used < budget
+      :by_size => used * demand <= (budget - 1) * shares[..at].sum()
+    }
 
     remaining = followers(groups, feature.id, answers)
     prove 0 <= shares[at] <= demand
-    allowance = (budget - 1) * shares[at] / demand
+    allowance = match sharing {
+      :first_come => budget - 1 - used
+      :by_size => (budget - 1) * shares[at] / demand
+    }
+
     prove allowance < budget
-    next = grow(features, remaining, seen.recording(feature.id, answers), allowance)
+    next = grow(features, remaining, seen.recording(feature.id, answers), allowance, sharing)
+    used += totals(next).questions
     leads.push(Lead { answers, next })
   }
 

@@ -109,7 +109,7 @@ fn is_cut_from(short: Branch, whole: Branch) -> Bool {
 test "a key that runs out of its real room is the start of the whole key" {
   set_time_limit(120s)
   (seed, group_count, asked, needed) =
-    each((1, 30, 257, 259), (0, 60, 552, 782), (0, 100, 630, 2049))
+    each((4, 60, 572, 1030), (1, 70, 615, 1176), (0, 100, 630, 2049))
   matrix = random_survey(u64(seed), Size(group_count))
   (short, whole) = (build(matrix), build(matrix, budget: 1_000_000))
   expect totals(short).is_cut_short and not totals(whole).is_cut_short

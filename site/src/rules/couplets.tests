@@ -120,7 +120,7 @@ test "it does in the key to a survey too" (seed: u64) {
 
 test "and in a key that's cut short" {
   set_time_limit(120s)
-  matrix = random_survey(1, each(30, 100))
+  matrix = random_survey(1, each(70, 100))
   expect printed_key(matrix).contains(" (cut short)")
   check_printed_key(matrix)
 }

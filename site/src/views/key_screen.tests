@@ -98,7 +98,7 @@ test "a key that would be too long is cut short, and says so" {
 // The tests of couplets.stet follow the text, so this carries their findings over to the screen.
 test "a survey's numbered key reads the same on the screen as in its download" {
   set_time_limit(120s)
-  tab = open_with(spreadsheet.write(random_survey(1)).lines().map(line => Text(line)))
+  tab = open_with(spreadsheet.write(random_survey(4, 60)).lines().map(line => Text(line)))
   tab.click("Key")
   tab.click("Numbered")
   tab.click("Download")
