@@ -1,5 +1,9 @@
+import random
+
+import ./feature_draft { Draft }
 import ./helpers { matrix_of, random_matrix }
 import ./sample
+import ./study { Entry, Study }
 
 fn refusal(lines: [Text]) -> Text {
   _ = read(lines.join("\n")) catch problem { return problem.reason }
@@ -54,6 +58,34 @@ test "names that look like formulas or details survive the trip" {
   row = Row {}.recording(0, [:value("-3")])
   matrix = Matrix { features, groups: [Group { id: 0, name: "#ease", note: "a; b; c", row }] }
   expect read(write(matrix)) == matrix
+}
+
+// Each of these means something to CSV, to a spreadsheet, in a cell or when names are compared.
+const awkward_pieces: List<Text> = [
+  "'", "=", "-", "+", "@", ";", "|", ",", "\"", " ", "/", "?", "n", "a", "1", "#ease", "Note", "ß",
+  "SS", "é", "\u{feff}",
+]
+
+test "a cell holds what was written in it, and all that's typed survives the trip" (seed: u64) {
+  var rng = random.new(seed), study = Study {}
+  texts = List.filled_by(10, _ => {
+    List.filled_by(1 + rng.below(4), _ => awkward_pieces[rng.below(awkward_pieces.size)]).join("")
+  })
+
+  // The endings keep the names from being blank or alike.
+  for n in 0..2 {
+    feature_draft.save(edit study, Draft { name: "{texts[n]}x{n}" })
+    study.add_group("{texts[2 + n]}x{n}", texts[4 + n])
+  }
+
+  for at, text in texts[6..] {
+    (group, feature) = (at % 2, at / 2)
+    meant = notation.read(text, study.matrix.features[feature].values)
+    study.write_cells([Entry { group, feature, text: notation.write(meant) }])
+    expect study.matrix.groups[group].row.answers(feature) == meant
+  }
+
+  expect read(write(study.matrix)) == study.matrix
 }
 
 test "no text makes the reader panic" (text: Text) { _ = refusal([text]) }
