@@ -7,6 +7,30 @@ the browser with no server, and keeps your matrix in the browser's storage.
 It's written in Stet, whose pages are experimental, and has been tried only in Chromium. The sample
 that it opens with is simplified for teaching, and isn't for naming real fossils.
 
+## Open questions for the owner
+
+The brief settles none of these. Each says what the page does today, and what it could do instead.
+
+1. **Should "short or long" in a cell mean two values?** It's one new value, and so is "present?".
+   The page announces it, but a specimen with a long tail then rules that group out, for the reason
+   "Tail: short or long". Splitting at "or" would forbid values that have that word.
+2. **Should a parent's new value count as present?** It doesn't until it's ticked for each dependent.
+   So typing "three pairs" for Wings strikes out that group's veins, and the key doesn't ask about
+   them there. The page could ask when the value is added.
+3. **Should deleting a parent clear what was struck out under it?** Those traits count again, so a
+   wingless group's veins can then rule it out. Clearing them would lose what was typed.
+4. **Should a feature's values be limited?** The key's room limits its questions, and not their
+   answers. With raw measurements in the cells, opening the key froze the page for 20 seconds at 200
+   groups by 40 features, and for over 90 at 500 by 100. A reload recovers. The page could refuse such
+   a feature, leave it out of the key, or put its numbers in ranges.
+5. **How safe does the work have to be?** If the browser is killed, the last edits can be lost, as one
+   was that had been made ten seconds before. Stet's `:unsent` storage would keep them, but every
+   saved matrix would have to be moved there. A reload loses what's in an unfinished field or dialog.
+   A saved matrix that can't be read is set aside, but the page has no way to download it.
+6. **Is a specimen worth asking about before it's replaced?** Opening another matrix asks first only
+   if the grid is the curator's own. A specimen or a title on the sample goes without a question, and
+   Undo brings it back until a reload. A CSV file doesn't have the specimen.
+
 ## Using it
 
 **Matrix.** Click a cell, and type a value or its first letters. Put `,` between several, `?` for
@@ -32,7 +56,9 @@ These are proved for every matrix, of the functions in [site/src/rules](site/src
 
 1. **An unknown trait never rules out a candidate.** A group is ruled out just when, for a feature
    that applies to the specimen, both have a trait recorded and they share no answer. Making any of
-   the specimen's or the group's traits unknown never loses a candidate. (`candidates.stet`)
+   the specimen's or the group's traits unknown never loses a candidate. A feature with no parent
+   always applies. That a dependent applies just when all the features above it are present is only
+   tested, and so is the reason that's given for ruling a group out. (`candidates.stet`)
 2. **A dependent feature is asked about only when its parent is present.** In the key, as a tree or
    numbered, it comes only below a lead whose every answer says that the parent is present
    (`branching.stet`, `couplets.stet`). It's suggested for a specimen only if the specimen's row says
@@ -71,16 +97,23 @@ These are proved for every matrix, of the functions in [site/src/rules](site/src
 10. **Writing in cells changes no other cell,** and only adds to features' values. Rating a feature,
     and adding, renaming or deleting a group, leave the other features and groups as they were. That
     a written cell then holds what was typed is only tested. (`study.stet`)
+11. **A group is renamed or deleted only if it still has the name and note that it had when the edit
+    began,** and a feature is saved or deleted only if it hasn't changed at all. So one tab doesn't
+    undo another's edit of it. That the dialogs pass what they were opened for is only tested.
+    (`study.stet`, `feature_draft.stet`)
 
 These are only tested. Many of the tests draw small matrices at random. Those of the key also draw
 surveys of 30 groups by 20 features with a third of their traits unknown, and try a few of up to 500
 by 100 that run out of room.
 
 - The key is useful as well as safe. No answer is on two leads of a question, and only look-alikes
-  share an ending, unless it says that it was cut short. It says so just if there was more to ask.
-- Easy, informative questions come first.
+  share an ending, unless it says that it was cut short. It says so just if there was more to ask,
+  and it's cut short only if the whole of it wouldn't fit.
+- Easy, informative questions come first. The advice for a specimen gives up only when no feature
+  that's left could rule out some candidates and keep others.
+- A specimen's trait that's typed in full is recorded as just that, by Enter or by Tab.
 - The numbered key's wording. A test reads the downloaded text as a curator would, and follows every
-  route of every group. Another compares that text with the screen.
+  route of every group, even one that's named by a number. Another compares that text with the screen.
 - A sensible edit is accepted, and the feature then has the values that were listed for it, and
   stands with its family in the grid.
 - "One feature apart" has each pair once, in the same order as the look-alikes. If several features
@@ -104,13 +137,16 @@ The matrix's conditions are also checked when a CSV file or a saved matrix is re
 - A question's worth is how many groups it's expected to rule out, times 4 if it's easy to see, 2 if
   it's tricky and 1 if it's hard. A parent can also be asked about for the sake of a dependent,
   which counts for half.
-- The key has room for 1,000 questions, which are shared among its branches. A branch that uses up
-  its share ends early with all its groups, and says so. What one branch doesn't use isn't passed to
-  another, so a key can be cut short though the whole of it would fit. One in the tests stops at 257
-  questions, and needs 259.
+- The key has room for 1,000 questions. If it needs more, those are shared among its branches. A
+  branch that uses up its share ends early with all its groups, and says so. What one doesn't use
+  isn't passed to another, so such a key often has only about 600.
+- In the key, a group that's named by a number is written as group “2”, so that it isn't taken for a
+  couplet. A name that has "or" in it is in quotes too.
+- "na" means not applicable, in the grid and for a specimen, even if a value begins with it.
 - A value can't contain `,` `;` `/` or `|`. Removing one takes it out of every cell.
 - A matrix has up to 500 groups and 100 features. On the machine that it was built on, an edit took
-  about a tenth of a second at 100 by 40, and up to half a second at 300 by 60.
+  about a tenth of a second at 100 by 40, and up to half a second at 300 by 60. At 500 by 100 it took
+  a second or two, and opening the page about five.
 
 ## Working on it
 
