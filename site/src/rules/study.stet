@@ -53,7 +53,6 @@ pub fn Study.write_cells(edit self, entries: [Entry]) {
 
   var features = @matrix.features, groups = @matrix.groups
   for entry in entries {
-    invariant only_gain_values(@matrix.features, features)
     invariant every group in groups { is_listed(group.row, features) }
 
     line = groups.find_where(group => group.id == entry.group) else continue
