@@ -143,40 +143,33 @@ pub fn save(edit study: Study, draft: Draft) fails Refusal {
   study = revised(study, features, feature.id, renames)
 }
 
-// `opened` is the feature as it was when the curator began to edit it.
-pub fn delete(edit study: Study, opened: Feature) fails Refusal {
-  claim succeeds == (old study).matrix.features.has(opened)
-  claim if fails {
-    identical(study, old study)
-  } else {
-    keeps_other_cells(old study, study, opened.id)
-  }
-
-  if study.matrix.feature(opened.id) != opened { fail changed_elsewhere("feature") }
-  remove(edit study, opened.id)
-}
-
-// The feature's dependents then need whatever it did.
-fn remove(edit study: Study, id: FeatureId) {
+// `gone` is the feature as it was when the curator began to edit it. Its dependents then need
+// whatever it did.
+pub fn remove(edit study: Study, gone: Feature) fails Refusal {
   spec before = old study.matrix.features
   claim never panics
-  claim keeps_other_cells(old study, study, id)
-  claim study.matrix.features.map(feature => feature.id)
-    == before.map(feature => feature.id).filter(other => other != id)
-  claim every gone in before {
-    every feature in before {
-      if gone.id == id and feature.id != id {
-        need = if feature.need?.parent == id { gone.need } else { feature.need }
-        study.matrix.features.has(Feature { ..feature, need })
-      }
+  claim succeeds == before.has(gone)
+  claim if fails { identical(study, old study) }
+  claim keeps_other_cells(old study, study, gone.id)
+  claim if succeeds {
+    study.matrix.features.map(feature => feature.id)
+      == before.map(feature => feature.id).filter(other => other != gone.id)
+  }
+
+  claim every feature in before {
+    if succeeds and feature.id != gone.id {
+      need = if feature.need?.parent == gone.id { gone.need } else { feature.need }
+      study.matrix.features.has(Feature { ..feature, need })
     }
   }
 
   claim every other: FeatureId {
-    if other != id { study.hidden.has(other) == (old study).hidden.has(other) }
+    if other != gone.id { study.hidden.has(other) == (old study).hidden.has(other) }
   }
 
-  gone = copy (study.matrix.feature(id) else return)
+  id = gone.id
+  if study.matrix.feature(id) != gone { fail changed_elsewhere("feature") }
+
   features = study.matrix.features.filter(feature => feature.id != id).map(feature => {
     if feature.need?.parent == id { Feature { ..feature, need: gone.need } } else { feature }
   })
@@ -184,6 +177,8 @@ fn remove(edit study: Study, id: FeatureId) {
   groups = study.matrix.groups.map(group => Group { ..group, row: group.row.recording(id, []) })
   prove have_distinct_ids(before) and have_earlier_parents(before)
   prove have_distinct_ids(features)
+  prove every feature in before { feature.id != id or feature == gone }
+  prove have_earlier_parents(features)
   prove keeps_other_values(before, features, id)
   prove every at, group in groups { is_listed(group.row, features) } by {
     stays_listed(study.matrix.groups[at].row, before, group.row, features, id)

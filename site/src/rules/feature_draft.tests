@@ -72,7 +72,7 @@ test "a draft that would spoil the matrix is refused" {
 
 test "when a feature is deleted, its dependents need what it did" {
   var study = insects()
-  remove(edit study, 1)
+  remove(edit study, insects().matrix.features[1])
   expect study.matrix.features[1].need == Need { parent: 0, values: ["two", "one"] }
   expect study.hidden.is_empty()
 }
@@ -90,7 +90,8 @@ fn take_step(edit study: Study, step: Step) fails Refusal {
   features = copy study.matrix.features
   var draft = match step {
     :add => Draft { name: "New {features.size}" }
-    :delete(id) => return remove(edit study, id)
+    :delete(id) =>
+      return remove(edit study, features.first_where(feature => feature.id == id) else return)
     :drop_value(at, _) | :rename_value(at, _, _) | :depend(at, _) =>
       Draft.of(features.get(at) else return)
   }

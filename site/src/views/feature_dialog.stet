@@ -26,7 +26,7 @@ pub view FeatureDialog(feature: Feature? = none, on.close) {
   }
 
   fn delete(known: Feature) {
-    workbench.change(it => feature_draft.delete(edit it, known)) catch refusal {
+    workbench.change(it => feature_draft.remove(edit it, known)) catch refusal {
       @problem = refusal.reason
       return
     }
