@@ -1,7 +1,7 @@
-import test_tabs { css, open_tab }
+import test_tabs { BrowserTab, css, open_tab }
 import extra/data_table/clipboard_text
 
-import ./helpers { click_cell, open_with, row_text, type_keys }
+import ./helpers { click_cell, open_with, row_text, three_groups, type_keys }
 
 with test_tabs
 
@@ -64,6 +64,46 @@ test "a new word is announced, and Undo takes back both it and the cell" {
   expect tab.texts(css(".choice")) == ["short", "long", "spiny", "n/a", "unknown"]
   tab.click("Redo")
   expect row_text(tab, 3) == "one | few | forked tip" and tab.is_disabled("Redo")
+}
+
+// Opens the three groups, and types or pastes over the Flies' tail.
+fn with_flies_tail(text: Str, is_pasted: Bool) -> BrowserTab {
+  tab = open_with(three_groups)
+  click_cell(tab, 0, 2)
+  if is_pasted {
+    tab.paste(css("#grid"), text)
+  } else {
+    type_keys(tab, text)
+    tab.press("enter")
+  }
+
+  tab
+}
+
+fn candidates_with_tail(tab: BrowserTab, tail: Str) -> List<Text> {
+  tab.click("Identify")
+  tab.type("Tail", tail)
+  tab.press("tab")
+  names = tab.texts(css(".gem b")).sorted()
+  tab.click("New specimen")
+  names
+}
+
+test "a tail that's short or long is both, and keeps the group for either" {
+  (text, is_pasted) = each(("short or long", false), ("sh OR lo", false), ("short or long", true))
+  tab = with_flies_tail(text, is_pasted)
+  expect row_text(tab, 0) == "present | few | short, long"
+  expect tab.texts(css(".choice")) == ["short", "long", "n/a", "unknown"]
+  expect candidates_with_tail(tab, "long") == ["Flies", "Moths"]
+  expect candidates_with_tail(tab, "short") == ["Fleas", "Flies"]
+}
+
+test "a doubtful tail is unknown, and keeps the group for any" {
+  tab = with_flies_tail(each("short?", "?short"), is_pasted: each(false, true))
+  expect row_text(tab, 0) == "present | few | ?"
+  expect tab.texts(css(".choice")) == ["short", "long", "n/a", "unknown"]
+  expect candidates_with_tail(tab, "short") == ["Fleas", "Flies"]
+  expect candidates_with_tail(tab, "long") == ["Flies", "Moths"]
 }
 
 test "the buttons under the grid switch values on and off" {

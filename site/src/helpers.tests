@@ -19,6 +19,17 @@ pub const small_matrix: List<Text> = [
   "Fleas,,none,,spiny",
 ]
 
+// The tail is all that tells Flies from Moths on a specimen whose wings are hidden.
+pub const three_groups: List<Text> = [
+  "Group,Wings,Veins,Tail",
+  "#values,present/absent,few/many,short/long",
+  "#parent,,Wings",
+  "#present,,present",
+  "Flies,present,few,short",
+  "Moths,present,many,long",
+  "Fleas,absent,,short",
+]
+
 // Opens the page with a matrix already saved in the browser.
 pub fn open_with(lines: [Text] = small_matrix) -> BrowserTab {
   tab = open_blank_tab()

@@ -2,6 +2,7 @@ import random
 
 import ./feature_draft { Draft }
 import ./helpers { matrix_of, random_matrix }
+import ./look_alikes
 import ./sample
 import ./study { Entry, Study }
 
@@ -16,6 +17,35 @@ test "a plain spreadsheet needs no rows of details" {
   expect matrix.groups.map(group => notation.write(group.row.answers(0)))
     == ["two, none", "One", "two"]
   expect matrix.groups.map(group => notation.write(group.row.answers(1))) == ["?", "n/a", "?"]
+}
+
+fn look_alike_names(matrix: Matrix) -> List<Text> {
+  look_alikes.find(matrix)
+    .map(pair => "{matrix.groups[pair.first].name} {matrix.groups[pair.second].name}")
+    .sorted()
+}
+
+test "a cell with “or” or a question mark makes no value of its own" {
+  matrix =
+    matrix_of(["Group,Tail", "Flies,short or long", "Moths,long", "Fleas,short?", "Lice,short"])
+  expect matrix.features[0].values == ["short", "long"]
+  expect look_alike_names(matrix)
+    == ["Fleas Lice", "Flies Fleas", "Flies Lice", "Flies Moths", "Moths Fleas"]
+}
+
+test "the row of values can list one with “or” or a question mark, which then means itself" {
+  matrix = matrix_of([
+    "Group,Color",
+    `#values,"black or brown, red, red?, orange"`,
+    "Ants,black or brown",
+    "Bees,red?",
+    `Wasps,"red, orange"`,
+  ])
+  expect matrix.features[0].values == ["black or brown", "red", "red?", "orange"]
+  expect matrix.groups.map(group => group.row.answers(0).map(notation.label).join("+"))
+    == ["black or brown", "red?", "red+orange"]
+  expect look_alike_names(matrix).is_empty()
+  expect read(write(matrix)) == matrix
 }
 
 test "a dependent column is moved to follow its parent" {
