@@ -1,3 +1,5 @@
+import random
+
 const antennae: List<Text> = ["thread", "beaded", "bristle", "thread with hairs"]
 
 fn typed(text: Str) -> Text { write(read_typed(text, antennae)) }
@@ -32,4 +34,71 @@ expect not can_be_value(each("", "?", "n/a", "a/b", "a,b", " a"))
 test "whatever is read can be written and read again" (text: Text) {
   answers = read(text, antennae)
   expect read(write(answers), antennae) == answers
+}
+
+const plain_values: List<Text> = ["short", "very long", "orange", "minor", "either-or"]
+const worded_values: List<Text> = ["black or brown", "red?", "?pale", "dull? or not"]
+const listed: List<Text> = plain_values + worded_values
+
+// What a curator might write for one answer, and the answer that they mean.
+const plain_spellings: List<(Text, Answer)> = plain_values.map(
+  value => (value, Answer.value(value))
+)
+  + [
+    ("SHORT", :value("short")),
+    ("Not visible", :value("Not visible")),
+    ("4-5", :value("4-5")),
+    ("n/a", :not_applicable),
+    ("N / A", :not_applicable),
+    ("-", :not_applicable),
+    ("not applicable", :not_applicable),
+  ]
+
+const commas: List<Text> = [",", ", ", " ; ", "|", "/"]
+const ors: List<Text> = [" or ", " OR ", "  Or\u{a0}", ", or ", " or or "]
+
+// Returns a trait of up to four answers, as it's written and as it's meant.
+fn random_trait(seed: u64, spellings: [(Text, Answer)], joints: [Text]) -> (Text, List<Answer>) {
+  var rng = random.new(seed), text = "", meant = List<Answer>()
+  for at in 0..1 + rng.below(4) {
+    (words, answer) = spellings[rng.below(spellings.size)]
+    if at > 0 { text.add(joints[rng.below(joints.size)]) }
+    text.add(words)
+    if not meant.has(answer) { meant.push(answer) }
+  }
+
+  (text, meant)
+}
+
+fn expect_reading(text: Str, meant: [Answer]) {
+  for answers in [read(text, listed), read_typed(text, listed)] {
+    expect answers.size == meant.size and meant.all(answer => answers.has(answer))
+  }
+}
+
+test "a trait has just the answers that were written, however they're joined" (seed: u64) {
+  (text, meant) = random_trait(seed, plain_spellings, commas + ors)
+  expect_reading(text, meant)
+}
+
+test "a question mark at any place in a trait makes it unknown" (seed: u64) {
+  (text, _) = random_trait(seed, plain_spellings, commas + ors)
+  for at in 0..=text.size {
+    before = text.first_bytes(at)
+    expect_reading("{before}?{text.strip_prefix(before) else panic("it begins so")}", [])
+  }
+}
+
+test "a listed value means itself between commas, whatever its words" (seed: u64) {
+  worded = worded_values.flat_map(value => [
+    (value, Answer.value(value)),
+    (value.upper_ascii(), Answer.value(value)),
+  ])
+  (text, meant) = random_trait(seed, plain_spellings + worded, commas)
+  expect_reading(text, meant)
+  expect_reading(
+    "short or minor, {text}",
+    Set.of(meant + [:value("short"), :value("minor")]).keys(),
+  )
+  expect_reading("{text}, short?", [])
 }

@@ -1,6 +1,6 @@
 import random
 
-import ./feature_draft { Draft }
+import ./feature_draft { Draft, ValueDraft }
 import ./helpers { matrix_of, random_matrix }
 import ./look_alikes
 import ./sample
@@ -93,7 +93,7 @@ test "names that look like formulas or details survive the trip" {
 // Each of these means something to CSV, to a spreadsheet, in a cell or when names are compared.
 const awkward_pieces: List<Text> = [
   "'", "=", "-", "+", "@", ";", "|", ",", "\"", " ", "/", "?", "n", "a", "1", "#ease", "Note", "ß",
-  "SS", "é", "\u{feff}",
+  "SS", "é", "\u{feff}", " or ", "OR",
 ]
 
 test "a cell holds what was written in it, and all that's typed survives the trip" (seed: u64) {
@@ -113,6 +113,33 @@ test "a cell holds what was written in it, and all that's typed survives the tri
     meant = notation.read(text, study.matrix.features[feature].values)
     study.write_cells([Entry { group, feature, text: notation.write(meant) }])
     expect study.matrix.groups[group].row.answers(feature) == meant
+  }
+
+  expect read(write(study.matrix)) == study.matrix
+}
+
+test "any values that the dialog accepts survive the trip, in cells and as a parent's" (seed: u64) {
+  var rng = random.new(seed), study = Study {}
+  words: List<Text> = ["or", "OR", "?", "red", "red?", "n", "a", "-", "unknown"]
+  feature_draft.save(edit study, Draft { name: "Color" })
+  for _ in 0..6 {
+    var draft = Draft.of(study.matrix.features[0])
+    name = List.filled_by(1 + rng.below(3), _ => words[rng.below(words.size)]).join(" ")
+    draft.values.push(ValueDraft { id: draft.values.size, was: none, name })
+    feature_draft.save(edit study, draft) catch _ { continue }
+  }
+
+  color = copy study.matrix.features[0]
+  for id in 0..4 {
+    answers = color.answers().filter(_ => rng.below(2) == 0)
+    study.add_group("G{id}", "")
+    study.write_cells([Entry { group: id, feature: color.id, text: notation.write(answers) }])
+    expect study.matrix.groups[id].row.answers(color.id) == answers
+  }
+
+  present = color.values.filter(_ => rng.below(2) == 0)
+  if not present.is_empty() {
+    feature_draft.save(edit study, Draft { name: "Sheen", parent: color.id, present })
   }
 
   expect read(write(study.matrix)) == study.matrix
