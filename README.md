@@ -33,9 +33,9 @@ The brief settles none of these. Each says what the page does today, and what it
 
 ## Using it
 
-**Matrix.** Click a cell, and type a value or its first letters. Put `,` between several, `?` for
-unknown and `-` for not applicable, or use the buttons under the grid. A new word becomes a new
-value. The arrows, Shift, copy, paste, Delete and Undo work as in a spreadsheet. Click a feature's
+**Matrix.** Click a cell, and type a value or its first letters. Put `,` or "or" between
+several, `?` for unknown and `-` for not applicable, or use the buttons under the grid. A new word
+becomes a new value. The arrows, Shift, copy, paste, Delete and Undo work as in a spreadsheet. Click a feature's
 dots to rate how easily it's seen, and its name to edit its values or give it a parent. Beside the
 grid are the pairs that can't be told apart, each with the blanks that could separate it. Under
 those, "One feature apart" lists the pairs that would look alike if the amber hid one feature.
@@ -142,6 +142,11 @@ The matrix's conditions are also checked when a CSV file or a saved matrix is re
   isn't passed to another, so such a key often has only about 600.
 - In the key, a group that's named by a number is written as group “2”, so that it isn't taken for a
   couplet. A name that has "or" in it is in quotes too.
+- "Or", as a word by itself and in any case, separates values as a comma does, and a `?` anywhere in
+  a trait makes it unknown. That goes for the grid, a paste, a file and a specimen. So "or" isn't
+  short for "orange", though "ora" is. "Not visible" and "4-5" are ordinary values.
+- The feature's dialog and a file's #values row can still list "black or brown" or "red?". Such a
+  value means itself when it's given in full between commas, or between `;` `/` or `|`.
 - "na" means not applicable, in the grid and for a specimen, even if a value begins with it.
 - A value can't contain `,` `;` `/` or `|`. Removing one takes it out of every cell.
 - A matrix has up to 500 groups and 100 features. On the machine that it was built on, an edit took

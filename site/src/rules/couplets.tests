@@ -132,8 +132,13 @@ test "a key with nothing to ask has no couplets" {
 }
 
 test "a name can't be taken for a couplet's number, or for two names" {
-  matrix =
-    matrix_of(["Group,Eyes,Tail", "1,red,long", "Ant or wasp,red,long or short", "2,black,long"])
+  matrix = matrix_of([
+    "Group,Eyes,Tail",
+    "#values,,long/long or short",
+    "1,red,long",
+    "Ant or wasp,red,long or short",
+    "2,black,long",
+  ])
   expect printed_key(matrix) == """
     Key
 

@@ -1,5 +1,5 @@
-// How a trait is written in a cell: "two pairs, absent" for several values, "?" for unknown and
-// "n/a" for not applicable.
+// How a trait is written in a cell: "two pairs, absent" or "two pairs or absent" for several
+// values, a "?" anywhere for unknown and "n/a" for not applicable.
 import unicode
 
 import ./traits { Answer }
@@ -31,15 +31,21 @@ pub fn describe(answers: [Answer]) -> Text {
 }
 
 // Reads a cell whose values are spelled out. A word that isn't among `values` is a new value.
-pub fn read(text: Str, values: [Text]) -> List<Answer> { read_words(words_of(text), values) }
+pub fn read(text: Str, values: [Text]) -> List<Answer> {
+  read_words(words_of(text, name => is_among(name, values)), values)
+}
 
 // Reads a cell in which the first letters of a value may stand for it.
 pub fn read_typed(text: Str, values: [Text]) -> List<Answer> fails Ambiguous {
-  read_words(words_of(text).map(word => complete(word, values)), values)
+  words = words_of(text, name => is_among(name, values))
+  read_words(words.map(word => complete(word, values)), values)
 }
 
-// Whether a cell could hold this as a value, and be read back as the same one.
-pub fn can_be_value(name: Str) -> Bool { read(name, []) == [Answer.value(name)] }
+// Reads the list of a feature's values, which may have any such as "black or brown" or "red?".
+pub fn read_values(text: Str) -> List<Answer> { read_words(words_of(text, _ => true), []) }
+
+// Whether a feature could list this as a value, and a cell of it be read back as the same one.
+pub fn can_be_value(name: Str) -> Bool { read_values(name) == [Answer.value(name)] }
 
 // Trims a name, and makes each run of spaces in it one space.
 pub fn tidy(name: Str) -> Text { unicode.words(name).map(word => Text(word)).join(" ") }
@@ -50,9 +56,6 @@ fn is_among(word: Str, names: [Text]) -> Bool { names.any(name => is_same_name(n
 
 // The answers come in the feature's order, so that equal traits are written alike.
 fn read_words(words: [Text], values: [Text]) -> List<Answer> {
-  // "Thread, or I don't know" could be anything, so it mustn't be narrowed to "thread".
-  if words.any(word => is_among(word, unknown_marks)) { return [] }
-
   var found = values.filter(value => is_among(value, words))
   for word in words {
     if not is_among(word, not_applicable_marks) and not is_among(word, found) { found.push(word) }
@@ -64,7 +67,7 @@ fn read_words(words: [Text], values: [Text]) -> List<Answer> {
 }
 
 fn complete(word: Str, values: [Text]) -> Text fails Ambiguous {
-  is_mark = is_among(word, unknown_marks) or is_among(word, not_applicable_marks)
+  is_mark = is_among(word, not_applicable_marks)
 
   // A count of 1 isn't short for a count of 12.
   if is_mark or is_among(word, values) or word.to_int() is not none { return word }
@@ -77,26 +80,46 @@ fn complete(word: Str, values: [Text]) -> Text fails Ambiguous {
   }
 }
 
-fn words_of(text: Str) -> List<Text> {
+// An unknown trait has no words.
+fn words_of(text: Str, is_listed: fn(Str) -> Bool) -> List<Text> {
   var words = List<Text>()
   for part in text.replace(";", ",").replace("|", ",").split(',') {
-    words.extend(split_at_slashes(part))
+    words.extend(split_at_slashes(part, is_listed))
   }
+
+  // "Thread, or I don't know" could be anything, so it mustn't be narrowed to "thread".
+  if words.any(word => is_among(word, unknown_marks)) { return [] }
 
   words.filter(word => not word.is_empty())
 }
 
 // A slash separates values too, unless it's the one in "n/a".
-fn split_at_slashes(text: Str) -> List<Text> {
+fn split_at_slashes(text: Str, is_listed: fn(Str) -> Bool) -> List<Text> {
   var words = List<Text>()
   for part in text.split('/') {
-    word = tidy(part)
-    if word is "a" | "A" and edit words.last() is some(last) and last is "n" | "N" {
-      last = "n/a"
-    } else {
-      words.push(word)
+    for at, word in alternatives(tidy(part), is_listed) {
+      if at == 0 and word is "a" | "A" and edit words.last() is some(last) and last is "n" | "N" {
+        last = "n/a"
+      } else {
+        words.push(word)
+      }
     }
   }
 
   words
+}
+
+// "Short or long" is two words and "short?" is unknown, unless the feature lists that very value.
+fn alternatives(phrase: Str, is_listed: fn(Str) -> Bool) -> List<Text> {
+  words = if phrase.has('?') { ["?"] } else { split_at_or(phrase) }
+  if words == [phrase] or is_listed(phrase) { [phrase] } else { words }
+}
+
+fn split_at_or(phrase: Str) -> List<Text> {
+  var runs: List<List<Str>> = [[]]
+  for word in phrase.words() {
+    if word.equals_no_case_ascii("or") { runs.push([]) } else { runs[runs.size - 1].push(word) }
+  }
+
+  runs.map(run => run.join(" "))
 }

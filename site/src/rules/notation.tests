@@ -28,7 +28,10 @@ test "first letters stand for a value when they're typed, but not when they're p
 expect write(read_typed("1", ["12"])) == "1"
 expect write(read_typed("na", ["narrow"])) == "n/a"
 expect typed("comb   like, Comb like") == "comb like"
-expect can_be_value("two pairs")
+expect typed(each("b?", "b, ?", "b or ?")) == "?"
+expect write(read_typed("or", ["orange"])) == "?"
+expect write(read_typed("bl or r", ["black or brown", "red?"])) == "black or brown, red?"
+expect can_be_value(each("two pairs", "black or brown", "red?"))
 expect not can_be_value(each("", "?", "n/a", "a/b", "a,b", " a"))
 
 test "whatever is read can be written and read again" (text: Text) {

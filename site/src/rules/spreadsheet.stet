@@ -142,7 +142,7 @@ fn read_feature(id: Int, name: Str, values: Str, ease_name: Str) -> Feature fail
     else fail Unreadable { reason: "The ease of “{name}” has to be easy, tricky or hard." }
 
   var feature = Feature { id, name, ease }
-  list_values(edit feature, notation.read(values, []))
+  list_values(edit feature, notation.read_values(values))
   feature
 }
 

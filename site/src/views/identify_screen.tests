@@ -138,7 +138,7 @@ test "a value that's typed in full isn't taken for a longer one" {
 }
 
 test "a question mark rules nothing out, even if a value has one" {
-  tab = open_with(["Group,Sting", "Ants,present?", "Flies,absent"])
+  tab = open_with(["Group,Sting", "#values,present?/absent", "Ants,present?", "Flies,absent"])
   tab.click("Identify")
   enter(tab, "Sting", "?")
   expect candidates_of(tab) == "Ants Flies"
