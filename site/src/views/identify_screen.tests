@@ -1,6 +1,6 @@
 import test_tabs { BrowserTab, css, role }
 
-import ../helpers { open_with, row_text }
+import ../helpers { open_with, row_text, three_groups, type_keys }
 
 with test_tabs
 
@@ -97,6 +97,17 @@ test "Tab keeps the value whose first letters were typed, and skips an empty fie
   expect candidates_of(tab) == "Fleas Flies" and tab.value("Tail") == ""
   tab.press_in("Wings", "tab")
   expect candidates_of(tab) == "Fleas Flies"
+}
+
+test "two values that are typed together are both recorded, by Enter or by Tab" {
+  (text, key) = (each("short, long", "short or long"), each("enter", "tab"))
+  tab = open_with(three_groups)
+  tab.click("Identify")
+  tab.focus("Tail")
+  type_keys(tab, text)
+  tab.press(key)
+  expect tab.texts(css(".chip")) == ["short ×", "long ×"] and tab.value("Tail") == ""
+  expect tab.is_focused(if key == "enter" { "Tail" } else { "Tail can't be seen" })
 }
 
 test "a dash is not applicable here too" {
