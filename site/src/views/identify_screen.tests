@@ -182,3 +182,39 @@ test "a trait that's typed in full is recorded as just that, by Enter or by Tab"
     }
   }
 }
+
+test "whatever a trait says is added to the specimen's, by Enter as by Tab" {
+  set_time_limit(120s)
+  key = each("tab", "enter")
+  tab = open_with([
+    "Group,Tail",
+    "#values,short/long/spiny/very short or long/black or brown/red?",
+    "Ants,?",
+  ])
+  tab.click("Identify")
+
+  // The specimen is spiny each time. A trait that's refused leaves it so, and says why.
+  traits: List<(Text, Text, Text?)> = [
+    ("short or long", "short, long, spiny", none),
+    ("lo OR sh", "short, long, spiny", none),
+    ("long/spiny", "long, spiny", none),
+    ("long or n/a", "long, spiny, n/a", none),
+    ("lo or", "long, spiny", none),
+    ("black or brown", "spiny, black or brown", none),
+    ("red?, black or brown", "spiny, black or brown, red?", none),
+    ("short?", "", none),
+    ("?long", "", none),
+    ("long or red?", "", none),
+    ("long or curly", "spiny", "Tail has no value “long or curly”."),
+    ("s or long", "spiny", "“s” could be short or spiny."),
+  ]
+  for (typed, meant, warning) in traits {
+    enter(tab, "Tail", "spiny")
+    tab.type("Tail", typed)
+    tab.press(key)
+    expect tab.texts(css(".chip")).join(", ").replace(" ×", "") == meant
+    if warning is some(words) { expect tab.has_text(css(".toasts"), words) }
+    tab.focus("Tail can't be seen")
+    if not meant.is_empty() { tab.click("New specimen") }
+  }
+}
