@@ -43,8 +43,9 @@ those, "One feature apart" lists the pairs that would look alike if the amber hi
 **Key.** See the key as a tree, and light the routes that a group takes. Or print or download it as
 numbered couplets.
 
-**Identify.** Type what you can see on a specimen, or answer the questions one at a time. The page
-narrows the candidates, says why each other group was ruled out, and says what to look at next.
+**Identify.** Type what you can see on a specimen, as you would in a cell, and press Enter or Tab. Or
+answer the questions one at a time. The page narrows the candidates, says why each other group was
+ruled out, and says what to look at next.
 
 **Files.** A matrix opens from and downloads as CSV, with a row for each group and a column for each
 feature. [sample.csv](site/src/rules/sample.csv) shows the optional rows that give features their

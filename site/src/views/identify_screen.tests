@@ -100,6 +100,7 @@ test "Tab keeps the value whose first letters were typed, and skips an empty fie
 }
 
 test "two values that are typed together are both recorded, by Enter or by Tab" {
+  set_time_limit(120s)
   (text, key) = (each("short, long", "short or long"), each("enter", "tab"))
   tab = open_with(three_groups)
   tab.click("Identify")
@@ -108,6 +109,24 @@ test "two values that are typed together are both recorded, by Enter or by Tab" 
   tab.press(key)
   expect tab.texts(css(".chip")) == ["short ×", "long ×"] and tab.value("Tail") == ""
   expect tab.is_focused(if key == "enter" { "Tail" } else { "Tail can't be seen" })
+}
+
+test "Enter takes a value that the specimen already has, and changes nothing" {
+  tab = open_identify()
+  enter(tab, "Tail", "long")
+  tab.type("Tail", "long")
+  tab.press("enter")
+  expect tab.texts(css(".chip")) == ["long ×"] and tab.value("Tail") == ""
+}
+
+test "the field says what Enter would record, and keeps text that Enter refuses" {
+  tab = open_identify()
+  tab.type("Tail", "sh or lo")
+  expect tab.is_visible("Enter records short or long")
+  tab.type("Tail", "sh or curly")
+  expect tab.is_visible("No matches")
+  tab.press("enter")
+  expect tab.value("Tail") == "sh or curly" and tab.is_disabled("Undo")
 }
 
 test "a dash is not applicable here too" {

@@ -6,6 +6,7 @@ import widgets/toasts
 
 import ../rules/features { Feature }
 import ../rules/notation
+import ../rules/study { Refusal }
 import ../rules/traits { Answer }
 import ../workbench
 import ./group_dialog { GroupDialog }
@@ -92,26 +93,37 @@ view AnswerField(feature: Feature, is_hidden: Bool) {
   // A MultiSelect owns its text, so it takes a new key to empty it.
   var times_emptied = 0
 
-  // Leaving the field keeps what was typed there, as it does in the grid.
-  fn keep_typed() {
-    if @search.is_blank() { return }
-    typed = replace(edit @search, "")
-    @times_emptied += 1
+  live options = offered(feature, @search)
 
-    answers = notation.read_typed(typed, feature.values) catch problem {
-      return toasts.show(problem.advice(), kind: :warning)
-    }
-
-    if answers.any(answer => not feature.answers().has(answer)) {
-      return toasts.show("{feature.name} has no value “{typed}”.", kind: :warning)
-    }
-
+  fn record_typed() fails Refusal {
+    answers = read_seen(feature, @search)
     workbench.change(it => {
       it.observe(
         feature.id,
         if answers.is_empty() { [] } else { it.specimen.answers(feature.id) + answers },
       )
     })
+  }
+
+  fn empty_field() {
+    @search = ""
+    @times_emptied += 1
+  }
+
+  // Leaving the field keeps what was typed there, as it does in the grid.
+  fn keep_typed() {
+    if @search.is_blank() { return }
+    record_typed() catch refusal { toasts.show(refusal.reason, kind: :warning) }
+    empty_field()
+  }
+
+  // So does Enter, if the list has nothing to pick. Text that's refused stays to be corrected.
+  fn enter_typed() {
+    has_choice = @options.any(answer => not workbench.specimen.answers(feature.id).has(answer))
+    if @search.is_blank() or has_choice { return }
+    record_typed() catch refusal { return toasts.show(refusal.reason, kind: :warning) }
+    empty_field()
+    Window.focus("seen-{feature.id}")
   }
 
   fn observe(chosen: [Option]) {
@@ -132,18 +144,40 @@ view AnswerField(feature: Feature, is_hidden: Bool) {
       }
     }
     chosen={workbench.specimen.answers(feature.id).map(option_for)}
-    options={offered(feature, @search).map(option_for)}
+    options={@options.map(option_for)}
+    no_options={preview(feature, @search)}
     on.search={@search = value}
     on.change={observe(value)}
+    on.keydown.enter={enter_typed()}
     on.blur={keep_typed()}
   />
 }
 
+// Unlike a cell, a specimen can't give its feature a new value.
+fn read_seen(feature: Feature, typed: Str) -> List<Answer> fails Refusal {
+  answers = notation.read_typed(typed, feature.values) catch problem {
+    fail Refusal { reason: problem.advice() }
+  }
+
+  if answers.any(answer => not feature.answers().has(answer)) {
+    fail Refusal { reason: "{feature.name} has no value “{typed}”." }
+  }
+
+  answers
+}
+
+// What the list says in place of "No matches", if the text can be recorded as it is.
+fn preview(feature: Feature, typed: Str) -> Text? {
+  answers = read_seen(feature, typed) catch _ { return none }
+  "Enter records {if answers.is_empty() { "unknown" } else { notation.describe(answers) }}"
+}
+
 // Enter picks the first, so that's the answer that's been typed in full, if there is one. Next come
-// those that begin with what's typed. A trait that's typed as unknown has nothing to pick.
+// those that begin with what's typed. A trait that's typed as unknown, or as several answers, has
+// nothing to pick.
 fn offered(feature: Feature, typed: Str) -> List<Answer> {
   spelled_out = notation.read(typed, feature.values)
-  if spelled_out.is_empty() and not typed.is_blank() { return [] }
+  if spelled_out.size != 1 and not typed.is_blank() { return [] }
 
   start = text_search.fold(typed.trim())
   feature.answers()
