@@ -1,6 +1,8 @@
+import random
+
 import ./candidates
 import ./helpers { matrix_of, random_matrix, random_relatives, random_row, random_survey }
-import ./matrix { max_features, max_groups }
+import ./matrix { list_values, max_features, max_groups }
 import ./notation
 import ./sample
 
@@ -148,4 +150,29 @@ test "a key is whole just if its room is enough, to the last question" (seed: u6
       expect totals(short).is_cut_short and is_cut_from(short, whole)
     }
   }
+}
+
+// Adds columns of lengths such as 4.27, in which three traits in ten are unknown.
+fn with_lengths(matrix: Matrix, count: Size) -> Matrix {
+  var rng = random.new(0), features = matrix.features, groups = matrix.groups
+  for column in 0..count {
+    var feature = Feature { id: 1000 + column, name: "Length {column}" }
+    for edit group in groups {
+      if rng.below(10) < 3 { continue }
+      answers = [Answer.value("{rng.below(10)}.{rng.below(100).zero_pad(2)}")]
+      list_values(edit feature, answers)
+      group.row.record(feature.id, answers)
+    }
+
+    features.push(feature)
+  }
+
+  Matrix { features, groups }
+}
+
+test "columns of measurements don't change a survey's key" {
+  set_time_limit(120s)
+  (group_count, feature_count, lengths) = each((60, 22, 3), (200, 10, 40))
+  survey = random_survey(0, Size(group_count), Size(feature_count))
+  expect totals(build(with_lengths(survey, Size(lengths)))) == totals(build(survey))
 }

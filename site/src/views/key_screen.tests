@@ -109,3 +109,42 @@ test "a survey's numbered key reads the same on the screen as in its download" {
   expect text.contains(" (cut short)")
   expect tab.texts(css("li > b, .line > :first-child, .line > :last-child")) == pieces
 }
+
+// Each of 13 groups has a length of its own, and the first six have short tails.
+const thirteen_lengths: List<Text> = ["Group,Length,Tail"]
+  + List.filled_by(13, at => "G{at + 1},{at + 1},{if at < 6 { "short" } else { "long" }}")
+
+test "the key leaves out a feature with 13 values, and asks about it once it has 12" {
+  tab = open_with(thirteen_lengths)
+  tab.click("Key")
+  expect tab.texts(css(".question > :first-child, .lead, .ending")) == [
+    "Tail",
+    "short",
+    "G1 or G2 or G3 or G4 or G5 or G6",
+    "long",
+    "G7 or G8 or G9 or G10 or G11 or G12 or G13",
+  ]
+  expect not tab.has_text(css(".panel"), "cut short")
+
+  for step in ["Matrix", "Edit Length", "Remove value 13", "Save", "Key"] { tab.click(step) }
+  expect tab.texts(css(".diagram > .question")) == ["Length"]
+}
+
+test "the pairs and Identify still use a feature that the key leaves out" {
+  tab = open_with(thirteen_lengths)
+  expect tab.is_visible("Every group can be told from every other.")
+  tab.click("Identify")
+  tab.type("Length", "7")
+  tab.press("enter")
+  expect tab.texts(css(".gem b")) == ["G7"]
+}
+
+test "the key leaves out what depends on such a feature, even if nothing is left" {
+  tab = open_with(thirteen_lengths)
+  tab.click("Edit Tail")
+  tab.type("Depends on", "Length")
+  tab.click("Save")
+  tab.click("Key")
+  expect tab.count(css(".question")) == 0
+  expect tab.has_text(css(".empty"), "There's nothing to ask yet.")
+}
