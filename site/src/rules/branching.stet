@@ -25,6 +25,7 @@ pub fn build(matrix: Matrix, budget: Size = max_questions) -> Branch {
   claim respects_parents(result, matrix.features, SpecMap())
   claim keeps_only_followers(result, matrix.groups)
   claim question_count(result) <= budget
+  claim asks_among_few_values(result)
   claim terminates
 
   whole = grow(matrix.features, matrix.groups, Row {}, budget, :first_come)
@@ -237,6 +238,12 @@ spec fn could_give(row: Row, feature: FeatureId, answers: [Answer]) -> Bool {
 spec fn question_count(branch: Branch) -> Int {
   :question(_, leads) = branch else return 0
   1 + leads.sum(lead => question_count(lead.next))
+}
+
+// No question is about a feature that has more than 12 values.
+spec fn asks_among_few_values(branch: Branch) -> Bool {
+  :question(feature, leads) = branch else return true
+  feature.values.size <= 12 and every lead in leads { asks_among_few_values(lead.next) }
 }
 
 // The answers of the leads that were taken to get somewhere, by the feature that was asked about.

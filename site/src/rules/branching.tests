@@ -1,7 +1,10 @@
 import random
 
 import ./candidates
-import ./helpers { matrix_of, random_matrix, random_relatives, random_row, random_survey }
+import ./helpers {
+  is_too_fine, matrix_of, random_matrix, random_relatives, random_row, random_survey,
+  with_long_lists,
+}
 import ./matrix { list_values, max_features, max_groups }
 import ./notation
 import ./sample
@@ -175,4 +178,28 @@ test "columns of measurements don't change a survey's key" {
   (group_count, feature_count, lengths) = each((60, 22, 3), (200, 10, 40))
   survey = random_survey(0, Size(group_count), Size(feature_count))
   expect totals(build(with_lengths(survey, Size(lengths)))) == totals(build(survey))
+}
+
+// The matrix as it would be if the features that are too fine had never been in it.
+fn without_fine_features(matrix: Matrix) -> Matrix {
+  features = matrix.features.filter(feature => not is_too_fine(feature, matrix))
+  groups = matrix.groups.map(group => {
+    var row = Row {}
+    for feature in features { row.record(feature.id, group.row.answers(feature.id)) }
+    Group { ..group, row }
+  })
+
+  Matrix { features, groups }
+}
+
+test "the key is just the one that the matrix would have without its finest features" (seed: u64) {
+  for drawn in [random_matrix(seed), random_relatives(seed), random_survey(seed, 10, 8)] {
+    matrix = with_long_lists(drawn, seed)
+    plain = without_fine_features(matrix)
+    for budget in [Size(3), max_questions] {
+      root = build(matrix, budget)
+      expect root == build(plain, budget)
+      if not matrix.groups.is_empty() { check_endings(root, plain, Row {}) }
+    }
+  }
 }

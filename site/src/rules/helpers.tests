@@ -117,3 +117,25 @@ pub fn random_survey(seed: u64, group_count: Size = 30, feature_count: Size = 20
 
   Matrix { features, groups }
 }
+
+// Gives about half of the features 12 or 13 values, and has some of the groups record those.
+pub fn with_long_lists(matrix: Matrix, seed: u64) -> Matrix {
+  var rng = random.new(seed), features = matrix.features, groups = matrix.groups
+  for edit feature in features {
+    if rng.below(2) == 0 { continue }
+    count = 12 + rng.below(2)
+    while feature.values.size < count { feature.values.push("v{feature.values.size}") }
+    for edit group in groups {
+      if rng.below(3) == 0 { group.row.record(feature.id, [feature.answers()[rng.below(count + 1)]]) }
+    }
+  }
+
+  Matrix { features, groups }
+}
+
+// Whether the feature, or any above it, has more than 12 values.
+pub fn is_too_fine(feature: Feature, matrix: Matrix) -> Bool {
+  if feature.values.size > 12 { return true }
+  need = feature.need else return false
+  is_too_fine(matrix.feature(need.parent) else panic("it has its parent"), matrix)
+}
