@@ -1,6 +1,7 @@
 // The branching identification key.
 import ./advice
 import ./features { Feature }
+import ./key_features
 import ./matrix { Group, GroupId, Matrix }
 import ./traits { Answer, FeatureId, Row }
 
@@ -28,11 +29,15 @@ pub fn build(matrix: Matrix, budget: Size = max_questions) -> Branch {
   claim asks_among_few_values(result)
   claim terminates
 
-  whole = grow(matrix.features, matrix.groups, Row {}, budget, :first_come)
-  if not totals(whole).is_cut_short { return whole }
+  features = key_features.usable(matrix)
+  var root = grow(features, matrix.groups, Row {}, budget, :first_come)
+  if totals(root).is_cut_short {
+    // It doesn't fit, and its first branches mustn't take all the room.
+    root = grow(features, matrix.groups, Row {}, budget, :by_size)
+  }
 
-  // It doesn't fit, and its first branches mustn't take all the room.
-  grow(matrix.features, matrix.groups, Row {}, budget, :by_size)
+  proof asks_only_usable_features(root, features, matrix.features, SpecMap())
+  root
 }
 
 // Whether an insect with these traits could take the lead. With an unknown trait, it could take
@@ -280,4 +285,19 @@ proof fn question_keeps(feature: Feature, leads: List<Lead>, group: Group) {
   }
 
   claim always_reaches(:question(feature, leads), group)
+}
+
+// A key that's made from some of the features is a key of them all, and has none of the others.
+proof fn asks_only_usable_features(branch: Branch, usable: [Feature], all: [Feature], seen: Taken) {
+  require respects_parents(branch, usable, seen)
+  require every feature in usable { all.has(feature) and feature.values.size <= 12 }
+  claim respects_parents(branch, all, seen) and asks_among_few_values(branch)
+
+  :question(feature, leads) = branch else return
+  prove every lead in leads {
+    respects_parents(lead.next, all, seen.with_entry(feature.id, lead.answers))
+      and asks_among_few_values(lead.next)
+  } by {
+    asks_only_usable_features(lead.next, usable, all, seen.with_entry(feature.id, lead.answers))
+  }
 }
