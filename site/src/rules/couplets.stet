@@ -97,8 +97,9 @@ fn as_one_name(name: Str) -> Text {
   if name.contains(" or ") { "“{name}”" } else { Text(name) }
 }
 
-pub fn as_text(title: Str, couplets: [Couplet]) -> Text {
+pub fn as_text(title: Str, notes: [Text], couplets: [Couplet]) -> Text {
   var text = "{title}\n"
+  for note in notes { text.add("\n{note}\n") }
   for couplet in couplets {
     text.add("\n{couplet.heading()}\n")
     for line in couplet.lines {

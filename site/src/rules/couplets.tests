@@ -1,4 +1,4 @@
-import ./helpers { matrix_of, random_matrix, random_relatives, random_survey }
+import ./helpers { matrix_of, random_matrix, random_relatives, random_survey, with_long_lists }
 import ./matrix { Group }
 import ./sample
 import ./spreadsheet
@@ -7,7 +7,9 @@ import ./spreadsheet
 data PrintedCouplet { heading: Text, lines: List<PrintedLine> }
 data PrintedLine { feature: Text, answers: List<Text>, target: Text }
 
-fn printed_key(matrix: Matrix) -> Text { as_text("Key", number(branching.build(matrix), matrix)) }
+fn printed_key(matrix: Matrix) -> Text {
+  as_text("Key", [], number(branching.build(matrix), matrix))
+}
 
 fn read_key(text: Str) -> List<PrintedCouplet> {
   var key = List<PrintedCouplet>()
@@ -110,6 +112,12 @@ fn with_awkward_names(matrix: Matrix) -> Matrix {
 test "it does whatever the groups and the values are called" (seed: u64) {
   for matrix in [random_matrix(seed), random_relatives(seed)] {
     check_printed_key(with_awkward_names(matrix))
+  }
+}
+
+test "it does when some features are left out" (seed: u64) {
+  for matrix in [random_matrix(seed), random_relatives(seed)] {
+    check_printed_key(with_long_lists(matrix, seed))
   }
 }
 

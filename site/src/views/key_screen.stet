@@ -4,6 +4,7 @@ import icons { Icon }
 
 import ../rules/branching { Totals }
 import ../rules/couplets
+import ../rules/key_features
 import ../rules/matrix { Group }
 import ../workbench
 import ./key_diagram { KeyDiagram }
@@ -18,10 +19,11 @@ pub view KeyScreen() {
   live root = branching.build(workbench.matrix)
   live totals = branching.totals(@root)
   live numbered = couplets.number(@root, workbench.matrix)
+  live omissions = key_features.omissions(workbench.matrix)
   live followed: Group? = workbench.matrix.group_named(@followed_name)
 
   fn download() {
-    Files.download(File([couplets.as_text(@title, @numbered)], "{@title}.txt"))
+    Files.download(File([couplets.as_text(@title, @omissions, @numbered)], "{@title}.txt"))
   }
 
   <section class="panel" aria-label="Key">
@@ -58,6 +60,7 @@ pub view KeyScreen() {
         </div>
       }
     </header>
+    for sentence in @omissions { <p class="alert">{sentence}</p> }
     if @totals.is_cut_short {
       <p class="alert warning">
         "So many traits are unknown or overlap that some branches were cut short. "
@@ -66,7 +69,8 @@ pub view KeyScreen() {
     }
     if @totals.questions == 0 {
       <p class="empty">
-        "There's nothing to ask yet. The key begins once two groups differ in a feature."
+        "There's nothing to ask yet. The key begins once two groups differ in a feature"
+        if @omissions.is_empty() { "." } else { " that isn't left out." }
       </p>
     } else if @is_numbered {
       <NumberedKey all={@numbered}/>

@@ -41,7 +41,8 @@ test "the key follows a change to the grid" {
 test "with nothing to ask, the key says so" {
   tab = open_with(["Group,Tail", "Ants,short", "Flies,?"])
   tab.click("Key")
-  expect tab.has_text(css(".empty"), "There's nothing to ask yet.")
+  expect tab.texts(css(".alert, .empty"))
+    == ["There's nothing to ask yet. The key begins once two groups differ in a feature."]
 }
 
 test "the numbered key has the same routes, and can be followed and downloaded" {
@@ -125,9 +126,31 @@ test "the key leaves out a feature with 13 values, and asks about it once it has
     "G7 or G8 or G9 or G10 or G11 or G12 or G13",
   ]
   expect not tab.has_text(css(".panel"), "cut short")
+  expect tab.texts(css(".alert")) == ["Left out for having more than 12 values: “Length”."]
 
   for step in ["Matrix", "Edit Length", "Remove value 13", "Save", "Key"] { tab.click(step) }
   expect tab.texts(css(".diagram > .question")) == ["Length"]
+  expect tab.count(css(".alert")) == 0
+}
+
+test "the downloaded key and the printed one say what's left out" {
+  set_time_limit(60s)
+  tab = open_with(thirteen_lengths)
+  for step in ["Key", "Numbered", "Download"] { tab.click(step) }
+  expect tab.downloads()[0].text() == """
+    Key to Untitled matrix
+
+    Left out for having more than 12 values: “Length”.
+
+    1
+      Tail: short ... G1 or G2 or G3 or G4 or G5 or G6
+      Tail: long ... G7 or G8 or G9 or G10 or G11 or G12 or G13
+
+    """
+
+  tab.set_printing(true)
+  expect tab.is_visible("Left out for having more than 12 values: “Length”.")
+  expect not tab.is_visible("Download")
 }
 
 test "the pairs and Identify still use a feature that the key leaves out" {
@@ -146,5 +169,9 @@ test "the key leaves out what depends on such a feature, even if nothing is left
   tab.click("Save")
   tab.click("Key")
   expect tab.count(css(".question")) == 0
-  expect tab.has_text(css(".empty"), "There's nothing to ask yet.")
+  expect tab.texts(css(".alert, .empty")) == [
+    "Left out for having more than 12 values: “Length”.",
+    "Left out for depending on a feature that's left out: “Tail” (on “Length”).",
+    "There's nothing to ask yet. The key begins once two groups differ in a feature that isn't left out.",
+  ]
 }
