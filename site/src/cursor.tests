@@ -179,3 +179,11 @@ test "typing is dropped if another tab deletes its group" {
   second.click("Delete")
   expect first.texts(css("#cell-name, .choice[aria-pressed=true]")) == ["Midges · Tail", "short"]
 }
+
+test "Alt+L doesn't overwrite the selected trait" {
+  tab = open_with(three_groups)
+  click_cell(tab, 0, 2)
+  tab.press("alt+l")
+  click_cell(tab, 1, 0)
+  expect row_text(tab, 0) == "present | few | short" and tab.is_disabled("Undo")
+}
