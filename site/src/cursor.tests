@@ -187,3 +187,37 @@ test "Alt+L doesn't overwrite the selected trait" {
   click_cell(tab, 1, 0)
   expect row_text(tab, 0) == "present | few | short" and tab.is_disabled("Undo")
 }
+
+// What the grid begins to type when a key is pressed over a cell, if anything.
+fn typing_after(tab: BrowserTab, keys: Str) -> Text? {
+  tab.press(keys)
+  if tab.count(css("#cell-field")) == 0 { return none }
+  text = tab.value(css("#cell-field"))
+  tab.press("escape")
+  text
+}
+
+test "no shortcut with a letter or a digit begins typing, though the key alone does" {
+  set_time_limit(60s)
+  tab = open_with(three_groups)
+  click_cell(tab, 0, 2)
+  for key in "abcdefghijklmnopqrstuvwxyz0123456789".chars {
+    expect typing_after(tab, "{key}") == "{key}"
+    for held in ["ctrl", "meta", "alt", "alt+shift", "alt+meta"] {
+      expect typing_after(tab, "{held}+{key}") is none
+    }
+  }
+
+  expect row_text(tab, 0) == "present | few | short" and tab.is_disabled("Undo")
+}
+
+// A browser reports Option as Alt, and on Windows it reports AltGr as Ctrl and Alt.
+test "a character that's made with Option or AltGr begins typing" {
+  tab = open_with(three_groups)
+  click_cell(tab, 0, 2)
+  for key in ["é", "ß", "ł", "["] {
+    for held in ["alt", "ctrl+alt"] { expect typing_after(tab, "{held}+{key}") == key }
+  }
+
+  expect typing_after(tab, "ctrl+alt+w") == "w"
+}
