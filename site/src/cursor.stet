@@ -82,13 +82,24 @@ pub fn press(event: KeyEvent) {
     begin_typing()
   } else if event.key is "Delete" | "Backspace" {
     paste("?")
-  } else if not is_command and event.key.char_count() == 1 and event.key != " " {
+  } else if is_character(event) {
     begin_typing(event.key)
   } else {
     return
   }
 
   event.prevent_default()
+}
+
+// Whether the key is meant as text, and not as a shortcut.
+fn is_character(event: KeyEvent) -> Bool {
+  if event.key.char_count() != 1 or event.key == " " or event.meta { return false }
+
+  // Windows reports AltGr as Ctrl and Alt.
+  if event.ctrl { return event.alt }
+
+  // Option is reported as Alt, but with the character that it makes, such as é.
+  not (event.alt and event.key[0] is 'a'..='z' | 'A'..='Z' | '0'..='9')
 }
 
 // Hears a key while a cell is being typed in.

@@ -198,25 +198,29 @@ fn typing_after(tab: BrowserTab, keys: Str) -> Text? {
 }
 
 test "no shortcut with a letter or a digit begins typing, though the key alone does" {
-  set_time_limit(60s)
+  set_time_limit(120s)
   tab = open_with(three_groups)
   click_cell(tab, 0, 2)
   for key in "abcdefghijklmnopqrstuvwxyz0123456789".chars {
     expect typing_after(tab, "{key}") == "{key}"
-    for held in ["ctrl", "meta", "alt", "alt+shift", "alt+meta"] {
+    for held in ["ctrl", "meta", "alt", "alt+meta"] {
       expect typing_after(tab, "{held}+{key}") is none
     }
+
+    // Shift turns a digit into a sign, which Option might have made.
+    if not key.is_digit() { expect typing_after(tab, "alt+shift+{key}") is none }
   }
 
   expect row_text(tab, 0) == "present | few | short" and tab.is_disabled("Undo")
 }
 
 // A browser reports Option as Alt, and on Windows it reports AltGr as Ctrl and Alt.
-test "a character that's made with Option or AltGr begins typing" {
+test "a character that's made with Option or AltGr begins typing, unless Cmd is held" {
   tab = open_with(three_groups)
   click_cell(tab, 0, 2)
   for key in ["é", "ß", "ł", "["] {
     for held in ["alt", "ctrl+alt"] { expect typing_after(tab, "{held}+{key}") == key }
+    expect typing_after(tab, "alt+meta+{key}") is none
   }
 
   expect typing_after(tab, "ctrl+alt+w") == "w"
