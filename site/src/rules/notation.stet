@@ -41,7 +41,7 @@ pub fn read_typed(text: Str, values: [Text]) -> List<Answer> fails Ambiguous {
   read_words(words.map(word => complete(word, values)), values)
 }
 
-// Reads the list of a feature's values, which may have any such as "black or brown" or "red?".
+// Reads the list of a feature's values, in which "black or brown" and "red?" mean themselves.
 pub fn read_values(text: Str) -> List<Answer> { read_words(words_of(text, _ => true), []) }
 
 // Whether a feature could list this as a value, and a cell of it be read back as the same one.
@@ -67,10 +67,10 @@ fn read_words(words: [Text], values: [Text]) -> List<Answer> {
 }
 
 fn complete(word: Str, values: [Text]) -> Text fails Ambiguous {
-  is_mark = is_among(word, not_applicable_marks)
+  if is_among(word, not_applicable_marks) or is_among(word, values) { return word }
 
   // A count of 1 isn't short for a count of 12.
-  if is_mark or is_among(word, values) or word.to_int() is not none { return word }
+  if word.to_int() is not none { return word }
 
   start = unicode.fold_full(word)
   match values.filter(value => unicode.fold_full(value).starts_with(start)) {
