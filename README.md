@@ -7,45 +7,21 @@ the browser with no server, and keeps your matrix in the browser's storage.
 It's written in Stet, whose pages are experimental, and has been tried only in Chromium. The sample
 that it opens with is simplified for teaching, and isn't for naming real fossils.
 
-## Open questions for the owner
-
-The brief settles none of these. Each says what the page does today, and what it could do instead.
-
-1. **Should "short or long" in a cell mean two values?** It's one new value, and so is "present?".
-   The page announces it, but a specimen with a long tail then rules that group out, for the reason
-   "Tail: short or long". Splitting at "or" would forbid values that have that word.
-2. **Should a parent's new value count as present?** It doesn't until it's ticked for each dependent.
-   So typing "three pairs" for Wings strikes out that group's veins, and the key doesn't ask about
-   them there. The page could ask when the value is added.
-3. **Should deleting a parent clear what was struck out under it?** Those traits count again, so a
-   wingless group's veins can then rule it out. Clearing them would lose what was typed.
-4. **Should a feature's values be limited?** The key's room limits its questions, and not their
-   answers. With raw measurements in the cells, opening the key froze the page for 20 seconds at 200
-   groups by 40 features, and for over 90 at 500 by 100. A reload recovers. The page could refuse such
-   a feature, leave it out of the key, or put its numbers in ranges.
-5. **How safe does the work have to be?** If the browser is killed, the last edits can be lost, as one
-   was that had been made ten seconds before. Stet's `:unsent` storage would keep them, but every
-   saved matrix would have to be moved there. A reload loses what's in an unfinished field or dialog.
-   A saved matrix that can't be read is set aside, but the page has no way to download it.
-6. **Is a specimen worth asking about before it's replaced?** Opening another matrix asks first only
-   if the grid is the curator's own. A specimen or a title on the sample goes without a question, and
-   Undo brings it back until a reload. A CSV file doesn't have the specimen.
-
 ## Using it
 
-**Matrix.** Click a cell, and type a value or its first letters. Put `,` or "or" between
-several, `?` for unknown and `-` for not applicable, or use the buttons under the grid. A new word
-becomes a new value. The arrows, Shift, copy, paste, Delete and Undo work as in a spreadsheet. Click a feature's
+**Matrix.** Click a cell, and type a value or its first letters. Put `,` or "or" between several, `?`
+for unknown and `-` for not applicable, or use the buttons under the grid. A new word becomes a new
+value. The arrows, Shift, copy, paste, Delete and Undo work as in a spreadsheet. Click a feature's
 dots to rate how easily it's seen, and its name to edit its values or give it a parent. Beside the
 grid are the pairs that can't be told apart, each with the blanks that could separate it. Under
 those, "One feature apart" lists the pairs that would look alike if the amber hid one feature.
 
 **Key.** See the key as a tree, and light the routes that a group takes. Or print or download it as
-numbered couplets.
+numbered couplets. It names any feature that it leaves out, and says why.
 
-**Identify.** Type what you can see on a specimen, as you would in a cell, and press Enter or Tab. Or
-answer the questions one at a time. The page narrows the candidates, says why each other group was
-ruled out, and says what to look at next.
+**Identify.** Type what you can see on a specimen, as you would in a cell, and press Enter or Tab.
+Or answer the questions one at a time. The page narrows the candidates, says why each other group
+was ruled out, and says what to look at next.
 
 **Files.** A matrix opens from and downloads as CSV, with a row for each group and a column for each
 feature. [sample.csv](site/src/rules/sample.csv) shows the optional rows that give features their
@@ -102,17 +78,25 @@ These are proved for every matrix, of the functions in [site/src/rules](site/src
     began,** and a feature is saved or deleted only if it hasn't changed at all. So one tab doesn't
     undo another's edit of it. That the dialogs pass what they were opened for is only tested.
     (`study.stet`, `feature_draft.stet`)
+12. **The key never asks about a feature that lists more than 12 values,** and so by rule 2 never
+    about one that depends on it. Rules 3 and 4 hold all the same. The features that it's built from
+    are all the others. (`branching.stet`, `key_features.stet`)
 
 These are only tested. Many of the tests draw small matrices at random. Those of the key also draw
 surveys of 30 groups by 20 features with a third of their traits unknown, and try a few of up to 500
 by 100 that run out of room.
 
-- The key is useful as well as safe. No answer is on two leads of a question, and only look-alikes
-  share an ending, unless it says that it was cut short. It says so just if there was more to ask,
-  and it's cut short only if the whole of it wouldn't fit.
+- The key is useful as well as safe. No answer is on two leads of a question, and groups share an
+  ending only if they look alike in the features that it uses, unless it says that it was cut short.
+  It says so just if there was more to ask, and it's cut short only if the whole of it wouldn't fit.
+- The key is just the one that the matrix would have without the features that it leaves out. Each
+  of those is named on the screen, on paper and in the download.
+- A trait that's written with "or" has each of its values, and one with a `?` is unknown, unless the
+  feature lists those very words. A matrix that's downloaded and opened again is the same matrix.
 - Easy, informative questions come first. The advice for a specimen gives up only when no feature
   that's left could rule out some candidates and keep others.
-- A specimen's trait that's typed in full is recorded as just that, by Enter or by Tab.
+- A specimen's trait that's typed in full is recorded as just that, by Enter or by Tab, even if it
+  has several values.
 - The numbered key's wording. A test reads the downloaded text as a curator would, and follows every
   route of every group, even one that's named by a number. Another compares that text with the screen.
 - A sensible edit is accepted, and the feature then has the values that were listed for it, and
@@ -122,37 +106,55 @@ by 100 that run out of room.
   the grid's order. A test compares the list with hiding each feature in turn.
 - What's recorded under an absent parent changes nothing else in the panel beside the grid either.
   A card keeps its "both can be" lines for the other features.
-- Reading cells and CSV files, keeping the matrix in the browser, Undo, what the dialogs and the grid
-  pass to the rules, and all that's drawn, including which of the specimen's fields are open.
+- Reading cells and CSV files, keeping the matrix in the browser, Undo, which keys begin typing in a
+  cell, what the dialogs and the grid pass to the rules, and all that's drawn, including which of
+  the specimen's fields are open.
 
 The matrix's conditions are also checked when a CSV file or a saved matrix is read.
 
-## Choices where the brief is silent
+## Choices and limits
 
 - Several values mean "any one of these". "Not applicable" is an answer like any other, so unlike
   "unknown" it can rule a group out.
-- A dependent feature names the values of its parent that count as present. A trait under an absent
-  parent is kept, but struck out and ignored. A new word that's typed there still becomes one of the
-  feature's values, which any group could have. The key asks about the parent first even if every
-  group has it.
+- A dependent feature names the values of its parent that count as present. A parent's new value
+  doesn't count until it's ticked in the dependent's dialog. The key asks about the parent first
+  even if every group has it.
+- A trait under an absent parent is kept, but struck out and ignored. A new word that's typed there
+  still becomes one of the feature's values, which any group could have.
+- Deleting a parent clears nothing that was typed under it, so traits that it struck out count again.
 - A question's worth is how many groups it's expected to rule out, times 4 if it's easy to see, 2 if
   it's tricky and 1 if it's hard. A parent can also be asked about for the sake of a dependent,
   which counts for half.
-- The key has room for 1,000 questions. If it needs more, those are shared among its branches. A
-  branch that uses up its share ends early with all its groups, and says so. What one doesn't use
-  isn't passed to another, so such a key often has only about 600.
+- The key leaves out each feature that lists more than 12 values, such as a column of measurements,
+  and all that depend on it, directly or not. "Not applicable" doesn't count as a value. Groups that
+  differ only in those features share an ending, which isn't marked as cut short. The grid, the
+  pairs and Identify still use every feature.
+- A key that fits in 1,000 questions is whole. If it needs more, those are shared among its branches.
+  A branch that uses up its share ends early with all its groups, and says so. What one doesn't use
+  isn't passed to another, so such a key may leave some of its room unused. It often has about 600
+  questions, and fewer if its features have many values.
 - In the key, a group that's named by a number is written as group “2”, so that it isn't taken for a
   couplet. A name that has "or" in it is in quotes too.
 - "Or", as a word by itself and in any case, separates values as a comma does, and a `?` anywhere in
   a trait makes it unknown. That goes for the grid, a paste, a file and a specimen. So "or" isn't
   short for "orange", though "ora" is. "Not visible" and "4-5" are ordinary values.
 - The feature's dialog and a file's #values row can still list "black or brown" or "red?". Such a
-  value means itself when it's given in full between commas, or between `;` `/` or `|`.
+  value means itself when it's given in full between commas, or between `;` `/` or `|`. So one that
+  an older matrix gained by mistake stays until it's removed in the dialog.
 - "na" means not applicable, in the grid and for a specimen, even if a value begins with it.
 - A value can't contain `,` `;` `/` or `|`. Removing one takes it out of every cell.
+- Alt with a letter from a to z or a digit, without Ctrl, leaves a cell alone, and so does any
+  letter or sign with Cmd. A character that's made with AltGr or Option, such as é, begins typing.
+- A killed browser can lose its last edits, and a reload loses an unfinished field or dialog. A saved
+  matrix that can't be read is set aside, but the page has no way to download it.
+- Opening another matrix asks first only if the grid is the curator's own. A specimen or a title on
+  the sample is replaced without asking, and Undo brings it back until a reload. A CSV file doesn't
+  have the specimen.
 - A matrix has up to 500 groups and 100 features. On the machine that it was built on, an edit took
   about a tenth of a second at 100 by 40, and up to half a second at 300 by 60. At 500 by 100 it took
-  a second or two, and opening the page about five.
+  a second or two, and opening the page about five. At that size the key took about three seconds to
+  open, or nine if every feature had 12 values. With 80 columns of measurements it took two, and
+  Identify took four or five for each answer.
 
 ## Working on it
 
