@@ -79,8 +79,9 @@ These are proved for every matrix, of the functions in [site/src/rules](site/src
     undo another's edit of it. That the dialogs pass what they were opened for is only tested.
     (`study.stet`, `feature_draft.stet`)
 12. **The key never asks about a feature that lists more than 12 values,** and so by rule 2 never
-    about one that depends on it. Rules 3 and 4 hold all the same. The features that it's built from
-    are all the others. (`branching.stet`, `key_features.stet`)
+    about one that depends on it. Rules 3 and 4 hold all the same. The list of features that it may
+    use has just the others. That it then makes use of them is only tested. (`branching.stet`,
+    `key_features.stet`)
 
 These are only tested. Many of the tests draw small matrices at random. Those of the key also draw
 surveys of 30 groups by 20 features with a third of their traits unknown, and try a few of up to 500
@@ -154,7 +155,7 @@ The matrix's conditions are also checked when a CSV file or a saved matrix is re
   about a tenth of a second at 100 by 40, and up to half a second at 300 by 60. At 500 by 100 it took
   a second or two, and opening the page about five. At that size the key took about three seconds to
   open, or nine if every feature had 12 values. With 80 columns of measurements it took two, and
-  Identify took four or five for each answer.
+  Identify took about four for each answer.
 
 ## Working on it
 
