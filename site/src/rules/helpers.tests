@@ -126,7 +126,9 @@ pub fn with_long_lists(matrix: Matrix, seed: u64) -> Matrix {
     count = 12 + rng.below(2)
     while feature.values.size < count { feature.values.push("v{feature.values.size}") }
     for edit group in groups {
-      if rng.below(3) == 0 { group.row.record(feature.id, [feature.answers()[rng.below(count + 1)]]) }
+      if rng.below(3) == 0 {
+        group.row.record(feature.id, [feature.answers()[rng.below(count + 1)]])
+      }
     }
   }
 
