@@ -16,6 +16,12 @@ dots to rate how easily it's seen, and its name to edit its values or give it a 
 grid are the pairs that can't be told apart, each with the blanks that could separate it. Under
 those, "One feature apart" lists the pairs that would look alike if the amber hid one feature.
 
+**Measurements.** Give a feature a unit in its dialog, such as mm or segments, in place of values.
+Its traits are then a number such as `4.5`, a range such as `2-6`, `2–6` or `2 to 6`, or `3+` for at
+least 3, with or without the unit. Two ranges share an answer if they overlap, even at one end. The
+key cuts a measurement in two, as "under 3.75 mm" and "at least 3.75 mm", and may do so again further
+down.
+
 **Key.** See the key as a tree, and light the routes that a group takes. Or print or download it as
 numbered couplets. It names any feature that it leaves out, and says why.
 
@@ -25,7 +31,8 @@ was ruled out, and says what to look at next.
 
 **Files.** A matrix opens from and downloads as CSV, with a row for each group and a column for each
 feature. [sample.csv](site/src/rules/sample.csv) shows the optional rows that give features their
-values, ease and parents.
+values, ease and parents. An optional #unit row gives each measurement's unit, and its #values cell
+is then ignored. A download has that row only if there's a measurement.
 
 ## The rules, and what's proved
 
@@ -126,10 +133,28 @@ The matrix's conditions are also checked when a CSV file or a saved matrix is re
 - A question's worth is how many groups it's expected to rule out, times 4 if it's easy to see, 2 if
   it's tricky and 1 if it's hard. A parent can also be asked about for the sake of a dependent,
   which counts for half.
-- The key leaves out each feature that lists more than 12 values, such as a column of measurements,
-  and all that depend on it, directly or not. "Not applicable" doesn't count as a value. Groups that
-  differ only in those features share an ending, which isn't marked as cut short. The grid, the
-  pairs and Identify still use every feature.
+- The key leaves out each feature that lists more than 12 values, such as a column of lengths with
+  no unit, and all that depend on it, directly or not. "Not applicable" doesn't count as a value,
+  and a measurement lists none. Groups that differ only in those features share an ending, which
+  isn't marked as cut short. The grid, the pairs and Identify still use every feature.
+- A unit is one word of letters, in any script. A measurement may have a parent, but can't be one.
+  Changing its unit converts nothing, and only Undo gives it values again.
+- A measurement's number has up to six digits before the point and three after. `.5` is 0.5, but `5.`
+  is refused as unfinished. The unit comes once, at the end, and like "to" it may be in any case.
+  Unknown and not applicable are written as in any cell, and anything else is refused, including
+  `4, n/a`. A paste or a file with such a trait is refused whole, and names the group and the feature.
+- When a feature becomes a measurement, each of its traits becomes the smallest range that covers its
+  values. That includes the specimen's, and any that are struck out. Values that are renamed or
+  removed in the same save are changed first, and one that no trait has needn't be a number. The save
+  is refused, and says where, if the feature has a dependent or a trait that no range can stand for.
+- The key cuts a measurement halfway across a gap between two ranges of the groups that are left, in
+  which no other begins or ends. So a cut can have a fourth decimal. It's worth what a feature would
+  be that had its leads as values, and the best is used, or the lowest of equals. "Not applicable" has
+  a lead if one of the groups records it, and with no gap the only other lead is then "any".
+- A specimen has one range for a measurement, which a new one replaces. Identify doesn't suggest a
+  measurement that the specimen already has, however wide its range is.
+- A group can be called "#unit". In a file, such a row is a group's only if it comes below the
+  #present row and every cell of it is `?`, n/a or values from the #values row, as in a download.
 - A key that fits in 1,000 questions is whole. If it needs more, those are shared among its branches.
   A branch that uses up its share ends early with all its groups, and says so. What one doesn't use
   isn't passed to another, so such a key may leave some of its room unused. It often has about 600
@@ -138,7 +163,8 @@ The matrix's conditions are also checked when a CSV file or a saved matrix is re
   couplet. A name that has "or" in it is in quotes too.
 - "Or", as a word by itself and in any case, separates values as a comma does, and a `?` anywhere in
   a trait makes it unknown. That goes for the grid, a paste, a file and a specimen. So "or" isn't
-  short for "orange", though "ora" is. "Not visible" and "4-5" are ordinary values.
+  short for "orange", though "ora" is. "Not visible" is an ordinary value, and so is "4-5" in a
+  feature with no unit.
 - The feature's dialog and a file's #values row can still list "black or brown" or "red?". Such a
   value means itself when it's given in full between commas, or between `;` `/` or `|`. So one that
   an older matrix gained by mistake stays until it's removed in the dialog.
