@@ -91,3 +91,16 @@ test "with the browser's storage full, an edit still shows and can be downloaded
   tab.click("Download CSV")
   expect tab.downloads()[0].text().contains("Flies,,one,few,long")
 }
+
+test "a study that was saved before there were measurements opens as it was" {
+  saved = `{"title":"Old","matrix":{"features":[{"id":0,"name":"Length","values":["2-6"],`
+    + `"ease":"easy"}],"groups":[{"id":0,"name":"Ants","note":"","row":{"traits":[[0,`
+    + `[{"value":"2-6"},"not_applicable"]]]}}]},"specimen":{"traits":[[0,`
+    + `[{"value":"2-6"},"not_applicable"]]]},"hidden":[]}`
+  tab = open_blank_tab()
+  tab.store(:local, "study", saved)
+  tab.visit("/")
+  expect tab.value("Title") == "Old" and row_text(tab, 0) == "2-6, n/a"
+  tab.click("Identify")
+  expect tab.texts(css(".chip")) == ["2-6 ×", "n/a ×"]
+}

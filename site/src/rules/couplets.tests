@@ -59,6 +59,7 @@ fn follow(
 
   recorded: List<Text> = group.row.answers(feature.id).map(answer => match answer {
     :value(value) => value
+    :range(range) => range.text()
     :not_applicable => "not applicable"
   })
 

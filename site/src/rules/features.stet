@@ -1,5 +1,6 @@
 // The things to look at on an insect, and how one can depend on another.
 import json { Json }
+import unicode
 
 import ./traits { Answer, FeatureId, Row }
 
@@ -15,13 +16,27 @@ pub Ease is Json
 // What a dependent feature needs: `values` are those of its parent that count as present.
 pub data Need is Json { parent: FeatureId, values: List<Text> }
 
+pub type Unit = Text where is_one_word(it)
+
+// Many scripts write a vowel or an accent as a mark after its letter.
+pub fn is_unit_letter(letter: Char) -> Bool {
+  unicode.is_letter(letter) or unicode.mark_category(letter) is not none
+}
+
+fn is_one_word(text: Str) -> Bool {
+  (first_letters, rest) = unicode.split_prefix_where(text, unicode.is_letter)
+  not first_letters.is_empty() and unicode.trim_where(rest, is_unit_letter).is_empty()
+}
+
+// A feature with a `unit` is a measurement. Since it has no values, it can't be a parent.
 pub data Feature is Json {
   key id: FeatureId,
   name: Text,
   values: List<Text> = [],
   ease: Ease = :easy,
   need: Need? = none,
-}
+  unit: Unit? = none,
+} where unit is none or values.is_empty()
 
 pub fn Need.accepts(self, answer: Answer) -> Bool { answer is :value(value) and @values.has(value) }
 
@@ -58,7 +73,16 @@ pub fn Feature.absent_parent(self, row: Row, features: [Feature]) -> Feature? {
   if need.might_be_met_by(row) { none } else { features[at] }
 }
 
-// Every answer that can be recorded for the feature.
+// Whether the answers could be a trait for this feature. A range is the whole of its trait.
+pub fn Feature.can_have(self, answers: [Answer]) -> Bool {
+  answers.all(answer => match answer {
+    :value(value) => @values.has(value)
+    :range(range) => @unit is not none and answers.size == 1 and range.is_writable()
+    :not_applicable => true
+  })
+}
+
+// Every answer that can be recorded for the feature, apart from a measurement's ranges.
 pub fn Feature.answers(self) -> List<Answer> {
   @values.map(value => Answer.value(value)) + [:not_applicable]
 }

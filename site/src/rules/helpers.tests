@@ -1,10 +1,15 @@
 import random
 
-import ./features { Ease, Feature, Need }
+import ./features { Ease, Feature, Need, Unit }
 import ./matrix { Group, Matrix }
 import ./notation
+import ./ranges { Range }
 import ./spreadsheet
 import ./traits { Answer, Row }
+
+pub const four_lengths: List<Text> = [
+  "Group,Length", "#unit,mm", "Midges,1-2.5", "Ants,2-6", "Bees,5-12", "Mantises,15+",
+]
 
 // Builds a matrix from the lines of a CSV file, in which "/" separates a cell's values.
 pub fn matrix_of(lines: [Text]) -> Matrix { spreadsheet.read(lines.join("\n")) }
@@ -14,7 +19,7 @@ pub fn row_of(matrix: Matrix, cells: [(Str, Str)]) -> Row {
   var row = Row {}
   for (name, text) in cells {
     feature = matrix.feature_named(name) else panic("there's no such feature")
-    row.record(feature.id, notation.read(text, feature.values))
+    row.record(feature.id, notation.read_trait(text, feature))
   }
 
   row
@@ -45,6 +50,11 @@ pub fn random_matrix(seed: u64) -> Matrix {
 pub fn random_row(features: [Feature], seed: u64) -> Row {
   var rng = random.new(seed), row = Row {}
   for feature in features {
+    if feature.unit is not none {
+      row.record(feature.id, random_measurement(edit rng))
+      continue
+    }
+
     answers = feature.answers()
     match rng.below(6) {
       0 => {}
@@ -54,6 +64,43 @@ pub fn random_row(features: [Feature], seed: u64) -> Row {
   }
 
   row
+}
+
+// Ranges are drawn between these numbers: 0, 0.001, 1, 1.001, 2.5, 3, 7 and 999999.999. They're
+// few, so that ranges often touch, or miss by a thousandth.
+pub const drawn_ends: List<ranges.Amount> = [
+  0,
+  10,
+  10_000,
+  10_010,
+  25_000,
+  30_000,
+  70_000,
+  ranges.largest,
+]
+
+fn random_measurement(edit rng: random.Rng) -> List<Answer> {
+  at = rng.below(drawn_ends.size)
+  (low, high) = (drawn_ends[at], drawn_ends[min(at + rng.below(4), drawn_ends.size - 1)])
+  match rng.below(10) {
+    0 => []
+    1 => [:not_applicable]
+    2 => [:range(Range { low })]
+    else => [:range(Range { low, high })]
+  }
+}
+
+// Turns about two thirds of the features that have no dependents into measurements.
+pub fn with_measurements(matrix: Matrix, seed: u64) -> Matrix {
+  var rng = random.new(seed), features = matrix.features, groups = matrix.groups
+  for edit feature in features {
+    is_parent = matrix.features.any(other => other.need?.parent == feature.id)
+    if is_parent or rng.below(3) == 0 { continue }
+    feature = Feature { ..feature, values: [], unit: Unit.of("mm") }
+    for edit group in groups { group.row.record(feature.id, random_measurement(edit rng)) }
+  }
+
+  Matrix { features, groups }
 }
 
 // A small matrix of groups that are much alike, in which most features have a parent. Dependents of

@@ -47,7 +47,7 @@ pub fn has_only_listed_values(row: Row, features: [Feature]) -> Bool {
 
   row.traits.all((id, answers) => {
     feature = features.first_where(feature => feature.id == id) else return false
-    answers.all(answer => if answer is :value(value) { feature.values.has(value) } else { true })
+    feature.can_have(answers)
   })
 }
 
@@ -132,6 +132,7 @@ pub fn family_of(head: Feature, features: [Feature]) -> List<Feature> {
 
 // Adds any of the answers that are new to the feature's values.
 pub fn list_values(edit feature: Feature, answers: [Answer]) {
+  proved require is_of_kind(feature, answers)
   claim has_answers(feature, answers) and only_gains_values(old feature, feature)
 
   for answer in answers {
@@ -167,8 +168,19 @@ pub spec fn is_listed(row: Row, features: [Feature]) -> Bool {
 }
 
 pub spec fn has_answers(feature: Feature, answers: [Answer]) -> Bool {
-  every answer in answers {
+  is_of_kind(feature, answers) and every answer in answers {
     if answer is :value(value) { feature.values.has(value) }
+  }
+}
+
+// A measurement's trait has no values, and only a measurement's can be a range.
+pub spec fn is_of_kind(feature: Feature, answers: [Answer]) -> Bool {
+  every answer in answers {
+    match answer {
+      :value(_) => feature.unit is none
+      :range(range) => feature.unit is not none and answers.size == 1 and range.is_writable()
+      :not_applicable => true
+    }
   }
 }
 
@@ -178,10 +190,12 @@ pub spec fn only_gains_values(before: Feature, after: Feature) -> Bool {
     and every at, value in before.values { after.values[at] == value }
 }
 
-// Every feature but this one is still there, with the same values.
+// Every feature but this one is still there, with the same values and unit.
 pub spec fn keeps_other_values(before: [Feature], after: [Feature], id: FeatureId) -> Bool {
   every was in before {
-    was.id == id or any feature in after { feature.id == was.id and feature.values == was.values }
+    was.id == id or any feature in after {
+      feature.id == was.id and feature.values == was.values and feature.unit == was.unit
+    }
   }
 }
 

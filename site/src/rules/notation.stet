@@ -1,7 +1,11 @@
 // How a trait is written in a cell: "two pairs, absent" or "two pairs or absent" for several
-// values, a "?" anywhere for unknown and "n/a" for not applicable.
+// values, a "?" anywhere for unknown and "n/a" for not applicable. A measurement has one range
+// in place of values, as in "2-6 mm".
 import unicode
 
+import ./features { Feature, Unit, is_unit_letter }
+import ./matrix { is_of_kind }
+import ./ranges { Range }
 import ./traits { Answer }
 
 const unknown_marks: List<Text> = ["?", "unknown"]
@@ -14,20 +18,53 @@ pub fn Ambiguous.advice(self) -> Text {
   "“{@word}” could be {@values.join(" or ")}. Type a little more."
 }
 
-pub fn label(answer: Answer) -> Text {
+// Why some text can't be a feature's trait, in words for the curator.
+pub data Misread { reason: Text }
+
+pub fn Misread.in_cell(self, group: Str, feature: Str) -> Text { "{feature} of {group}: {@reason}" }
+
+pub fn label(answer: Answer, unit: Unit? = none) -> Text {
   match answer {
     :value(value) => value
+    :range(range) => if unit is some(word) { "{range.text()} {word}" } else { range.text() }
     :not_applicable => "n/a"
   }
 }
 
-pub fn write(answers: [Answer]) -> Text {
-  if answers.is_empty() { "?" } else { answers.map(label).join(", ") }
+pub fn write(answers: [Answer], unit: Unit? = none) -> Text {
+  if answers.is_empty() { "?" } else { answers.map(answer => label(answer, unit)).join(", ") }
 }
 
 // Writes a trait for a sentence, as in "thread or beaded".
-pub fn describe(answers: [Answer]) -> Text {
-  answers.map(answer => if answer is :value(value) { value } else { "not applicable" }).join(" or ")
+pub fn describe(answers: [Answer], unit: Unit? = none) -> Text {
+  answers
+    .map(answer => if answer is :not_applicable { "not applicable" } else { label(answer, unit) })
+    .join(" or ")
+}
+
+// Reads a trait that's pasted or in a file. Only a measurement's can be refused.
+pub fn read_trait(text: Str, feature: Feature) -> List<Answer> fails Misread {
+  claim if succeeds { is_of_kind(feature, result) }
+
+  answers = read(text, feature.values)
+  unit = feature.unit else return answers
+  if answers is [] | [:not_applicable] { return answers }
+
+  range = read_range(text, unit) else fail Misread {
+    reason: "“{tidy(text)}” isn't a measurement in {unit}. Write it as 4.5, 2-6 or 3+, "
+      + "low end first, with up to six digits before the point and three after.",
+  }
+
+  [:range(range)]
+}
+
+// Reads a range that may have the unit after it.
+pub fn read_range(text: Str, unit: Unit) -> Range? {
+  claim if result is some(range) { range.is_writable() }
+
+  tidied = tidy(text)
+  (numbers, word) = unicode.split_suffix_where(tidied, is_unit_letter)
+  if word.is_empty() or is_same_name(word, unit) { ranges.read(numbers) } else { none }
 }
 
 // Reads a cell whose values are spelled out. A word that isn't among `values` is a new value.

@@ -1,23 +1,24 @@
-// A matrix as a CSV file. It has a row of headings, four optional rows that describe the features,
+// A matrix as a CSV file. It has a row of headings, five optional rows that describe the features,
 // and a row for each group:
 //
-//     Group,    Note,       Wings,             Wing veins
-//     #values,  ,           "present, absent", "few, many"
-//     #ease,    ,           easy,              tricky
-//     #parent,  ,           ,                  Wings
-//     #present, ,           ,                  present
-//     Ants,     Formicidae, "present, absent", few
+//     Group,    Note,       Wings,             Wing veins,  Length
+//     #values,  ,           "present, absent", "few, many",
+//     #unit,    ,           ,                  ,            mm
+//     #ease,    ,           easy,              tricky,      easy
+//     #parent,  ,           ,                  Wings,
+//     #present, ,           ,                  present,
+//     Ants,     Formicidae, "present, absent", few,         2-6 mm
 import csv
 import unicode
 
-import ./features { Ease, Feature, Need }
+import ./features { Ease, Feature, Need, Unit }
 import ./matrix { Group, Matrix, in_family_order, list_values, max_features, max_groups }
 import ./notation
 import ./traits { Answer, Row }
 
 pub data Unreadable { reason: Text }
 
-type Detail = values | ease | parent | present
+type Detail = values | unit | ease | parent | present
 
 // A file's cells, with the columns of names and notes set apart from those of features.
 data Line { name: Text, note: Text, cells: List<Text> }
@@ -26,12 +27,14 @@ pub fn write(matrix: Matrix) -> Text {
   var out = csv.Writer.for_people(',')
   out.write_row(["Group", "Note"] + matrix.features.map(feature => feature.name))
   for detail in Detail.all {
+    if detail is :unit and matrix.features.all(feature => feature.unit is none) { continue }
     cells = matrix.features.map(feature => detail_text(detail, feature, matrix))
     out.write_row(["#{detail.name}", ""] + cells)
   }
 
   for group in matrix.groups {
-    cells = matrix.features.map(feature => notation.write(group.row.answers(feature.id)))
+    cells =
+      matrix.features.map(feature => notation.write(group.row.answers(feature.id), feature.unit))
     out.write_row([group.name, group.note] + cells)
   }
 
@@ -42,6 +45,7 @@ pub fn write(matrix: Matrix) -> Text {
 fn detail_text(detail: Detail, feature: Feature, matrix: Matrix) -> Text {
   match detail {
     :values => feature.values.join(", ")
+    :unit => feature.unit else ""
     :ease => feature.ease.name
     :parent => if feature.need is some(need) {
       matrix.feature(need.parent)?.name else ""
@@ -58,13 +62,14 @@ pub fn read(text: Str) -> Matrix fails Unreadable {
   check_names(names, "feature", max_features)
 
   listed = take_detail(edit lines, :values, names.size)
+  units = take_units(edit lines, listed)
   eases = take_detail(edit lines, :ease, names.size)
   parents = take_detail(edit lines, :parent, names.size)
   present = take_detail(edit lines, :present, names.size)
   check_names(lines.map(line => line.name), "group", max_groups)
 
   var features =
-    List.filled_by(names.size, at => read_feature(at, names[at], listed[at], eases[at]))
+    List.filled_by(names.size, at => read_feature(at, names[at], listed[at], units[at], eases[at]))
   var groups = List<Group>()
   for id, line in lines {
     invariant features.size == names.size and every at, feature in features { feature.id == at }
@@ -121,6 +126,26 @@ fn take_detail(edit lines: List<Line>, detail: Detail, count: Int) -> List<Text>
   lines.remove(at).cells
 }
 
+// A matrix with no measurements can have a group called "#unit". A download has that below the
+// #present row, with a trait of the `listed` values in every cell.
+fn take_units(edit lines: List<Line>, listed: [Text]) -> List<Text> {
+  no_units: List<Text> = List.filled(listed.size, "")
+  at = lines.find_where(line => line.name == "#unit") else return no_units
+  is_group =
+    lines[..at].any(line => line.name == "#present") and are_traits(lines[at].cells, listed)
+  if is_group { no_units } else { lines.remove(at).cells }
+}
+
+fn are_traits(cells: [Text], listed: [Text]) -> Bool {
+  for at, cell in cells {
+    var feature = Feature { id: at, name: "" }
+    list_values(edit feature, notation.read_values(listed[at]))
+    if cell.is_empty() or not feature.can_have(notation.read(cell, feature.values)) { return false }
+  }
+
+  true
+}
+
 fn check_names(names: [Text], noun: Str, limit: Int) fails Unreadable {
   if names.size > limit {
     fail Unreadable { reason: "It has more than {limit} {noun}s." }
@@ -135,24 +160,34 @@ fn check_names(names: [Text], noun: Str, limit: Int) fails Unreadable {
   }
 }
 
-fn read_feature(id: Int, name: Str, values: Str, ease_name: Str) -> Feature fails Unreadable {
+fn read_feature(id: Int, name: Str, values: Str, unit_name: Str, ease_name: Str) -> Feature
+    fails Unreadable {
   claim if succeeds { result.id == id }
 
   ease = Ease.from_name(if ease_name.is_empty() { "easy" } else { ease_name.lower_ascii() })
     else fail Unreadable { reason: "The ease of “{name}” has to be easy, tricky or hard." }
+
+  if not unit_name.is_empty() {
+    unit = Unit.of(unit_name)
+      else fail Unreadable { reason: "The unit of “{name}” has to be one word of letters." }
+    return Feature { id, name, ease, unit }
+  }
 
   var feature = Feature { id, name, ease }
   list_values(edit feature, notation.read_values(values))
   feature
 }
 
-fn read_row(line: Line, edit features: List<Feature>) -> Row {
+fn read_row(line: Line, edit features: List<Feature>) -> Row fails Unreadable {
   claim features.size == old features.size
     and every at, feature in features { feature.id == (old features)[at].id }
 
   var row = Row {}
   for at, edit feature in features {
-    answers = notation.read(line.cells[at], feature.values)
+    answers = notation.read_trait(line.cells[at], feature) catch problem {
+      fail Unreadable { reason: problem.in_cell(line.name, feature.name) }
+    }
+
     list_values(edit feature, answers)
     row.record(feature.id, answers)
   }
@@ -165,6 +200,10 @@ fn read_need(name: Str, parent_name: Str, present: Str, features: [Feature]) -> 
   if parent_name.is_empty() { return none }
   parent = features.first_where(feature => notation.is_same_name(feature.name, parent_name))
     else fail Unreadable { reason: "“{name}” depends on “{parent_name}”, which has no column." }
+
+  if parent.unit is not none {
+    fail Unreadable { reason: "“{name}” can't depend on “{parent.name}”, which is a measurement." }
+  }
 
   answers = notation.read(present, parent.values)
   values = parent.values.filter(value => answers.has(:value(value)))

@@ -1,7 +1,7 @@
 import random
 
 import ./feature_draft { Draft, ValueDraft }
-import ./helpers { matrix_of, random_matrix }
+import ./helpers { four_lengths, matrix_of, random_matrix, with_measurements }
 import ./look_alikes
 import ./sample
 import ./study { Entry, Study }
@@ -42,8 +42,9 @@ test "the row of values can list one with “or” or a question mark, which the
     `Wasps,"red, orange"`,
   ])
   expect matrix.features[0].values == ["black or brown", "red", "red?", "orange"]
-  expect matrix.groups.map(group => group.row.answers(0).map(notation.label).join("+"))
-    == ["black or brown", "red?", "red+orange"]
+  expect matrix.groups.map(
+    group => group.row.answers(0).map(answer => notation.label(answer)).join("+")
+  ) == ["black or brown", "red?", "red+orange"]
   expect look_alike_names(matrix).is_empty()
   expect read(write(matrix)) == matrix
 }
@@ -152,4 +153,61 @@ test "a file may have 500 groups and 100 features, and no more" {
   expect refusal(List.filled_by(502, n => "G{n}")) == "It has more than 500 groups."
   expect refusal([List.filled_by(101, n => "F{n}").join(",")]) == "accepted"
   expect refusal([List.filled_by(102, n => "F{n}").join(",")]) == "It has more than 100 features."
+}
+
+test "a measurement is downloaded with its unit, and opens as the same matrix" {
+  matrix = matrix_of(four_lengths)
+  expect write(matrix).replace("\"", "").lines()[1..] == [
+    "#values,,", "#unit,,mm", "#ease,,easy", "#parent,,", "#present,,", "Midges,,1-2.5 mm",
+    "Ants,,2-6 mm", "Bees,,5-12 mm", "Mantises,,15+ mm",
+  ]
+  expect read(write(matrix)) == matrix
+}
+
+expect not write(sample.amber_insects).contains("#unit")
+
+test "a measurement's #values cell is ignored, and its #unit row can stand anywhere" {
+  var lines: List<Text> = [
+    "Group,Wings,Span", "#values,yes/no,short/4", "#parent,,Wings", "#present,,yes", "Flies,yes,4",
+  ]
+  lines.insert(each(1..=5), "#unit,,mm")
+  matrix = matrix_of(lines)
+  need = Need { parent: 0, values: ["yes"] }
+  expect matrix.features[1] == Feature { id: 1, name: "Span", need, unit: "mm" }
+  expect matrix.groups.map(group => notation.write(group.row.answers(1), "mm")) == ["4 mm"]
+}
+
+test "a file with a bad unit, a bad measurement or a measurement as a parent is refused" {
+  expect refusal(["Group,A", "#unit,{each("sq mm", "mm2", "%", "mm.", "?", "-", "\u{301}")}"])
+    == "The unit of “A” has to be one word of letters."
+  expect refusal(four_lengths + ["Fleas,small"])
+    .starts_with("Length of Fleas: “small” isn't a measurement in mm.")
+  expect refusal(["Group,A,B", "#values,1/2", "#unit,mm", "#parent,,A", "#present,,1"])
+    == "“B” can't depend on “A”, which is a measurement."
+}
+
+test "measurements survive the trip, whatever their unit means in a cell" (seed: u64) {
+  drawn = with_measurements(random_matrix(seed), seed)
+  for word in ["mm", "µm", "मिमी", "to", "or", "na", "unknown", "e"] {
+    unit = Unit.of(word) else panic("it's one word")
+    features = in_family_order(drawn.features)
+      .map(feature => Feature { ..feature, unit: feature.unit.map(_ => copy unit) })
+    again = read(write(Matrix { ..drawn, features }))
+    expect again.features.map(feature => (feature.name, feature.unit, feature.values))
+      == features.map(feature => (feature.name, feature.unit, feature.values))
+    expect again.groups.map(
+      group => again.features.map(feature => group.row.answers(feature.id).list())
+    ) == drawn.groups.map(group => features.map(feature => group.row.answers(feature.id).list()))
+    expect read(write(again)) == again
+  }
+}
+
+test "a group called #unit survives the trip, with measurements or without" (seed: u64) {
+  for drawn in [random_matrix(seed), with_measurements(random_matrix(seed), seed)] {
+    plain = read(write(Matrix { ..drawn, features: in_family_order(drawn.features) }))
+    var groups = plain.groups
+    if edit groups.first() is some(group) { group.name = "#unit" }
+    matrix = Matrix { ..plain, groups }
+    expect read(write(matrix)) == matrix
+  }
 }

@@ -2,9 +2,12 @@
 // give. A trait with several answers is any one of them, and a trait with none is unknown.
 import json { Json }
 
+import ./ranges { Range }
+
 pub type FeatureId = Int
 
-pub type Answer = value(Text) | not_applicable
+// A measurement has a `range` where another feature would have values.
+pub type Answer = value(Text) | range(Range) | not_applicable
 pub Answer is Json
 
 // The traits of one group, or of one specimen.
