@@ -131,7 +131,7 @@ pub fn begin_typing(first_key: Str? = none) {
     } else if answers.is_empty() {
       ""
     } else {
-      notation.write(answers)
+      notation.write(answers, feature.unit)
     }
 
     @typing = Typing { group: group.id, feature: feature.id, text, replaces: first_key is not none }
@@ -153,13 +153,14 @@ pub fn stop_typing() {
 pub fn leave_cell() {
   keep_typing() catch problem {
     @typing = none
-    toasts.show("The cell wasn't changed. {problem.advice()}", kind: :warning)
+    toasts.show("The cell wasn't changed. {problem.reason}", kind: :warning)
   }
 }
 
-fn keep_typing() fails notation.Ambiguous {
+fn keep_typing() fails notation.Misread {
   typed = copy (@typing else return)
-  answers = notation.read_typed(typed.text, workbench.matrix.feature(typed.feature)?.values else [])
+  column = workbench.matrix.feature(typed.feature) else return
+  answers = notation.read_typed_trait(typed.text, column)
   @typing = none
   write([Entry { group: typed.group, feature: typed.feature, text: notation.write(answers) }])
 }
@@ -178,7 +179,7 @@ action copy_block() {
   area = @block else return
   columns = workbench.features[area.left..area.right + 1]
   texts = workbench.groups[area.top..area.bottom + 1].map(group => {
-    columns.map(feature => notation.write(group.row.answers(feature.id)))
+    columns.map(feature => notation.write(group.row.answers(feature.id), feature.unit))
   })
 
   if not await Clipboard.write(clipboard_text.write(texts)) {
@@ -217,7 +218,10 @@ fn entry_at(line: Int, column: Int, text: Str) -> Entry {
 // A misspelling makes a new value, so the curator is told of each one.
 fn write(entries: [Entry]) {
   before = copy workbench.features
-  workbench.change(it => it.write_cells(entries))
+  workbench.change(it => it.write_cells(entries)) catch refusal {
+    return toasts.show("No cell was changed. {refusal.reason}", kind: :warning)
+  }
+
   for at, feature in workbench.features {
     added = feature.values[before[at].values.size..]
     if not added.is_empty() { toasts.show("New in {feature.name}: {added.join(", ")}") }

@@ -2,6 +2,7 @@ import test_tabs { BrowserTab, css, open_tab }
 import extra/data_table/clipboard_text
 
 import ./helpers { click_cell, open_with, row_text, three_groups, type_keys }
+import ./rules/helpers as matrices { four_lengths }
 
 with test_tabs
 
@@ -224,4 +225,77 @@ test "a character that's made with Option or AltGr begins typing, unless Cmd is 
   }
 
   expect typing_after(tab, "ctrl+alt+w") == "w"
+}
+
+test "a measurement is typed in any of its forms, and is there after a reload" {
+  tab = open_with(four_lengths)
+  for (typed, shown) in [
+    ("2 to 6", "2-6 mm"),
+    ("4.50-4.5", "4.5 mm"),
+    ("2–6 mm", "2-6 mm"),
+    ("5.5?", "?"),
+    ("2.0 - 6mm", "2-6 mm"),
+    ("-", "n/a"),
+    ("3+", "3+ mm"),
+  ] {
+    click_cell(tab, 1, 0)
+    type_keys(tab, typed)
+    tab.press("enter")
+    expect row_text(tab, 1) == shown and not tab.has_text(css(".toasts"), "New in")
+  }
+
+  tab.reload()
+  expect tab.texts(css("#grid td")) == ["1-2.5 mm", "3+ mm", "5-12 mm", "15+ mm"]
+}
+
+test "what isn't a measurement is refused, by Enter or on leaving the cell" {
+  text = each("4,5", "6-2", "2 cm", "1.2345", "2 or 6", "small")
+  tab = open_with(four_lengths)
+  click_cell(tab, 1, 0)
+  type_keys(tab, text)
+  tab.press("enter")
+  expect tab.value("Length of Ants") == text
+  expect tab.has_text(css("#cell-hint"), "“{text}” isn't a measurement in mm.")
+  click_cell(tab, 0, 0)
+  expect tab.has_text(css(".toasts"), "The cell wasn't changed. “{text}” isn't a measurement")
+  expect row_text(tab, 1) == "2-6 mm" and tab.is_disabled("Undo")
+}
+
+test "a paste with a bad measurement is refused whole, and says where" {
+  tab = open_with(four_lengths)
+  click_cell(tab, 0, 0)
+  tab.paste(css("#grid"), "3\nsmall")
+  expect tab.has_text(css(".toasts"), "No cell was changed. Length of Ants: “small” isn't")
+  expect (row_text(tab, 0), row_text(tab, 1)) == ("1-2.5 mm", "2-6 mm") and tab.is_disabled("Undo")
+}
+
+test "measurements are copied with their unit, and pasted back" {
+  tab = open_with(four_lengths)
+  click_cell(tab, 2, 0)
+  for key in ["shift+down", "ctrl+c"] { tab.press(key) }
+  copied = tab.copied() else ""
+  expect clipboard_text.read(copied).map(line => line.join(" | ")) == ["5-12 mm", "15+ mm"]
+  click_cell(tab, 0, 0)
+  tab.paste(css("#grid"), copied)
+  expect (row_text(tab, 0), row_text(tab, 1)) == ("5-12 mm", "15+ mm")
+}
+
+test "the bar under a measurement says how to type one, and its buttons replace the range" {
+  tab = open_with(four_lengths)
+  click_cell(tab, 1, 0)
+  expect tab.texts(css(".choice")) == ["n/a", "unknown"]
+  tab.click("Type")
+  expect tab.value("Length of Ants") == "2-6 mm"
+  expect tab.has_text(css("#cell-hint"), ", in mm. Put")
+  tab.click("n/a")
+  expect row_text(tab, 1) == "n/a"
+  tab.click("n/a")
+  expect row_text(tab, 1) == "?"
+}
+
+test "a measurement under an absent parent is struck out" {
+  tab = open_with([
+    "Group,Wings,Span", "#unit,,mm", "#parent,,Wings", "#present,,yes", "Flies,yes,4", "Fleas,no,2",
+  ])
+  expect tab.texts(css("td.ignored")) == ["2 mm"]
 }

@@ -3,12 +3,13 @@ import ./features { Feature }
 import ./matrix { Matrix }
 import ./traits { Row }
 
-// With its parent absent, a cell is `moot`. If it has a value all the same, that's `ignored`.
+// With its parent absent, a cell is `moot`. If it has a value or a range all the same, that's
+// `ignored`.
 pub type Standing = recorded | unknown | moot(parent: Feature) | ignored(parent: Feature)
 
 pub fn standing(feature: Feature, row: Row, features: [Feature]) -> Standing {
   if feature.absent_parent(row, features) is some(parent) {
-    has_value = row.answers(feature.id).any(answer => answer is :value(_))
+    has_value = row.answers(feature.id).any(answer => answer is not :not_applicable)
     return if has_value { :ignored(parent) } else { :moot(parent) }
   }
 

@@ -58,6 +58,12 @@ pub fn read_trait(text: Str, feature: Feature) -> List<Answer> fails Misread {
   [:range(range)]
 }
 
+// Reads a trait that's typed, in which the first letters of a value may stand for it.
+pub fn read_typed_trait(text: Str, feature: Feature) -> List<Answer> fails Misread {
+  if feature.unit is not none { return read_trait(text, feature) }
+  read_typed(text, feature.values) catch problem { fail Misread { reason: problem.advice() } }
+}
+
 // Reads a range that may have the unit after it.
 pub fn read_range(text: Str, unit: Unit) -> Range? {
   claim if result is some(range) { range.is_writable() }

@@ -44,9 +44,10 @@ pub fn Study.retitle(edit self, title: Str) {
   if not tidied.is_empty() { @title = tidied }
 }
 
-// Any word that's new is added to its feature's values.
-pub fn Study.write_cells(edit self, entries: [Entry]) {
+// Any word that's new is added to its feature's values. If one entry is refused, they all are.
+pub fn Study.write_cells(edit self, entries: [Entry]) fails Refusal {
   claim never panics
+  claim if fails { identical(self, old self) }
   claim identical(self, Study { ..old self, matrix: @matrix })
   claim only_gain_values(old @matrix.features, @matrix.features)
   claim keeps_unwritten_cells(old @matrix.groups, @matrix.groups, entries)
@@ -57,7 +58,10 @@ pub fn Study.write_cells(edit self, entries: [Entry]) {
 
     line = groups.find_where(group => group.id == entry.group) else continue
     column = features.find_where(feature => feature.id == entry.feature) else continue
-    answers = notation.read(entry.text, features[column].values)
+    answers = notation.read_trait(entry.text, features[column]) catch problem {
+      fail Refusal { reason: problem.in_cell(groups[line].name, features[column].name) }
+    }
+
     spec narrower = features
     list_values(edit features[column], answers)
     prove every group in groups { is_listed(group.row, features) } by {

@@ -65,3 +65,13 @@ test "no group is added that would stop the matrix from being opened again" {
     reason: "A matrix can have up to 500 groups.",
   }
 }
+
+test "cells that are refused leave no new value in another column" {
+  before = Study { matrix: matrix_of(["Group,Tail,Length", "#unit,,mm", "Ants,short,4"]) }
+  var study = copy before
+  expect study.write_cells([
+    Entry { group: 0, feature: 0, text: "long" },
+    Entry { group: 0, feature: 1, text: "long" },
+  ]) fails Refusal { .. }
+  expect study == before
+}

@@ -5,7 +5,7 @@ import ../cursor
 import ../rules/coverage
 import ../rules/features { Feature }
 import ../rules/matrix { Group }
-import ../rules/notation { Ambiguous }
+import ../rules/notation
 import ../rules/traits { Answer }
 import ../workbench
 import ./marks { tint_of }
@@ -15,20 +15,22 @@ data Preview { answers: List<Answer>, problem: Text? = none }
 
 fn preview(group: Group, feature: Feature, typed: Str?) -> Preview {
   text = typed else return Preview { answers: group.row.answers(feature.id) }
-  answers = notation.read_typed(text, feature.values) catch problem {
-    return Preview { answers: [], problem: problem.advice() }
+  answers = notation.read_typed_trait(text, feature) catch problem {
+    return Preview { answers: [], problem: problem.reason }
   }
 
   Preview { answers }
 }
 
+// A measurement has only one answer, so "n/a" takes the place of its range.
 fn toggled(answers: [Answer], answer: Answer) -> List<Answer> {
-  if answers.has(answer) { answers.filter(other => other != answer) } else { answers + [answer] }
+  others = answers.filter(other => other != answer and other is not :range(_))
+  if answers.has(answer) { others } else { others + [answer] }
 }
 
 pub view CellBar(group: Group, feature: Feature) {
   live shown = preview(group, feature, cursor.typing?.text)
-  live new_values = @shown.answers.filter(answer => not feature.answers().has(answer))
+  live new_values = @shown.answers.filter(answer => not feature.can_have([answer]))
   live standing = coverage.standing(feature, group.row, workbench.features)
 
   // A press here leaves the focus in the grid.
@@ -74,7 +76,11 @@ pub view CellBar(group: Group, feature: Feature) {
       } else if @standing is :moot(parent) {
         "This doesn't apply, since {reason(parent, group)}."
       } else {
-        "Type a value or its first letters. Put "<kbd>","</kbd>" between several, "
+        if feature.unit is some(unit) {
+          "Type "<kbd>"4.5"</kbd>", "<kbd>"2-6"</kbd>" or "<kbd>"3+"</kbd>", in {unit}. Put "
+        } else {
+          "Type a value or its first letters. Put "<kbd>","</kbd>" between several, "
+        }
         <kbd>"?"</kbd>" for unknown and "<kbd>"-"</kbd>" for not applicable."
       }
     </p>

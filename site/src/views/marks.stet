@@ -7,15 +7,18 @@ const tint_count = 6
 
 // Each of a feature's values keeps one color, so that like traits stand out down a column.
 pub fn tint_of(feature: Feature, answer: Answer) -> Int {
-  :value(value) = answer else return 0
-  (feature.values.find(value) else 0) % tint_count + 1
+  match answer {
+    :value(value) => (feature.values.find(value) else 0) % tint_count + 1
+    :range(_) => 1
+    :not_applicable => 0
+  }
 }
 
 pub view TraitChips(feature: Feature, answers: [Answer]) {
   <span class="chips">
     for at, answer in answers key at {
       if at > 0 { <span class="sr-only">", "</span> }
-      <span class="value tint-{tint_of(feature, answer)}">{notation.label(answer)}</span>
+      <span class="value tint-{tint_of(feature, answer)}">{notation.label(answer, feature.unit)}</span>
     }
   </span>
 }
