@@ -1,7 +1,8 @@
 // Which groups a specimen could belong to.
 import ./features { Feature }
 import ./matrix { Group, Matrix }
-import ./traits { FeatureId, Row }
+import ./ranges { Range }
+import ./traits { FeatureId, Row, meet }
 
 // The features that rule a group out. What's entered for a dependent feature counts only while the
 // specimen shows its parent.
@@ -51,9 +52,9 @@ pub fn support(specimen: Row, group: Row, features: [Feature]) -> Support {
 
 // Neither trait is unknown, and they have no answer in common.
 spec fn are_recorded_differently(a: Row, b: Row, feature: FeatureId) -> Bool {
-  a.answers(feature).size > 0
-    and b.answers(feature).size > 0
-    and every answer in a.answers(feature) { not b.answers(feature).has(answer) }
+  a.answers(feature).size > 0 and b.answers(feature).size > 0 and every ours in a.answers(feature) {
+    every theirs in b.answers(feature) { not meet(ours, theirs) }
+  }
 }
 
 // `vaguer` is `row` with any number of its traits made unknown.
@@ -99,4 +100,22 @@ proof fn knowing_more_keeps_a_feature(
 // A specimen that has a group's recorded traits is never told that it isn't of that group.
 pub proof fn a_group_matches_itself(features: [Feature], group: Row) {
   claim could_be(group, group, features)
+}
+
+// A measurement never rules out a group whose range has a number of the specimen's, even at its
+// end.
+pub proof fn a_shared_number_keeps_a_candidate(
+  features: [Feature],
+  specimen: Row,
+  group: Row,
+  id: FeatureId,
+  seen: Range,
+  recorded: Range,
+  number: Int,
+) {
+  require specimen.answers(id) == [:range(seen)] and group.answers(id) == [:range(recorded)]
+  require seen.has(number) and recorded.has(number)
+  claim every feature in features {
+    if feature.id == id { not rules_out(feature, specimen, group, features) }
+  }
 }

@@ -1,4 +1,7 @@
-import ./helpers { matrix_of, random_matrix, random_row, row_of }
+import ./helpers {
+  four_lengths, has_single, matrix_of, random_matrix, random_row, row_of, single_answers,
+  with_measurements,
+}
 
 fn insects() -> Matrix {
   matrix_of([
@@ -51,4 +54,33 @@ test "a group is ruled out just if there's a reason to give" (seed: u64) {
     expect could_be(specimen, group.row, matrix.features)
       == mismatches(specimen, group.row, matrix.features).is_empty()
   }
+}
+
+fn with_length(text: Str) -> Text {
+  matrix = matrix_of(four_lengths)
+  remaining(matrix, row_of(matrix, [("Length", text)])).map(group => group.name).join(" ")
+}
+
+test with_length {
+  "5.5"   => "Ants Bees"
+  "6"     => "Ants Bees"
+  "6.001" => "Bees"
+  "10+"   => "Bees Mantises"
+  "0-1"   => "Midges"
+  "13"    => ""
+  "n/a"   => ""
+  "5.5?"  => "Midges Ants Bees Mantises"
+}
+
+test "a group is a candidate just if each feature has an answer that fits both" (seed: u64) {
+  matrix = with_measurements(random_matrix(seed), seed)
+  specimen = random_row(matrix.features, seed +% 1)
+  expect remaining(matrix, specimen) == matrix.groups.filter(group => {
+    matrix.features.all(feature => {
+      not feature.applies_to(specimen, matrix.features) or single_answers(feature).any(answer => {
+        has_single(specimen.answers(feature.id), answer)
+          and has_single(group.row.answers(feature.id), answer)
+      })
+    })
+  })
 }

@@ -68,7 +68,7 @@ pub fn random_row(features: [Feature], seed: u64) -> Row {
 
 // Ranges are drawn between these numbers: 0, 0.001, 1, 1.001, 2.5, 3, 7 and 999999.999. They're
 // few, so that ranges often touch, or miss by a thousandth.
-pub const drawn_ends: List<ranges.Amount> = [
+const drawn_ends: List<ranges.Amount> = [
   0,
   10,
   10_000,
@@ -78,6 +78,21 @@ pub const drawn_ends: List<ranges.Amount> = [
   70_000,
   ranges.largest,
 ]
+
+// Every answer that one insect could give. Drawn ranges that overlap share one of these numbers.
+pub fn single_answers(feature: Feature) -> List<Answer> {
+  numbers = if feature.unit is none { [] } else { drawn_ends.map(end => Range.exactly(end)) }
+  numbers.map(number => Answer.range(number)) + feature.answers()
+}
+
+// Whether a trait is unknown, or has the answer that one insect gives.
+pub fn has_single(recorded: [Answer], single: Answer) -> Bool {
+  if (recorded, single) is ([:range(range)], :range(number)) {
+    range.low <= number.low and (range.high is none or number.low <= (range.high else 0))
+  } else {
+    recorded.is_empty() or recorded.has(single)
+  }
+}
 
 fn random_measurement(edit rng: random.Rng) -> List<Answer> {
   at = rng.below(drawn_ends.size)

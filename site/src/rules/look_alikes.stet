@@ -1,6 +1,7 @@
 // The pairs of groups that can't be told apart, and what could be done about them.
 import ./features { Feature }
 import ./matrix { Group, Matrix, has_only_listed_values, have_distinct_ids }
+import ./ranges { Range }
 import ./traits { Answer, FeatureId, Row }
 
 part proofs/insects
@@ -72,7 +73,7 @@ fn separates(feature: Feature, later: [Feature], a: Row, b: Row) -> Bool {
 }
 
 // The answers that both groups could give, or nothing if neither has the feature recorded.
-fn shared_answers(a: Row, b: Row, feature: FeatureId) -> List<Answer> {
+pub fn shared_answers(a: Row, b: Row, feature: FeatureId) -> List<Answer> {
   claim every answer: Answer {
     result.has(answer)
       == ((a.knows(feature) or b.knows(feature))
@@ -81,7 +82,7 @@ fn shared_answers(a: Row, b: Row, feature: FeatureId) -> List<Answer> {
   }
 
   recorded = if a.knows(feature) { a.answers(feature) } else { b.answers(feature) }
-  recorded.filter(answer => b.allows(feature, answer))
+  recorded.filter_map(answer => b.part_of(feature, answer))
 }
 
 pub fn find(matrix: Matrix) -> List<Pair> {
@@ -279,11 +280,16 @@ pub fn gaps(a: Group, b: Group, features: [Feature]) -> List<Gap> {
 fn gaps_of(group: Group, other: Group, features: [Feature]) -> List<Gap> {
   features
     .filter(feature => {
-      not group.row.knows(feature.id) and feature.answers().any(answer => {
+      not group.row.knows(feature.id) and answers_to_try(feature).any(answer => {
         can_tell_apart(group.row.recording(feature.id, [answer]), other.row, features)
       })
     })
     .map(feature => Gap { group, feature })
+}
+
+// For a measurement one number will do, since it differs from n/a, and n/a differs from any range.
+fn answers_to_try(feature: Feature) -> List<Answer> {
+  if feature.unit is none { feature.answers() } else { [:range(Range.exactly(0)), :not_applicable] }
 }
 
 // The features that are recorded differently for the two groups, but not differently enough. One
@@ -295,7 +301,8 @@ pub fn overlaps(a: Row, b: Row, features: [Feature]) -> List<Feature> {
 
   features.filter(feature => {
     (ours, theirs) = (a.answers(feature.id), b.answers(feature.id))
-    ours.any(answer => theirs.has(answer))
+    b.knows(feature.id)
+      and ours.any(answer => b.reaches(feature.id, answer))
       and Set.of(ours) != Set.of(theirs)
       and feature.absent_parent(a, features) is none
       and feature.absent_parent(b, features) is none

@@ -1,5 +1,8 @@
 import ./branching { Branch }
-import ./helpers { matrix_of, random_matrix, random_relatives, random_survey }
+import ./helpers {
+  has_single, matrix_of, random_matrix, random_relatives, random_survey, single_answers,
+  with_measurements,
+}
 import ./matrix { GroupId, family_of }
 import ./sample
 
@@ -25,7 +28,7 @@ fn every_insect(features: [Feature]) -> List<Row> {
   for feature in features {
     insects = insects.flat_map(insect => {
       if not feature.applies_to(insect, features) { return [insect] }
-      feature.answers().map(answer => insect.recording(feature.id, [answer]))
+      single_answers(feature).map(answer => insect.recording(feature.id, [answer]))
     })
   }
 
@@ -33,13 +36,10 @@ fn every_insect(features: [Feature]) -> List<Row> {
 }
 
 fn matches(insect: Row, group: Group) -> Bool {
-  insect.traits.all(
-    (id, seen) => group.row.answers(id).is_empty() or group.row.answers(id).has(seen[0])
-  )
+  insect.traits.all((id, seen) => has_single(group.row.answers(id), seen[0]))
 }
 
-test "a pair is listed just if some insect fits both groups" (seed: u64) {
-  matrix = random_matrix(seed)
+fn check_pairs(matrix: Matrix) {
   insects = every_insect(matrix.features)
   expect find(matrix) == every_pair(matrix.groups.size).filter(pair => {
     insects.any(
@@ -47,6 +47,10 @@ test "a pair is listed just if some insect fits both groups" (seed: u64) {
         and matches(insect, matrix.groups[pair.second])
     )
   })
+}
+
+test "a pair is listed just if some insect fits both groups" (seed: u64) {
+  check_pairs(random_matrix(seed))
 }
 
 fn share_an_ending(branch: Branch, a: Group, b: Group) -> Bool {
@@ -233,5 +237,27 @@ fn calls_by_trial(matrix: Matrix) -> List<Text> {
 test "the close calls are those that hiding each feature in turn finds" (seed: u64) {
   for matrix in [random_matrix(seed), random_relatives(seed)] {
     expect calls_of(matrix) == calls_by_trial(matrix)
+  }
+}
+
+test "both lists are right for measurements too" (seed: u64) {
+  set_time_limit(120s)
+  matrix = with_measurements(random_survey(seed, group_count: 5, feature_count: 3), seed)
+  check_pairs(matrix)
+  expect calls_of(matrix) == calls_by_trial(matrix)
+}
+
+test "a blank measurement is a gap just if some number, or n/a, would settle the matter" (
+  seed: u64,
+) {
+  matrix = with_measurements(random_matrix(seed), seed)
+  for pair in find(matrix) {
+    (a, b) = (matrix.groups[pair.first], matrix.groups[pair.second])
+    listed = gaps_of(a, b, matrix.features).map(gap => gap.feature)
+    expect listed == matrix.features.filter(feature => {
+      not a.row.knows(feature.id) and single_answers(feature).any(answer => {
+        can_tell_apart(a.row.recording(feature.id, [answer]), b.row, matrix.features)
+      })
+    })
   }
 }

@@ -19,15 +19,36 @@ pub fn Row.answers(self, feature: FeatureId) -> [Answer] {
 
 pub fn Row.knows(self, feature: FeatureId) -> Bool { not @answers(feature).is_empty() }
 
-// Whether this insect could give the answer. An unknown trait could give any.
+// Whether this insect could give the answer, or every number in it. An unknown trait could give
+// any.
 pub fn Row.allows(self, feature: FeatureId, answer: Answer) -> Bool {
   answers = @answers(feature)
-  answers.is_empty() or answers.has(answer)
+  :range(range) = answer else return answers.is_empty() or answers.has(answer)
+  answers.is_empty() or answers.any(own => own is :range(wider) and wider.covers(range))
+}
+
+// Whether this insect could give the answer, or some number in it.
+pub fn Row.reaches(self, feature: FeatureId, answer: Answer) -> Bool {
+  claim result == (not @knows(feature) or any own in @answers(feature) { meet(own, answer) })
+
+  :range(range) = answer else return @allows(feature, answer)
+  not @knows(feature) or @answers(feature).any(own => own is :range(near) and near.overlaps(range))
+}
+
+// As much of the answer as this insect could give. Of a range, that's the overlap with its own.
+pub fn Row.part_of(self, feature: FeatureId, answer: Answer) -> Answer? {
+  if not @reaches(feature, answer) { return none }
+  :range(range) = answer else return answer
+  for own in @answers(feature) {
+    if own is :range(near) and near.overlap(range) is some(both) { return :range(both) }
+  }
+
+  answer
 }
 
 // Whether both rows record the feature, and have no answer in common.
 pub fn Row.clashes_with(self, other: Row, feature: FeatureId) -> Bool {
-  @knows(feature) and not @answers(feature).any(answer => other.allows(feature, answer))
+  @knows(feature) and not @answers(feature).any(answer => other.reaches(feature, answer))
 }
 
 pub fn Row.record(edit self, feature: FeatureId, answers: [Answer]) {
@@ -47,6 +68,12 @@ pub fn Row.recording(self, feature: FeatureId, answers: [Answer]) -> Row {
   var row = copy self
   row.record(feature, answers)
   row
+}
+
+// The answers are the same, or are ranges that have a number in common.
+pub spec fn meet(a: Answer, b: Answer) -> Bool {
+  (:range(first), :range(second)) = (a, b) else return a == b
+  any number: Int { first.has(number) and second.has(number) }
 }
 
 // `after` has no entries but those of `before`, and these answers for the feature.

@@ -71,7 +71,7 @@ view PairCard(a: Group, b: Group) {
 }
 
 fn shared_values(a: Group, b: Group, feature: Feature) -> Text {
-  notation.describe(a.row.answers(feature.id).filter(answer => b.row.allows(feature.id, answer)))
+  notation.describe(look_alikes.shared_answers(a.row, b.row, feature.id), feature.unit)
 }
 
 view CloseCalls() {

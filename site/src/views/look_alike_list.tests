@@ -2,7 +2,7 @@ import test_tabs { BrowserTab, css }
 
 import ../helpers { click_cell, open_with, type_keys }
 import ../rules/coverage
-import ../rules/helpers as rule_helpers { random_relatives, random_row }
+import ../rules/helpers as rule_helpers { four_lengths, random_relatives, random_row }
 import ../rules/matrix { Matrix }
 import ../rules/spreadsheet
 
@@ -107,4 +107,37 @@ test "a long list of pairs comes in batches" {
   expect tab.texts(css("#pair-count")) == ["15 pairs"] and tab.count(css(".pair")) == 12
   tab.click("Show more pairs")
   expect tab.count(css(".pair")) == 15 and not tab.is_visible("Show more pairs")
+}
+
+test "ranges look alike where they overlap, even at one end" {
+  tab = open_with(four_lengths)
+  expect tab.texts(css(".pair h3, .overlap")) == [
+    "Midges ≈ Ants",
+    "Length: both can be 2-2.5 mm.",
+    "Ants ≈ Bees",
+    "Length: both can be 5-6 mm.",
+  ]
+  expect close_calls_in(tab) == [
+    "Midges and Bees (Length)",
+    "Midges and Mantises (Length)",
+    "Ants and Mantises (Length)",
+    "Bees and Mantises (Length)",
+  ]
+
+  click_cell(tab, 2, 0)
+  type_keys(tab, "6-12")
+  tab.press("enter")
+  expect tab.texts(css(".overlap"))
+    == ["Length: both can be 2-2.5 mm.", "Length: both can be 6 mm."]
+
+  click_cell(tab, 2, 0)
+  type_keys(tab, "6.001-12")
+  tab.press("enter")
+  expect tab.texts(css(".pair h3")) == ["Midges ≈ Ants"]
+}
+
+test "a card gives no overlap for equal ranges, or for a blank" {
+  tab = open_with(["Group,Length,Sting", "#unit,mm,mm", "Ants,2-6,?", "Bees,2-6,n/a"])
+  expect tab.texts(css(".pair h3, .overlap, .gap > :first-child"))
+    == ["Ants ≈ Bees", "Sting of Ants"]
 }
