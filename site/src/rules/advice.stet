@@ -1,10 +1,12 @@
 // Which feature to look at next. Both the key and the help with a specimen go by this.
+import ./cuts
 import ./features { Feature }
 import ./matrix { Group }
+import ./ranges { Range }
 import ./traits { Answer, FeatureId, Row }
 
 // Gains are counted in sixtieths of a group, so that they're whole numbers.
-const parts = 60
+pub const parts = 60
 
 // `worth` is how many groups the feature is expected to rule out, weighted by its ease.
 pub data Suggestion { feature: Feature, worth: Int }
@@ -65,7 +67,8 @@ pub fn long_shots(
 // The weight of the easiest way to rule out some groups and keep others, starting at this feature,
 // or 0 if there's none. A way through a dependent is only as easy as its hardest step.
 fn ease_of_narrowing(feature: Feature, features: [Feature], groups: [Group]) -> Int {
-  if feature.answers().any(answer => 0 < allowing(groups, feature.id, answer) < groups.size) {
+  answers = answers_to_try(feature, groups)
+  if answers.any(answer => 0 < allowing(groups, feature.id, answer) < groups.size) {
     return feature.ease.weight
   }
 
@@ -78,6 +81,20 @@ fn ease_of_narrowing(feature: Feature, features: [Feature], groups: [Group]) -> 
   }
 
   min(best, feature.ease.weight)
+}
+
+// If any number fits some of the groups' ranges and not others, then the lowest or the highest
+// does.
+fn answers_to_try(feature: Feature, groups: [Group]) -> List<Answer> {
+  if feature.unit is none { return feature.answers() }
+
+  recorded = groups.filter_map(group => {
+    if group.row.answers(feature.id) is [:range(range)] { some(range) } else { none }
+  })
+
+  lowest = recorded.map(range => range.low).min() else 0
+  highest = recorded.map(range => range.top()).max() else 0
+  [:range(Range.exactly(lowest)), :range(Range.exactly(highest)), :not_applicable]
 }
 
 pub fn allowing(groups: [Group], feature: FeatureId, answer: Answer) -> Int {
@@ -104,6 +121,8 @@ fn worth(feature: Feature, features: [Feature], groups: [Group], weight: Int) ->
 // A group with several answers is as likely to give one as another, and an unknown one adds
 // nothing.
 fn gain(feature: Feature, groups: [Group]) -> Int {
+  if feature.unit is not none { return cuts.best(feature.id, groups).gain }
+
   var total = 0
   for answer in feature.answers() {
     ruled_out = groups.size - allowing(groups, feature.id, answer)

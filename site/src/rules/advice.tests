@@ -1,5 +1,8 @@
 import ./candidates
-import ./helpers { matrix_of, random_matrix, random_relatives, random_row, row_of }
+import ./helpers {
+  matrix_of, random_matrix, random_relatives, random_row, random_survey, row_of, single_answers,
+  with_measurements,
+}
 import ./matrix { Matrix }
 import ./study { Study }
 
@@ -62,7 +65,7 @@ fn further_looks(specimen: Row, features: [Feature], hidden: [FeatureId]) -> Lis
     if specimen.knows(feature.id) or hidden.has(feature.id) { continue }
     rows += rows
       .filter(row => feature.applies_to(row, features))
-      .flat_map(row => feature.answers().map(answer => row.recording(feature.id, [answer])))
+      .flat_map(row => single_answers(feature).map(answer => row.recording(feature.id, [answer])))
   }
 
   rows
@@ -71,7 +74,8 @@ fn further_looks(specimen: Row, features: [Feature], hidden: [FeatureId]) -> Lis
 test "there's advice just if looking further could rule out some candidates and keep others" (
   seed: u64,
 ) {
-  for matrix in [random_matrix(seed), random_relatives(seed)] {
+  measured = with_measurements(random_survey(seed, group_count: 8, feature_count: 2), seed)
+  for matrix in [random_matrix(seed), random_relatives(seed), measured] {
     features = matrix.features
     hidden = features.map(feature => feature.id).filter(id => (seed >> (id % 8)) % 7 == 1)
     var study = Study { matrix, specimen: random_row(features, seed +% 1) }
@@ -100,4 +104,36 @@ test "a long shot through a dependent is as hard as that dependent" {
   ])
   expect long_shots(matrix.features, matrix.groups, Row {}, []).map(feature => feature.name)
     == ["Tail", "Wings"]
+}
+
+test "a measurement is worth its best cut, and its parent half of that" {
+  matrix = matrix_of([
+    "Group,Length,Wings,Span", "#unit,mm,,mm", "#ease,hard,easy,tricky", "#parent,,,Wings",
+    "#present,,,yes", "A,1-2,yes,3", "B,2-3,yes,4", "C,4+,yes,5",
+  ])
+  expect ranking(matrix) == "Wings 240, Length 240"
+  expect ranking(matrix, [("Wings", "yes"), ("Length", "0+")]) == "Span 480"
+}
+
+fn advice_for(first: Str, second: Str) -> Text {
+  matrix = matrix_of(["Group,Length", "#unit,mm", "A,{first}", "B,{second}"])
+  if ranking(matrix) != "" { return "suggested" }
+  if long_shots(matrix.features, matrix.groups, Row {}, []).is_empty() {
+    "none"
+  } else {
+    "long shot"
+  }
+}
+
+test advice_for {
+  "2-6", "7"           => "suggested"
+  "2-6", "n/a"         => "suggested"
+  "2-6", "5-12"        => "long shot"
+  "2-6", "2+"          => "long shot"
+  "0+", "?"            => "long shot"
+  "n/a", "?"           => "long shot"
+  "2-6", "2-6"         => "none"
+  "2+", "2-999999.999" => "none"
+  "n/a", "n/a"         => "none"
+  "?", "?"             => "none"
 }
