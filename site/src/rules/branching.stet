@@ -1,5 +1,6 @@
 // The branching identification key.
 import ./advice
+import ./cuts
 import ./features { Feature }
 import ./key_features
 import ./matrix { Group, GroupId, Matrix }
@@ -43,7 +44,7 @@ pub fn build(matrix: Matrix, budget: Size = max_questions) -> Branch {
 // Whether an insect with these traits could take the lead. With an unknown trait, it could take
 // any.
 pub fn is_open_to(answers: [Answer], feature: FeatureId, row: Row) -> Bool {
-  answers.any(answer => row.allows(feature, answer))
+  answers.any(answer => row.reaches(feature, answer))
 }
 
 pub data Totals {
@@ -92,7 +93,7 @@ fn grow(features: [Feature], groups: [Group], seen: Row, budget: Int, sharing: S
   feature = (suggestions.first() else return :ending(ids, false)).feature
   if budget <= 0 { return :ending(ids, true) }
 
-  choices = bundle(possible_answers(feature, groups), feature.id, features, groups)
+  choices = choices_for(feature, features, groups)
   if choices.is_empty() { return :ending(ids, false) }
   shares = choices.map(answers => share_of(followers(groups, feature.id, answers)))
   demand = max(shares.sum(), 1)
@@ -132,7 +133,10 @@ fn grow(features: [Feature], groups: [Group], seen: Row, budget: Int, sharing: S
     }
 
     prove allowance < budget
-    next = grow(features, remaining, seen.recording(feature.id, answers), allowance, sharing)
+
+    // A measurement isn't counted as seen, since it can be cut again.
+    noted: [Answer] = if feature.unit is none { answers } else { [] }
+    next = grow(features, remaining, seen.recording(feature.id, noted), allowance, sharing)
     used += totals(next).questions
     leads.push(Lead { answers, next })
   }
@@ -159,6 +163,15 @@ fn followers(groups: [Group], feature: FeatureId, answers: [Answer]) -> List<Gro
 // A branch's share of the budget goes by the questions that its groups would need if all were
 // known.
 fn share_of(groups: [Group]) -> Int { max(groups.size - 1, 0) }
+
+// The answers of each of a question's leads.
+fn choices_for(feature: Feature, features: [Feature], groups: [Group]) -> List<List<Answer>> {
+  if feature.unit is none {
+    bundle(possible_answers(feature, groups), feature.id, features, groups)
+  } else {
+    cuts.best(feature.id, groups).leads().map(answer => [answer].list())
+  }
+}
 
 // The answers that one of the groups could give. "Not applicable" is offered only if it's recorded.
 fn possible_answers(feature: Feature, groups: [Group]) -> List<Answer> {

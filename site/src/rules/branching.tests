@@ -17,7 +17,11 @@ fn outline(branch: Branch, matrix: Matrix) -> Text {
       if is_cut_short { "{names}…" } else { names }
     }
     :question(feature, leads) => {
-      parts = leads.map(lead => "{notation.write(lead.answers)}: {outline(lead.next, matrix)}")
+      parts = leads.map(lead => {
+        words = cuts.describe(lead.answers, feature) else notation.write(lead.answers)
+        "{words}: {outline(lead.next, matrix)}"
+      })
+
       "{feature.name}({parts.join(" | ")})"
     }
   }
@@ -202,4 +206,33 @@ test "the key is just the one that the matrix would have without its finest feat
       if not matrix.groups.is_empty() { check_endings(root, plain, Row {}) }
     }
   }
+}
+
+test "a measurement under a parent is cut there, and a group with none goes down both leads" {
+  expect key_of([
+    "Group,Wings,Span", "#values,present/absent", "#unit,,mm", "#parent,,Wings",
+    "#present,,present", "Flies,present,3-5", "Moths,present,10-20", "Caddisflies,present,?",
+    "Fleas,absent,",
+  ])
+    == "Wings(present: Span(under 7.5 mm: Flies Caddisflies | at least 7.5 mm: Moths Caddisflies)"
+      + " | absent: Fleas)"
+}
+
+test "a measurement with no gap and no n/a isn't asked about" {
+  expect key_of(["Group,Length", "#unit,mm", "Ants,2-6", "Bees,{each("5-12", "6+", "?")}"])
+    == "Ants Bees"
+}
+
+test "ranges that miss by a thousandth are cut between" {
+  expect key_of(["Group,Length", "#unit,mm", "A,0", "B,0.001-999999.998", "C,999999.999+"])
+    == "Length(under 0.0005 mm: A | at least 0.0005 mm: "
+      + "Length(under 999999.9985 mm: B | at least 999999.9985 mm: C))"
+}
+
+test "a measurement is cut again and again, however many numbers it has" {
+  matrix = matrix_of(["Group,Length", "#unit,mm"] + List.filled_by(13, at => "G{at + 1},{at + 1}"))
+  root = build(matrix)
+  expect totals(root) == Totals { questions: 12, endings: 13, longest_route: 4 }
+  expect outline(root, matrix).starts_with("Length(under 6.5 mm: ")
+  expect key_features.omissions(matrix).is_empty()
 }

@@ -1,5 +1,6 @@
 // The key in the numbered form in which keys are printed.
 import ./branching { Branch, Lead, Taken, always_reaches, respects_parents, shows_parent }
+import ./cuts
 import ./features { Feature }
 import ./matrix { Group, GroupId, Matrix }
 import ./notation
@@ -76,7 +77,7 @@ pub fn Couplet.heading(self) -> Text {
 // What to look for, as in "Wings: absent".
 pub fn Couplet.condition(self, line: Line) -> Text {
   answers = line.answers.map(answer => as_one_name(notation.describe([answer])))
-  "{@feature.name}: {answers.join(" or ")}"
+  "{@feature.name}: {cuts.describe(line.answers, @feature) else answers.join(" or ")}"
 }
 
 pub fn Target.text(self) -> Text {

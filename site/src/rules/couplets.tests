@@ -1,5 +1,8 @@
-import ./helpers { matrix_of, random_matrix, random_relatives, random_survey, with_long_lists }
+import ./helpers {
+  matrix_of, random_matrix, random_relatives, random_survey, with_long_lists, with_measurements,
+}
 import ./matrix { Group }
+import ./ranges { Range }
 import ./sample
 import ./spreadsheet
 
@@ -38,6 +41,23 @@ fn alternatives(text: Str) -> List<Text> {
   [Text(first)] + (rest.map(others => alternatives(others)) else [])
 }
 
+// Reads a question about a measurement, in which every number has to fit just one line, and returns
+// what the lines say that the range reaches.
+fn leads_reached(range: Range, lines: [PrintedLine]) -> List<Text> {
+  worded = lines.flat_map(line => line.answers).filter(words => words != "not applicable")
+  if worded == ["any"] { return worded }
+
+  number = worded[0].strip_prefix("under ")?.strip_suffix(" mm") else panic("it's a cut")
+  expect worded == ["under {number} mm", "at least {number} mm"]
+  (whole, decimals) = number.cut('.')
+  cut = "{whole}{(decimals else "").pad_end(4, '0')}".to_int() else panic("it's a number")
+
+  var reached = List<Text>()
+  if range.low < cut { reached.push(worded[0]) }
+  if (range.high else cut) >= cut { reached.push(worded[1]) }
+  reached
+}
+
 // Follows every route that's open to the group from couplet `at`, and returns their endings.
 // `taken` has the lines that led here.
 fn follow(
@@ -57,10 +77,10 @@ fn follow(
     )
   }
 
-  recorded: List<Text> = group.row.answers(feature.id).map(answer => match answer {
-    :value(value) => value
-    :range(range) => range.text()
-    :not_applicable => "not applicable"
+  recorded: List<Text> = group.row.answers(feature.id).flat_map(answer => match answer {
+    :value(value) => [value].list()
+    :range(range) => leads_reached(range, lines)
+    :not_applicable => [Text("not applicable")].list()
   })
 
   expect recorded.all(answer => lines.count(line => line.answers.has(answer)) == 1)
@@ -119,6 +139,12 @@ test "it does whatever the groups and the values are called" (seed: u64) {
 test "it does when some features are left out" (seed: u64) {
   for matrix in [random_matrix(seed), random_relatives(seed)] {
     check_printed_key(with_long_lists(matrix, seed))
+  }
+}
+
+test "it does with any number in the group's ranges" (seed: u64) {
+  for matrix in [random_matrix(seed), random_relatives(seed), random_survey(seed, 14, 6)] {
+    check_printed_key(with_measurements(matrix, seed))
   }
 }
 

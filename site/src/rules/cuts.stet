@@ -1,5 +1,6 @@
 // Where a question cuts a measurement in two, and how much that tells.
 import ./advice { parts }
+import ./features { Feature }
 import ./matrix { Group }
 import ./ranges { Amount, Range }
 import ./traits { Answer, FeatureId }
@@ -56,4 +57,21 @@ fn gain(sides: Sides) -> Int {
   (out_if_under, out_if_over) = (over + not_applicable, under + not_applicable)
   parts * (under * out_if_under + over * out_if_over + not_applicable * (under + across + over))
     + parts / 2 * across * (out_if_under + out_if_over)
+}
+
+// The answer that each lead is taken for. "Under" ends at the last amount before the cut.
+pub fn Split.leads(self) -> List<Answer> {
+  var leads = List<Answer>()
+  if @cut is some(cut) { leads.push(:range(Range { low: 0, high: cut - 1 })) }
+  leads.push(:range(Range { low: @cut else 0 }))
+  if @has_not_applicable { leads.push(:not_applicable) }
+  leads
+}
+
+// Puts a lead into words, as in "under 3.75 mm", if it's for some of a measurement's numbers.
+pub fn describe(answers: [Answer], feature: Feature) -> Text? {
+  [:range(lead)] = answers else return none
+  unit = try feature.unit
+  if lead.high is some(last) { return "under {ranges.write_number(last + 1)} {unit}" }
+  if lead.low > 0 { "at least {ranges.write_number(lead.low)} {unit}" } else { "any" }
 }

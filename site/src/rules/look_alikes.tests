@@ -60,13 +60,22 @@ fn share_an_ending(branch: Branch, a: Group, b: Group) -> Bool {
   }
 }
 
-test "the key separates every pair that isn't listed" (seed: u64) {
-  matrix = random_matrix(seed)
+fn check_key_separates(matrix: Matrix) {
   (root, listed) = (branching.build(matrix), find(matrix))
   for pair in every_pair(matrix.groups.size) {
     if share_an_ending(root, matrix.groups[pair.first], matrix.groups[pair.second]) {
       expect listed.has(pair)
     }
+  }
+}
+
+test "the key separates every pair that isn't listed" (seed: u64) {
+  check_key_separates(random_matrix(seed))
+}
+
+test "it does by cutting measurements too" (seed: u64) {
+  for matrix in [random_matrix(seed), random_relatives(seed), random_survey(seed, 12, 3)] {
+    check_key_separates(with_measurements(matrix, seed))
   }
 }
 

@@ -1,10 +1,11 @@
 // The key as a tree that branches from left to right.
 import ../rules/branching { Branch }
 import ../rules/couplets
+import ../rules/cuts
 import ../rules/matrix { GroupId }
 import ../rules/traits { Row }
 import ../workbench
-import ./marks { EaseDots, TraitChips }
+import ./marks { EaseDots, TraitChips, tint_of }
 
 // With a row to `follow`, the routes that it could take are lit.
 pub view KeyDiagram(root: Branch, follow: Row?) {
@@ -35,7 +36,13 @@ view Limb(branch: Branch, follow: Row?) {
         for at, lead in leads key at {
           is_taken = follow is some(row) and branching.is_open_to(lead.answers, feature.id, row)
           <li class.lit={is_taken}>
-            <span class="lead"><TraitChips feature={feature} answers={lead.answers}/></span>
+            <span class="lead">
+              if cuts.describe(lead.answers, feature) is some(words) {
+                <span class="value tint-{tint_of(feature, lead.answers[0])}">{words}</span>
+              } else {
+                <TraitChips feature={feature} answers={lead.answers}/>
+              }
+            </span>
             <Limb branch={lead.next} follow={if is_taken { follow } else { none }}/>
           </li>
         }
