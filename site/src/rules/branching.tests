@@ -2,7 +2,7 @@ import random
 
 import ./candidates
 import ./helpers {
-  is_too_fine, matrix_of, random_matrix, random_relatives, random_row, random_survey,
+  is_too_fine, matrix_of, random_matrix, random_relatives, random_row, random_survey, winged_spans,
   with_long_lists,
 }
 import ./matrix { list_values, max_features, max_groups }
@@ -209,11 +209,7 @@ test "the key is just the one that the matrix would have without its finest feat
 }
 
 test "a measurement under a parent is cut there, and a group with none goes down both leads" {
-  expect key_of([
-    "Group,Wings,Span", "#values,present/absent", "#unit,,mm", "#parent,,Wings",
-    "#present,,present", "Flies,present,3-5", "Moths,present,10-20", "Caddisflies,present,?",
-    "Fleas,absent,",
-  ])
+  expect key_of(winged_spans)
     == "Wings(present: Span(under 7.5 mm: Flies Caddisflies | at least 7.5 mm: Moths Caddisflies)"
       + " | absent: Fleas)"
 }

@@ -11,6 +11,11 @@ pub const four_lengths: List<Text> = [
   "Group,Length", "#unit,mm", "Midges,1-2.5", "Ants,2-6", "Bees,5-12", "Mantises,15+",
 ]
 
+pub const winged_spans: List<Text> = [
+  "Group,Wings,Span", "#values,present/absent", "#unit,,mm", "#parent,,Wings", "#present,,present",
+  "Flies,present,3-5", "Moths,present,10-20", "Caddisflies,present,?", "Fleas,absent,",
+]
+
 // Builds a matrix from the lines of a CSV file, in which "/" separates a cell's values.
 pub fn matrix_of(lines: [Text]) -> Matrix { spreadsheet.read(lines.join("\n")) }
 

@@ -12,9 +12,9 @@ const unknown_marks: List<Text> = ["?", "unknown"]
 const not_applicable_marks: List<Text> = ["n/a", "na", "not applicable", "-", "–", "—"]
 
 // A word that was typed is the start of more than one value.
-pub data Ambiguous { word: Text, values: List<Text> }
+data Ambiguous { word: Text, values: List<Text> }
 
-pub fn Ambiguous.advice(self) -> Text {
+fn Ambiguous.advice(self) -> Text {
   "“{@word}” could be {@values.join(" or ")}. Type a little more."
 }
 
@@ -79,7 +79,7 @@ pub fn read(text: Str, values: [Text]) -> List<Answer> {
 }
 
 // Reads a cell in which the first letters of a value may stand for it.
-pub fn read_typed(text: Str, values: [Text]) -> List<Answer> fails Ambiguous {
+fn read_typed(text: Str, values: [Text]) -> List<Answer> fails Ambiguous {
   words = words_of(text, name => is_among(name, values))
   read_words(words.map(word => complete(word, values)), values)
 }

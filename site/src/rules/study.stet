@@ -169,7 +169,13 @@ fn Study.free_group_name(self, typed: Str, id: GroupId) -> Text fails Refusal {
 // Answers that the feature doesn't have are left out.
 pub fn Study.observe(edit self, id: FeatureId, answers: [Answer]) {
   feature = @matrix.feature(id) else return
-  @specimen = @specimen.recording(id, feature.answers().filter(answer => answers.has(answer)))
+  kept = if answers is [:range(_)] and feature.can_have(answers) {
+    answers.list()
+  } else {
+    feature.answers().filter(answer => answers.has(answer))
+  }
+
+  @specimen = @specimen.recording(id, kept)
   @hidden.retain(other => other != id)
 }
 

@@ -64,5 +64,5 @@ fn mismatches_of(group: Group) -> List<Feature> {
 }
 
 fn record_of(group: Group, feature: Feature) -> Text {
-  "{feature.name}: {notation.describe(group.row.answers(feature.id))}"
+  "{feature.name}: {notation.describe(group.row.answers(feature.id), feature.unit)}"
 }

@@ -1,6 +1,7 @@
 import test_tabs { BrowserTab, css, role }
 
 import ../helpers { open_with, row_text, three_groups, type_keys }
+import ../rules/helpers as matrices { four_lengths, winged_spans }
 
 with test_tabs
 
@@ -236,4 +237,65 @@ test "whatever a trait says is added to the specimen's, by Enter as by Tab" {
     tab.focus("Tail can't be seen")
     if not meant.is_empty() { tab.click("New specimen") }
   }
+}
+
+test "a specimen's measurement keeps the groups whose ranges it overlaps, by Enter or by Tab" {
+  key = each("enter", "tab")
+  tab = open_with(four_lengths)
+  tab.click("Identify")
+  for (typed, shown, left) in [
+    ("5.5", "5.5 mm", "Ants Bees"),
+    ("6.001", "6.001 mm", "Bees"),
+    ("6mm", "6 mm", "Ants Bees"),
+    ("10+", "10+ mm", "Bees Mantises"),
+    ("13", "13 mm", ""),
+    ("5.5?", "", "Midges Ants Bees Mantises"),
+    ("-", "n/a", ""),
+    ("", "", "Midges Ants Bees Mantises"),
+  ] {
+    tab.type("Length", typed)
+    tab.press(key)
+    expect (tab.value("Length"), candidates_of(tab)) == (shown, left)
+  }
+}
+
+test "a group that a measurement rules out gives its range" {
+  tab = open_with(four_lengths)
+  tab.click("Identify")
+  enter(tab, "Length", "5.5")
+  expect tab.texts(css(".ruled-out b, .ruled-out span"))
+    == ["Midges", "Length: 1-2.5 mm", "Mantises", "Length: 15+ mm"]
+}
+
+test "a specimen's measurement that's refused stays after Enter, and changes nothing" {
+  tab = open_with(four_lengths)
+  tab.click("Identify")
+  enter(tab, "Length", "5.5")
+  enter(tab, "Length", "4,5")
+  expect tab.has_text(css(".toasts"), "“4,5” isn't a measurement in mm.")
+  expect (tab.value("Length"), candidates_of(tab)) == ("4,5", "Ants Bees")
+  tab.press("tab")
+  expect (tab.value("Length"), candidates_of(tab)) == ("5.5 mm", "Ants Bees")
+}
+
+test "a specimen's measurement outlasts a reload, and goes with it into a new group" {
+  tab = open_with(four_lengths)
+  tab.click("Identify")
+  enter(tab, "Length", "13 to 14")
+  tab.reload()
+  for step in ["Identify", "Add as a new group"] { tab.click(step) }
+  tab.type("Name", "Hornets")
+  for step in ["Save", "New specimen"] { tab.click(step) }
+  expect tab.value("Length") == ""
+  tab.click("Matrix")
+  expect row_text(tab, 4) == "13-14 mm"
+}
+
+test "a dependent measurement opens under its parent, and rules out no group that lacks a record" {
+  tab = open_with(winged_spans)
+  tab.click("Identify")
+  expect tab.texts(css(".locked")) == ["Only if Wings is present"]
+  enter(tab, "Wings", "present")
+  enter(tab, "Span", "50")
+  expect candidates_of(tab) == "Caddisflies"
 }

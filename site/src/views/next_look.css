@@ -27,6 +27,11 @@ h2 { margin: 0; color: inherit; font-family: var(--font-heading); font-size: 2re
 
 .answers { display: flex; flex-wrap: wrap; gap: 0.5rem; margin-top: 1.1rem; }
 
+form { display: flex; flex-direction: row; align-items: stretch; gap: 0.5rem; max-width: 22rem; margin-top: 1.1rem; }
+form input { flex: 1; min-width: 0; }
+
+.problem { color: #ffb4a1; }
+
 .answer {
   display: flex;
   flex-direction: column;

@@ -3,7 +3,7 @@ import icons { Icon }
 
 import ../rules/advice
 import ../rules/candidates
-import ../rules/features { Feature }
+import ../rules/features { Feature, Unit }
 import ../rules/notation
 import ../rules/traits { Answer }
 import ../workbench
@@ -65,6 +65,9 @@ view Question(feature: Feature, lead_in: Str) {
     <h2>{feature.name}</h2>
     <span><EaseDots ease={feature.ease}/>" {feature.ease.label} to see"</span>
   </div>
+  if feature.unit is some(unit) {
+    <MeasurementForm key={feature.id} feature={feature} unit={unit}/>
+  }
   <div class="answers">
     for answer in @answers key (feature.id, notation.label(answer)) {
       <button
@@ -83,6 +86,33 @@ view Question(feature: Feature, lead_in: Str) {
       <Icon name={icons.eye_off}/>"Can't see it"
     </button>
   </div>
+}
+
+view MeasurementForm(feature: Feature, unit: Unit) {
+  var typed = ""
+  var problem = ""
+
+  fn record() {
+    seen = notation.read_trait(@typed, feature) catch misread {
+      @problem = misread.reason
+      return
+    }
+
+    workbench.change(it => it.observe(feature.id, seen))
+    @typed = ""
+  }
+
+  <form on.submit={record()} on.input={@problem = ""}>
+    <input
+      aria-label="{feature.name} in {unit}"
+      autocomplete="off"
+      autocapitalize="off"
+      placeholder="4.5, 2-6 or 3+ {unit}"
+      value={edit @typed}
+    />
+    <button class="plain answer"><b>"Record"</b></button>
+  </form>
+  if not @problem.is_empty() { <p class="problem" role="alert">{@problem}</p> }
 }
 
 fn count_left(feature: Feature, answer: Answer) -> Int {

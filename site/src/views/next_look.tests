@@ -1,6 +1,7 @@
 import test_tabs { BrowserTab, css, open_tab }
 
 import ../helpers { open_with }
+import ../rules/helpers as matrices { four_lengths }
 
 with test_tabs
 
@@ -75,4 +76,43 @@ test "the page doesn't give up while a dependent could still rule a group out" {
   expect advice_of(tab) == "A long shot: Wing veins"
   answer_with(tab, "few")
   expect advice_of(tab) == "Only one group fits: Alienopterids"
+}
+
+test "a suggested measurement takes a typed trait, and says why it refuses one" {
+  tab = open_with(four_lengths)
+  tab.click("Identify")
+  expect advice_of(tab) == "Look next at: Length"
+  tab.type("Length in mm", "2 cm")
+  tab.press("enter")
+  expect tab.has_text(css(".problem"), "“2 cm” isn't a measurement in mm.")
+  expect tab.value("Length in mm") == "2 cm" and tab.is_disabled("Undo")
+
+  tab.type("Length in mm", "6.001")
+  expect tab.count(css(".problem")) == 0
+  tab.click("Record")
+  expect advice_of(tab) == "Only one group fits: Bees" and tab.value("Length") == "6.001 mm"
+}
+
+test "a suggested measurement may be out of sight, or not applicable" {
+  tab = open_with([
+    "Group,Sting,Length", "#unit,mm,mm", "#ease,easy,hard", "Wasps,1-2,9", "Flies,n/a,3",
+    "Ants,?,5",
+  ])
+  tab.click("Identify")
+  expect tab.texts(css(".answers b, .answers small")) == ["n/a", "leaves 2"]
+  tab.type("Sting in mm", "1")
+  tab.click("Can't see it")
+  expect advice_of(tab) == "Look next at: Length" and tab.value("Length in mm") == ""
+  expect tab.texts(css(".answers b")).is_empty()
+}
+
+test "ranges that overlap make a measurement a long shot, and the key has no question" {
+  tab = open_with(four_lengths)
+  for step in ["Edit Midges", "Delete", "Edit Mantises", "Delete", "Key"] { tab.click(step) }
+  expect tab.has_text(css(".empty"), "There's nothing to ask yet.")
+  tab.click("Identify")
+  expect advice_of(tab) == "A long shot: Length"
+  tab.type("Length in mm", "5.5")
+  tab.press("enter")
+  expect advice_of(tab) == "As far as it goes: 2 groups still fit"
 }

@@ -21,6 +21,8 @@ label { display: block; margin: 0; font-weight: 600; overflow-wrap: anywhere; }
 
 .locked { grid-column: span 2; margin: 0; color: var(--muted-foreground); font-size: 0.8rem; font-style: italic; }
 
+.trait > input { width: 100%; min-width: 0; margin: 0; }
+
 .trait :global(.multi-select) { margin: 0; }
 .trait :global(.multi-select input) { min-width: 2rem; flex-basis: 2rem; }
 .trait :global(.chip) { border-radius: 1rem; background: var(--resin-light); color: var(--resin-ink); }

@@ -4,7 +4,7 @@ import text_search
 import widgets/combobox { MultiSelect, Option }
 import widgets/toasts
 
-import ../rules/features { Feature }
+import ../rules/features { Feature, Unit }
 import ../rules/notation
 import ../rules/study { Refusal }
 import ../rules/traits { Answer }
@@ -58,7 +58,11 @@ view SpecimenField(feature: Feature) {
     <label for="seen-{feature.id}">{feature.name}</label>
     <EaseDots ease={feature.ease}/>
     if feature.applies_to(workbench.specimen, workbench.features) {
-      <AnswerField feature={feature} is_hidden={@is_hidden}/>
+      if feature.unit is some(unit) {
+        <MeasurementField feature={feature} unit={unit} is_hidden={@is_hidden}/>
+      } else {
+        <AnswerField feature={feature} is_hidden={@is_hidden}/>
+      }
       <button
         class="ghost icon small"
         aria-label="{feature.name} can't be seen"
@@ -85,6 +89,38 @@ fn why_locked(feature: Feature) -> Text {
 
   need = feature.need else return ""
   "Only if {workbench.matrix.feature(need.parent)?.name else ""} is {need.values.join(" or ")}"
+}
+
+// A measurement has one answer, so what's typed replaces it.
+view MeasurementField(feature: Feature, unit: Unit, is_hidden: Bool) {
+  var typed: Text? = none
+
+  live answers = workbench.specimen.answers(feature.id).list()
+  live recorded = if @answers.is_empty() { "" } else { notation.write(@answers, unit) }
+
+  // Text that's refused stays to be corrected, until the field is left.
+  fn record_typed() {
+    seen = notation.read_trait(@typed else return, feature) catch problem {
+      return toasts.show(problem.reason, kind: :warning)
+    }
+
+    workbench.change(it => it.observe(feature.id, seen))
+    @typed = none
+  }
+
+  <input
+    id="seen-{feature.id}"
+    autocomplete="off"
+    autocapitalize="off"
+    placeholder={if is_hidden { "can't be seen" } else { "? {unit}" }}
+    value={@typed else @recorded}
+    on.input={@typed = value}
+    on.keydown.enter={record_typed()}
+    on.blur={
+      record_typed()
+      @typed = none
+    }
+  />
 }
 
 view AnswerField(feature: Feature, is_hidden: Bool) {
@@ -155,8 +191,8 @@ view AnswerField(feature: Feature, is_hidden: Bool) {
 
 // Unlike a cell, a specimen can't give its feature a new value.
 fn read_seen(feature: Feature, typed: Str) -> List<Answer> fails Refusal {
-  answers = notation.read_typed(typed, feature.values) catch problem {
-    fail Refusal { reason: problem.advice() }
+  answers = notation.read_typed_trait(typed, feature) catch problem {
+    fail Refusal { reason: problem.reason }
   }
 
   if answers.any(answer => not feature.answers().has(answer)) {
