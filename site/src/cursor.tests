@@ -299,3 +299,16 @@ test "a measurement under an absent parent is struck out" {
   ])
   expect tab.texts(css("td.ignored")) == ["2 mm"]
 }
+
+test "a word that's being typed is refused if another tab makes its feature a measurement" {
+  first = open_with(["Group,Length", "Ants,4"])
+  click_cell(first, 0, 0)
+  type_keys(first, "small")
+  second = open_tab("/")
+  second.click("Edit Length")
+  second.type("Unit", "mm")
+  second.click("Save")
+  first.press("enter")
+  expect first.has_text(css("#cell-hint"), "“small” isn't a measurement in mm.")
+  expect row_text(second, 0) == "4 mm"
+}

@@ -1,5 +1,6 @@
 // A feature while it's being added or edited, and what saving or deleting one does to the study.
-import ./features { Ease, Feature, Need }
+import ./conversion
+import ./features { Ease, Feature, Need, Unit }
 import ./matrix {
   Group, Matrix, can_meet, family_of, follows_parent, includes_dependents, has_only_listed_values,
   have_distinct_ids, have_earlier_parents, in_family_order, is_listed, keeps_other_values,
@@ -17,7 +18,8 @@ must only panic explicitly
 // `was` is the value's name before the edit, by which its cells follow a new name.
 pub data ValueDraft { key id: Int, was: Text?, name: Text }
 
-// `present` has the values of the parent that count as its being present.
+// `present` has the values of the parent that count as its being present. A `unit` that isn't blank
+// makes the feature a measurement.
 pub data Draft {
   original: Feature? = none,
   name: Text = "",
@@ -25,6 +27,7 @@ pub data Draft {
   ease: Ease = :easy,
   parent: FeatureId? = none,
   present: List<Text> = [],
+  unit: Text = "",
 }
 
 // From each old value that's kept to its new name.
@@ -47,8 +50,11 @@ pub fn Draft.of(feature: Feature) -> Draft {
     ease: feature.ease,
     parent: feature.need?.parent,
     present: feature.need?.values else [],
+    unit: feature.unit else "",
   }
 }
+
+pub fn Draft.has_unit(self) -> Bool { not notation.tidy(@unit).is_empty() }
 
 // Adds a blank value, and returns its id.
 pub fn Draft.add_value(edit self) -> Int {
@@ -121,6 +127,7 @@ pub fn save(edit study: Study, draft: Draft) fails Refusal {
     fail Refusal { reason: "A matrix can have up to {max_features} features." }
   }
 
+  unit = finish_unit(draft)
   feature = finish(draft, study.matrix)
 
   // A new feature has no dependents yet, so any parent is outside its family.
@@ -140,7 +147,9 @@ pub fn save(edit study: Study, draft: Draft) fails Refusal {
     following_keeps_a_feature(was, other, id, renames, draft)
   }
 
-  study = revised(study, features, feature.id, renames)
+  // Values are renamed first, so one save can put "none" right as "0" and give the unit.
+  next = revised(study, features, feature.id, renames)
+  study = if unit is some(word) { conversion.measured(next, feature, word) } else { next }
 }
 
 // `gone` is the feature as it was when the curator began to edit it. Its dependents then need
@@ -193,6 +202,17 @@ pub fn remove(edit study: Study, gone: Feature) fails Refusal {
   }
 }
 
+fn finish_unit(draft: Draft) -> Unit? fails Refusal {
+  if not draft.has_unit() {
+    if draft.original?.unit is none { return none }
+    fail Refusal { reason: "A measurement needs a unit. Only Undo gives it values again." }
+  }
+
+  Unit.of(notation.tidy(draft.unit))
+    else fail Refusal { reason: "A unit is one word of letters, such as mm or segments." }
+}
+
+// The feature has the draft's values, and the unit that it had before.
 fn finish(draft: Draft, matrix: Matrix) -> Feature fails Refusal {
   claim if succeeds {
     result.id == (draft.original?.id else next_id(matrix.features.map(feature => feature.id)))
@@ -213,13 +233,13 @@ fn finish(draft: Draft, matrix: Matrix) -> Feature fails Refusal {
     fail Refusal { reason: "There's already a feature called “{other.name}”." }
   }
 
-  Feature {
-    id,
-    name,
-    values: finish_values(draft),
-    ease: draft.ease,
-    need: finish_need(draft, matrix),
+  values = finish_values(draft)
+  unit = draft.original?.unit
+  if unit is not none and not values.is_empty() {
+    fail Refusal { reason: "A measurement has no values." }
   }
+
+  Feature { id, name, values, ease: draft.ease, need: finish_need(draft, matrix), unit }
 }
 
 fn finish_values(draft: Draft) -> List<Text> fails Refusal {
@@ -227,6 +247,8 @@ fn finish_values(draft: Draft) -> List<Text> fails Refusal {
 
   var names = List<Text>()
   for value in draft.values {
+    if value.was is none and draft.has_unit() { continue }
+
     name = notation.tidy(value.name)
     if name.is_empty() {
       was = value.was else continue

@@ -85,6 +85,7 @@ type Step =
   | drop_value(Few, Few)
   | rename_value(Few, Few, Text)
   | depend(Few, Few)
+  | measure(Few)
 
 fn take_step(edit study: Study, step: Step) fails Refusal {
   features = copy study.matrix.features
@@ -92,7 +93,7 @@ fn take_step(edit study: Study, step: Step) fails Refusal {
     :add => Draft { name: "New {features.size}" }
     :delete(id) =>
       return remove(edit study, features.first_where(feature => feature.id == id) else return)
-    :drop_value(at, _) | :rename_value(at, _, _) | :depend(at, _) =>
+    :drop_value(at, _) | :rename_value(at, _, _) | :depend(at, _) | :measure(at) =>
       Draft.of(features.get(at) else return)
   }
 
@@ -100,6 +101,10 @@ fn take_step(edit study: Study, step: Step) fails Refusal {
     :drop_value(_, id) => draft.values.retain(value => value.id != id)
     :rename_value(_, at, name) => if edit draft.values.get(at) is some(value) { value.name = name }
     :depend(_, at) => draft.depend_on(features.get(at))
+    :measure(_) => {
+      draft.unit = "mm"
+      for edit value in draft.values { value.name = "{value.id}" }
+    }
     else => {}
   }
 
@@ -171,3 +176,39 @@ test "no feature is added that would stop the matrix from being opened again" {
     reason: "A matrix can have up to 100 features.",
   }
 }
+
+fn leave_alone(edit draft: Draft) {}
+
+// Gives Toes a unit, and returns what the group and the specimen then have, or the refusal.
+fn toes_after(recorded: Str, seen: Str = "?", change: fn(edit Draft) = leave_alone) -> Text {
+  matrix =
+    matrix_of(["Group,Toes", "#values,3/10/4.5/2-6/7+/8 mm/9 cm/5?/short", "Ants,{recorded}"])
+  var study = Study { matrix, specimen: row_of(matrix, [("Toes", seen)]) }
+  var draft = Draft { ..Draft.of(matrix.features[0]), unit: "mm" }
+  change(edit draft)
+  save(edit study, draft) catch problem { return problem.reason }
+  expect study.matrix.features == [Feature { id: 0, name: "Toes", unit: "mm" }]
+  wings_of(study).join(" and ")
+}
+
+test "each trait becomes the smallest range that covers its values" {
+  expect toes_after("3", seen: "10/4.5") == "3 and 4.5-10"
+  expect toes_after("3/2-6", seen: "2-6/8 mm") == "2-6 and 2-8"
+  expect toes_after("10/7+", seen: "7+/3") == "7+ and 3+"
+  expect toes_after("n/a") == "n/a and ?"
+}
+
+test "a trait that no range can stand for stops the feature from becoming a measurement" {
+  (cell, shown) = each(("short", "short"), ("3/n/a", "3, n/a"), ("3/9 cm", "3, 9 cm"), ("5?", "5?"))
+  opening = "Toes can't be a measurement in mm, since it's “{shown}” for"
+  expect toes_after(cell) == "{opening} Ants."
+  expect toes_after("3", seen: cell) == "{opening} the specimen."
+}
+
+test "values are renamed and removed before they become ranges" {
+  expect toes_after("3/short", change: draft => draft.values[8].name = "0") == "0-3 and ?"
+  expect toes_after("3/short", change: draft => _ = draft.values.remove(8)) == "3 and ?"
+}
+
+expect refusal(1, draft => draft.unit = "mm")
+  == "Veins can't be a measurement, since Tips depends on it."

@@ -40,6 +40,12 @@ pub fn Range.overlap(self, other: Range) -> Range? {
   Range { low: max(@low, other.low), high }
 }
 
+// The smallest range that covers both.
+pub fn Range.spanning(self, other: Range) -> Range {
+  high = if (@high, other.high) is (some(a), some(b)) { some(max(a, b)) } else { none }
+  Range { low: min(@low, other.low), high }
+}
+
 // Whether a trait could be this range, which takes ends of at most three decimals.
 pub fn Range.is_writable(self) -> Bool { @low % thousandth == 0 and @top() % thousandth == 0 }
 

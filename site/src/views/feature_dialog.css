@@ -6,3 +6,5 @@
 .value-row small { min-width: 4rem; color: var(--muted-foreground); text-align: end; white-space: nowrap; }
 
 .segmented { justify-self: start; align-self: start; }
+
+.hint { margin: -0.5rem 0 0; color: var(--muted-foreground); font-size: 0.8rem; }

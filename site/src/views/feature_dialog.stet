@@ -16,6 +16,10 @@ pub view FeatureDialog(feature: Feature? = none, on.close) {
 
   live title = if feature is none { "Add a feature" } else { "Edit the feature" }
 
+  // Values that are about to become ranges stay, so that one such as "none" can be renamed.
+  live shows_values =
+    feature?.unit is none and (not @draft.has_unit() or (feature?.values.size else 0) > 0)
+
   fn save() {
     workbench.change(it => feature_draft.save(edit it, @draft)) catch refusal {
       @problem = refusal.reason
@@ -39,7 +43,8 @@ pub view FeatureDialog(feature: Feature? = none, on.close) {
     <form on.submit={save()} on.input={@problem = ""}>
       <h2>{@title}</h2>
       <label>"Name" <input autofocus autocomplete="off" value={edit @draft.name}/></label>
-      <ValueFields draft={edit @draft}/>
+      <UnitField draft={edit @draft}/>
+      if @shows_values { <ValueFields draft={edit @draft}/> }
       <fieldset>
         <legend>"How easily is it seen in amber?"</legend>
         <div class="segmented">
@@ -68,6 +73,25 @@ pub view FeatureDialog(feature: Feature? = none, on.close) {
       </footer>
     </form>
   </dialog.AlertDialog>
+}
+
+view UnitField(edit draft: Draft) {
+  <label>
+    "Unit"
+    <input
+      autocomplete="off"
+      autocapitalize="off"
+      placeholder="Such as mm, to measure it in place of values"
+      value={edit @draft.unit}
+    />
+  </label>
+  if @draft.original?.unit is not none {
+    <p class="hint">"Changing the unit converts none of the numbers."</p>
+  } else if @draft.original is not none and @draft.has_unit() {
+    <p class="hint">
+      "Each trait will become the smallest range that covers its values. Only Undo turns it back."
+    </p>
+  }
 }
 
 view ValueFields(edit draft: Draft) {

@@ -1,6 +1,7 @@
 import test_tabs { css, open_tab, role }
 
 import ../helpers { click_cell, open_with, row_text }
+import ../rules/helpers as matrices { winged_spans }
 
 with test_tabs
 
@@ -84,4 +85,68 @@ test "values can be put in another order, and the ease set, in the dialog" {
   expect tab.texts(css(".choice")) == ["long", "short", "spiny", "n/a", "unknown"]
   expect row_text(tab, 0) == "two, none | few | short"
   expect tab.count(css("thead th:last-child .rating .lit")) == 1
+}
+
+test "a new feature has a unit in place of values" {
+  tab = open_with()
+  tab.click("Add feature")
+  tab.type("Name", "Length")
+  tab.type("Value 1", "a/b")
+  tab.type("Unit", "sq mm")
+  expect not tab.is_visible("Value 1")
+  tab.click("Save")
+  expect tab.texts(css("dialog .alert"))
+    == ["A unit is one word of letters, such as mm or segments."]
+  tab.type("Unit", " mm ")
+  tab.click("Save")
+  click_cell(tab, 1, 3)
+  tab.paste(css("#grid"), "4 to 9")
+  expect row_text(tab, 1) == "two | many | long | 4-9 mm"
+}
+
+test "the sample's foot segments become ranges, and one Undo brings their values back" {
+  tab = open_tab("/")
+  before = tab.texts(css("#grid td"))
+  tab.click("Edit Foot segments")
+  tab.type("Unit", "segments")
+  tab.click("Save")
+  feet = tab.texts(css("td:last-child"))
+  expect (feet[0], feet[2], feet[6]) == ("5 segments", "4-5 segments", "3-5 segments")
+
+  tab.click("Undo")
+  expect tab.texts(css("#grid td")) == before and tab.is_disabled("Undo")
+  click_cell(tab, 0, 10)
+  expect tab.texts(css(".choice")) == ["2", "3", "4", "5", "n/a", "unknown"]
+}
+
+test "the sample's tail can't be given a unit, and the dialog says where" {
+  tab = open_tab("/")
+  tab.click("Edit Tail")
+  tab.type("Unit", "mm")
+  tab.click("Save")
+  expect tab.texts(css("dialog .alert"))
+    == ["Tail can't be a measurement in mm, since it's “none” for Ants."]
+  expect tab.is_disabled("Undo")
+}
+
+test "a measurement's unit can be changed, which converts nothing, but not taken away" {
+  tab = open_with(winged_spans)
+  tab.click("Edit Span")
+  expect tab.value("Unit") == "mm"
+  tab.type("Unit", "")
+  tab.click("Save")
+  expect tab.has_text(css("dialog .alert"), "Only Undo") and not tab.is_visible("Add a value")
+  tab.type("Unit", "cm")
+  tab.click("Save")
+  expect tab.texts(css("td:last-child")) == ["3-5 cm", "10-20 cm", "?", "–"]
+}
+
+test "a measurement is never offered as a parent" {
+  tab = open_with(winged_spans)
+  for (button, offered) in [("Add feature", 1), ("Edit Wings", 0), ("Edit Span", 1)] {
+    tab.click(button)
+    expect tab.count(css("dialog option[value=Wings]")) == offered
+    expect tab.count(css("dialog option")) == offered + 1
+    tab.click("Cancel")
+  }
 }
