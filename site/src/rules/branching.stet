@@ -3,8 +3,9 @@ import ./advice
 import ./cuts
 import ./features { Feature }
 import ./key_features
-import ./matrix { Group, GroupId, Matrix }
-import ./traits { Answer, FeatureId, Row }
+import ./matrix { Group, GroupId, Matrix, is_of_kind }
+import ./ranges { Amount }
+import ./traits { Answer, FeatureId, Row, fits, meet }
 
 // A group with an unknown trait goes down every branch, so a matrix that's mostly blank could give
 // a key of millions of questions.
@@ -28,6 +29,7 @@ pub fn build(matrix: Matrix, budget: Size = max_questions) -> Branch {
   claim keeps_only_followers(result, matrix.groups)
   claim question_count(result) <= budget
   claim asks_among_few_values(result)
+  claim places_every_number(result)
   claim terminates
 
   features = key_features.usable(matrix)
@@ -79,6 +81,8 @@ pub fn totals(branch: Branch) -> Totals {
 
 // `seen` has the answers that led here, and `budget` is how many questions the branch may have.
 fn grow(features: [Feature], groups: [Group], seen: Row, budget: Int, sharing: Sharing) -> Branch {
+  proved require every feature in features { are_of_kind(feature, groups) }
+  claim places_every_number(result)
   claim every group in groups { always_reaches(result, group) }
   claim every taken: Taken {
     if agrees_with(taken, seen) { respects_parents(result, features, taken) }
@@ -119,6 +123,7 @@ fn grow(features: [Feature], groups: [Group], seen: Row, budget: Int, sharing: S
       keeps_only_followers(lead.next, could_take(groups, feature.id, lead.answers))
     }
 
+    invariant every lead in leads { places_every_number(lead.next) }
     invariant 0 <= used and used == leads.sum(lead => question_count(lead.next))
     invariant match sharing {
       :first_come => used < budget
@@ -166,6 +171,18 @@ fn share_of(groups: [Group]) -> Int { max(groups.size - 1, 0) }
 
 // The answers of each of a question's leads.
 fn choices_for(feature: Feature, features: [Feature], groups: [Group]) -> List<List<Answer>> {
+  proved require are_of_kind(feature, groups)
+  claim every answers in result { answers.size > 0 }
+  claim if feature.unit is not none {
+    every number: Amount { result.count(answers => fits(number, answers)) == 1 }
+  }
+
+  claim every group in groups {
+    every answer in group.row.answers(feature.id) {
+      answer is :range(_) or any answers in result { answers.has(answer) }
+    }
+  }
+
   if feature.unit is none {
     bundle(possible_answers(feature, groups), feature.id, features, groups)
   } else {
@@ -214,22 +231,38 @@ fn outcome(
   (left.map(group => group.id), opened.map(other => other.id))
 }
 
-// At each question, every answer that's recorded for the group has a lead, and so does an unknown
-// one. Whichever of those leads is taken, the ending has the group.
+spec fn are_of_kind(feature: Feature, groups: [Group]) -> Bool {
+  every group in groups { is_of_kind(feature, group.row.answers(feature.id)) }
+}
+
+// At each question about a measurement, every number fits exactly one lead.
+spec fn places_every_number(branch: Branch) -> Bool {
+  :question(feature, leads) = branch else return true
+  (feature.unit is none
+      or every number: Amount { leads.count(lead => fits(number, lead.answers)) == 1 })
+    and every lead in leads { places_every_number(lead.next) }
+}
+
+// At each question, every answer or number that's recorded for the group has a lead, and so does an
+// unknown one. Whichever of those leads is taken, the ending has the group.
 pub spec fn always_reaches(branch: Branch, group: Group) -> Bool {
   match branch {
     :ending(groups, _) => groups.has(group.id)
     :question(feature, leads) => {
-      recorded = group.row.answers(feature.id)
       leads.size > 0
-        and (every answer in recorded {
-          any lead in leads { lead.answers.has(answer) }
-        })
+        and (every answer in group.row.answers(feature.id) { has_lead(answer, leads) })
         and every lead in leads {
-          if recorded.size == 0 or any answer in recorded { lead.answers.has(answer) } {
-            always_reaches(lead.next, group)
-          }
+          if could_give(group.row, feature.id, lead.answers) { always_reaches(lead.next, group) }
         }
+    }
+  }
+}
+
+spec fn has_lead(answer: Answer, leads: [Lead]) -> Bool {
+  :range(range) = answer else return any lead in leads { lead.answers.has(answer) }
+  every number: Amount {
+    if range.has(number) {
+      any lead in leads { fits(number, lead.answers) }
     }
   }
 }
@@ -248,9 +281,11 @@ spec fn could_take(groups: [Group], feature: FeatureId, answers: [Answer]) -> [G
   groups.filter(group => could_give(group.row, feature, answers))
 }
 
-spec fn could_give(row: Row, feature: FeatureId, answers: [Answer]) -> Bool {
+pub spec fn could_give(row: Row, feature: FeatureId, answers: [Answer]) -> Bool {
   recorded = row.answers(feature)
-  recorded.size == 0 or any answer in recorded { answers.has(answer) }
+  recorded.size == 0 or any own in recorded {
+    any answer in answers { meet(own, answer) }
+  }
 }
 
 spec fn question_count(branch: Branch) -> Int {
@@ -277,7 +312,9 @@ pub spec fn respects_parents(branch: Branch, features: [Feature], seen: Taken) -
 }
 
 spec fn agrees_with(taken: Taken, seen: Row) -> Bool {
-  every id: FeatureId { (taken.get(id) else []) == seen.answers(id) }
+  every id: FeatureId {
+    not seen.knows(id) or (taken.get(id) else []) == seen.answers(id)
+  }
 }
 
 pub spec fn shows_parent(seen: Taken, feature: Feature) -> Bool {
@@ -289,10 +326,7 @@ pub spec fn shows_parent(seen: Taken, feature: Feature) -> Bool {
 // A question keeps a group if its leads cover the group's answers, and each open one keeps it.
 proof fn question_keeps(feature: Feature, leads: List<Lead>, group: Group) {
   require leads.size > 0 and every lead in leads { lead.answers.size > 0 }
-  require every answer in group.row.answers(feature.id) {
-    any lead in leads { lead.answers.has(answer) }
-  }
-
+  require every answer in group.row.answers(feature.id) { has_lead(answer, leads) }
   require every lead in leads {
     if is_open_to(lead.answers, feature.id, group.row) { always_reaches(lead.next, group) }
   }

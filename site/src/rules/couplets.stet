@@ -1,10 +1,13 @@
 // The key in the numbered form in which keys are printed.
-import ./branching { Branch, Lead, Taken, always_reaches, respects_parents, shows_parent }
+import ./branching {
+  Branch, Lead, Taken, always_reaches, could_give, respects_parents, shows_parent,
+}
 import ./cuts
 import ./features { Feature }
 import ./matrix { Group, GroupId, Matrix }
 import ./notation
-import ./traits { Answer }
+import ./ranges { Amount }
+import ./traits { Answer, fits }
 
 part proofs/couplets
 
@@ -139,25 +142,31 @@ spec fn spells_out(
   }
 }
 
-// Couplet `at` has a line for each answer that's recorded for the group. Each line that the group
-// could take either names it, or leads on to a later couplet of which the same is true.
+// Couplet `at` has a line for each answer or number that's recorded for the group. Each line that
+// the group could take either names it, or leads on to a later couplet of which the same is true.
 spec fn leads_to_group(couplets: [Couplet], at: Int, group: Group) -> Bool {
   decreases max(couplets.size + 1 - at, 0)
 
   couplet = couplets.get(at - 1) else return false
-  recorded = group.row.answers(couplet.feature.id)
   couplet.lines.size > 0
-    and (every answer in recorded {
-      any line in couplet.lines { line.answers.has(answer) }
-    })
+    and (every answer in group.row.answers(couplet.feature.id) { has_line(answer, couplet.lines) })
     and every line in couplet.lines {
-      if recorded.size == 0 or any answer in recorded { line.answers.has(answer) } {
+      if could_give(group.row, couplet.feature.id, line.answers) {
         match line.target {
           :groups(names, _) => names.has(group.name)
           :couplet(next) => next > at and leads_to_group(couplets, next, group)
         }
       }
     }
+}
+
+spec fn has_line(answer: Answer, lines: [Line]) -> Bool {
+  :range(range) = answer else return any line in lines { line.answers.has(answer) }
+  every number: Amount {
+    if range.has(number) {
+      any line in lines { fits(number, line.answers) }
+    }
+  }
 }
 
 // From couplet `at` on, a dependent feature is asked about only after a line whose every answer

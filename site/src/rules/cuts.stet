@@ -3,7 +3,7 @@ import ./advice { parts }
 import ./features { Feature }
 import ./matrix { Group }
 import ./ranges { Amount, Range }
-import ./traits { Answer, FeatureId }
+import ./traits { Answer, FeatureId, fits }
 
 // The best question about a measurement. With no `cut`, all its numbers share one lead. `gain` is
 // what a feature would gain that had the question's leads as its values.
@@ -16,6 +16,10 @@ pub type Cut = Amount where it > 0
 data Sides { under: Int, across: Int, over: Int, not_applicable: Int }
 
 pub fn best(feature: FeatureId, groups: [Group]) -> Split {
+  claim every group in groups {
+    if group.row.answers(feature).has(:not_applicable) { result.has_not_applicable }
+  }
+
   var lows = List<Amount>(), tops = List<Amount>(), not_applicable = 0
   for group in groups {
     match group.row.answers(feature) {
@@ -61,6 +65,9 @@ fn gain(sides: Sides) -> Int {
 
 // The answer that each lead is taken for. "Under" ends at the last amount before the cut.
 pub fn Split.leads(self) -> List<Answer> {
+  claim every number: Amount { result.count(lead => fits(number, [lead])) == 1 }
+  claim result.has(:not_applicable) == @has_not_applicable
+
   var leads = List<Answer>()
   if @cut is some(cut) { leads.push(:range(Range { low: 0, high: cut - 1 })) }
   leads.push(:range(Range { low: @cut else 0 }))

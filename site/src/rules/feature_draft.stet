@@ -1,5 +1,5 @@
 // A feature while it's being added or edited, and what saving or deleting one does to the study.
-import ./conversion
+import ./conversion { is_converted }
 import ./features { Ease, Feature, Need, Unit }
 import ./matrix {
   Group, Matrix, can_meet, family_of, follows_parent, includes_dependents, has_only_listed_values,
@@ -7,7 +7,7 @@ import ./matrix {
   stays_listed, max_features,
 }
 import ./notation
-import ./study { Refusal, Study, changed_elsewhere, next_id }
+import ./study { Refusal, Study, agree_outside, changed_elsewhere, keeps_other_cells, next_id }
 import ./traits { Answer, FeatureId, Row, differs_only_in }
 
 part proofs/feature_draft
@@ -100,14 +100,15 @@ pub fn save(edit study: Study, draft: Draft) fails Refusal {
   claim never panics except [next_id, "deep recursion"]
   claim if fails { identical(study, old study) }
   claim if succeeds and draft.original is some(original) { before.has(original) }
+  claim if succeeds and draft.original?.unit is not none { draft.has_unit() }
   claim if succeeds {
     keeps_other_cells(old study, study, id) and study.hidden == old study.hidden
   }
 
   claim if succeeds {
-    follows_draft((old study).specimen.answers(id), study.specimen.answers(id), draft)
+    is_saved_as((old study).specimen.answers(id), study.specimen.answers(id), draft)
       and every at, group in study.matrix.groups {
-        follows_draft((old study).matrix.groups[at].row.answers(id), group.row.answers(id), draft)
+        is_saved_as((old study).matrix.groups[at].row.answers(id), group.row.answers(id), draft)
       }
   }
 
@@ -116,7 +117,11 @@ pub fn save(edit study: Study, draft: Draft) fails Refusal {
   }
 
   claim if succeeds {
-    any feature in study.matrix.features { feature.id == id and is_as_drafted(feature, draft) }
+    any feature in study.matrix.features {
+      feature.id == id
+        and is_as_drafted(feature, draft)
+        and (feature.unit else "") == notation.tidy(draft.unit)
+    }
   }
 
   if draft.original is some(original) and study.matrix.feature(original.id) != original {
@@ -219,7 +224,9 @@ fn finish(draft: Draft, matrix: Matrix) -> Feature fails Refusal {
   }
 
   claim if succeeds {
-    is_as_drafted(result, draft) and names_kept_values(result.values, draft)
+    is_as_drafted(result, draft)
+      and names_kept_values(result.values, draft)
+      and result.unit == draft.original?.unit
   }
 
   claim if succeeds and result.need is some(need) {
@@ -369,7 +376,9 @@ fn revised(study: Study, features: List<Feature>, id: FeatureId, renames: Rename
   proved require have_distinct_ids(features) and have_earlier_parents(features)
   proved require keeps_other_values(before, features, id)
   proved require any feature in features {
-    feature.id == id and every _, name in renames { feature.values.has(name) }
+    feature.id == id
+      and (every _, name in renames { feature.values.has(name) })
+      and every was in before { was.id != id or was.unit == feature.unit }
   }
 
   claim never panics
@@ -399,6 +408,7 @@ fn revised(study: Study, features: List<Feature>, id: FeatureId, renames: Rename
 fn renamed(row: Row, id: FeatureId, renames: Renames) -> Row {
   claim differs_only_in(row, result, id, result.answers(id)) and agree_outside(row, result, id)
   claim are_renamed(row.answers(id), result.answers(id), renames)
+  claim result.answers(id).size <= row.answers(id).size
 
   row.recording(id, row.answers(id).filter_map(answer => {
     :value(value) = answer else return answer
@@ -406,25 +416,18 @@ fn renamed(row: Row, id: FeatureId, renames: Renames) -> Row {
   }))
 }
 
-// The title and the groups are as they were, and so is every trait outside one feature's column.
-spec fn keeps_other_cells(before: Study, after: Study, id: FeatureId) -> Bool {
-  after.title == before.title
-    and agree_outside(before.specimen, after.specimen, id)
-    and after.matrix.groups.size == before.matrix.groups.size
-    and every at, group in after.matrix.groups {
-      was = before.matrix.groups[at]
-      (group.id, group.name, group.note) == (was.id, was.name, was.note)
-        and agree_outside(was.row, group.row, id)
-    }
+// A cell follows the draft's values, and then if there's a unit, those become a range.
+spec fn is_saved_as(before: [Answer], after: [Answer], draft: Draft) -> Bool {
+  unit = Unit.of(notation.tidy(draft.unit)) else return follows_draft(before, after, draft)
+  any between: List<Answer> {
+    follows_draft(before, between, draft) and is_converted(between, after, unit)
+  }
 }
 
-spec fn agree_outside(before: Row, after: Row, id: FeatureId) -> Bool {
-  every other: FeatureId { other == id or after.answers(other) == before.answers(other) }
-}
-
-// A cell keeps "not applicable", and has the new name of each of its values that the draft keeps.
+// A cell keeps "not applicable" or its range, and has the new name of each of its values that the
+// draft keeps.
 spec fn follows_draft(before: [Answer], after: [Answer], draft: Draft) -> Bool {
-  before.has(:not_applicable) == after.has(:not_applicable)
+  agree_but_for_values(before, after)
     and (every answer in after {
       if answer is :value(name) {
         any earlier in before { earlier is :value(was) and gives_name(draft, was, name) }
@@ -435,6 +438,12 @@ spec fn follows_draft(before: [Answer], after: [Answer], draft: Draft) -> Bool {
         any later in after { later is :value(name) and gives_name(draft, was, name) }
       }
     }
+}
+
+spec fn agree_but_for_values(before: [Answer], after: [Answer]) -> Bool {
+  every answer: Answer {
+    answer is :value(_) or before.has(answer) == after.has(answer)
+  }
 }
 
 spec fn keeps_other_features(

@@ -3,7 +3,8 @@ import ./features { Feature }
 import ./matrix { Matrix, follows_parent }
 
 // A group whose trait is unknown goes down every lead, so a question about a column of lengths with
-// no unit would copy it into hundreds of branches. A measurement lists no values, and is cut in two.
+// no unit would copy it into hundreds of branches. A measurement lists no values, and is cut in
+// two.
 pub const max_values = 12
 
 // Leaves out each feature that has too many values, and all that depend on it, directly or not.

@@ -50,12 +50,13 @@ fn separates(feature: Feature, later: [Feature], a: Row, b: Row) -> Bool {
   if a.clashes_with(b, feature.id) { return true }
   var unsettled = shared_answers(a, b, feature.id)
   if unsettled.is_empty() { return false }
+  spec shared = unsettled
 
   // A dependent is searched at most once, however many of the answers open it.
   for at, dependent in later {
     invariant unsettled.size > 0 and every answer: Answer {
       unsettled.has(answer)
-        == (a.allows(feature.id, answer) and b.allows(feature.id, answer) and every done in 0..at {
+        == (shared.has(answer) and every done in 0..at {
           not (later[done].is_opened_by(feature.id, answer)
             and tells(later[done], later[done + 1..], a, b, none))
         })
@@ -74,11 +75,19 @@ fn separates(feature: Feature, later: [Feature], a: Row, b: Row) -> Bool {
 
 // The answers that both groups could give, or nothing if neither has the feature recorded.
 pub fn shared_answers(a: Row, b: Row, feature: FeatureId) -> List<Answer> {
+  spec is_recorded = a.knows(feature) or b.knows(feature)
+  claim every answer in result {
+    is_recorded and a.allows(feature, answer) and b.allows(feature, answer)
+  }
+
   claim every answer: Answer {
-    result.has(answer)
-      == ((a.knows(feature) or b.knows(feature))
-        and a.allows(feature, answer)
-        and b.allows(feature, answer))
+    if is_recorded and a.allows(feature, answer) and b.allows(feature, answer) {
+      if answer is :range(_) {
+        result.any(shared => shared is :range(_))
+      } else {
+        result.has(answer)
+      }
+    }
   }
 
   recorded = if a.knows(feature) { a.answers(feature) } else { b.answers(feature) }
@@ -233,6 +242,11 @@ fn weak_spot_of_family(
 
   proof unfold_family(head, features, a, b, none)
 
+  // The groups don't clash, so some answer is shared, or else neither has the feature recorded.
+  prove any answer: Answer { a.allows(id, answer) and b.allows(id, answer) } by {
+    prove shared_answers(a, b, id).size > 0 or a.allows(id, :not_applicable)
+  }
+
   if clues.is_empty() { return none }
   shared = shared_answers(a, b, id)
   if shared.is_empty() { return none }
@@ -355,7 +369,8 @@ spec fn tells_below(
   }
 }
 
-// An insect is a list with one of each feature's answers. Only those that it shows count.
+// An insect is a list with one of each feature's answers, or one number for a measurement. Only
+// those that it shows count.
 spec fn one_insect_fits_both(a: Row, b: Row, features: [Feature], hidden: FeatureId?) -> Bool {
   any insect: List<Answer> {
     is_insect(insect, features)
@@ -366,7 +381,11 @@ spec fn one_insect_fits_both(a: Row, b: Row, features: [Feature], hidden: Featur
 
 spec fn is_insect(insect: [Answer], features: [Feature]) -> Bool {
   insect.size == features.size and every column, answer in insect {
-    if answer is :value(value) { features[column].values.has(value) }
+    match answer {
+      :value(value) => features[column].values.has(value)
+      :range(range) => features[column].unit is not none and range.high == range.low
+      :not_applicable => true
+    }
   }
 }
 
@@ -375,7 +394,12 @@ spec fn fits(insect: [Answer], group: Row, features: [Feature], hidden: FeatureI
   insect.size == features.size and every column in 0..features.size {
     recorded = group.answers(features[column].id)
     if shows(insect, column, features, hidden) {
-      recorded.size == 0 or recorded.has(insect[column])
+      recorded.size == 0
+        or if insect[column] is :range(number) {
+          number.high == number.low and traits.fits(number.low, recorded)
+        } else {
+          recorded.has(insect[column])
+        }
     }
   }
 }

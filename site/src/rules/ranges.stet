@@ -25,6 +25,9 @@ pub fn Range.covers(self, other: Range) -> Bool { @low <= other.low and other.to
 pub fn Range.overlaps(self, other: Range) -> Bool {
   claim result == any number: Int { @has(number) and other.has(number) }
 
+  // If any number is in both, the higher of their low ends is.
+  spec first = max(@low, other.low)
+  prove (@has(first) and other.has(first)) == (@low <= other.top() and other.low <= @top())
   @low <= other.top() and other.low <= @top()
 }
 
@@ -42,6 +45,10 @@ pub fn Range.overlap(self, other: Range) -> Range? {
 
 // The smallest range that covers both.
 pub fn Range.spanning(self, other: Range) -> Range {
+  claim result.covers(self) and result.covers(other)
+  claim result.low == @low or result.low == other.low
+  claim result.high == @high or result.high == other.high
+
   high = if (@high, other.high) is (some(a), some(b)) { some(max(a, b)) } else { none }
   Range { low: min(@low, other.low), high }
 }

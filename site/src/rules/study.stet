@@ -201,6 +201,22 @@ pub fn Study.observed(self) -> Row {
   row
 }
 
+// The title and the groups are as they were, and so is every trait outside one feature's column.
+pub spec fn keeps_other_cells(before: Study, after: Study, id: FeatureId) -> Bool {
+  after.title == before.title
+    and agree_outside(before.specimen, after.specimen, id)
+    and after.matrix.groups.size == before.matrix.groups.size
+    and every at, group in after.matrix.groups {
+      was = before.matrix.groups[at]
+      (group.id, group.name, group.note) == (was.id, was.name, was.note)
+        and agree_outside(was.row, group.row, id)
+    }
+}
+
+pub spec fn agree_outside(before: Row, after: Row, id: FeatureId) -> Bool {
+  every other: FeatureId { other == id or after.answers(other) == before.answers(other) }
+}
+
 spec fn changes_only_groups(before: Study, after: Study) -> Bool {
   (after.title, after.hidden, after.matrix.features)
       == (before.title, before.hidden, before.matrix.features)

@@ -37,6 +37,16 @@ pub fn Row.reaches(self, feature: FeatureId, answer: Answer) -> Bool {
 
 // As much of the answer as this insect could give. Of a range, that's the overlap with its own.
 pub fn Row.part_of(self, feature: FeatureId, answer: Answer) -> Answer? {
+  claim (result is not none) == @reaches(feature, answer)
+  claim if result is some(part) {
+    @allows(feature, part)
+      and if answer is :range(whole) {
+        part is :range(range) and whole.covers(range)
+      } else {
+        part == answer
+      }
+  }
+
   if not @reaches(feature, answer) { return none }
   :range(range) = answer else return answer
   for own in @answers(feature) {
@@ -74,6 +84,10 @@ pub fn Row.recording(self, feature: FeatureId, answers: [Answer]) -> Row {
 pub spec fn meet(a: Answer, b: Answer) -> Bool {
   (:range(first), :range(second)) = (a, b) else return a == b
   any number: Int { first.has(number) and second.has(number) }
+}
+
+pub spec fn fits(number: Int, answers: [Answer]) -> Bool {
+  any answer in answers { answer is :range(range) and range.has(number) }
 }
 
 // `after` has no entries but those of `before`, and these answers for the feature.

@@ -18,7 +18,9 @@ pub view TraitChips(feature: Feature, answers: [Answer]) {
   <span class="chips">
     for at, answer in answers key at {
       if at > 0 { <span class="sr-only">", "</span> }
-      <span class="value tint-{tint_of(feature, answer)}">{notation.label(answer, feature.unit)}</span>
+      <span class="value tint-{tint_of(feature, answer)}">
+        {notation.label(answer, feature.unit)}
+      </span>
     }
   </span>
 }

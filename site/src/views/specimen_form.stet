@@ -110,6 +110,7 @@ view MeasurementField(feature: Feature, unit: Unit, is_hidden: Bool) {
 
   <input
     id="seen-{feature.id}"
+    aria-label={feature.name}
     autocomplete="off"
     autocapitalize="off"
     placeholder={if is_hidden { "can't be seen" } else { "? {unit}" }}

@@ -12,7 +12,7 @@ spec fn names_kept_values(names: [Text], draft: Draft) -> Bool {
 }
 
 spec fn are_renamed(before: [Answer], after: [Answer], renames: Renames) -> Bool {
-  before.has(:not_applicable) == after.has(:not_applicable)
+  agree_but_for_values(before, after)
     and (every answer in after {
       if answer is :value(name) {
         any earlier in before { earlier is :value(was) and renames.get(was) == name }

@@ -66,9 +66,10 @@ spec fn quiet_answer(
   hidden: FeatureId?,
 ) -> Answer {
   id = features.get(column)?.id else return :not_applicable
-  recorded = if a.knows(id) { a.answers(id) } else { b.answers(id) }
-  recorded.first_where(answer => is_quiet(answer, column, a, b, features, hidden))
+  quiet = shared_answers(a, b, id)
+      .first_where(answer => is_quiet(answer, column, a, b, features, hidden))
     else :not_applicable
+  if quiet is :range(range) { :range(Range.exactly(range.low)) } else { quiet }
 }
 
 spec fn gives_quiet_answers(
