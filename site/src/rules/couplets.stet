@@ -52,6 +52,7 @@ fn add(edit couplets: List<Couplet>, branch: Branch, from: Int?, matrix: Matrix)
 
       var lines = List<Line>()
       for done, lead in leads {
+        // The couplets that are added for a later lead leave the earlier lines as they were.
         invariant lines.size == done and spells_out_leads(couplets, lines, at + 1, leads, matrix)
 
         spec before = couplets
