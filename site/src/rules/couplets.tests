@@ -160,6 +160,13 @@ test "and in a key that's cut short" {
   check_printed_key(matrix)
 }
 
+test "and in one whose measurements run out of room" {
+  set_time_limit(120s)
+  matrix = with_measurements(random_survey(1, 100), 1)
+  expect printed_key(matrix).contains(" (cut short)") and printed_key(matrix).contains(" mm ...")
+  check_printed_key(matrix)
+}
+
 test "and in the sample's" { check_printed_key(sample.amber_insects) }
 
 test "a key with nothing to ask has no couplets" {
