@@ -39,28 +39,33 @@ is then ignored. A download has that row only if there's a measurement.
 These are proved for every matrix, of the functions in [site/src/rules](site/src/rules).
 
 1. **An unknown trait never rules out a candidate.** A group is ruled out just when, for a feature
-   that applies to the specimen, both have a trait recorded and they share no answer. Making any of
-   the specimen's or the group's traits unknown never loses a candidate. A feature with no parent
-   always applies. That a dependent applies just when all the features above it are present is only
-   tested, and so is the reason that's given for ruling a group out. (`candidates.stet`)
+   that applies to the specimen, both have a trait recorded and they share no answer. Two ranges
+   share one just if some number is in both, so a measurement never rules out a group whose range
+   the specimen's overlaps, even at one end. Making any of the specimen's or the group's traits
+   unknown never loses a candidate. A feature with no parent always applies. That a dependent applies
+   just when all the features above it are present is only tested, and so is the reason that's given
+   for ruling a group out. (`candidates.stet`)
 2. **A dependent feature is asked about only when its parent is present.** In the key, as a tree or
    numbered, it comes only below a lead whose every answer says that the parent is present
    (`branching.stet`, `couplets.stet`). It's suggested for a specimen only if the specimen's row says
    the same (`advice.stet`).
 3. **Following the key with a group's recorded traits always reaches an ending that has that
-   group,** even if the key is cut short. Each of the group's answers has a lead, and it doesn't
-   matter which of them you take, or which lead you take where its trait is unknown. An ending has no
-   group that couldn't have taken every lead to it, and the key never has more questions than it has
-   room for. (`branching.stet`)
+   group,** even if the key is cut short. Each of the group's answers has a lead, as does each
+   number in its range, and it doesn't matter which of them you take, or which lead you take where
+   its trait is unknown. In a question about a measurement, every number fits exactly one lead. That
+   covers those from 0 to 999999.999, to four decimals. An ending has no group that couldn't have
+   taken every lead to it, and the key never has more questions than it has room for.
+   (`branching.stet`)
 4. **So does following the numbered key from couplet 1,** whenever there's a question to ask. It has
    the tree's questions, answers and groups. A line only ever sends you to a later couplet, which is
    there, and whose number in brackets leads back. The proof stops at each line's answers and its
-   list of names. Putting those into words is only tested. (`couplets.stet`)
+   list of names. Putting those into words, such as "under 3.75 mm", is only tested.
+   (`couplets.stet`)
 5. **A pair is listed as look-alikes just if one insect could fit both groups.** Such an insect has
-   one answer for each feature whose parent it has, and each group either records that answer or
-   has the trait unknown. So unknowns never tell two groups apart: a pair is left off only if some
-   feature is recorded for both with no shared answer. If that feature has no parent, the pair is
-   always left off. (`look_alikes.stet`)
+   one answer or one number for each feature whose parent it has, and each group either records that,
+   has it in its range or has the trait unknown. So unknowns never tell two groups apart: a pair is
+   left off only if some feature is recorded for both with no shared answer. If that feature has no
+   parent, the pair is always left off. (`look_alikes.stet`)
 6. **A pair is "one feature apart" just when it can be told apart, but couldn't be if some one
    feature were hidden.** Hiding a feature also hides all that depend on it, directly or not. Hiding
    the feature that the list names does make the pair look alike. (`look_alikes.stet`)
@@ -70,17 +75,22 @@ These are proved for every matrix, of the functions in [site/src/rules](site/src
    cells out, is only tested. (`look_alikes.stet`)
 8. **Edits keep the matrix's conditions.** Those are that no two features or groups share an id,
    that a dependent comes after its parent and needs some of that one's values, so that none depends
-   on itself, and that the cells and the specimen hold only their features' values. This covers
-   every change in `study.stet` and `feature_draft.stet`, including any that's added later. That a
-   new group starts with only listed values is checked on every call.
+   on itself, and that the cells and the specimen hold only their features' values. A
+   measurement has no values, so it's never a parent. Only its traits can be ranges, and a range is
+   the whole of its trait. This covers every change in `study.stet`, `feature_draft.stet` and
+   `conversion.stet`, including any that's added later. That a new group starts with only listed
+   values is checked on every call.
 9. **Saving or deleting a feature leaves every other column's cells alone,** and the groups, and the
    specimen's other traits. In its own column, a renamed value follows its new name, a removed one
-   is taken out, and nothing else comes or goes. No other feature is lost or changed, except in what
-   a dependent needs: that follows the new names, or becomes what the deleted feature needed. A save
-   that's refused changes nothing. (`feature_draft.stet`)
-10. **Writing in cells changes no other cell,** and only adds to features' values. Rating a feature,
-    and adding, renaming or deleting a group, leave the other features and groups as they were. That
-    a written cell then holds what was typed is only tested. (`study.stet`)
+   is taken out, and nothing else comes or goes. If it's given a unit, each trait that has values then
+   becomes the smallest range that covers them. A range stays as it is whatever the unit, and no save
+   takes a unit away. Reading a value as numbers is only tested. No other feature is lost or changed,
+   except in what a dependent needs: that follows the new names, or becomes what the deleted feature
+   needed. A save that's refused changes nothing. (`feature_draft.stet`, `conversion.stet`)
+10. **Writing in cells changes no other cell,** and only adds to features' values. A write that's
+    refused changes nothing. Rating a feature, and adding, renaming or deleting a group, leave the
+    other features and groups as they were. That a written cell then holds what was typed is only
+    tested. (`study.stet`)
 11. **A group is renamed or deleted only if it still has the name and note that it had when the edit
     began,** and a feature is saved or deleted only if it hasn't changed at all. So one tab doesn't
     undo another's edit of it. That the dialogs pass what they were opened for is only tested.
@@ -101,6 +111,10 @@ by 100 that run out of room.
   of those is named on the screen, on paper and in the download.
 - A trait that's written with "or" has each of its values, and one with a `?` is unknown, unless the
   feature lists those very words. A matrix that's downloaded and opened again is the same matrix.
+- Where a measurement is cut, and what that's worth. A test tries every gap, each as a feature that
+  has the leads as its values.
+- Which text is read as a range and which is refused, how a range is shown, and the overlap on a
+  look-alike's card.
 - Easy, informative questions come first. The advice for a specimen gives up only when no feature
   that's left could rule out some candidates and keep others.
 - A specimen's trait that's typed in full is recorded as just that, by Enter or by Tab, even if it
@@ -180,8 +194,9 @@ The matrix's conditions are also checked when a CSV file or a saved matrix is re
 - A matrix has up to 500 groups and 100 features. On the machine that it was built on, an edit took
   about a tenth of a second at 100 by 40, and up to half a second at 300 by 60. At 500 by 100 it took
   a second or two, and opening the page about five. At that size the key took about three seconds to
-  open, or nine if every feature had 12 values. With 80 columns of measurements it took two, and
-  Identify took about four for each answer.
+  open, or nine if every feature had 12 values. With 80 columns of lengths that had no unit it took
+  two, and Identify took about four for each answer. With 100 measurements the key took one or two,
+  and an answer a tenth of a second.
 
 ## Working on it
 
@@ -198,6 +213,8 @@ undo, file button and icons. It leaves these parts.
 
 - **extra/data_table's table and grid** edit only a record's fixed fields, and here the curator
   makes the columns. So the grid has its own markup, on that package's `cells` and `clipboard_text`.
+- **MultiSelect** isn't used for a specimen's measurement, which has one range and no list to pick
+  from. That's a plain field.
 - **extra/tree_view** is for opening and selecting rows, and a key is read whole, with its answers
   on the branches.
 - **extra/zoomable** would begin by shrinking a large key until it couldn't be read. It scrolls
