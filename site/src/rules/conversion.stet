@@ -1,13 +1,10 @@
 // What giving a feature a unit does to the study.
 import ./features { Feature, Unit }
-import ./matrix {
-  Group, Matrix, has_answers, have_distinct_ids, have_earlier_parents, is_listed, is_of_kind,
-  keeps_other_values, stays_listed,
-}
+import ./matrix { Group, Matrix, is_listed }
 import ./notation
 import ./ranges { Range }
 import ./study { Refusal, Study, agree_outside, keeps_other_cells }
-import ./traits { Answer, Row, differs_only_in }
+import ./traits { Answer, Row }
 
 // Any change that's written here has to be proved to keep the conditions of a matrix and a study.
 must only panic explicitly
