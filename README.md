@@ -23,7 +23,8 @@ key cuts a measurement in two, as "under 3.75 mm" and "at least 3.75 mm", and ma
 down.
 
 **Key.** See the key as a tree, and light the routes that a group takes. Or print or download it as
-numbered couplets. It names any feature that it leaves out, and says why.
+numbered couplets. It names any feature that it leaves out, and says why. "Start with" chooses its
+first question, in place of the one that's worth most, and the later ones are chosen as usual.
 
 **Identify.** Type what you can see on a specimen, as you would in a cell, and press Enter or Tab.
 Or answer the questions one at a time. The page narrows the candidates, says why each other group
@@ -151,6 +152,14 @@ The matrix's conditions are also checked when a CSV file or a saved matrix is re
   no unit, and all that depend on it, directly or not. "Not applicable" doesn't count as a value,
   and a measurement lists none. Groups that differ only in those features share an ending, which
   isn't marked as cut short. The grid, the pairs and Identify still use every feature.
+- The key can't start with a feature that lists more than 12 values, or that's worth nothing as a
+  question. Nor can it start with a dependent, even if every group has the parent, since by rule 2
+  the parent comes first. The key is then the Automatic one, and a message says why, on the screen
+  alone. The choice stays until an edit lets it take effect. A parent that's worth asking about only
+  for the sake of a dependent can start the key.
+- "Start with" is kept in the browser with the matrix, is one step for Undo, and changes nothing but
+  the key. It follows its feature to a new name or place. Deleting the feature, or opening another
+  matrix, goes back to Automatic. The menu is there even when the key has nothing to ask.
 - A unit is one word of letters, in any script. A measurement may have a parent, but can't be one.
   Changing its unit converts nothing, and only Undo gives it values again.
 - A measurement's number has up to six digits before the point and three after. `.5` is 0.5, but `5.`
@@ -188,9 +197,9 @@ The matrix's conditions are also checked when a CSV file or a saved matrix is re
   letter or sign with Cmd. A character that's made with AltGr or Option, such as é, begins typing.
 - A killed browser can lose its last edits, and a reload loses an unfinished field or dialog. A saved
   matrix that can't be read is set aside, but the page has no way to download it.
-- Opening another matrix asks first only if the grid is the curator's own. A specimen or a title on
-  the sample is replaced without asking, and Undo brings it back until a reload. A CSV file doesn't
-  have the specimen.
+- Opening another matrix asks first only if the grid is the curator's own. A specimen, a title or a
+  first question on the sample is replaced without asking, and Undo brings it back until a reload. A
+  CSV file doesn't have the specimen or the first question.
 - A matrix has up to 500 groups and 100 features. On the machine that it was built on, an edit took
   about a tenth of a second at 100 by 40, and up to half a second at 300 by 60. At 500 by 100 it took
   a second or two, and opening the page about five. At that size the key took about three seconds to
