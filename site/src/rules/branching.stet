@@ -23,7 +23,8 @@ pub data Lead { answers: List<Answer>, next: Branch }
 // a share that goes by its number of groups.
 type Sharing = first_come | by_size
 
-pub fn build(matrix: Matrix, budget: Size = max_questions) -> Branch {
+// The key begins with the `first` feature if that's worth asking about before anything is known.
+pub fn build(matrix: Matrix, budget: Size = max_questions, first: FeatureId? = none) -> Branch {
   claim every group in matrix.groups { always_reaches(result, group) }
   claim respects_parents(result, matrix.features, SpecMap())
   claim keeps_only_followers(result, matrix.groups)
@@ -33,10 +34,10 @@ pub fn build(matrix: Matrix, budget: Size = max_questions) -> Branch {
   claim terminates
 
   features = key_features.usable(matrix)
-  var root = grow(features, matrix.groups, Row {}, budget, :first_come)
+  var root = grow(features, matrix.groups, Row {}, budget, :first_come, first)
   if totals(root).is_cut_short {
     // It doesn't fit, and its first branches mustn't take all the room.
-    root = grow(features, matrix.groups, Row {}, budget, :by_size)
+    root = grow(features, matrix.groups, Row {}, budget, :by_size, first)
   }
 
   proof asks_only_usable_features(root, features, matrix.features, SpecMap())
@@ -80,7 +81,14 @@ pub fn totals(branch: Branch) -> Totals {
 }
 
 // `seen` has the answers that led here, and `budget` is how many questions the branch may have.
-fn grow(features: [Feature], groups: [Group], seen: Row, budget: Int, sharing: Sharing) -> Branch {
+fn grow(
+  features: [Feature],
+  groups: [Group],
+  seen: Row,
+  budget: Int,
+  sharing: Sharing,
+  first: FeatureId? = none,
+) -> Branch {
   proved require every feature in features { are_of_kind(feature, groups) }
   claim places_every_number(result)
   claim every group in groups { always_reaches(result, group) }
@@ -94,7 +102,8 @@ fn grow(features: [Feature], groups: [Group], seen: Row, budget: Int, sharing: S
 
   ids = groups.map(group => group.id)
   suggestions = advice.suggest(features, groups, seen)
-  feature = (suggestions.first() else return :ending(ids, false)).feature
+  best = suggestions.first() else return :ending(ids, false)
+  feature = (suggestions.first_where(other => other.feature.id == first) else best).feature
   if budget <= 0 { return :ending(ids, true) }
 
   choices = choices_for(feature, features, groups)

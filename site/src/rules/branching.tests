@@ -3,9 +3,9 @@ import random
 import ./candidates
 import ./helpers {
   is_too_fine, matrix_of, random_matrix, random_relatives, random_row, random_survey, winged_spans,
-  with_long_lists,
+  with_long_lists, with_measurements,
 }
-import ./matrix { list_values, max_features, max_groups }
+import ./matrix { family_of, list_values, max_features, max_groups }
 import ./notation
 import ./sample
 
@@ -186,7 +186,10 @@ test "columns of measurements don't change a survey's key" {
 
 // The matrix as it would be if the features that are too fine had never been in it.
 fn without_fine_features(matrix: Matrix) -> Matrix {
-  features = matrix.features.filter(feature => not is_too_fine(feature, matrix))
+  with_only(matrix.features.filter(feature => not is_too_fine(feature, matrix)), matrix)
+}
+
+fn with_only(features: List<Feature>, matrix: Matrix) -> Matrix {
   groups = matrix.groups.map(group => {
     var row = Row {}
     for feature in features { row.record(feature.id, group.row.answers(feature.id)) }
@@ -231,4 +234,101 @@ test "a measurement is cut again and again, however many numbers it has" {
   expect totals(root) == Totals { questions: 12, endings: 13, longest_route: 4 }
   expect outline(root, matrix).starts_with("Length(under 6.5 mm: ")
   expect key_features.omissions(matrix).is_empty()
+}
+
+fn key_from(name: Str, lines: [Text]) -> Text {
+  matrix = matrix_of(lines)
+  outline(build(matrix, first: matrix.feature_named(name)?.id), matrix)
+}
+
+test "the chosen feature comes first, though another is worth more" {
+  expect key_from("Toes", ["Group,Toes,Tail", "#ease,hard,easy", "A,1,x", "B,2,x", "C,2,y"])
+    == "Toes(1: A | 2: Tail(x: B | y: C))"
+}
+
+test "a chosen measurement comes first just once, and is then cut again only on its merits" {
+  lines: List<Text> = [
+    "Group,Length,Tail", "#unit,mm", "#ease,hard,easy", "A,1,x", "B,2,y", "C,3,x", "D,4,x",
+  ]
+  expect key_from("Length", lines)
+    == "Length(under 2.5 mm: Tail(x: A | y: B) | at least 2.5 mm: "
+      + "Length(under 3.5 mm: C | at least 3.5 mm: D))"
+}
+
+test "a parent that every group has can come first, but its dependent can't" {
+  lines: List<Text> = [
+    "Group,Tail,Wings,Veins", "#parent,,,Wings", "#present,,,yes", "A,x,yes,few", "B,y,yes,many",
+  ]
+  expect key_from("Wings", lines) == "Wings(yes: Tail(x: A | y: B))"
+  expect key_from("Veins", lines) == "Tail(x: A | y: B)"
+}
+
+// A feature is worth something just if the key would ask about it when it had no rival.
+fn can_start(feature: Feature, matrix: Matrix) -> Bool {
+  feature.need is none
+    and build(with_only(family_of(feature, matrix.features), matrix)) is :question(_, _)
+}
+
+// Each question in the branch is about the feature that's then worth most.
+fn check_asks_the_best(branch: Branch, features: [Feature], groups: [Group], seen: Row) {
+  best = advice.suggest(features, groups, seen).first()?.feature
+  match branch {
+    :ending(_, is_cut_short) => expect is_cut_short == (best is not none)
+    :question(feature, leads) => {
+      expect best == feature
+      for lead in leads {
+        check_lead_asks_the_best(feature, lead, features, groups, seen)
+      }
+    }
+  }
+}
+
+fn check_lead_asks_the_best(
+  asked: Feature,
+  lead: Lead,
+  features: [Feature],
+  groups: [Group],
+  seen: Row,
+) {
+  left = groups.filter(group => is_open_to(lead.answers, asked.id, group.row))
+  known = if asked.unit is none { seen.recording(asked.id, lead.answers) } else { seen }
+  check_asks_the_best(lead.next, features, left, known)
+}
+
+test "a choice changes only the first question, or else leaves the Automatic key" (seed: u64) {
+  set_time_limit(120s)
+  for drawn in [random_matrix(seed), random_relatives(seed), random_survey(seed, 8, 5)] {
+    for matrix in [drawn, with_long_lists(drawn, seed), with_measurements(drawn, seed)] {
+      for budget in [Size(2), max_questions] { check_each_choice(matrix, budget) }
+    }
+  }
+}
+
+fn check_each_choice(matrix: Matrix, budget: Size) {
+  (automatic, usable) = (build(matrix, budget), key_features.usable(matrix))
+  check_asks_the_best(automatic, usable, matrix.groups, Row {})
+  for chosen in matrix.features {
+    root = build(matrix, budget, first: chosen.id)
+    if not can_start(chosen, matrix) {
+      expect root == automatic
+      continue
+    }
+
+    :question(feature, leads) = root else panic("the key asks about the chosen feature")
+    expect feature == chosen
+    if automatic is :question(usual, _) and usual == chosen { expect root == automatic }
+    for lead in leads {
+      check_lead_asks_the_best(feature, lead, usable, matrix.groups, Row {})
+    }
+  }
+}
+
+test "a key that runs out of its real room still starts with the chosen feature" {
+  set_time_limit(120s)
+  matrix = random_survey(0, 100)
+  least = advice.suggest(matrix.features, matrix.groups, Row {}).last() else panic("there's one")
+  root = build(matrix, first: least.feature.id)
+  expect root is :question(feature, _) and feature == least.feature
+  expect totals(root).is_cut_short
+  check_endings(root, matrix, Row {})
 }

@@ -7,7 +7,7 @@ import ./features { Feature }
 import ./matrix { Group, GroupId, Matrix }
 import ./notation
 import ./ranges { Amount }
-import ./traits { Answer, fits }
+import ./traits { Answer, FeatureId, fits }
 
 part proofs/couplets
 
@@ -185,8 +185,8 @@ spec fn asks_parents_first(couplets: [Couplet], at: Int, seen: Taken) -> Bool {
 }
 
 // The brief's rules for the key hold of the numbered form, for a reader who starts at couplet 1.
-pub proof fn the_numbered_key_can_be_followed(matrix: Matrix, budget: Size) {
-  spec root = branching.build(matrix, budget)
+pub proof fn the_numbered_key_can_be_followed(matrix: Matrix, budget: Size, first: FeatureId?) {
+  spec root = branching.build(matrix, budget, first)
   spec couplets = number(root, matrix)
 
   require not couplets.is_empty()

@@ -10,8 +10,8 @@ import ./spreadsheet
 data PrintedCouplet { heading: Text, lines: List<PrintedLine> }
 data PrintedLine { feature: Text, answers: List<Text>, target: Text }
 
-fn printed_key(matrix: Matrix) -> Text {
-  as_text("Key", [], number(branching.build(matrix), matrix))
+fn printed_key(matrix: Matrix, first: FeatureId? = none) -> Text {
+  as_text("Key", [], number(branching.build(matrix, first: first), matrix))
 }
 
 fn read_key(text: Str) -> List<PrintedCouplet> {
@@ -94,9 +94,9 @@ fn follow(
 }
 
 // Each group's routes all end at its name, and it's named nowhere that it can't reach.
-fn check_printed_key(matrix: Matrix) {
-  key = read_key(printed_key(matrix))
-  totals = branching.totals(branching.build(matrix))
+fn check_printed_key(matrix: Matrix, first: FeatureId? = none) {
+  key = read_key(printed_key(matrix, first: first))
+  totals = branching.totals(branching.build(matrix, first: first))
   expect key.size == totals.questions
   if key.is_empty() { return }
 
@@ -148,6 +148,14 @@ test "it does with any number in the group's ranges" (seed: u64) {
   }
 }
 
+test "it does whichever feature is chosen to start with" (seed: u64) {
+  for drawn in [random_matrix(seed), random_relatives(seed)] {
+    for matrix in [with_long_lists(drawn, seed), with_measurements(drawn, seed)] {
+      for feature in matrix.features { check_printed_key(matrix, first: feature.id) }
+    }
+  }
+}
+
 test "it does in the key to a survey too" (seed: u64) {
   set_time_limit(120s)
   check_printed_key(random_survey(seed))
@@ -168,6 +176,10 @@ test "and in one whose measurements run out of room" {
 }
 
 test "and in the sample's" { check_printed_key(sample.amber_insects) }
+
+test "and in the sample's, whatever it starts with" {
+  check_printed_key(sample.amber_insects, first: sample.amber_insects.features[each(0..11)].id)
+}
 
 test "a key with nothing to ask has no couplets" {
   expect printed_key(matrix_of(["Group,Tail", "Ants,short", "Flies,?"])) == "Key\n"
