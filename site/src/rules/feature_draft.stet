@@ -203,6 +203,7 @@ pub fn remove(edit study: Study, gone: Feature) fails Refusal {
     matrix: Matrix { features, groups },
     specimen,
     hidden: study.hidden.filter(other => other != id),
+    first_question: if study.first_question == id { none } else { study.first_question },
   }
 }
 
@@ -400,6 +401,7 @@ fn revised(study: Study, features: List<Feature>, id: FeatureId, renames: Rename
     matrix: Matrix { features, groups },
     specimen,
     hidden: copy study.hidden,
+    first_question: study.first_question,
   }
 }
 

@@ -212,3 +212,28 @@ test "values are renamed and removed before they become ranges" {
 
 expect refusal(1, draft => draft.unit = "mm")
   == "Veins can't be a measurement, since Tips depends on it."
+
+test "the key's first question follows its feature to a new name and a new place" {
+  var study = Study { ..insects(), first_question: 1 }
+  var draft = Draft.of(study.matrix.features[1])
+  draft.name = "Venation"
+  draft.depend_on(study.matrix.features[3])
+  save(edit study, draft)
+  expect study.matrix.features[2].name == "Venation"
+  expect study.first_question == study.matrix.features[2].id
+}
+
+test "it follows a feature that becomes a measurement" {
+  var study = Study { matrix: matrix_of(["Group,Length", "Ants,2-6"]), first_question: 0 }
+  save(edit study, Draft { ..Draft.of(study.matrix.features[0]), unit: "mm" })
+  expect study.matrix.features[0].unit is not none and study.first_question == 0
+}
+
+test "it goes only with its own feature, and doesn't pass to a new one that has the same id" {
+  var study = Study { ..insects(), first_question: 3 }
+  remove(edit study, insects().matrix.features[2])
+  expect study.first_question == 3
+  remove(edit study, insects().matrix.features[3])
+  for name in ["Eyes", "Legs"] { save(edit study, Draft { name }) }
+  expect study.matrix.feature(3)?.name == "Legs" and study.first_question is none
+}

@@ -14,13 +14,18 @@ must only panic explicitly
 
 const blank_matrix = Matrix {}
 
-// `hidden` has the features that can't be seen on the specimen.
+// `hidden` has the features that can't be seen on the specimen. `first_question` is the feature
+// that the curator wants the key to begin with, or none for Automatic. It goes when that feature
+// does, since a later one may be given the same id.
 pub data Study is Json {
   title: Text = "Untitled matrix",
   matrix: Matrix = blank_matrix,
   specimen: Row = Row {},
   hidden: List<FeatureId> = [],
-} where has_only_listed_values(specimen, matrix.features)
+  first_question: FeatureId? = none,
+}
+  where has_only_listed_values(specimen, matrix.features)
+    and (first_question is none or matrix.features.any(feature => feature.id == first_question))
 
 // Why a change wasn't made, in words for the curator.
 pub data Refusal { reason: Text }
@@ -42,6 +47,11 @@ pub fn next_id(ids: [Int]) -> Int {
 pub fn Study.retitle(edit self, title: Str) {
   tidied = notation.tidy(title)
   if not tidied.is_empty() { @title = tidied }
+}
+
+// A feature that the matrix doesn't have means Automatic.
+pub fn Study.start_key_with(edit self, id: FeatureId?) {
+  @first_question = @matrix.features.first_where(feature => feature.id == id)?.id
 }
 
 // Any word that's new is added to its feature's values. If one entry is refused, they all are.

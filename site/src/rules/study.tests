@@ -75,3 +75,11 @@ test "cells that are refused leave no new value in another column" {
   ]) fails Refusal { .. }
   expect study == before
 }
+
+test "the key's first question is one of the features, or Automatic" {
+  var study = insects()
+  study.start_key_with(1)
+  expect study == Study { ..insects(), first_question: 1 }
+  study.start_key_with(if each(true, false) { some(2) } else { none })
+  expect study == insects()
+}
