@@ -1,13 +1,8 @@
-import test_tabs { BrowserTab, css, open_blank_tab, open_tab }
+import test_tabs { css, open_blank_tab, open_tab }
 
-import ./helpers { click_cell, open_with, row_text, type_keys }
+import ./helpers { choose_file, click_cell, open_with, row_text, type_keys }
 
 with test_tabs
-
-fn choose_file(tab: BrowserTab, name: Str, contents: [u8]) {
-  tab.add_file(name, "text/csv", contents)
-  tab.type(css("input[type=file]"), name)
-}
 
 test "a downloaded matrix opens in another browser, under its title" {
   tab = open_with()

@@ -38,6 +38,11 @@ pub fn open_with(lines: [Text] = small_matrix) -> BrowserTab {
   tab
 }
 
+pub fn choose_file(tab: BrowserTab, name: Str, contents: [u8]) {
+  tab.add_file(name, "text/csv", contents)
+  tab.type(css("input[type=file]"), name)
+}
+
 // The cells of one row of the grid, which counts from 0.
 pub fn row_text(tab: BrowserTab, line: Int) -> Text {
   tab.texts(css("#grid tbody tr:nth-child({line + 1}) td")).join(" | ").replace(" , ", ", ")

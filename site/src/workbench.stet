@@ -22,6 +22,7 @@ pub live matrix = @saved.value.matrix
 pub live features = @matrix.features
 pub live groups = @matrix.groups
 pub live look_alike_pairs = look_alikes.find(@matrix)
+pub live first_question = @saved.value.first_question
 
 pub live specimen = @saved.value.specimen
 pub live hidden = @saved.value.hidden

@@ -4,6 +4,7 @@ import icons { Icon }
 
 import ../rules/branching { Totals }
 import ../rules/couplets
+import ../rules/features { Feature }
 import ../rules/key_features
 import ../rules/matrix { Group }
 import ../workbench
@@ -16,7 +17,9 @@ pub view KeyScreen() {
   var followed_name = ""
 
   live title = "Key to {workbench.title}"
-  live root = branching.build(workbench.matrix)
+  live chosen: Feature? =
+    workbench.features.first_where(feature => feature.id == workbench.first_question)
+  live root = branching.build(workbench.matrix, first: workbench.first_question)
   live totals = branching.totals(@root)
   live numbered = couplets.number(@root, workbench.matrix)
   live omissions = key_features.omissions(workbench.matrix)
@@ -26,12 +29,24 @@ pub view KeyScreen() {
     Files.download(File([couplets.as_text(@title, @omissions, @numbered)], "{@title}.txt"))
   }
 
+  fn start_with(name: Str) {
+    id = workbench.matrix.feature_named(name)?.id
+    workbench.change(it => it.start_key_with(id))
+  }
+
   <section class="panel" aria-label="Key">
     <header>
       <hgroup>
         <h2>{@title}</h2>
         if @totals.questions > 0 { <p id="key-totals">{summary(@totals)}</p> }
       </hgroup>
+      <label class="start">
+        "Start with"
+        <select value={Text(@chosen?.name else "")} on.change={start_with(value)}>
+          <option value="">"Automatic"</option>
+          for feature in workbench.features { <option value={feature.name}>{feature.name}</option> }
+        </select>
+      </label>
       if @totals.questions > 0 {
         <div class="row controls">
           if @is_numbered {
