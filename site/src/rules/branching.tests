@@ -304,13 +304,22 @@ test "a choice changes only the first question, or else leaves the Automatic key
   }
 }
 
+fn is_true_of(message: Str, feature: Feature, matrix: Matrix) -> Bool {
+  if message.contains("more than 12 values") { return feature.values.size > 12 }
+  if message.contains("depends on") { return feature.need is not none }
+  message.contains("tells no two groups apart")
+    and matrix.groups.all(a => matrix.groups.all(b => not a.row.clashes_with(b.row, feature.id)))
+}
+
 fn check_each_choice(matrix: Matrix, budget: Size) {
   (automatic, usable) = (build(matrix, budget), key_features.usable(matrix))
   check_asks_the_best(automatic, usable, matrix.groups, Row {})
   for chosen in matrix.features {
     root = build(matrix, budget, first: chosen.id)
-    if not can_start(chosen, matrix) {
-      expect root == automatic
+    message = why_not_first(chosen, root, matrix)
+    expect (message is none) == can_start(chosen, matrix)
+    if message is some(text) {
+      expect root == automatic and is_true_of(text, chosen, matrix)
       continue
     }
 

@@ -11,5 +11,6 @@ select { width: 9.75rem; }
 
 @media print {
   .start,
-  .controls { display: none; }
+  .controls,
+  .unmet-choice { display: none; }
 }

@@ -75,6 +75,10 @@ pub view KeyScreen() {
         </div>
       }
     </header>
+    if @chosen is some(feature)
+        and branching.why_not_first(feature, @root, workbench.matrix) is some(message) {
+      <p class="alert warning unmet-choice" role="status">{message}</p>
+    }
     for sentence in @omissions { <p class="alert">{sentence}</p> }
     if @totals.is_cut_short {
       <p class="alert warning">

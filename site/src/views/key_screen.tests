@@ -395,3 +395,71 @@ test "the choice leaves the grid, the pairs and Identify as they were" {
   tab.type("Start with", each("Legs", "Mouthparts", "Wing veins"))
   expect not is_automatic(tab) and other_screens(tab) == before
 }
+
+const eyes_message = "The key can't begin with “Eyes”, since it tells no two groups apart, "
+  + "and is worth nothing as a question. This is the Automatic key."
+
+test "a choice that's worth nothing waits, with a message, until an edit makes it worth asking" {
+  tab = open_with(waists)
+  for step in ["Key", "Numbered"] { tab.click(step) }
+  automatic = download(tab)
+  tab.type("Start with", "Eyes")
+  expect tab.value("Start with") == "Eyes" and asks_about(tab, 1, "Waist")
+  expect tab.texts(css(".alert")) == [eyes_message] and download(tab) == automatic
+
+  tab.click("Matrix")
+  click_cell(tab, 0, 2)
+  type_keys(tab, "absent")
+  tab.press("enter")
+  tab.click("Key")
+  expect tab.count(css(".alert")) == 0
+  expect couplet(tab, 1) == ["Eyes: present ... 2", "Eyes: absent ... Midges"]
+  expect asks_about(tab, 2, "Waist")
+}
+
+test "neither the menu nor its message is printed" {
+  set_time_limit(60s)
+  tab = open_with(waists)
+  for step in ["Key", each("Diagram", "Numbered")] { tab.click(step) }
+  tab.type("Start with", "Eyes")
+  expect tab.is_visible(eyes_message) and tab.is_visible("Start with")
+  tab.set_printing(true)
+  expect not tab.is_visible(eyes_message) and not tab.is_visible("Start with")
+}
+
+test "a chosen feature that has 13 values is still left out" {
+  tab = open_with(
+    ["Group,Code,Waist"]
+      + List.filled_by(13, at => "G{at + 1},c{at + 1},{if at == 0 { "narrow" } else { "broad" }}")
+  )
+  tab.click("Key")
+  tab.type("Start with", "Code")
+  expect tab.texts(css(".question")) == ["Waist"]
+  expect tab.texts(css(".alert")) == [
+    "The key can't begin with “Code”, since it has more than 12 values. This is the Automatic key.",
+    "Left out for having more than 12 values: “Code”.",
+  ]
+}
+
+test "a chosen dependent isn't asked about before its parent, and comes first once it has none" {
+  tab = sample_from("Automatic")
+  automatic = download(tab)
+  tab.type("Start with", "Forewing")
+  expect download(tab) == automatic
+  expect tab.texts(css(".alert")) == [
+    "The key can't begin with “Forewing”, since it depends on “Wings”, "
+      + "which has to be asked about before it. This is the Automatic key.",
+  ]
+
+  for step in ["Matrix", "Edit Wings", "Delete", "Key"] { tab.click(step) }
+  expect asks_about(tab, 1, "Forewing") and tab.count(css(".alert")) == 0
+}
+
+test "with nothing to ask, the choice can still be seen and taken back" {
+  tab = open_with(["Group,Eyes", "Ants,present", "Flies,?"])
+  tab.click("Key")
+  tab.type("Start with", "Eyes")
+  expect tab.texts(css(".alert")) == [eyes_message] and tab.count(css(".empty")) == 1
+  tab.type("Start with", "Automatic")
+  expect tab.count(css(".alert")) == 0
+}
