@@ -1,5 +1,5 @@
 // The branching identification key.
-import ./advice
+import ./advice { Suggestion }
 import ./cuts
 import ./features { Feature }
 import ./key_features
@@ -31,6 +31,7 @@ pub fn build(matrix: Matrix, budget: Size = max_questions, first: FeatureId? = n
   claim question_count(result) <= budget
   claim asks_among_few_values(result)
   claim places_every_number(result)
+  claim heeds(result, first, advice.suggest(key_features.usable(matrix), matrix.groups, Row {}))
   claim terminates
 
   features = key_features.usable(matrix)
@@ -114,6 +115,7 @@ fn grow(
 
   claim keeps_only_followers(result, groups)
   claim question_count(result) <= max(budget, 0)
+  claim heeds(result, first, advice.suggest(features, groups, seen))
   decreases max(budget, 0)
 
   ids = groups.map(group => group.id)
@@ -316,6 +318,17 @@ pub spec fn could_give(row: Row, feature: FeatureId, answers: [Answer]) -> Bool 
 spec fn question_count(branch: Branch) -> Int {
   :question(_, leads) = branch else return 0
   1 + leads.sum(lead => question_count(lead.next))
+}
+
+// The branch's first question is about the chosen feature if that's suggested at all, and otherwise
+// about the one that's suggested first.
+spec fn heeds(branch: Branch, chosen: FeatureId?, suggestions: [Suggestion]) -> Bool {
+  :question(feature, _) = branch else return true
+  if any suggestion in suggestions { suggestion.feature.id == chosen } {
+    feature.id == chosen
+  } else {
+    suggestions.first()?.feature == feature
+  }
 }
 
 // No question is about a feature that has more than 12 values.

@@ -15,7 +15,9 @@ pub fn measured(study: Study, feature: Feature, unit: Unit) -> Study fails Refus
   spec id = feature.id
   claim never panics
   claim if succeeds {
-    keeps_other_cells(study, result, id) and result.hidden == study.hidden
+    keeps_other_cells(study, result, id)
+      and result.hidden == study.hidden
+      and result.first_question == study.first_question
   }
 
   claim if succeeds {

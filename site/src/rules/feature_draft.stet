@@ -99,6 +99,7 @@ pub fn save(edit study: Study, draft: Draft) fails Refusal {
   spec id = draft.original?.id else next_id(before.map(feature => feature.id))
   claim never panics except [next_id, "deep recursion"]
   claim if fails { identical(study, old study) }
+  claim study.first_question == old study.first_question
   claim if succeeds and draft.original is some(original) { before.has(original) }
   claim if succeeds and draft.original?.unit is not none { draft.has_unit() }
   claim if succeeds {
@@ -165,6 +166,11 @@ pub fn remove(edit study: Study, gone: Feature) fails Refusal {
   claim succeeds == before.has(gone)
   claim if fails { identical(study, old study) }
   claim keeps_other_cells(old study, study, gone.id)
+  claim if succeeds {
+    study.first_question
+      == if old study.first_question == gone.id { none } else { old study.first_question }
+  }
+
   claim if succeeds {
     study.matrix.features.map(feature => feature.id)
       == before.map(feature => feature.id).filter(other => other != gone.id)
@@ -384,6 +390,7 @@ fn revised(study: Study, features: List<Feature>, id: FeatureId, renames: Rename
   claim never panics
   claim keeps_other_cells(study, result, id)
     and result.hidden == study.hidden
+    and result.first_question == study.first_question
     and result.matrix.features == features
   claim are_renamed(study.specimen.answers(id), result.specimen.answers(id), renames)
   claim every at, group in result.matrix.groups {

@@ -51,6 +51,10 @@ pub fn Study.retitle(edit self, title: Str) {
 
 // A feature that the matrix doesn't have means Automatic.
 pub fn Study.start_key_with(edit self, id: FeatureId?) {
+  claim identical(self, Study { ..old self, first_question: @first_question })
+  claim @first_question
+    == if any feature in @matrix.features { feature.id == id } { id } else { none }
+
   @first_question = @matrix.features.first_where(feature => feature.id == id)?.id
 }
 
@@ -228,8 +232,8 @@ pub spec fn agree_outside(before: Row, after: Row, id: FeatureId) -> Bool {
 }
 
 spec fn changes_only_groups(before: Study, after: Study) -> Bool {
-  (after.title, after.hidden, after.matrix.features)
-      == (before.title, before.hidden, before.matrix.features)
+  (after.title, after.hidden, after.first_question, after.matrix.features)
+      == (before.title, before.hidden, before.first_question, before.matrix.features)
     and identical(after.specimen, before.specimen)
 }
 
