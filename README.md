@@ -100,6 +100,14 @@ These are proved for every matrix, of the functions in [site/src/rules](site/src
     about one that depends on it. Rules 3 and 4 hold all the same. The list of features that it may
     use has just the others. That it then makes use of them is only tested. (`branching.stet`,
     `key_features.stet`)
+13. **Rules 2, 3, 4 and 12 hold whichever feature is chosen to start with.** The key's first question
+    is about that feature if the advice, given only the features that the key may use, suggests it at
+    all before anything is seen. Otherwise it's about the one that's suggested first. What's
+    suggested, and that there's then a first question, are only tested. (`branching.stet`)
+14. **The choice is always one of the matrix's features, or Automatic.** Making it changes nothing
+    else that's saved. Deleting its feature sets it to Automatic. It stays as it is when any other
+    feature is deleted, a feature is saved or rated, or cells or groups are edited. (`study.stet`,
+    `feature_draft.stet`)
 
 These are only tested. Many of the tests draw small matrices at random. Those of the key also draw
 surveys of 30 groups by 20 features with a third of their traits unknown, and try a few of up to 500
@@ -110,14 +118,17 @@ by 100 that run out of room.
   It says so just if there was more to ask, and it's cut short only if the whole of it wouldn't fit.
 - The key is just the one that the matrix would have without the features that it leaves out. Each
   of those is named on the screen, on paper and in the download.
+- After a chosen first question, each later one is the one that's worth most. A choice that can't
+  start the key leaves the whole of it as with Automatic, and just then there's a message, whose
+  reason is true. The choice doesn't change the other screens or a CSV file.
 - A trait that's written with "or" has each of its values, and one with a `?` is unknown, unless the
   feature lists those very words. A matrix that's downloaded and opened again is the same matrix.
 - Where a measurement is cut, and what that's worth. A test tries every gap, each as a feature that
   has the leads as its values.
 - Which text is read as a range and which is refused, how a range is shown, and the overlap on a
   look-alike's card.
-- Easy, informative questions come first. The advice for a specimen gives up only when no feature
-  that's left could rule out some candidates and keep others.
+- With Automatic, easy, informative questions come first. The advice for a specimen gives up only when
+  no feature that's left could rule out some candidates and keep others.
 - A specimen's trait that's typed in full is recorded as just that, by Enter or by Tab, even if it
   has several values.
 - The numbered key's wording. A test reads the downloaded text as a curator would, and follows every
@@ -205,7 +216,7 @@ The matrix's conditions are also checked when a CSV file or a saved matrix is re
   a second or two, and opening the page about five. At that size the key took about three seconds to
   open, or nine if every feature had 12 values. With 80 columns of lengths that had no unit it took
   two, and Identify took about four for each answer. With 100 measurements the key took one or two,
-  and an answer a tenth of a second.
+  and an answer a tenth of a second. Changing "Start with" at 500 by 100 took about four.
 
 ## Working on it
 
@@ -224,6 +235,8 @@ undo, file button and icons. It leaves these parts.
   makes the columns. So the grid has its own markup, on that package's `cells` and `clipboard_text`.
 - **MultiSelect** isn't used for a specimen's measurement, which has one range and no list to pick
   from. That's a plain field.
+- **The menus' Select** is for options that need markup. "Start with" has only names, so it's a plain
+  select, like "Follow a group" beside it.
 - **extra/tree_view** is for opening and selecting rows, and a key is read whole, with its answers
   on the branches.
 - **extra/zoomable** would begin by shrinking a large key until it couldn't be read. It scrolls
