@@ -155,6 +155,11 @@ pub fn save(edit study: Study, draft: Draft) fails Refusal {
 
   // Values are renamed first, so one save can put "none" right as "0" and give the unit.
   next = revised(study, features, feature.id, renames)
+  prove follows_draft(study.specimen.answers(id), next.specimen.answers(id), draft)
+  prove every at, group in next.matrix.groups {
+    follows_draft(study.matrix.groups[at].row.answers(id), group.row.answers(id), draft)
+  }
+
   study = if unit is some(word) { conversion.measured(next, feature, word) } else { next }
 }
 
