@@ -37,36 +37,36 @@ is then ignored. A download has that row only if there's a measurement.
 
 ## The rules, and what's proved
 
-These are proved for every matrix, of the functions in [site/src/rules](site/src/rules).
+These are proved for every matrix, of the functions in [site/src/rules](site/src/rules). The proofs
+start from traits that have already been read, and stop at those functions' answers. Reading what you
+type, paste or open, passing it to the rules, saving it in the browser, and wording and drawing the
+answers are only tested. [REVIEWS.md](REVIEWS.md) has the bugs that have been found there.
 
-1. **An unknown trait never rules out a candidate.** A group is ruled out just when, for a feature
-   that applies to the specimen, both have a trait recorded and they share no answer. Two ranges
-   share one just if some number is in both, so a measurement never rules out a group whose range
-   the specimen's overlaps, even at one end. Making any of the specimen's or the group's traits
-   unknown never loses a candidate. A feature with no parent always applies. That a dependent applies
-   just when all the features above it are present is only tested, and so is the reason that's given
-   for ruling a group out. (`candidates.stet`)
+1. **An unknown trait never rules out a candidate.** A group is ruled out just when it and the
+   specimen both have a trait for a feature that applies, and they share no answer. Two ranges share
+   an answer if they overlap, even at one end. Making a trait unknown never loses a candidate. A
+   feature with no parent always applies. That a dependent applies just when all the features above
+   it are present is only tested, and so is the reason that's given for ruling a group out.
+   (`candidates.stet`)
 2. **A dependent feature is asked about only when its parent is present.** In the key, as a tree or
    numbered, it comes only below a lead whose every answer says that the parent is present
    (`branching.stet`, `couplets.stet`). It's suggested for a specimen only if the specimen's row says
    the same (`advice.stet`).
 3. **Following the key with a group's recorded traits always reaches an ending that has that
-   group,** even if the key is cut short. Each of the group's answers has a lead, as does each
-   number in its range, and it doesn't matter which of them you take, or which lead you take where
-   its trait is unknown. In a question about a measurement, every number fits exactly one lead. That
-   covers those from 0 to 999999.999, to four decimals. An ending has no group that couldn't have
-   taken every lead to it, and the key never has more questions than it has room for.
-   (`branching.stet`)
+   group,** even if the key is cut short. Each answer that's recorded for the group has a lead, and
+   you may take any of them. Where its trait is unknown you may take any lead, but that each of the
+   feature's values then has one is only tested, and "not applicable" may have none. In a question
+   about a measurement, each number from 0 to 999999.999, to four decimals, fits exactly one lead.
+   An ending has only groups that could have taken every lead to it, and the key has at most 1,000
+   questions. That it asks enough to tell groups apart is only tested. (`branching.stet`)
 4. **So does following the numbered key from couplet 1,** whenever there's a question to ask. It has
    the tree's questions, answers and groups. A line only ever sends you to a later couplet, which is
-   there, and whose number in brackets leads back. The proof stops at each line's answers and its
-   list of names. Putting those into words, such as "under 3.75 mm", is only tested.
-   (`couplets.stet`)
-5. **A pair is listed as look-alikes just if one insect could fit both groups.** Such an insect has
-   one answer or one number for each feature whose parent it has, and each group either records that,
-   has it in its range or has the trait unknown. So unknowns never tell two groups apart: a pair is
-   left off only if some feature is recorded for both with no shared answer. If that feature has no
-   parent, the pair is always left off. (`look_alikes.stet`)
+   there, and whose number in brackets leads back. (`couplets.stet`)
+5. **A pair is listed as look-alikes just if one insect could fit both groups.** An insect fits a
+   group if, for each feature that it has, the group's trait includes its answer or is unknown. So
+   unknowns never tell two groups apart: a pair is left off only if some feature is recorded for both
+   with no shared answer. If that feature has no parent, the pair is always left off.
+   (`look_alikes.stet`)
 6. **A pair is "one feature apart" just when it can be told apart, but couldn't be if some one
    feature were hidden.** Hiding a feature also hides all that depend on it, directly or not. Hiding
    the feature that the list names does make the pair look alike. (`look_alikes.stet`)
@@ -74,40 +74,38 @@ These are proved for every matrix, of the functions in [site/src/rules](site/src
    off.** And a look-alike's card has no "both can be" line for a feature whose parent, or a feature
    above that, is absent in either group. Finding the absent parents, as the grid does to strike
    cells out, is only tested. (`look_alikes.stet`)
-8. **Edits keep the matrix's conditions.** Those are that no two features or groups share an id,
-   that a dependent comes after its parent and needs some of that one's values, so that none depends
-   on itself, and that the cells and the specimen hold only their features' values. A
-   measurement has no values, so it's never a parent. Only its traits can be ranges, and a range is
-   the whole of its trait. This covers every change in `study.stet`, `feature_draft.stet` and
-   `conversion.stet`, including any that's added later. That a new group starts with only listed
-   values is checked on every call.
+8. **Edits keep the matrix consistent.** A dependent comes after its parent, and at least one of the
+   parent's values counts as present. No feature depends on itself. The cells and the specimen hold
+   only values that their features list. Only a measurement's trait can be a range, and it then has
+   just one. A measurement has no values, so it's never a parent. For a new group's first traits,
+   this is checked on every call. No two features or groups share an id, but that none share a name
+   is only tested. (Any change in `study.stet`, `feature_draft.stet` or `conversion.stet`)
 9. **Saving or deleting a feature leaves every other column's cells alone,** and the groups, and the
    specimen's other traits. In its own column, a renamed value follows its new name, a removed one
-   is taken out, and nothing else comes or goes. If it's given a unit, each trait that has values then
-   becomes the smallest range that covers them. A range stays as it is whatever the unit, and no save
-   takes a unit away. Reading a value as numbers is only tested. No other feature is lost or changed,
-   except in what a dependent needs: that follows the new names, or becomes what the deleted feature
-   needed. A save that's refused changes nothing. (`feature_draft.stet`, `conversion.stet`)
-10. **Writing in cells changes no other cell,** and only adds to features' values. A write that's
-    refused changes nothing. Rating a feature, and adding, renaming or deleting a group, leave the
-    other features and groups as they were. That a written cell then holds what was typed is only
+   is taken out, and nothing else comes or goes. Giving it a unit turns each trait's values into the
+   smallest range that covers them, though reading a value as numbers is only tested. Changing the
+   unit changes no number, and no save takes a unit away. Other features stay as they were, except
+   that its dependents follow its renamed or removed values, or take its parent if it's deleted. A
+   save that's refused changes nothing. (`feature_draft.stet`, `conversion.stet`)
+10. **Writing in cells changes no other cell,** and never takes a value off a feature's list. A write
+    that's refused changes nothing. Rating a feature, and adding, renaming or deleting a group, leave
+    the other features and groups as they were. That a written cell then holds what was typed is only
     tested. (`study.stet`)
-11. **A group is renamed or deleted only if it still has the name and note that it had when the edit
-    began,** and a feature is saved or deleted only if it hasn't changed at all. So one tab doesn't
-    undo another's edit of it. That the dialogs pass what they were opened for is only tested.
-    (`study.stet`, `feature_draft.stet`)
+11. **A dialog's Save or Delete is refused if another tab has changed what it edits.** That's a
+    group's name or note, or a feature's name, values, unit, ease or what it depends on. It doesn't
+    cover cells, so deleting a group, a feature or a value also takes traits that another tab has
+    just filled in. (`study.stet`, `feature_draft.stet`)
 12. **The key never asks about a feature that lists more than 12 values,** and so by rule 2 never
-    about one that depends on it. Rules 3 and 4 hold all the same. The list of features that it may
-    use has just the others. That it then makes use of them is only tested. (`branching.stet`,
-    `key_features.stet`)
-13. **Rules 2, 3, 4 and 12 hold whichever feature is chosen to start with.** The key's first question
-    is about that feature if the advice, given only the features that the key may use, suggests it at
-    all before anything is seen. Otherwise it's about the one that's suggested first. What's
-    suggested, and that there's then a first question, are only tested. (`branching.stet`)
-14. **The choice is always one of the matrix's features, or Automatic.** Making it changes nothing
-    else that's saved. Deleting its feature sets it to Automatic. It stays as it is when any other
-    feature is deleted, a feature is saved or rated, or cells or groups are edited. (`study.stet`,
-    `feature_draft.stet`)
+    about one that depends on it. Every other feature is open to it, but that it makes use of them is
+    only tested. (`branching.stet`, `key_features.stet`)
+13. **Rules 2, 3, 4 and 12 hold whichever feature is chosen to start with.** The first question is
+    about that feature if it's among those worth asking about first, and otherwise about the best of
+    them. Which features those are, which is best, and that the key has a question at all are only
+    tested. (`branching.stet`)
+14. **"Start with" is always one of the matrix's features, or Automatic.** Choosing it changes
+    nothing else that's saved. Deleting its feature sets it to Automatic. It stays as it is when any
+    other feature is deleted, a feature is saved or rated, or cells or groups are edited.
+    (`study.stet`, `feature_draft.stet`)
 
 These are only tested. Many of the tests draw small matrices at random. Those of the key also draw
 surveys of 30 groups by 20 features with a third of their traits unknown, and try a few of up to 500
@@ -144,7 +142,7 @@ by 100 that run out of room.
   cell, what the dialogs and the grid pass to the rules, and all that's drawn, including which of
   the specimen's fields are open.
 
-The matrix's conditions are also checked when a CSV file or a saved matrix is read.
+Rule 8's conditions are also checked when a CSV file or a saved matrix is read.
 
 ## Choices and limits
 
