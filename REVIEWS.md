@@ -69,3 +69,73 @@ Each of these follows README.md or the claims, but could hurt a curator.
   but the page can't download it.
 - **A specimen that was entered on the sample is replaced without asking** when a file is opened,
   and after a reload it's gone for good.
+
+## 2027-01-09, a second review, at f996fb4
+
+The code is as it was for the review above, so I looked elsewhere, and don't repeat its findings. I
+drove the built page in Chromium, in a window of 1400 by 813 unless another size is given.
+
+These went as they should:
+
+- 200 random matrices with dependents, ranges, unknowns and n/a, against a separate model that tries
+  every insect. That covered the blanks on 501 look-alike cards, and 327 steps of Identify's advice:
+  the candidates, each "leaves" count, asking about parents first, and when it gives up.
+- Typing with no pause between keys, with an input method and by touch. Leaving a half-typed cell for
+  Download, Undo, a dialog or another screen. Pastes with blank lines and stray quotes.
+- Double clicks in dialogs, also over the grid's buttons, and a held Enter on an answer.
+- A tab that was frozen, or left and reached again by Back, while another tab made an edit.
+- 210 edits in a row at 300 by 60, with no growth in memory. Half-unknown matrices of 500 groups, with
+  100 measurements or 80 columns of lengths with no unit, where no step took over four seconds.
+
+### Bugs, worst first
+
+**1. An "unknown" in a file's #values cell throws away that whole list, with no message.** Open a file
+whose lines are `Group,Tail`, `#values,"short, long, none, unknown"`, `Ants,short`, `Wasps,long` and
+`Midges,?`. Tail should have the values short, long and none, as it does if the list ends in `n/a`, or
+else the file should be refused. It opens with only short and long, the ones that some group has. So
+the key has no "Tail: none" lead to the Midges, Identify says "Tail has no value “none”", and a
+download has lost it too. A `?` in the list does the same. If a #present cell names a lost value, the
+file is refused with "has to list values of" the parent, though that's just what it lists.
+
+**2. In the key's diagram, a long value covers the group or question that it leads to.** Open this
+file, and click Key.
+
+    Group,Pronotum,Wings
+    Cockroaches,shield-like and covering the head from above,two pairs
+    Bees,collar-like with a rounded lobe short of the tegulae,two pairs
+    Flies,collar-like with a rounded lobe short of the tegulae,one pair
+    Mantises,elongate and much longer than the mesonotum,two pairs
+
+Each ending and question should be readable, since values have no limit of length, and keys are often
+worded like this. The endings show as "oaches" and "s", and the question's name, Wings, is wholly
+hidden, so "two pairs" and "one pair" answer nothing. It begins at about 35 characters, and is the
+same on a phone of 390 by 800. There, such values also push Identify's answers off the screen's edge.
+
+**3. On a small phone that's held sideways, the sample's grid shows no cells.** Open the page for the
+first time at 640 by 360, or 568 by 320. Some rows should show, as they do at 740 by 300. The grid is
+43 pixels high, or 10, and its headings, which stay in place, need 74. However it's scrolled, no cell
+can be seen or tapped. Unlike bug 3 of the review above, no column has more than five values.
+
+### For the owner to decide
+
+Each of these is allowed by README.md, but could hurt a curator.
+
+- **Other programs' marks for missing data rule a group out.** Open `Group,Tail`, `Ants,short`,
+  `Wasps,NA`, `Bees,#N/A` and `Flies,NaN`. There's no message, and a short tail rules out all but the
+  Ants. R's `NA` is read as not applicable, Excel's `#N/A` as "#N or A", and `NaN` as a value.
+- **A file's values are split or merged with no message.** `1/2 of head` and `1/3 of head` both gain
+  the value "1", and the veins `M` and `m` become one value, so such groups are listed as look-alikes.
+  `3 or more` becomes "3" and "more".
+- **A parent's new value counts as absent.** In the sample, type `reduced` for the Lacewings' Wings.
+  Their three wing traits are struck out, and the message says only "New in Wings: reduced". Deleting
+  a parent does the opposite: its struck-out traits count again, and the message doesn't say so.
+- **Clicking the value that you've begun to type can erase the trait.** In the sample, type `b` for the
+  Ichneumon wasps' Antennae and click "beaded", and the cell is beaded. Type `be` and click it, and
+  the cell is `?`, since the button was already lit.
+- **Tab can't skip a cell.** On the Mantises' Wings, type `one`, Tab, Tab, `hard` and Enter. The second
+  Tab leaves the cells, `hard` is lost, and Enter opens the Wings dialog. In the last column or row,
+  Tab or Enter stays on the cell, so the next word replaces the one that was just typed.
+- **Enter in an empty field on Identify records its first value.** In the sample, click Antennae's
+  field and press Enter. The specimen is then "thread", and four groups are ruled out.
+- **"m.csv couldn't be opened" stays on the screen** after the file has been mended and has opened,
+  until it's closed by hand.
