@@ -1,4 +1,4 @@
-import test_tabs { BrowserTab, css, role }
+import test_tabs { BrowserTab, css, open_tab, role }
 
 import ../helpers { open_with, row_text, three_groups, type_keys }
 import ../rules/helpers as matrices { four_lengths, winged_spans }
@@ -237,6 +237,40 @@ test "whatever a trait says is added to the specimen's, by Enter as by Tab" {
     tab.focus("Tail can't be seen")
     if not meant.is_empty() { tab.click("New specimen") }
   }
+}
+
+test "Enter refuses text that's only in the middle of a value" {
+  tab = open_with(["Group,Segments", "Ants,12", "Wasps,13", "Midges,15"])
+  tab.click("Identify")
+  enter(tab, "Segments", "3")
+  expect candidates_of(tab) == "Ants Wasps Midges"
+  expect tab.has_text(css(".toasts"), "Segments has no value “3”.")
+}
+
+test "a value that's entered twice isn't taken for another the second time" {
+  tab = open_with(["Group,Eyes", "Ants,hairy", "Wasps,not hairy"])
+  tab.click("Identify")
+  for _ in 0..2 { enter(tab, "Eyes", "hairy") }
+  expect tab.texts(css(".chip")) == ["hairy ×"] and candidates_of(tab) == "Ants"
+}
+
+test "Enter takes a value from the list only once the arrows have moved to it" {
+  tab = open_tab("/")
+  for step in ["Identify", "Antennae"] { tab.click(step) }
+  tab.press("enter")
+  expect tab.texts(css("#candidate-count")) == ["14 of 14"]
+
+  tab.type("Antennae", "b")
+  tab.press("enter")
+  expect tab.has_text(css(".toasts"), "“b” could be beaded or bristle.")
+  expect tab.texts(css("#candidate-count")) == ["14 of 14"]
+
+  for key in ["down", "down", "enter"] { tab.press(key) }
+  expect candidates_of(tab) == "Mayflies Planthoppers" and tab.value("Antennae") == ""
+
+  tab.click("New specimen")
+  enter(tab, "Antennae", "el")
+  expect candidates_of(tab) == "Ants"
 }
 
 test "a specimen's measurement keeps the groups whose ranges it overlaps, by Enter or by Tab" {
