@@ -31,8 +31,8 @@ pub const three_groups: List<Text> = [
 ]
 
 // Opens the page with a matrix already saved in the browser.
-pub fn open_with(lines: [Text] = small_matrix) -> BrowserTab {
-  tab = open_blank_tab()
+pub fn open_with(lines: [Text] = small_matrix, browser: Str = "tab") -> BrowserTab {
+  tab = open_blank_tab(browser)
   tab.store(:local, "study", json.encode(Study { matrix: matrix_of(lines) }))
   tab.visit("/")
   tab

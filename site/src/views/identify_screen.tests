@@ -273,6 +273,34 @@ test "Enter takes a value from the list only once the arrows have moved to it" {
   expect candidates_of(tab) == "Ants"
 }
 
+test "Enter records and refuses just what Tab does, for any piece of any value" {
+  set_time_limit(120s)
+  values: List<Text> = ["312", "12", "1", "ae", "éa"]
+  var pieces = List<Text>()
+  for size in 0..=3 {
+    for value in values {
+      for from in 0..=value.char_count() - size {
+        pieces.push(value.char_list()[from..from + size].map(letter => "{letter}").join(""))
+      }
+    }
+  }
+
+  lines: List<Text> = ["Group,Tail", "#values,{values.join("/")}", "Ants,?"]
+  (by_enter, by_tab) = (open_with(lines), open_with(lines, browser: "other"))
+  for tab in [by_enter, by_tab] { tab.click("Identify") }
+
+  // The specimen keeps its values, so some pieces give one that it already has.
+  for typed in Set.of(pieces) {
+    for (tab, key) in [(by_enter, "enter"), (by_tab, "tab")] {
+      tab.type("Tail", typed)
+      tab.press(key)
+    }
+
+    expect by_enter.texts(css(".chip")) == by_tab.texts(css(".chip"))
+    expect by_enter.texts(css(".toast")) == by_tab.texts(css(".toast"))
+  }
+}
+
 test "a specimen's measurement keeps the groups whose ranges it overlaps, by Enter or by Tab" {
   key = each("enter", "tab")
   tab = open_with(four_lengths)
