@@ -27,8 +27,9 @@ numbered couplets. It names any feature that it leaves out, and says why. "Start
 first question, in place of the one that's worth most, and the later ones are chosen as usual.
 
 **Identify.** Type what you can see on a specimen, as you would in a cell, and press Enter or Tab.
-Or answer the questions one at a time. The page narrows the candidates, says why each other group
-was ruled out, and says what to look at next.
+Or click a value in the field's list, or move to it with the arrows and press Enter. Or answer the
+questions one at a time. The page narrows the candidates, says why each other group was ruled out,
+and says what to look at next.
 
 **Files.** A matrix opens from and downloads as CSV, with a row for each group and a column for each
 feature. [sample.csv](site/src/rules/sample.csv) shows the optional rows that give features their
@@ -128,7 +129,8 @@ by 100 that run out of room.
 - With Automatic, easy, informative questions come first. The advice for a specimen gives up only when
   no feature that's left could rule out some candidates and keep others.
 - A specimen's trait that's typed in full is recorded as just that, by Enter or by Tab, even if it
-  has several values.
+  has several values. Unless the arrows have moved to a value in the list, Enter records and refuses
+  just what Tab does, so in an empty field it records nothing.
 - The numbered key's wording. A test reads the downloaded text as a curator would, and follows every
   route of every group, even one that's named by a number. Another compares that text with the screen.
 - A sensible edit is accepted, and the feature then has the values that were listed for it, and
@@ -226,13 +228,14 @@ Rule 8's conditions are also checked when a CSV file or a saved matrix is read.
 In site/src, rules/ has the plain functions and their claims, rules/proofs/ has the longer lemmas,
 and views/ has the screens. workbench.stet, cursor.stet and documents.stet have the state.
 
-The page uses Stet's look, tabs, dialogs, menus, toasts, tooltips, shortcuts, MultiSelect, sortable,
-undo, file button and icons. It leaves these parts.
+The page uses Stet's look, tabs, dialogs, menus, toasts, tooltips, shortcuts, the combobox's list,
+sortable, undo, file button and icons. It leaves these parts.
 
 - **extra/data_table's table and grid** edit only a record's fixed fields, and here the curator
   makes the columns. So the grid has its own markup, on that package's `cells` and `clipboard_text`.
-- **MultiSelect** isn't used for a specimen's measurement, which has one range and no list to pick
-  from. That's a plain field.
+- **MultiSelect** always makes its first option active, so Enter would record a value that nobody
+  chose. A specimen's field has its own chips, over the combobox's `choices` and `Listbox`. A
+  measurement has one range and no list to pick from, so that's a plain field.
 - **The menus' Select** is for options that need markup. "Start with" has only names, so it's a plain
   select, like "Follow a group" beside it.
 - **extra/tree_view** is for opening and selecting rows, and a key is read whole, with its answers

@@ -159,6 +159,37 @@ test "letters that were used to pick a value aren't kept a second time" {
   expect tab.texts(css("#candidate-count")) == ["6 of 6"]
 }
 
+test "typing on after the arrows leaves the list, so that Enter reads the text" {
+  tab = open_identify()
+  tab.type("Tail", "s")
+  for key in ["down", "x", "backspace", "enter"] { tab.press(key) }
+  expect tab.has_text(css(".toasts"), "“s” could be short or spiny.") and tab.is_disabled("Undo")
+}
+
+test "a specimen's values are reached by the arrows, and removed by Delete or Backspace" {
+  tab = open_identify()
+  tab.type("Tail", "sh, lo, sp")
+  tab.press("enter")
+  expect tab.attribute("Tail", "aria-expanded") == "false"
+  for key in ["left", "left", "left", "left", "right"] { tab.press(key) }
+  expect tab.is_focused("Remove: long")
+  tab.press("delete")
+  expect tab.texts(css(".chip")) == ["short ×", "spiny ×"] and tab.is_focused("Tail")
+
+  // A Backspace that's held down to clear the text stops short of the values.
+  tab.press("x")
+  tab.key_down("backspace")
+  tab.key_repeat("backspace")
+  tab.key_up("backspace")
+  expect tab.count(css(".chip")) == 2
+  tab.press("backspace")
+  expect tab.texts(css(".chip")) == ["short ×"]
+
+  tab.type("Tail", "lo")
+  tab.click("Remove: short")
+  expect tab.count(css(".chip")) == 0 and tab.value("Tail") == "lo"
+}
+
 test "a value that's typed in full isn't taken for a longer one" {
   tab = open_with(["Group,Antennae,Segments", "Midges,thread with hairs,12", "Wasps,thread,1"])
   tab.click("Identify")

@@ -1,7 +1,6 @@
 // The specimen's row, with a field for each feature.
 import icons { Icon }
 import text_search
-import widgets/combobox { MultiSelect, Option }
 import widgets/toasts
 
 import ../rules/features { Feature, Unit }
@@ -9,6 +8,7 @@ import ../rules/notation
 import ../rules/study { Refusal }
 import ../rules/traits { Answer }
 import ../workbench
+import ./answer_picker { AnswerPicker }
 import ./group_dialog { GroupDialog }
 import ./marks { EaseDots }
 
@@ -127,49 +127,23 @@ view MeasurementField(feature: Feature, unit: Unit, is_hidden: Bool) {
 view AnswerField(feature: Feature, is_hidden: Bool) {
   var search = ""
 
-  // A MultiSelect owns its text, so it takes a new key to empty it.
-  var times_emptied = 0
+  // Text that's refused stays to be corrected, until the field is left.
+  fn record_typed() {
+    if @search.is_blank() { return }
+    answers = read_seen(feature, @search) catch refusal {
+      return toasts.show(refusal.reason, kind: :warning)
+    }
 
-  live options = offered(feature, @search)
-
-  fn record_typed() fails Refusal {
-    answers = read_seen(feature, @search)
     workbench.change(it => {
       it.observe(
         feature.id,
         if answers.is_empty() { [] } else { it.specimen.answers(feature.id) + answers },
       )
     })
-  }
-
-  fn empty_field() {
     @search = ""
-    @times_emptied += 1
   }
 
-  // Leaving the field keeps what was typed there, as it does in the grid.
-  fn keep_typed() {
-    if @search.is_blank() { return }
-    record_typed() catch refusal { toasts.show(refusal.reason, kind: :warning) }
-    empty_field()
-  }
-
-  // So does Enter, if the list has nothing to pick. Text that's refused stays to be corrected.
-  fn enter_typed() {
-    has_choice = @options.any(answer => not workbench.specimen.answers(feature.id).has(answer))
-    if @search.is_blank() or has_choice { return }
-    record_typed() catch refusal { return toasts.show(refusal.reason, kind: :warning) }
-    empty_field()
-    Window.focus("seen-{feature.id}")
-  }
-
-  fn observe(chosen: [Option]) {
-    answers = feature.answers().filter(answer => chosen.has(option_for(answer)))
-    workbench.change(it => it.observe(feature.id, answers))
-  }
-
-  <MultiSelect
-    key={@times_emptied}
+  <AnswerPicker
     id="seen-{feature.id}"
     placeholder={
       if is_hidden {
@@ -180,13 +154,16 @@ view AnswerField(feature: Feature, is_hidden: Bool) {
         "?"
       }
     }
-    chosen={workbench.specimen.answers(feature.id).map(option_for)}
-    options={@options.map(option_for)}
+    text={edit @search}
+    chosen={workbench.specimen.answers(feature.id)}
+    options={offered(feature, @search)}
     no_options={preview(feature, @search)}
-    on.search={@search = value}
-    on.change={observe(value)}
-    on.keydown.enter={enter_typed()}
-    on.blur={keep_typed()}
+    on.change={workbench.change(it => it.observe(feature.id, value))}
+    on.enter={record_typed()}
+    on.leave={
+      record_typed()
+      @search = ""
+    }
   />
 }
 
@@ -203,15 +180,14 @@ fn read_seen(feature: Feature, typed: Str) -> List<Answer> fails Refusal {
   answers
 }
 
-// What the list says in place of "No matches", if the text can be recorded as it is.
-fn preview(feature: Feature, typed: Str) -> Text? {
-  answers = read_seen(feature, typed) catch _ { return none }
+// What the list says when it has nothing to offer.
+fn preview(feature: Feature, typed: Str) -> Text {
+  answers = read_seen(feature, typed) catch _ { return "No matches" }
   "Enter records {if answers.is_empty() { "unknown" } else { notation.describe(answers) }}"
 }
 
-// Enter picks the first, so that's the answer that's been typed in full, if there is one. Next come
-// those that begin with what's typed. A trait that's typed as unknown, or as several answers, has
-// nothing to pick.
+// The answer that's been typed in full comes first, and then those that begin with what's typed. A
+// trait that's typed as unknown, or as several answers, has nothing to pick.
 fn offered(feature: Feature, typed: Str) -> List<Answer> {
   spelled_out = notation.read(typed, feature.values)
   if spelled_out.size != 1 and not typed.is_blank() { return [] }
@@ -224,8 +200,4 @@ fn offered(feature: Feature, typed: Str) -> List<Answer> {
     .sorted_by(answer => {
       (spelled_out != [answer], not text_search.fold(notation.label(answer)).starts_with(start))
     })
-}
-
-fn option_for(answer: Answer) -> Option {
-  Option { value: notation.label(answer), label: notation.label(answer) }
 }
