@@ -1,4 +1,4 @@
-import test_tabs { css, open_blank_tab, open_tab }
+import test_tabs { BrowserTab, css, open_blank_tab, open_tab }
 
 import ./helpers { choose_file, click_cell, open_with, row_text, type_keys }
 
@@ -98,4 +98,37 @@ test "a study that was saved before there were measurements opens as it was" {
   expect tab.value("Title") == "Old" and row_text(tab, 0) == "2-6, n/a"
   tab.click("Identify")
   expect tab.texts(css(".chip")) == ["2-6 ×", "n/a ×"]
+}
+
+// Replaces the sample with a file of these lines.
+fn open_file(lines: [Text]) -> BrowserTab {
+  tab = open_tab("/")
+  choose_file(tab, "survey.csv", lines.join("\n").bytes)
+  tab
+}
+
+const missing_tails: List<Text> = [
+  "Group,Tail,Length", "#unit,,mm", "Ants,short,4", "Wasps,NA,NA", "Bees,#N/A,#N/A",
+  "Flies,NaN,NaN", "Fleas,N/A,2",
+]
+
+test "other programs' marks for missing data rule no group out" {
+  tab = open_file(missing_tails)
+  expect tab.texts(css("#totals")) == ["5 groups · 2 features · 6 unknown traits"]
+  expect tab.texts(css(".choice")) == ["short", "n/a", "unknown"]
+  tab.click("Identify")
+  tab.type("Tail", "short")
+  tab.press("tab")
+  expect tab.texts(css(".ruled-out b")) == ["Fleas"]
+}
+
+test "NA is unknown when it's pasted, and not applicable when it's typed" {
+  tab = open_file(["Group,Tail,Length", "#unit,,mm", "Ants,short,4"])
+  (column, typed) = (each(0, 1), each("na", "NA"))
+  click_cell(tab, 0, column)
+  tab.paste(css("#grid"), "NA")
+  expect tab.texts(css("td.current")) == ["?"]
+  type_keys(tab, typed)
+  tab.press("enter")
+  expect tab.texts(css("td.current")) == ["n/a"]
 }

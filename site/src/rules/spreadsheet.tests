@@ -211,3 +211,13 @@ test "a group called #unit survives the trip, with measurements or without" (see
     expect read(write(matrix)) == matrix
   }
 }
+
+fn first_column(matrix: Matrix) -> List<Text> {
+  matrix.groups.map(group => notation.write(group.row.answers(matrix.features[0].id)))
+}
+
+test "a feature that lists the value NaN keeps it" {
+  matrix = matrix_of(["Group,Code", `#values,"NaN, x"`, "Ants,NaN", "Wasps,x", "Bees,NA"])
+  expect first_column(matrix) == ["NaN", "x", "?"]
+  expect read(write(matrix)) == matrix
+}
