@@ -132,3 +132,28 @@ test "NA is unknown when it's pasted, and not applicable when it's typed" {
   tab.press("enter")
   expect tab.texts(css("td.current")) == ["n/a"]
 }
+
+test "cells that are pasted mean just what they would in a file" {
+  cells: List<Text> = ["NA", "#N/A", "NaN", "N/A", "na", "4"]
+  details: List<Text> = ["Group,Tail,Code,Length", "#values,,NaN/x", "#unit,,,mm"]
+  tab = open_with(details + List.filled_by(cells.size, at => "G{at}"))
+  click_cell(tab, 0, 0)
+  tab.paste(css("#grid"), cells.map(cell => "{cell}\t{cell}\t{cell}").join("\n"))
+
+  rows = List.filled_by(cells.size, at => "G{at},{cells[at]},{cells[at]},{cells[at]}")
+  other = open_with(details + rows, browser: "other")
+  for at, meant in [
+    "? | ? | ?", "? | ? | ?", "? | NaN | ?", "n/a | n/a | n/a", "n/a | n/a | n/a", "4 | 4 | 4 mm",
+  ] {
+    expect (row_text(tab, at), row_text(other, at)) == (meant, meant)
+  }
+}
+
+test "NaN can be typed as a new value, and is still there after a reload" {
+  tab = open_with(["Group,Code", "Ants,x"])
+  click_cell(tab, 0, 0)
+  type_keys(tab, "NaN")
+  tab.press("enter")
+  tab.reload()
+  expect row_text(tab, 0) == "NaN"
+}

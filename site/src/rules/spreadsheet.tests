@@ -221,3 +221,30 @@ test "a feature that lists the value NaN keeps it" {
   expect first_column(matrix) == ["NaN", "x", "?"]
   expect read(write(matrix)) == matrix
 }
+
+test "a file means the same however its program marks the unknown traits" (seed: u64) {
+  var rng = random.new(seed)
+  marks: List<Text> = ["NA", "#N/A", "NaN", " NA ", ""]
+  plain = write(with_measurements(random_matrix(seed), seed))
+  var marked = ""
+  for letter in plain.chars {
+    marked.add(if letter == '?' { marks[rng.below(marks.size)] } else { "{letter}" })
+  }
+
+  expect read(marked) == read(plain)
+}
+
+test "only a group's whole trait is a mark of missing data, and only in those capitals" {
+  matrix = matrix_of([
+    "Group,Note,Code", "NA,NA,nan", "NaN,#N/A,NaN", "C,,Na", "D,,N/A", "E,,NA or x", "F,,NaN x",
+  ])
+  expect first_column(matrix) == ["nan", "?", "n/a", "n/a", "x, n/a", "NaN x"]
+  expect matrix.groups[..2].map(group => "{group.name} {group.note}") == ["NA NA", "NaN #N/A"]
+}
+
+test "a value that another group's cell adds doesn't make NaN a trait" {
+  var lines: List<Text> = ["Group,Code", "Ants,NaN or x"]
+  at = each(0, 1)
+  lines.insert(1 + at, "Wasps,NaN")
+  expect first_column(matrix_of(lines))[at] == "?"
+}
