@@ -122,6 +122,8 @@ by 100 that run out of room.
   reason is true. The choice doesn't change the other screens or a CSV file.
 - A trait that's written with "or" has each of its values, and one with a `?` is unknown, unless the
   feature lists those very words. A matrix that's downloaded and opened again is the same matrix.
+- A file or a paste means the same whether its unknowns are `?`, blank, `NA`, `#N/A` or `NaN`, unless
+  the feature lists NaN.
 - Where a measurement is cut, and what that's worth. A test tries every gap, each as a feature that
   has the leads as its values.
 - Which text is read as a range and which is refused, how a range is shown, and the overlap on a
@@ -202,7 +204,12 @@ Rule 8's conditions are also checked when a CSV file or a saved matrix is read.
 - The feature's dialog and a file's #values row can still list "black or brown" or "red?". Such a
   value means itself when it's given in full between commas, or between `;` `/` or `|`. So one that
   an older matrix gained by mistake stays until it's removed in the dialog.
-- "na" means not applicable, in the grid and for a specimen, even if a value begins with it.
+- In a file or a paste, a group's cell that holds only `NA`, `#N/A` or `NaN`, in just those capitals,
+  is unknown, also for a measurement. A feature that lists the value NaN keeps it, if the file's
+  #values row has it, or the feature did before the paste. Text that's pasted into an open cell or a
+  specimen's field counts as typed.
+- `n/a`, `N/A` and `na` mean not applicable, even if a value begins with them. So does `NA` when it's
+  typed, or stands beside another answer.
 - A value can't contain `,` `;` `/` or `|`. Removing one takes it out of every cell.
 - Alt with a letter from a to z or a digit, without Ctrl, leaves a cell alone, and so does any
   letter or sign with Cmd. A character that's made with AltGr or Option, such as é, begins typing.

@@ -204,7 +204,9 @@ pub fn paste(text: Str) {
   var entries = List<Entry>()
   for line in pasted {
     for across, each_text in line.texts {
-      entries.push(entry_at(line.row, area.left + across, each_text))
+      column = area.left + across
+      trait_text = notation.imported(each_text, workbench.features[column])
+      entries.push(entry_at(line.row, column, trait_text))
     }
   }
 

@@ -11,6 +11,9 @@ import ./traits { Answer }
 const unknown_marks: List<Text> = ["?", "unknown"]
 const not_applicable_marks: List<Text> = ["n/a", "na", "not applicable", "-", "–", "—"]
 
+// What R, Excel and Python write where there's no data.
+const missing_marks: List<Text> = ["NA", "#N/A", "NaN"]
+
 // A word that was typed is the start of more than one value.
 data Ambiguous { word: Text, values: List<Text> }
 
@@ -42,7 +45,13 @@ pub fn describe(answers: [Answer], unit: Unit? = none) -> Text {
     .join(" or ")
 }
 
-// Reads a trait that's pasted or in a file. Only a measurement's can be refused.
+// Returns a group's cell from a file or a paste, with "?" in place of a mark for missing data.
+pub fn imported(cell: Str, feature: Feature) -> Text {
+  mark = unicode.trim(cell)
+  if missing_marks.has(mark) and not feature.values.has(mark) { "?" } else { cell }
+}
+
+// Reads a trait whose values are spelled out. Only a measurement's can be refused.
 pub fn read_trait(text: Str, feature: Feature) -> List<Answer> fails Misread {
   claim if succeeds { is_of_kind(feature, result) }
 

@@ -70,6 +70,12 @@ pub fn read(text: Str) -> Matrix fails Unreadable {
 
   var features =
     List.filled_by(names.size, at => read_feature(at, names[at], listed[at], units[at], eases[at]))
+
+  // This comes before any group adds a value, so that the order of the rows doesn't matter.
+  for edit line in lines {
+    for at, edit cell in line.cells { cell = notation.imported(cell, features[at]) }
+  }
+
   var groups = List<Group>()
   for id, line in lines {
     invariant features.size == names.size and every at, feature in features { feature.id == at }
