@@ -312,3 +312,36 @@ test "a word that's being typed is refused if another tab makes its feature a me
   expect first.has_text(css("#cell-hint"), "“small” isn't a measurement in mm.")
   expect row_text(second, 0) == "4 mm"
 }
+
+const near_lengths: List<Text> = [
+  "Group,Length,Vein",
+  "Ants,2.55,R12",
+  "Wasps,4,long and thin",
+  "Midges,?,?",
+]
+
+test "an answer that ends in a digit is a new value, though other text is completed" {
+  tab = open_with(near_lengths)
+  for (column, typed, row) in [
+    (0, "2.5", "2.5 | ?"),
+    (1, "R1", "2.5 | R1"),
+    (1, "long", "2.5 | long and thin"),
+  ] {
+    click_cell(tab, 2, column)
+    type_keys(tab, typed)
+    tab.press("enter")
+    expect row_text(tab, 2) == row and tab.is_visible("Every group can be told from every other.")
+  }
+
+  tab.paste(css("#grid"), "long")
+  expect row_text(tab, 2) == "2.5 | long"
+}
+
+test "a specimen's 2.5 isn't taken for 2.55, by Enter or by Tab" {
+  tab = open_with(near_lengths)
+  tab.click("Identify")
+  tab.type("Length", "2.5")
+  tab.press(each("enter", "tab"))
+  expect tab.texts(css("#candidate-count")) == ["3 of 3"]
+  expect tab.has_text(css(".toasts"), "Length has no value “2.5”.")
+}
