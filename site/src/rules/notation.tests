@@ -106,6 +106,31 @@ test "a listed value means itself between commas, whatever its words" (seed: u64
   expect_reading("{text}, short?", [])
 }
 
+const digits: List<Text> = ["2", "5", "٢"]
+
+// There are few characters to draw from, so one word often begins another, or is inside it.
+fn random_word(edit rng: random.Rng, longest: Size) -> Text {
+  characters = digits + [".", "r", "é"]
+  List.filled_by(1 + rng.below(longest), _ => characters[rng.below(characters.size)]).join("")
+}
+
+test "typing gives only a value that's typed in full, or begun and not up to a digit" (seed: u64) {
+  var rng = random.new(seed)
+  values = Set.of(List.filled_by(12, _ => random_word(edit rng, 4))).keys()
+  for word in List.filled_by(10, _ => random_word(edit rng, 3)) {
+    is_whole = values.has(word) or digits.any(digit => word.ends_with(digit))
+    begun = values.filter(value => value.starts_with(word))
+    meant = if is_whole or begun.is_empty() { [word].list() } else { begun }
+    for (text, others) in [(word, ""), ("n/a or {word}", ", n/a")] {
+      if meant is [only] {
+        expect write(read_typed(text, values)) == "{only}{others}"
+      } else {
+        expect read_typed(text, values) fails Ambiguous { .. }
+      }
+    }
+  }
+}
+
 fn measured(text: Str, unit: Unit = "mm") -> Text {
   answers = read_trait(text, Feature { id: 0, name: "Length", unit }) catch _ { return "refused" }
   write(answers, unit)
