@@ -122,6 +122,7 @@ by 100 that run out of room.
   reason is true. The choice doesn't change the other screens or a CSV file.
 - A trait that's written with "or" has each of its values, and one with a `?` is unknown, unless the
   feature lists those very words. A matrix that's downloaded and opened again is the same matrix.
+- Typing gives a cell or a specimen only a value that was typed in full, or begun.
 - A file or a paste means the same whether its unknowns are `?`, blank, `NA`, `#N/A` or `NaN`, unless
   the feature lists NaN.
 - Where a measurement is cut, and what that's worth. A test tries every gap, each as a feature that
@@ -201,6 +202,10 @@ Rule 8's conditions are also checked when a CSV file or a saved matrix is read.
   a trait makes it unknown. That goes for the grid, a paste, a file and a specimen. So "or" isn't
   short for "orange", though "ora" is. "Not visible" is an ordinary value, and so is "4-5" in a
   feature with no unit.
+- A typed answer that ends in a digit is whole, and never stands for a longer value. So `2.5` isn't
+  2.55, and `R1` isn't R12. Other text does stand for the one value that it begins, so `long` can give
+  "long and thin". To add "long" itself, use "Add a value" in the feature's dialog, or select the
+  cell and paste it.
 - The feature's dialog and a file's #values row can still list "black or brown" or "red?". Such a
   value means itself when it's given in full between commas, or between `;` `/` or `|`. So one that
   an older matrix gained by mistake stays until it's removed in the dialog.

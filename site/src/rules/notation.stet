@@ -121,8 +121,9 @@ fn read_words(words: [Text], values: [Text]) -> List<Answer> {
 fn complete(word: Str, values: [Text]) -> Text fails Ambiguous {
   if is_among(word, not_applicable_marks) or is_among(word, values) { return word }
 
-  // A count of 1 isn't short for a count of 12.
-  if word.to_int() is not none { return word }
+  // 1 isn't short for 12, nor 2.5 for 2.55, nor R1 for R12.
+  (_, last_digits) = unicode.split_suffix_where(word, unicode.is_digit)
+  if not last_digits.is_empty() { return word }
 
   start = unicode.fold_full(word)
   match values.filter(value => unicode.fold_full(value).starts_with(start)) {
