@@ -157,3 +157,23 @@ test "NaN can be typed as a new value, and is still there after a reload" {
   tab.reload()
   expect row_text(tab, 0) == "NaN"
 }
+
+test "a column of notes tells no groups apart, and its name is still free for a feature" {
+  tab = open_file(["Group,Tail,Notes", "#Ease,hard,", "Ants,short,common", "Wasps,short,rare"])
+  expect tab.texts(css("#totals")) == ["2 groups · 1 feature · 0 unknown traits"]
+  expect tab.texts(css("tbody small")) == ["common", "rare"]
+  expect tab.attribute("Rate Tail", "data-tip") == "Hard to see"
+  expect tab.count(css(".pair")) == 1
+
+  for (button, name) in [("Add feature", "Notes"), ("Add group", "#Ease"), ("Add group", "#Unit")] {
+    tab.click(button)
+    tab.type("Name", name)
+    tab.click("Save")
+  }
+
+  tab.click("Download CSV")
+  other = open_tab("/", browser: "other")
+  choose_file(other, "again.csv", tab.downloads()[0].body)
+  expect other.texts(css("#grid .name")) == ["Tail", "Notes", "Ants", "Wasps", "#Ease", "#Unit"]
+  expect other.texts(css("#grid tr")) == tab.texts(css("#grid tr"))
+}
