@@ -248,3 +248,83 @@ test "a value that another group's cell adds doesn't make NaN a trait" {
   lines.insert(1 + at, "Wasps,NaN")
   expect first_column(matrix_of(lines))[at] == "?"
 }
+
+fn in_any_case(name: Str, edit rng: random.Rng) -> Text {
+  name.char_list()
+    .map(letter => if rng.below(2) == 0 { "{letter}".upper_ascii() } else { "{letter}" })
+    .join("")
+}
+
+test "a file means the same wherever its notes stand, and in any case of its own words" (
+  seed: u64,
+) {
+  var rng = random.new(seed)
+  drawn = with_measurements(random_matrix(seed), seed)
+  groups = drawn.groups.map(group => Group { ..group, note: "seen {group.id} times" })
+  download = write(Matrix { ..drawn, groups })
+
+  var rows = csv.rows(download, ','), out = csv.Writer.for_programs(',')
+  rows[0][1] = in_any_case(if rng.below(2) == 0 { "note" } else { "notes" }, edit rng)
+  place = 1 + rng.below(drawn.features.size + 1)
+  for edit row in rows {
+    if row[0].starts_with("#") { row[0] = in_any_case(row[0], edit rng) }
+    note = row.remove(1)
+    row.insert(place, note)
+    out.write_row(row)
+  }
+
+  expect read(out.take_text()) == read(download)
+}
+
+test "only the first column of notes after the groups' holds the notes" {
+  matrix = matrix_of(["Notes,Tail,NOTES,Note", "Ants,short,common,high"])
+  expect matrix.features.map(feature => feature.name) == ["Tail", "Note"]
+  expect matrix.groups.map(group => "{group.name} {group.note}") == ["Ants common"]
+}
+
+// The words that mean something in a file, and that a feature could also list as values.
+const file_words: List<Text> = [
+  "Group", "note", "notes", "#values", "#unit", "#ease", "#parent", "#present", "NaN", "#N", "A",
+]
+
+fn shuffled_names(words: [Text], edit rng: random.Rng) -> List<Text> {
+  var names = words.map(word => if rng.below(2) == 0 { word } else { in_any_case(word, edit rng) })
+  rng.shuffle(edit names)
+  names
+}
+
+test "a matrix survives the trip when all in it is named by a file's own words" (seed: u64) {
+  var rng = random.new(seed)
+  for drawn in [random_matrix(seed), with_measurements(random_matrix(seed), seed)] {
+    var study = Study { matrix: read(write(drawn)) }
+    feature_names = shuffled_names(file_words + ["NA", "#N/A"], edit rng)
+    for id in 0..drawn.features.size {
+      var draft = Draft.of(study.matrix.feature(id) else panic("ids are columns"))
+      draft.name = feature_names[id]
+      values = shuffled_names(file_words, edit rng)
+      for at, edit value in draft.values { value.name = values[at] }
+      feature_draft.save(edit study, draft)
+    }
+
+    group_names = shuffled_names(file_words + ["NA", "#N/A"], edit rng)
+    for at, group in copy study.matrix.groups {
+      study.rename_group(group, group_names[at], note: feature_names[at])
+    }
+
+    expect without_ids(read(write(study.matrix))) == without_ids(study.matrix)
+  }
+}
+
+// A file's features take their ids from its columns, so ids needn't survive the trip.
+fn without_ids(matrix: Matrix) -> List<Text> {
+  features = matrix.features.map(feature => {
+    parent = matrix.features.find_where(other => other.id == feature.need?.parent) else -1
+    "{feature.name}|{feature.values.join(",")}|{feature.unit else ""}|{feature.ease.name}|"
+      + "{parent}|{(feature.need?.values else []).join(",")}"
+  })
+
+  features + matrix.groups.map(group => {
+    cells = matrix.features.map(feature => notation.write(group.row.answers(feature.id)))
+    "{group.name}|{group.note}|{cells.join("|")}"
+  })
+}
