@@ -34,7 +34,9 @@ and says what to look at next.
 **Files.** A matrix opens from and downloads as CSV, with a row for each group and a column for each
 feature. [sample.csv](site/src/rules/sample.csv) shows the optional rows that give features their
 values, ease and parents. An optional #unit row gives each measurement's unit, and its #values cell
-is then ignored. A download has that row only if there's a measurement.
+is then ignored. A download has that row only if there's a measurement. These rows' names may be in
+any case. After the column of groups, the first column that's headed Note or Notes, in any case and
+wherever it stands, holds the notes. A later one is a feature.
 
 ## The rules, and what's proved
 
@@ -121,7 +123,9 @@ by 100 that run out of room.
   start the key leaves the whole of it as with Automatic, and just then there's a message, whose
   reason is true. The choice doesn't change the other screens or a CSV file.
 - A trait that's written with "or" has each of its values, and one with a `?` is unknown, unless the
-  feature lists those very words. A matrix that's downloaded and opened again is the same matrix.
+  feature lists those very words.
+- A matrix that's downloaded and opened again is the same matrix, whatever its groups, features and
+  values are called.
 - Typing gives a cell or a specimen only a value that was typed in full, or begun.
 - A file or a paste means the same whether its unknowns are `?`, blank, `NA`, `#N/A` or `NaN`, unless
   the feature lists NaN.
@@ -190,8 +194,10 @@ Rule 8's conditions are also checked when a CSV file or a saved matrix is read.
   a lead if one of the groups records it, and with no gap the only other lead is then "any".
 - A specimen has one range for a measurement, which a new one replaces. Identify doesn't suggest a
   measurement that the specimen already has, however wide its range is.
-- A group can be called "#unit". In a file, such a row is a group's only if it comes below the
-  #present row and every cell of it is `?`, n/a or values from the #values row, as in a download.
+- A group can be called "#ease" or the like, in any case. In a file, the first row of that name
+  describes the features, and a later one is the group's. A download may have no #unit row, so the
+  first is also a group's if it comes below the #present row and every cell of it is `?`, n/a or
+  values from the #values row.
 - A key that fits in 1,000 questions is whole. If it needs more, those are shared among its branches.
   A branch that uses up its share ends early with all its groups, and says so. What one doesn't use
   isn't passed to another, so such a key may leave some of its room unused. It often has about 600

@@ -23,6 +23,8 @@ type Detail = values | unit | ease | parent | present
 // A file's cells, with the columns of names and notes set apart from those of features.
 data Line { name: Text, note: Text, cells: List<Text> }
 
+fn Line.is_for(self, detail: Detail) -> Bool { notation.is_same_name(@name, "#{detail.name}") }
+
 pub fn write(matrix: Matrix) -> Text {
   var out = csv.Writer.for_people(',')
   out.write_row(["Group", "Note"] + matrix.features.map(feature => feature.name))
@@ -105,7 +107,10 @@ fn lines_of(text: Str) -> List<Line> fails Unreadable {
     .map(row => row.map(cell => notation.tidy(csv.unescape_formula(cell))))
     .filter(row => row.any(cell => not cell.is_empty()))
   headings = rows.first() else fail Unreadable { reason: "It's empty." }
-  has_notes = headings.size > 1 and notation.is_same_name(headings[1], "Note")
+  notes_at = headings[1..].find_where(heading => {
+    notation.is_same_name(heading, "Note") or notation.is_same_name(heading, "Notes")
+  })
+
   width = filled_width(headings)
 
   rows.map(row => {
@@ -113,12 +118,10 @@ fn lines_of(text: Str) -> List<Line> fails Unreadable {
       fail Unreadable { reason: "The row “{row[0]}” has more cells than there are headings." }
     }
 
-    cells = List.filled_by(width, at => Text(row.get(at) else ""))
-    if has_notes {
-      Line { name: cells[0], note: cells[1], cells: cells[2..] }
-    } else {
-      Line { name: cells[0], note: "", cells: cells[1..] }
-    }
+    var cells = List.filled_by(width, at => Text(row.get(at) else ""))
+    name = cells.remove(0)
+    note = if notes_at is some(at) { cells.remove(at) } else { "" }
+    Line { name, note, cells }
   })
 }
 
@@ -128,7 +131,7 @@ fn filled_width(row: [Text]) -> Int {
 }
 
 fn take_detail(edit lines: List<Line>, detail: Detail, count: Int) -> List<Text> {
-  at = lines.find_where(line => line.name == "#{detail.name}") else return List.filled(count, "")
+  at = lines.find_where(line => line.is_for(detail)) else return List.filled(count, "")
   lines.remove(at).cells
 }
 
@@ -136,9 +139,8 @@ fn take_detail(edit lines: List<Line>, detail: Detail, count: Int) -> List<Text>
 // #present row, with a trait of the `listed` values in every cell.
 fn take_units(edit lines: List<Line>, listed: [Text]) -> List<Text> {
   no_units: List<Text> = List.filled(listed.size, "")
-  at = lines.find_where(line => line.name == "#unit") else return no_units
-  is_group =
-    lines[..at].any(line => line.name == "#present") and are_traits(lines[at].cells, listed)
+  at = lines.find_where(line => line.is_for(:unit)) else return no_units
+  is_group = lines[..at].any(line => line.is_for(:present)) and are_traits(lines[at].cells, listed)
   if is_group { no_units } else { lines.remove(at).cells }
 }
 
