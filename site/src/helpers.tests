@@ -58,3 +58,25 @@ pub fn type_keys(tab: BrowserTab, text: Str) {
     tab.press(if letter == ' ' { "space" } else { "{letter}" })
   }
 }
+
+// A wide window and a phone.
+pub const windows: List<(Int, Int)> = [(1400, 813), (390, 800)]
+
+pub const long_pronotums: List<Text> = [
+  "Group,Pronotum,Wings",
+  "Cockroaches,shield-like and covering the head from above,two pairs",
+  "Bees,collar-like with a rounded lobe short of the tegulae,two pairs",
+  "Flies,collar-like with a rounded lobe short of the tegulae,one pair",
+  "Mantises,elongate and much longer than the mesonotum,two pairs",
+]
+
+// No match covers another, or has words that spill out of it.
+pub fn expect_readable(tab: BrowserTab, target: Str) {
+  expect not tab.overflows_horizontally(target)
+  boxes = tab.bounding_boxes(target)
+  for at, box in boxes { expect not boxes[..at].any(other => other.overlaps(box)) }
+}
+
+pub fn expect_within_width(tab: BrowserTab, target: Str, width: Int) {
+  for box in tab.bounding_boxes(target) { expect 0.0 <= box.x and box.x + box.width <= F64(width) }
+}

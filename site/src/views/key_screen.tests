@@ -1,6 +1,9 @@
 import test_tabs { BrowserTab, css, open_blank_tab, open_tab }
 
-import ../helpers { choose_file, click_cell, open_with, type_keys }
+import ../helpers {
+  choose_file, click_cell, expect_readable, expect_within_width, long_pronotums, open_with,
+  type_keys, windows,
+}
 import ../rules/helpers as matrices { four_lengths, random_survey }
 import ../rules/spreadsheet
 
@@ -462,4 +465,17 @@ test "with nothing to ask, the choice can still be seen and taken back" {
   expect tab.texts(css(".alert")) == [eyes_message] and tab.count(css(".empty")) == 1
   tab.type("Start with", "Automatic")
   expect tab.count(css(".alert")) == 0
+}
+
+const diagram_words = ".diagram :is(.value, .question, .ending)"
+
+test "a long value doesn't cover the group or the question that it leads to" {
+  (width, height) = windows[each(0, 1)]
+  tab = open_with(long_pronotums)
+  tab.resize(width, height)
+  tab.click("Key")
+  expect tab.texts(css(".question > :first-child, .ending"))
+    == ["Pronotum", "Cockroaches", "Wings", "Bees", "Flies", "Mantises"]
+  expect_readable(tab, css(diagram_words))
+  expect_within_width(tab, css(diagram_words), width)
 }

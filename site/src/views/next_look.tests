@@ -1,6 +1,6 @@
 import test_tabs { BrowserTab, css, open_tab }
 
-import ../helpers { open_with }
+import ../helpers { expect_within_width, long_pronotums, open_with }
 import ../rules/helpers as matrices { four_lengths }
 
 with test_tabs
@@ -115,4 +115,12 @@ test "ranges that overlap make a measurement a long shot, and the key has no que
   tab.type("Length in mm", "5.5")
   tab.press("enter")
   expect advice_of(tab) == "As far as it goes: 2 groups still fit"
+}
+
+test "long answers stay inside a phone's screen" {
+  tab = open_with(long_pronotums)
+  tab.resize(390, 800)
+  tab.click("Identify")
+  expect tab.count(css(".answer b")) == 3
+  expect_within_width(tab, css(".answer, .answer b"), 390)
 }
