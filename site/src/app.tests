@@ -1,6 +1,6 @@
 import test_tabs { BrowserTab, css, open_tab }
 
-import ./helpers { click_cell, open_with, row_text }
+import ./helpers { click_cell, expect_readable, expect_within_width, open_with, row_text, windows }
 
 with test_tabs
 
@@ -71,4 +71,53 @@ test "a dialog still works after another tab has filled in one of its cells" {
   tab.click(button)
   expect not other.is_visible("Edit {name}") and other.is_visible("Edit Mine") == (button == "Save")
   if button == "Save" { expect row_text(other, 3) == "two, one | few | ?" }
+}
+
+// Every name and value in it ends with `words`. Its key has leads with several values, a
+// measurement, a shared ending, and a route of over 20 questions.
+fn wordy_matrix(words: Str) -> List<Text> {
+  steps = List.filled_by(22, step => step)
+  rows: List<(Text, Text, Text)> = [
+    ("a {words}/b {words}", "1", "Ants"),
+    ("a {words}/b {words}", "3", "Bees"),
+    ("a {words}/b {words}", "3", "Wasps"),
+  ]
+  [
+    "Group,Head {words},Span {words},{steps.map(step => "F{step} {words}").join(",")}",
+    "#unit,,{words.replace(" ", "")}",
+    "#ease,easy,easy,{steps.map(_ => "hard").join(",")}",
+  ]
+    + rows.map(((head, span, name)) => "{name} {words},{head},{span}")
+    + steps.map(group => {
+      cells = steps.map(step => if step == group { "x {words}" } else { "y {words}" })
+      "G{group} {words},c {words},?,{cells.join(",")}"
+    })
+}
+
+test "names and values of any length can be read in full, in any window" {
+  set_time_limit(120s)
+  tab = open_with(wordy_matrix(each("z", "with a rounded lobe ".repeat(5).trim(), "m".repeat(70))))
+  for (width, height) in windows + [(780, 800)] {
+    tab.resize(width, height)
+    tab.click("Matrix")
+    expect_readable(tab, css(".choice, #cell-name"))
+    expect_within_width(tab, css(".choice, #cell-name, #cell-hint"), width)
+
+    // The diagram may scroll sideways, but its words aren't squeezed to a letter or two a line.
+    tab.click("Key")
+    expect_readable(tab, css(".diagram :is(.value, .question, .ending)"))
+    expect tab.bounding_boxes(css(".ending")).all(box => box.x >= 0.0 and box.width >= 45.0)
+    expect not tab.overflows_horizontally(css("html"))
+
+    tab.click("Identify")
+    expect_readable(tab, css(".answer"))
+    expect_within_width(tab, css(".answer, .answer b"), width)
+    tab.click(css(".answer:first-child"))
+    tab.click(css("#seen-0"))
+    expect_readable(tab, css(".chip"))
+    expect_within_width(tab, css(".chip, [role=option]"), width)
+    expect not tab.overflows_horizontally(css("html, [role=option]"))
+    tab.press("escape")
+    tab.click("New specimen")
+  }
 }
