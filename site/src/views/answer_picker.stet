@@ -9,6 +9,7 @@ import ../rules/traits { Answer }
 // `on.enter` hears an Enter that picks nothing. The caller empties `text` once it has used it.
 pub view AnswerPicker(
   id: HtmlName,
+  label: Str,
   placeholder: Str,
   edit text: Text,
   chosen: [Answer],
@@ -79,6 +80,7 @@ pub view AnswerPicker(
       role="combobox"
       autocomplete="off"
       placeholder={placeholder}
+      aria-label={label}
       aria-autocomplete="list"
       aria-controls={@list.id}
       aria-expanded={@list.is_showing}

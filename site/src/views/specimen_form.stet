@@ -145,6 +145,7 @@ view AnswerField(feature: Feature, is_hidden: Bool) {
 
   <AnswerPicker
     id="seen-{feature.id}"
+    label={feature.name}
     placeholder={
       if is_hidden {
         "can't be seen"
