@@ -147,6 +147,9 @@ by 100 that run out of room.
   the grid's order. A test compares the list with hiding each feature in turn.
 - What's recorded under an absent parent changes nothing else in the panel beside the grid either.
   A card keeps its "both can be" lines for the other features.
+- However long they are, the values, questions and groups in the key's diagram can be read in full,
+  and none covers another. A very deep key scrolls sideways, even on a phone. Identify's answers and
+  the buttons under the grid stay inside the screen.
 - Reading cells and CSV files, keeping the matrix in the browser, Undo, which keys begin typing in a
   cell, what the dialogs and the grid pass to the rules, and all that's drawn, including which of
   the specimen's fields are open.

@@ -117,7 +117,14 @@ dialog footer .apart { margin-inline-end: auto; }
 }
 
 /* A value as a button, which has its color while it's chosen. */
-.choice { min-height: 1.9rem; padding: 0 0.75rem; border-radius: 1rem; font-size: 0.85rem; }
+.choice {
+  max-width: 100%;
+  min-height: 1.9rem;
+  padding: 0 0.75rem;
+  border-radius: 1rem;
+  font-size: 0.85rem;
+  white-space: normal;
+}
 
 .choice[aria-pressed="true"] {
   border-color: var(--ink);

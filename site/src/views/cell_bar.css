@@ -5,6 +5,7 @@
   padding: 0.6rem 1rem;
   border-top: 1px solid var(--border);
   background: var(--resin-wash);
+  overflow-wrap: anywhere;
 }
 
 .choices { display: flex; flex-wrap: wrap; align-items: center; gap: 0.35rem; }

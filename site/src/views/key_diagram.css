@@ -7,6 +7,7 @@
   padding: 1.25rem;
   overflow-x: auto;
   font-size: 0.85rem;
+  overflow-wrap: anywhere;
 }
 
 .diagram > * { flex: none; }
@@ -28,11 +29,12 @@ li:first-child::before { top: 50%; }
 li:last-child::before { bottom: 50%; }
 
 .lead { display: flex; flex: none; align-items: center; margin-block: 0.15rem; }
-.lead :global(.chips) { max-width: 12rem; width: max-content; }
-.lead::after { content: ""; width: 1.1rem; border-top: 2px solid var(--line); }
+.lead > :global(*) { max-width: 12rem; width: max-content; }
+.lead :global(.value) { border-radius: 0.6rem; white-space: normal; }
+.lead::after { content: ""; flex: none; width: 1.1rem; border-top: 2px solid var(--line); }
 
 .question,
-.ending { flex: none; margin-block: 0.35rem; padding: 0.25rem 0.7rem; }
+.ending { flex: none; max-width: 22rem; margin-block: 0.35rem; padding: 0.25rem 0.7rem; }
 
 .question {
   display: flex;
@@ -45,7 +47,6 @@ li:last-child::before { bottom: 50%; }
 }
 
 .ending {
-  max-width: 22rem;
   border-radius: 0.9rem;
   background: linear-gradient(160deg, var(--resin-light), var(--resin));
   color: var(--resin-ink);
@@ -73,7 +74,8 @@ li.lit > .lead::after,
   .diagram { display: block; padding: 0.75rem; }
   .diagram > .question { width: max-content; }
 
-  ul { flex-basis: 100%; min-width: 0; padding-left: 0.4rem; }
+  /* A route that's too deep to leave room for its words scrolls sideways. */
+  ul { flex-basis: 100%; min-width: 10rem; padding-left: 0.4rem; }
   ul::before { display: none; }
 
   li { flex-wrap: wrap; padding-left: 0.6rem; }
@@ -81,7 +83,7 @@ li.lit > .lead::after,
   li:first-child::before { top: 0; }
   li:last-child::before { bottom: auto; height: 1.1rem; }
 
-  .lead { min-height: 2.3rem; margin: 0; }
+  .lead { max-width: 100%; min-height: 2.3rem; margin: 0; padding-block: 0.15rem; }
   .lead::after { width: 0.5rem; }
 
   .question,

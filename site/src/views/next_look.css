@@ -47,6 +47,8 @@ form input { flex: 1; min-width: 0; }
   color: inherit;
 }
 
+.answers > .answer { max-width: 100%; text-align: center; white-space: normal; }
+
 .answer small { color: inherit; opacity: 0.8; }
 .answer:hover { background: var(--resin); color: var(--resin-ink); }
 

@@ -27,6 +27,8 @@ label { display: block; margin: 0; font-weight: 600; overflow-wrap: anywhere; }
 .trait :global(.multi-select input) { min-width: 2rem; flex-basis: 2rem; }
 .trait :global(.chip) { border-radius: 1rem; background: var(--resin-light); color: var(--resin-ink); }
 .trait :global(.chip-remove) { color: inherit; }
+.trait :global(.floating-panel) { max-width: min(26rem, 100vw - 1.25rem); }
+.trait :global([role="option"]) { overflow-wrap: anywhere; white-space: normal; }
 
 @media (max-width: 40rem) {
   .trait { grid-template-columns: 5.75rem auto minmax(0, 1fr) 2rem; }
