@@ -4,11 +4,14 @@ import ../helpers { click_cell, open_with, row_text, windows }
 
 with test_tabs
 
-// The headings and the first three rows are whole, inside the window and above the bar.
-fn expect_grid_to_show(tab: BrowserTab, window_height: Int) {
-  (grid, third_row) = (tab.bounding_box(css(".scroller")), tab.bounding_box(css("#cell-2-0")))
-  expect grid.y >= 0.0 and tab.bounding_box(css("#grid thead")).y >= grid.y
-  expect third_row.y + third_row.height <= min(grid.y + grid.height + 1.0, F64(window_height))
+// The headings and three rows would fit in the part of the grid that's in the window, and the bar
+// isn't cut off.
+fn expect_room_for_grid(tab: BrowserTab, window_height: Int) {
+  (grid, bar) = (tab.bounding_box(css(".scroller")), tab.bounding_box(css(".cell-bar")))
+  needed =
+    tab.bounding_boxes(css("#grid thead, #grid tbody tr:nth-child(-n + 3)")).sum(box => box.height)
+  expect min(grid.y + grid.height, F64(window_height)) - max(grid.y, 0.0) >= needed
+  expect bar.y + bar.height <= F64(window_height)
 }
 
 test "a column of 300 lengths leaves the grid on the screen, and each within reach" {
@@ -16,7 +19,7 @@ test "a column of 300 lengths leaves the grid on the screen, and each within rea
   (width, height) = windows[each(0, 1)]
   tab = open_with(["Group,Length,Tail"] + List.filled_by(300, at => "G{at + 1},{at + 1}.25,short"))
   tab.resize(width, height)
-  expect_grid_to_show(tab, height)
+  expect_room_for_grid(tab, height)
 
   click_cell(tab, 0, 0)
   tab.scroll_by(css(".choices"), 0.0, 10_000.0)
@@ -29,4 +32,30 @@ test "a column of 300 lengths leaves the grid on the screen, and each within rea
   tab.type("Unit", "mm")
   tab.click("Save")
   expect row_text(tab, 0) == "1.25-300.25 mm | short"
+}
+
+test "the grid shows whatever the bar has to list, in its buttons or in its hint" {
+  set_time_limit(120s)
+  (count, ending) = each((2, ""), (40, " with a rounded lobe".repeat(4)), (1000, ""))
+  values = List.filled_by(count, at => "v{at}{ending}").join("/")
+  tab = open_with(
+    ["Group,Tail,Tip", "#values,{values}/long", "#parent,,Tail", "#present,,long"]
+      + List.filled_by(20, at => "G{at},long")
+      + ["Mixed,{values},blunt"]
+  )
+
+  for (width, height) in windows {
+    tab.resize(width, height)
+    click_cell(tab, 0, 0)
+    expect_room_for_grid(tab, height)
+
+    tab.press("v")
+    expect tab.has_text(css("#cell-hint"), "Type a little more.")
+    expect_room_for_grid(tab, height)
+
+    for key in ["escape", "ctrl+end"] { tab.press(key) }
+    expect tab.has_text(css("#cell-hint"), "This is ignored")
+    expect_room_for_grid(tab, height)
+    tab.press("ctrl+home")
+  }
 }
