@@ -150,6 +150,8 @@ by 100 that run out of room.
 - However long they are, the values, questions and groups in the key's diagram can be read in full,
   and none covers another. A very deep key scrolls sideways, even on a phone. Identify's answers and
   the buttons under the grid stay inside the screen.
+- However many values a feature has, the grid has room for its headings and three rows, at 1400 by
+  813 and at 390 by 800. The buttons under it scroll if there are many.
 - Reading cells and CSV files, keeping the matrix in the browser, Undo, which keys begin typing in a
   cell, what the dialogs and the grid pass to the rules, and all that's drawn, including which of
   the specimen's fields are open.
