@@ -33,7 +33,9 @@ pub view AnswerPicker(
   }
 
   // The field comes after the last chip.
-  fn focus_chip(at: Int) { Window.focus(if at < chosen.size { "{id}-chip-{at}" } else { id }) }
+  fn focus_chip(at: Int) {
+    Window.focus(if at < chosen.size { "{id}-chip-{at}" } else { id })
+  }
 
   fn press(event: KeyEvent) {
     if @list.press(event) { return }

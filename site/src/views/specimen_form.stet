@@ -140,6 +140,7 @@ view AnswerField(feature: Feature, is_hidden: Bool) {
         if answers.is_empty() { [] } else { it.specimen.answers(feature.id) + answers },
       )
     })
+
     @search = ""
   }
 
