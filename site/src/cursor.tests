@@ -1,7 +1,7 @@
 import test_tabs { BrowserTab, css, open_tab }
 import extra/data_table/clipboard_text
 
-import ./helpers { click_cell, open_with, row_text, three_groups, type_keys }
+import ./helpers { click_cell, open_file, open_with, row_text, three_groups, type_keys }
 import ./rules/helpers as matrices { four_lengths }
 
 with test_tabs
@@ -29,6 +29,23 @@ test "Enter opens a cell to be added to, and Escape leaves it as it was" {
   expect tab.value("Tail of Mayflies") == "long/sp"
   tab.press("escape")
   expect row_text(tab, 1) == "two | many | long" and tab.is_focused(css("#grid"))
+}
+
+test "a double click or F2 opens a cell, and Shift turns Enter and Tab round" {
+  tab = open_tab("/")
+  tab.double_click(css("#cell-2-9"))
+  expect tab.value("Tail of Termites") == "short"
+  type_keys(tab, ", lo")
+  tab.press("shift+enter")
+  expect tab.texts(css("#cell-2-9 .value")) == ["short", "long"]
+  expect tab.texts(css("#cell-name")) == ["Ichneumon wasps · Tail"]
+
+  type_keys(tab, "pi")
+  tab.press("shift+tab")
+  expect tab.texts(css("#cell-1-9 .value")) == ["pincers"]
+  expect tab.texts(css("#cell-name")) == ["Ichneumon wasps · Legs"]
+  tab.press("f2")
+  expect tab.value("Legs of Ichneumon wasps") == "walking"
 }
 
 test "letters that fit two values are refused until there are more" {
@@ -121,6 +138,24 @@ test "the buttons under the grid switch values on and off" {
   expect row_text(tab, 1) == "two | many | spiny" and tab.count(css("#cell-field")) == 0
 }
 
+test "values that could be misread are clicked, copied and cleared as themselves" {
+  tab = open_file(["Group,Color", `#values,"black or brown, red?, NaN"`, "Ants,?", "Bees,?"])
+  colors: List<Text> = ["black or brown", "red?", "NaN"]
+  click_cell(tab, 0, 0)
+  tab.click("NaN")
+  expect row_text(tab, 0) == "NaN"
+  for button in ["red?", "black or brown"] { tab.click(button) }
+  expect tab.texts(css("#cell-0-0 .value")) == colors
+
+  tab.press("ctrl+c")
+  click_cell(tab, 1, 0)
+  tab.paste(css("#grid"), tab.copied() else panic("the cell was copied"))
+  expect tab.texts(css("#cell-1-0 .value")) == colors
+  tab.press("delete")
+  expect row_text(tab, 1) == "?" and tab.texts(css("#cell-0-0 .value")) == colors
+  expect tab.texts(css(".choice")) == colors + ["n/a", "unknown"]
+}
+
 test "a trait under an absent parent is kept, and said to be ignored" {
   tab = open_with()
   click_cell(tab, 1, 0)
@@ -145,6 +180,22 @@ test "a block is copied, pasted and cleared" {
   click_cell(tab, 4, 0)
   tab.paste(css("#grid"), copied)
   expect (row_text(tab, 4), row_text(tab, 5)) == ("two, none | few | short", "two | many | spiny")
+}
+
+fn first_tails(tab: BrowserTab) -> Text { tab.texts(css("td[id$='-9']"))[..4].join(" ") }
+
+test "one pasted value fills a block, as one step for Undo and for either key of Redo" {
+  tab = open_tab("/")
+  click_cell(tab, 0, 9)
+  for _ in 0..2 { tab.press("shift+down") }
+  tab.paste(css("#grid"), "long")
+  expect first_tails(tab) == "long long long short"
+  for redo in ["ctrl+y", "ctrl+shift+z"] {
+    tab.press("ctrl+z")
+    expect first_tails(tab) == "none none short short"
+    tab.press(redo)
+    expect first_tails(tab) == "long long long short"
+  }
 }
 
 test "a paste that doesn't fit changes nothing" {

@@ -1,6 +1,6 @@
-import test_tabs { BrowserTab, css, open_blank_tab, open_tab }
+import test_tabs { css, open_blank_tab, open_tab }
 
-import ./helpers { choose_file, click_cell, open_with, row_text, type_keys }
+import ./helpers { choose_file, click_cell, open_file, open_with, row_text, type_keys }
 
 with test_tabs
 
@@ -14,6 +14,12 @@ test "a downloaded matrix opens in another browser, under its title" {
   choose_file(other, file.name, file.body)
   expect other.value("Title") == "Baltic drawer 3.1"
   for line in 0..6 { expect row_text(other, line) == row_text(tab, line) }
+}
+
+test "a file with tabs between its cells can have commas inside them" {
+  tab = open_file(["Group\tTail\tLength", "#unit\t\tmm", "Ants\tshort, long\t2-6", "Bees\tlong\t8"])
+  expect (row_text(tab, 0), row_text(tab, 1)) == ("short, long | 2-6 mm", "long | 8 mm")
+  expect tab.texts(css("#cell-0-0 .value")) == ["short", "long"]
 }
 
 test "a bad file says what's wrong, and changes nothing" {
@@ -98,13 +104,6 @@ test "a study that was saved before there were measurements opens as it was" {
   expect tab.value("Title") == "Old" and row_text(tab, 0) == "2-6, n/a"
   tab.click("Identify")
   expect tab.texts(css(".chip")) == ["2-6 ×", "n/a ×"]
-}
-
-// Replaces the sample with a file of these lines.
-fn open_file(lines: [Text]) -> BrowserTab {
-  tab = open_tab("/")
-  choose_file(tab, "survey.csv", lines.join("\n").bytes)
-  tab
 }
 
 const missing_tails: List<Text> = [

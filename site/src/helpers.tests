@@ -1,5 +1,5 @@
 import json
-import test_tabs { BrowserTab, css, open_blank_tab }
+import test_tabs { BrowserTab, css, open_blank_tab, open_tab }
 
 import ./rules/helpers { matrix_of }
 import ./rules/study { Study }
@@ -41,6 +41,13 @@ pub fn open_with(lines: [Text] = small_matrix, browser: Str = "tab") -> BrowserT
 pub fn choose_file(tab: BrowserTab, name: Str, contents: [u8]) {
   tab.add_file(name, "text/csv", contents)
   tab.type(css("input[type=file]"), name)
+}
+
+// Replaces the sample with a file of these lines.
+pub fn open_file(lines: [Text]) -> BrowserTab {
+  tab = open_tab("/")
+  choose_file(tab, "survey.csv", lines.join("\n").bytes)
+  tab
 }
 
 // The cells of one row of the grid, which counts from 0.

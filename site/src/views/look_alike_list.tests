@@ -1,6 +1,6 @@
 import test_tabs { BrowserTab, css }
 
-import ../helpers { click_cell, open_with, type_keys }
+import ../helpers { click_cell, open_file, open_with, type_keys }
 import ../rules/coverage
 import ../rules/helpers as rule_helpers { four_lengths, random_relatives, random_row }
 import ../rules/matrix { Matrix }
@@ -19,6 +19,27 @@ test "a pair's blank leads to its cell, and filling that in settles the pair" {
   tab.press("enter")
   expect tab.texts(css("#pair-count")) == ["0 pairs"]
   expect tab.is_visible("Every group can be told from every other.")
+}
+
+test "a card offers its three easiest blanks and counts the rest, or says that none would do" {
+  tab = open_file([
+    "Group,Eyes,Legs,Tail,Waist,Wings",
+    "#ease,hard,easy,tricky,easy,easy",
+    "Ants,large,long,short,narrow,absent",
+    "Bees,?,?,?,?,?",
+  ])
+  expect tab.texts(css(".pair > p, .gap > :first-child")) == [
+    "Filling in a blank could separate them:",
+    "Legs of Bees",
+    "Waist of Bees",
+    "Wings of Bees",
+    "…and 2 more.",
+  ]
+
+  click_cell(tab, 1, 0)
+  tab.paste(css("#grid"), "large\tlong\tshort\tnarrow\tabsent")
+  expect tab.texts(css(".pair > p, .gap > :first-child"))
+    == ["No one blank would separate them. Record more of both, or add a feature."]
 }
 
 test "a pair that overlaps says where" {
@@ -107,6 +128,14 @@ test "a long list of pairs comes in batches" {
   expect tab.texts(css("#pair-count")) == ["15 pairs"] and tab.count(css(".pair")) == 12
   tab.click("Show more pairs")
   expect tab.count(css(".pair")) == 15 and not tab.is_visible("Show more pairs")
+}
+
+test "a long list of close calls comes in batches" {
+  tab = open_file(["Group,Code"] + List.filled_by(6, at => "G{at + 1},c{at + 1}"))
+  expect close_calls_in(tab).size == 12
+  tab.click("Show more close calls")
+  expect close_calls_in(tab).size == 15 and close_calls_in(tab).last() == "G5 and G6 (Code)"
+  expect not tab.is_visible("Show more close calls")
 }
 
 test "ranges look alike where they overlap, even at one end" {

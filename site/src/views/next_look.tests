@@ -1,6 +1,6 @@
 import test_tabs { BrowserTab, css, open_tab }
 
-import ../helpers { expect_within_width, long_pronotums, open_with }
+import ../helpers { expect_within_width, long_pronotums, open_file, open_with }
 import ../rules/helpers as matrices { four_lengths }
 
 with test_tabs
@@ -36,6 +36,44 @@ test "hidden wings rule nothing out, and their veins are never asked about" {
 
   tab.click("Wings can't be seen")
   expect advice_of(tab) == "Look next at: Wings"
+}
+
+test "in the sample, an ant whose wings are hidden is named by its waist and antennae" {
+  tab = open_tab("/")
+  for step in ["Identify", "Wings can't be seen"] { tab.click(step) }
+  expect advice_of(tab) == "Look next at: Tail"
+
+  tab.type("Waist", "narrow")
+  tab.press("enter")
+  expect tab.texts(css(".gem b")) == ["Ants", "Ichneumon wasps"]
+  expect advice_of(tab) == "Look next at: Waist node"
+
+  tab.type("Antennae", "elbowed")
+  tab.press("enter")
+  expect tab.texts(css(".gem b")) == ["Ants"] and advice_of(tab) == "Only one group fits: Ants"
+}
+
+fn is_marked_hidden(tab: BrowserTab, feature: Str) -> Bool {
+  tab.attribute("{feature} can't be seen", "aria-pressed") == "true"
+}
+
+test "a feature that can't be seen stays so until a trait is typed for it" {
+  tab = open_file(["Group,Length,Tail", "#unit,mm,", "Ants,2-6,short", "Bees,8,long"])
+  for step in ["Identify", "Length can't be seen", "Tail can't be seen"] { tab.click(step) }
+  for feature in ["Length", "Tail"] {
+    for key in ["enter", "tab"] { tab.press_in(feature, key) }
+  }
+
+  expect is_marked_hidden(tab, "Length") and is_marked_hidden(tab, "Tail")
+  expect advice_of(tab) == "As far as it goes: 2 groups still fit"
+
+  tab.type("Length", "8")
+  tab.press("tab")
+  expect not is_marked_hidden(tab, "Length") and tab.texts(css(".gem b")) == ["Bees"]
+
+  tab.click("Length can't be seen")
+  expect is_marked_hidden(tab, "Length") and tab.value("Length") == ""
+  expect tab.texts(css(".gem b")) == ["Ants", "Bees"]
 }
 
 test "between look-alikes, a feature that one of them has recorded is a long shot" {
