@@ -6,6 +6,7 @@ import widgets/toasts
 import ./rules/features { Feature }
 import ./rules/matrix { Group, GroupId }
 import ./rules/notation
+import ./rules/refusal { Refusal }
 import ./rules/study { Entry }
 import ./rules/traits { Answer, FeatureId }
 import ./workbench
@@ -151,13 +152,13 @@ pub fn stop_typing() {
 
 // When the focus goes elsewhere, what was typed is kept if it can be.
 pub fn leave_cell() {
-  keep_typing() catch problem {
+  keep_typing() catch refusal {
     @typing = none
-    toasts.show("The cell wasn't changed. {problem.reason}", kind: :warning)
+    toasts.show("The cell wasn't changed. {refusal.reason}", kind: :warning)
   }
 }
 
-fn keep_typing() fails notation.Misread {
+fn keep_typing() fails Refusal {
   typed = copy (@typing else return)
   column = workbench.matrix.feature(typed.feature) else return
   answers = notation.read_typed_trait(typed.text, column)

@@ -17,7 +17,7 @@ pub action open(file: File) {
   name = Files.name(file)
   text = await Files.read_text(file)
     else return refuse(name, "It isn't UTF-8 text. Save it as “CSV UTF-8”.")
-  matrix = spreadsheet.read(text) catch problem { return refuse(name, problem.reason) }
+  matrix = spreadsheet.read(text) catch refusal { return refuse(name, refusal.reason) }
 
   var next = Study { matrix }
   next.retitle(name.cut_last('.').0)

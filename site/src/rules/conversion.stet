@@ -3,7 +3,8 @@ import ./features { Feature, Unit }
 import ./matrix { Group, Matrix, is_listed }
 import ./notation
 import ./ranges { Range }
-import ./study { Refusal, Study, agree_outside, keeps_other_cells }
+import ./refusal { Refusal }
+import ./study { Study, agree_outside, keeps_other_cells }
 import ./traits { Answer, Row }
 
 // Any change that's written here has to be proved to keep the conditions of a matrix and a study.

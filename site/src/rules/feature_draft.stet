@@ -7,7 +7,8 @@ import ./matrix {
   stays_listed, max_features,
 }
 import ./notation
-import ./study { Refusal, Study, agree_outside, changed_elsewhere, keeps_other_cells, next_id }
+import ./refusal { Refusal }
+import ./study { Study, agree_outside, changed_elsewhere, keeps_other_cells, next_id }
 import ./traits { Answer, FeatureId, Row, differs_only_in }
 
 part proofs/feature_draft

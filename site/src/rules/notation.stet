@@ -6,6 +6,7 @@ import unicode
 import ./features { Feature, Unit, is_unit_letter }
 import ./matrix { is_of_kind }
 import ./ranges { Range }
+import ./refusal { Refusal }
 import ./traits { Answer }
 
 const unknown_marks: List<Text> = ["?", "unknown"]
@@ -13,18 +14,6 @@ const not_applicable_marks: List<Text> = ["n/a", "na", "not applicable", "-", "�
 
 // What R, Excel and Python write where there's no data.
 const missing_marks: List<Text> = ["NA", "#N/A", "NaN"]
-
-// A word that was typed is the start of more than one value.
-data Ambiguous { word: Text, values: List<Text> }
-
-fn Ambiguous.advice(self) -> Text {
-  "“{@word}” could be {@values.join(" or ")}. Type a little more."
-}
-
-// Why some text can't be a feature's trait, in words for the curator.
-pub data Misread { reason: Text }
-
-pub fn Misread.in_cell(self, group: Str, feature: Str) -> Text { "{feature} of {group}: {@reason}" }
 
 pub fn label(answer: Answer, unit: Unit? = none) -> Text {
   match answer {
@@ -52,14 +41,14 @@ pub fn imported(cell: Str, feature: Feature) -> Text {
 }
 
 // Reads a trait whose values are spelled out. Only a measurement's can be refused.
-pub fn read_trait(text: Str, feature: Feature) -> List<Answer> fails Misread {
+pub fn read_trait(text: Str, feature: Feature) -> List<Answer> fails Refusal {
   claim if succeeds { is_of_kind(feature, result) }
 
   answers = read(text, feature.values)
   unit = feature.unit else return answers
   if answers is [] | [:not_applicable] { return answers }
 
-  range = read_range(text, unit) else fail Misread {
+  range = read_range(text, unit) else fail Refusal {
     reason: "“{tidy(text)}” isn't a measurement in {unit}. Write it as 4.5, 2-6 or 3+, "
       + "low end first, with up to six digits before the point and three after.",
   }
@@ -68,9 +57,9 @@ pub fn read_trait(text: Str, feature: Feature) -> List<Answer> fails Misread {
 }
 
 // Reads a trait that's typed, in which the first letters of a value may stand for it.
-pub fn read_typed_trait(text: Str, feature: Feature) -> List<Answer> fails Misread {
+pub fn read_typed_trait(text: Str, feature: Feature) -> List<Answer> fails Refusal {
   if feature.unit is not none { return read_trait(text, feature) }
-  read_typed(text, feature.values) catch problem { fail Misread { reason: problem.advice() } }
+  read_typed(text, feature.values)
 }
 
 // Reads a range that may have the unit after it.
@@ -88,7 +77,7 @@ pub fn read(text: Str, values: [Text]) -> List<Answer> {
 }
 
 // Reads a cell in which the first letters of a value may stand for it.
-fn read_typed(text: Str, values: [Text]) -> List<Answer> fails Ambiguous {
+fn read_typed(text: Str, values: [Text]) -> List<Answer> fails Refusal {
   words = words_of(text, name => is_among(name, values))
   read_words(words.map(word => complete(word, values)), values)
 }
@@ -118,7 +107,7 @@ fn read_words(words: [Text], values: [Text]) -> List<Answer> {
   answers
 }
 
-fn complete(word: Str, values: [Text]) -> Text fails Ambiguous {
+fn complete(word: Str, values: [Text]) -> Text fails Refusal {
   if is_among(word, not_applicable_marks) or is_among(word, values) { return word }
 
   // 1 isn't short for 12, nor 2.5 for 2.55, nor R1 for R12.
@@ -129,7 +118,9 @@ fn complete(word: Str, values: [Text]) -> Text fails Ambiguous {
   match values.filter(value => unicode.fold_full(value).starts_with(start)) {
     [] => word
     [only] => only
-    several => fail Ambiguous { word, values: several }
+    several => fail Refusal {
+      reason: "“{word}” could be {several.join(" or ")}. Type a little more.",
+    }
   }
 }
 

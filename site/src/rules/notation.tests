@@ -21,7 +21,7 @@ test "a dash or n/a is not applicable" {
 test "first letters stand for a value when they're typed, but not when they're pasted" {
   expect typed("br/be") == "beaded, bristle"
   expect typed("thread") == "thread"
-  expect typed("b") fails Ambiguous { word: "b", values: ["beaded", "bristle"] }
+  expect typed("b") fails Refusal { reason: "“b” could be beaded or bristle. Type a little more." }
   expect read("br", antennae) == [Answer.value("br")]
 }
 
@@ -125,7 +125,7 @@ test "typing gives only a value that's typed in full, or begun and not up to a d
       if meant is [only] {
         expect write(read_typed(text, values)) == "{only}{others}"
       } else {
-        expect read_typed(text, values) fails Ambiguous { .. }
+        expect read_typed(text, values) fails Refusal { .. }
       }
     }
   }

@@ -14,9 +14,8 @@ import unicode
 import ./features { Ease, Feature, Need, Unit }
 import ./matrix { Group, Matrix, in_family_order, list_values, max_features, max_groups }
 import ./notation
+import ./refusal { Refusal }
 import ./traits { Answer, Row }
-
-pub data Unreadable { reason: Text }
 
 type Detail = values | unit | ease | parent | present
 
@@ -58,7 +57,7 @@ fn detail_text(detail: Detail, feature: Feature, matrix: Matrix) -> Text {
   }
 }
 
-pub fn read(text: Str) -> Matrix fails Unreadable {
+pub fn read(text: Str) -> Matrix fails Refusal {
   var lines = lines_of(text)
   names = lines.remove(0).cells
   check_names(names, "feature", max_features)
@@ -91,22 +90,22 @@ pub fn read(text: Str) -> Matrix fails Unreadable {
 
   ordered = in_family_order(features)
   if ordered.size < features.size {
-    fail Unreadable { reason: "Its features depend on each other in a circle." }
+    fail Refusal { reason: "Its features depend on each other in a circle." }
   }
 
   Matrix { features: ordered, groups }
 }
 
 // Returns the headings and then the other rows, all of one length.
-fn lines_of(text: Str) -> List<Line> fails Unreadable {
+fn lines_of(text: Str) -> List<Line> fails Refusal {
   parsed = csv.rows(text, csv.guess_separator(text)) catch error {
-    fail Unreadable { reason: "It isn't CSV: {error}." }
+    fail Refusal { reason: "It isn't CSV: {error}." }
   }
 
   rows = parsed
     .map(row => row.map(cell => notation.tidy(csv.unescape_formula(cell))))
     .filter(row => row.any(cell => not cell.is_empty()))
-  headings = rows.first() else fail Unreadable { reason: "It's empty." }
+  headings = rows.first() else fail Refusal { reason: "It's empty." }
   notes_at = headings[1..].find_where(heading => {
     notation.is_same_name(heading, "Note") or notation.is_same_name(heading, "Notes")
   })
@@ -115,7 +114,7 @@ fn lines_of(text: Str) -> List<Line> fails Unreadable {
 
   rows.map(row => {
     if filled_width(row) > width {
-      fail Unreadable { reason: "The row “{row[0]}” has more cells than there are headings." }
+      fail Refusal { reason: "The row “{row[0]}” has more cells than there are headings." }
     }
 
     var cells = List.filled_by(width, at => Text(row.get(at) else ""))
@@ -154,30 +153,28 @@ fn are_traits(cells: [Text], listed: [Text]) -> Bool {
   true
 }
 
-fn check_names(names: [Text], noun: Str, limit: Int) fails Unreadable {
-  if names.size > limit {
-    fail Unreadable { reason: "It has more than {limit} {noun}s." }
-  }
+fn check_names(names: [Text], noun: Str, limit: Int) fails Refusal {
+  if names.size > limit { fail Refusal { reason: "It has more than {limit} {noun}s." } }
 
   var seen = Set<Text>()
   for name in names {
-    if name.is_empty() { fail Unreadable { reason: "A {noun} has no name." } }
+    if name.is_empty() { fail Refusal { reason: "A {noun} has no name." } }
     if not seen.add(unicode.name_key(name)) {
-      fail Unreadable { reason: "It has the {noun} “{name}” twice." }
+      fail Refusal { reason: "It has the {noun} “{name}” twice." }
     }
   }
 }
 
 fn read_feature(id: Int, name: Str, values: Str, unit_name: Str, ease_name: Str) -> Feature
-    fails Unreadable {
+    fails Refusal {
   claim if succeeds { result.id == id }
 
   ease = Ease.from_name(if ease_name.is_empty() { "easy" } else { ease_name.lower_ascii() })
-    else fail Unreadable { reason: "The ease of “{name}” has to be easy, tricky or hard." }
+    else fail Refusal { reason: "The ease of “{name}” has to be easy, tricky or hard." }
 
   if not unit_name.is_empty() {
     unit = Unit.of(unit_name)
-      else fail Unreadable { reason: "The unit of “{name}” has to be one word of letters." }
+      else fail Refusal { reason: "The unit of “{name}” has to be one word of letters." }
     return Feature { id, name, ease, unit }
   }
 
@@ -186,14 +183,14 @@ fn read_feature(id: Int, name: Str, values: Str, unit_name: Str, ease_name: Str)
   feature
 }
 
-fn read_row(line: Line, edit features: List<Feature>) -> Row fails Unreadable {
+fn read_row(line: Line, edit features: List<Feature>) -> Row fails Refusal {
   claim features.size == old features.size
     and every at, feature in features { feature.id == (old features)[at].id }
 
   var row = Row {}
   for at, edit feature in features {
-    answers = notation.read_trait(line.cells[at], feature) catch problem {
-      fail Unreadable { reason: problem.in_cell(line.name, feature.name) }
+    answers = notation.read_trait(line.cells[at], feature) catch refusal {
+      fail refusal.in_cell(line.name, feature.name)
     }
 
     list_values(edit feature, answers)
@@ -204,21 +201,19 @@ fn read_row(line: Line, edit features: List<Feature>) -> Row fails Unreadable {
 }
 
 fn read_need(name: Str, parent_name: Str, present: Str, features: [Feature]) -> Need?
-    fails Unreadable {
+    fails Refusal {
   if parent_name.is_empty() { return none }
   parent = features.first_where(feature => notation.is_same_name(feature.name, parent_name))
-    else fail Unreadable { reason: "“{name}” depends on “{parent_name}”, which has no column." }
+    else fail Refusal { reason: "“{name}” depends on “{parent_name}”, which has no column." }
 
   if parent.unit is not none {
-    fail Unreadable { reason: "“{name}” can't depend on “{parent.name}”, which is a measurement." }
+    fail Refusal { reason: "“{name}” can't depend on “{parent.name}”, which is a measurement." }
   }
 
   answers = notation.read(present, parent.values)
   values = parent.values.filter(value => answers.has(:value(value)))
   if values.is_empty() or values.size < answers.size {
-    fail Unreadable {
-      reason: "The #present cell of “{name}” has to list values of “{parent.name}”.",
-    }
+    fail Refusal { reason: "The #present cell of “{name}” has to list values of “{parent.name}”." }
   }
 
   Need { parent: parent.id, values }

@@ -7,6 +7,7 @@ import ./matrix {
   have_earlier_parents, is_listed, list_values, only_gains_values, stays_listed, max_groups,
 }
 import ./notation
+import ./refusal { Refusal }
 import ./traits { Answer, FeatureId, Row }
 
 // Any change that's written here has to be proved to keep the conditions of a matrix and a study.
@@ -26,9 +27,6 @@ pub data Study is Json {
 }
   where has_only_listed_values(specimen, matrix.features)
     and (first_question is none or matrix.features.any(feature => feature.id == first_question))
-
-// Why a change wasn't made, in words for the curator.
-pub data Refusal { reason: Text }
 
 pub fn changed_elsewhere(noun: Str) -> Refusal {
   Refusal { reason: "This {noun} has been changed in another tab. Cancel, and open it again." }
@@ -72,8 +70,8 @@ pub fn Study.write_cells(edit self, entries: [Entry]) fails Refusal {
 
     line = groups.find_where(group => group.id == entry.group) else continue
     column = features.find_where(feature => feature.id == entry.feature) else continue
-    answers = notation.read_trait(entry.text, features[column]) catch problem {
-      fail Refusal { reason: problem.in_cell(groups[line].name, features[column].name) }
+    answers = notation.read_trait(entry.text, features[column]) catch refusal {
+      fail refusal.in_cell(groups[line].name, features[column].name)
     }
 
     spec narrower = features

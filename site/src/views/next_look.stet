@@ -93,8 +93,8 @@ view MeasurementForm(feature: Feature, unit: Unit) {
   var problem = ""
 
   fn record() {
-    seen = notation.read_trait(@typed, feature) catch misread {
-      @problem = misread.reason
+    seen = notation.read_trait(@typed, feature) catch refusal {
+      @problem = refusal.reason
       return
     }
 

@@ -5,7 +5,7 @@ import widgets/toasts
 
 import ../rules/features { Feature, Unit }
 import ../rules/notation
-import ../rules/study { Refusal }
+import ../rules/refusal { Refusal }
 import ../rules/traits { Answer }
 import ../workbench
 import ./answer_picker { AnswerPicker }
@@ -100,8 +100,8 @@ view MeasurementField(feature: Feature, unit: Unit, is_hidden: Bool) {
 
   // Text that's refused stays to be corrected, until the field is left.
   fn record_typed() {
-    seen = notation.read_trait(@typed else return, feature) catch problem {
-      return toasts.show(problem.reason, kind: :warning)
+    seen = notation.read_trait(@typed else return, feature) catch refusal {
+      return toasts.show(refusal.reason, kind: :warning)
     }
 
     workbench.change(it => it.observe(feature.id, seen))
@@ -171,10 +171,7 @@ view AnswerField(feature: Feature, is_hidden: Bool) {
 
 // Unlike a cell, a specimen can't give its feature a new value.
 fn read_seen(feature: Feature, typed: Str) -> List<Answer> fails Refusal {
-  answers = notation.read_typed_trait(typed, feature) catch problem {
-    fail Refusal { reason: problem.reason }
-  }
-
+  answers = notation.read_typed_trait(typed, feature)
   if answers.any(answer => not feature.answers().has(answer)) {
     fail Refusal { reason: "{feature.name} has no value “{typed}”." }
   }
