@@ -10,6 +10,7 @@ import ./notation
 import ./refusal { Refusal }
 import ./study { Study, agree_outside, changed_elsewhere, keeps_other_cells, next_id }
 import ./traits { Answer, FeatureId, Row, differs_only_in }
+import ./naming
 
 part proofs/feature_draft
 
@@ -55,7 +56,7 @@ pub fn Draft.of(feature: Feature) -> Draft {
   }
 }
 
-pub fn Draft.has_unit(self) -> Bool { not notation.tidy(@unit).is_empty() }
+pub fn Draft.has_unit(self) -> Bool { not naming.tidy(@unit).is_empty() }
 
 // Adds a blank value, and returns its id.
 pub fn Draft.add_value(edit self) -> Int {
@@ -122,7 +123,7 @@ pub fn save(edit study: Study, draft: Draft) fails Refusal {
     any feature in study.matrix.features {
       feature.id == id
         and is_as_drafted(feature, draft)
-        and (feature.unit else "") == notation.tidy(draft.unit)
+        and (feature.unit else "") == naming.tidy(draft.unit)
     }
   }
 
@@ -225,7 +226,7 @@ fn finish_unit(draft: Draft) -> Unit? fails Refusal {
     fail Refusal { reason: "A measurement needs a unit. Only Undo gives it values again." }
   }
 
-  Unit.of(notation.tidy(draft.unit))
+  Unit.of(naming.tidy(draft.unit))
     else fail Refusal { reason: "A unit is one word of letters, such as mm or segments." }
 }
 
@@ -246,7 +247,7 @@ fn finish(draft: Draft, matrix: Matrix) -> Feature fails Refusal {
   }
 
   id = draft.original?.id else next_id(matrix.features.map(feature => feature.id))
-  name = notation.tidy(draft.name)
+  name = naming.tidy(draft.name)
   if name.is_empty() { fail Refusal { reason: "Give the feature a name." } }
   if matrix.feature_named(name) is some(other) and other.id != id {
     fail Refusal { reason: "There's already a feature called “{other.name}”." }
@@ -268,7 +269,7 @@ fn finish_values(draft: Draft) -> List<Text> fails Refusal {
   for value in draft.values {
     if value.was is none and draft.has_unit() { continue }
 
-    name = notation.tidy(value.name)
+    name = naming.tidy(value.name)
     if name.is_empty() {
       was = value.was else continue
       fail Refusal { reason: "Give the value “{was}” a name, or remove it." }
@@ -280,7 +281,7 @@ fn finish_values(draft: Draft) -> List<Text> fails Refusal {
       }
     }
 
-    if names.any(other => notation.is_same_name(other, name)) {
+    if names.any(other => naming.is_same_name(other, name)) {
       fail Refusal { reason: "“{name}” is listed twice." }
     }
 
@@ -314,7 +315,7 @@ fn renames_of(draft: Draft) -> Renames {
 
   var renames = Renames()
   for value in draft.values {
-    if value.was is some(was) { renames[was] = notation.tidy(value.name) }
+    if value.was is some(was) { renames[was] = naming.tidy(value.name) }
   }
 
   renames
@@ -432,7 +433,7 @@ fn renamed(row: Row, id: FeatureId, renames: Renames) -> Row {
 
 // A cell follows the draft's values, and then if there's a unit, those become a range.
 spec fn is_saved_as(before: [Answer], after: [Answer], draft: Draft) -> Bool {
-  unit = Unit.of(notation.tidy(draft.unit)) else return follows_draft(before, after, draft)
+  unit = Unit.of(naming.tidy(draft.unit)) else return follows_draft(before, after, draft)
   any between: List<Answer> {
     follows_draft(before, between, draft) and is_converted(between, after, unit)
   }
@@ -475,7 +476,7 @@ spec fn keeps_other_features(
 }
 
 spec fn is_as_drafted(feature: Feature, draft: Draft) -> Bool {
-  feature.name == notation.tidy(draft.name)
+  feature.name == naming.tidy(draft.name)
     and feature.ease == draft.ease
     and feature.need?.parent == draft.parent
 }
@@ -504,7 +505,7 @@ spec fn keeps_value(draft: Draft, was: Text) -> Bool {
 }
 
 spec fn gives_name(draft: Draft, was: Text, name: Text) -> Bool {
-  any value in draft.values { value.was == was and notation.tidy(value.name) == name }
+  any value in draft.values { value.was == was and naming.tidy(value.name) == name }
 }
 
 // The feature in this column is feature `id`, or depends on it, directly or not.

@@ -2,8 +2,8 @@
 import json { Json }
 
 import ./features { Feature, Need }
-import ./notation
 import ./traits { Answer, FeatureId, Row, differs_only_in }
+import ./naming
 
 // Every pair of groups is compared after each edit. Far past these sizes, a file that was opened by
 // mistake would freeze the page, and do so again at each visit.
@@ -60,11 +60,11 @@ pub fn Matrix.group(self, id: GroupId) -> read Group? {
 }
 
 pub fn Matrix.feature_named(self, name: Str) -> read Feature? {
-  @features.first_where(feature => notation.is_same_name(feature.name, name))
+  @features.first_where(feature => naming.is_same_name(feature.name, name))
 }
 
 pub fn Matrix.group_named(self, name: Str) -> read Group? {
-  @groups.first_where(group => notation.is_same_name(group.name, name))
+  @groups.first_where(group => naming.is_same_name(group.name, name))
 }
 
 pub fn Matrix.names_of(self, ids: [GroupId]) -> List<Text> {

@@ -8,6 +8,7 @@ import ./matrix { is_of_kind }
 import ./ranges { Range }
 import ./refusal { Refusal }
 import ./traits { Answer }
+import ./naming
 
 const unknown_marks: List<Text> = ["?", "unknown"]
 const not_applicable_marks: List<Text> = ["n/a", "na", "not applicable", "-", "–", "—"]
@@ -49,7 +50,7 @@ pub fn read_trait(text: Str, feature: Feature) -> List<Answer> fails Refusal {
   if answers is [] | [:not_applicable] { return answers }
 
   range = read_range(text, unit) else fail Refusal {
-    reason: "“{tidy(text)}” isn't a measurement in {unit}. Write it as 4.5, 2-6 or 3+, "
+    reason: "“{naming.tidy(text)}” isn't a measurement in {unit}. Write it as 4.5, 2-6 or 3+, "
       + "low end first, with up to six digits before the point and three after.",
   }
 
@@ -66,9 +67,9 @@ pub fn read_typed_trait(text: Str, feature: Feature) -> List<Answer> fails Refus
 pub fn read_range(text: Str, unit: Unit) -> Range? {
   claim if result is some(range) { range.is_writable() }
 
-  tidied = tidy(text)
+  tidied = naming.tidy(text)
   (numbers, word) = unicode.split_suffix_where(tidied, is_unit_letter)
-  if word.is_empty() or is_same_name(word, unit) { ranges.read(numbers) } else { none }
+  if word.is_empty() or naming.is_same_name(word, unit) { ranges.read(numbers) } else { none }
 }
 
 // Reads a cell whose values are spelled out. A word that isn't among `values` is a new value.
@@ -88,12 +89,7 @@ pub fn read_values(text: Str) -> List<Answer> { read_words(words_of(text, _ => t
 // Whether a feature could list this as a value, and a cell of it be read back as the same one.
 pub fn can_be_value(name: Str) -> Bool { read_values(name) == [Answer.value(name)] }
 
-// Trims a name, and makes each run of spaces in it one space.
-pub fn tidy(name: Str) -> Text { unicode.words(name).map(word => Text(word)).join(" ") }
-
-pub fn is_same_name(a: Str, b: Str) -> Bool { unicode.name_key(a) == unicode.name_key(b) }
-
-fn is_among(word: Str, names: [Text]) -> Bool { names.any(name => is_same_name(name, word)) }
+fn is_among(word: Str, names: [Text]) -> Bool { names.any(name => naming.is_same_name(name, word)) }
 
 // The answers come in the feature's order, so that equal traits are written alike.
 fn read_words(words: [Text], values: [Text]) -> List<Answer> {
@@ -141,7 +137,7 @@ fn words_of(text: Str, is_listed: fn(Str) -> Bool) -> List<Text> {
 fn split_at_slashes(text: Str, is_listed: fn(Str) -> Bool) -> List<Text> {
   var words = List<Text>()
   for part in text.split('/') {
-    for at, word in alternatives(tidy(part), is_listed) {
+    for at, word in alternatives(naming.tidy(part), is_listed) {
       if at == 0 and word is "a" | "A" and edit words.last() is some(last) and last is "n" | "N" {
         last = "n/a"
       } else {

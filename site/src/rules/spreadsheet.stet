@@ -16,13 +16,14 @@ import ./matrix { Group, Matrix, in_family_order, list_values, max_features, max
 import ./notation
 import ./refusal { Refusal }
 import ./traits { Answer, Row }
+import ./naming
 
 type Detail = values | unit | ease | parent | present
 
 // A file's cells, with the columns of names and notes set apart from those of features.
 data Line { name: Text, note: Text, cells: List<Text> }
 
-fn Line.is_for(self, detail: Detail) -> Bool { notation.is_same_name(@name, "#{detail.name}") }
+fn Line.is_for(self, detail: Detail) -> Bool { naming.is_same_name(@name, "#{detail.name}") }
 
 pub fn write(matrix: Matrix) -> Text {
   var out = csv.Writer.for_people(',')
@@ -103,11 +104,11 @@ fn lines_of(text: Str) -> List<Line> fails Refusal {
   }
 
   rows = parsed
-    .map(row => row.map(cell => notation.tidy(csv.unescape_formula(cell))))
+    .map(row => row.map(cell => naming.tidy(csv.unescape_formula(cell))))
     .filter(row => row.any(cell => not cell.is_empty()))
   headings = rows.first() else fail Refusal { reason: "It's empty." }
   notes_at = headings[1..].find_where(heading => {
-    notation.is_same_name(heading, "Note") or notation.is_same_name(heading, "Notes")
+    naming.is_same_name(heading, "Note") or naming.is_same_name(heading, "Notes")
   })
 
   width = filled_width(headings)
@@ -203,7 +204,7 @@ fn read_row(line: Line, edit features: List<Feature>) -> Row fails Refusal {
 fn read_need(name: Str, parent_name: Str, present: Str, features: [Feature]) -> Need?
     fails Refusal {
   if parent_name.is_empty() { return none }
-  parent = features.first_where(feature => notation.is_same_name(feature.name, parent_name))
+  parent = features.first_where(feature => naming.is_same_name(feature.name, parent_name))
     else fail Refusal { reason: "“{name}” depends on “{parent_name}”, which has no column." }
 
   if parent.unit is not none {

@@ -9,6 +9,7 @@ import ./matrix {
 import ./notation
 import ./refusal { Refusal }
 import ./traits { Answer, FeatureId, Row }
+import ./naming
 
 // Any change that's written here has to be proved to keep the conditions of a matrix and a study.
 must only panic explicitly
@@ -43,7 +44,7 @@ pub fn next_id(ids: [Int]) -> Int {
 
 // A blank title leaves the old one.
 pub fn Study.retitle(edit self, title: Str) {
-  tidied = notation.tidy(title)
+  tidied = naming.tidy(title)
   if not tidied.is_empty() { @title = tidied }
 }
 
@@ -121,7 +122,7 @@ pub fn Study.add_group(edit self, name: Str, note: Str, row: Row = Row {}) fails
   }
 
   id = next_id(@matrix.groups.map(group => group.id))
-  group = Group { id, name: @free_group_name(name, id), note: notation.tidy(note), row }
+  group = Group { id, name: @free_group_name(name, id), note: naming.tidy(note), row }
   @matrix = Matrix { ..@matrix, groups: @matrix.groups + [group] }
 }
 
@@ -141,7 +142,7 @@ pub fn Study.rename_group(edit self, opened: Group, name: Str, note: Str) fails 
   free_name = @free_group_name(name, opened.id)
   groups = @matrix.groups.map(group => {
     if group.id == opened.id {
-      Group { ..group, name: free_name, note: notation.tidy(note) }
+      Group { ..group, name: free_name, note: naming.tidy(note) }
     } else {
       group
     }
@@ -169,7 +170,7 @@ fn Study.check_unchanged(self, opened: Group) fails Refusal {
 }
 
 fn Study.free_group_name(self, typed: Str, id: GroupId) -> Text fails Refusal {
-  name = notation.tidy(typed)
+  name = naming.tidy(typed)
   if name.is_empty() { fail Refusal { reason: "Give the group a name." } }
   if @matrix.group_named(name) is some(other) and other.id != id {
     fail Refusal { reason: "There's already a group called “{other.name}”." }

@@ -8,7 +8,7 @@ spec fn are_renames_of(renames: Renames, draft: Draft) -> Bool {
 }
 
 spec fn names_kept_values(names: [Text], draft: Draft) -> Bool {
-  every value in draft.values { value.was is none or names.has(notation.tidy(value.name)) }
+  every value in draft.values { value.was is none or names.has(naming.tidy(value.name)) }
 }
 
 spec fn are_renamed(before: [Answer], after: [Answer], renames: Renames) -> Bool {
