@@ -7,7 +7,7 @@ import ./rules/features { Feature }
 import ./rules/matrix { Group, GroupId }
 import ./rules/notation
 import ./rules/refusal { Refusal }
-import ./rules/study { Entry }
+import ./rules/study { Content, Entry }
 import ./rules/traits { Answer, FeatureId }
 import ./workbench
 
@@ -163,7 +163,7 @@ fn keep_typing() fails Refusal {
   column = workbench.matrix.feature(typed.feature) else return
   answers = notation.read_typed_trait(typed.text, column)
   @typing = none
-  write([Entry { group: typed.group, feature: typed.feature, text: notation.write(answers) }])
+  write([Entry { group: typed.group, feature: typed.feature, content: :answers(answers) }])
 }
 
 // Sets the current cell, in place of anything that's being typed there.
@@ -171,7 +171,7 @@ pub fn set_answers(answers: [Answer]) {
   at = @cell else return
   if @typing is not none { stop_typing() }
   point_at(at)
-  write([entry_at(at.line, at.column, notation.write(answers))])
+  write([entry_at(at.line, at.column, :answers(answers))])
 }
 
 action copy_block() {
@@ -205,17 +205,15 @@ pub fn paste(text: Str) {
   var entries = List<Entry>()
   for line in pasted {
     for across, each_text in line.texts {
-      column = area.left + across
-      trait_text = notation.imported(each_text, workbench.features[column])
-      entries.push(entry_at(line.row, column, trait_text))
+      entries.push(entry_at(line.row, area.left + across, :pasted(each_text)))
     }
   }
 
   write(entries)
 }
 
-fn entry_at(line: Int, column: Int, text: Str) -> Entry {
-  Entry { group: workbench.groups[line].id, feature: workbench.features[column].id, text }
+fn entry_at(line: Int, column: Int, content: Content) -> Entry {
+  Entry { group: workbench.groups[line].id, feature: workbench.features[column].id, content }
 }
 
 // A misspelling makes a new value, so the curator is told of each one.

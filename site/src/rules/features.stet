@@ -82,6 +82,20 @@ pub fn Feature.can_have(self, answers: [Answer]) -> Bool {
   })
 }
 
+// Whether it could have the answers, once any new values among them were listed.
+pub fn Feature.can_be_given(self, answers: [Answer]) -> Bool {
+  if @unit is none { not answers.any(answer => answer is :range(_)) } else { @can_have(answers) }
+}
+
+// Its own values come first, then any new ones, and last "not applicable", so that equal traits
+// are written alike.
+pub fn Feature.in_order(self, answers: [Answer]) -> List<Answer> {
+  answers.sorted_by(answer => {
+    :value(value) = answer else return @values.size + 1
+    @values.find(value) else @values.size
+  })
+}
+
 // Every answer that can be recorded for the feature, apart from a measurement's ranges.
 pub fn Feature.answers(self) -> List<Answer> {
   @values.map(value => Answer.value(value)) + [:not_applicable]

@@ -19,12 +19,12 @@ pub const winged_spans: List<Text> = [
 // Builds a matrix from the lines of a CSV file, in which "/" separates a cell's values.
 pub fn matrix_of(lines: [Text]) -> Matrix { spreadsheet.read(lines.join("\n")) }
 
-// Builds a row from the names of features and what's typed for each.
+// Builds a row from the names of features and each one's trait, written in full.
 pub fn row_of(matrix: Matrix, cells: [(Str, Str)]) -> Row {
   var row = Row {}
   for (name, text) in cells {
     feature = matrix.feature_named(name) else panic("there's no such feature")
-    row.record(feature.id, notation.read_trait(text, feature))
+    row.record(feature.id, notation.read_imported(text, feature, feature.values))
   }
 
   row

@@ -35,18 +35,28 @@ pub fn describe(answers: [Answer], unit: Unit? = none) -> Text {
     .join(" or ")
 }
 
-// Returns a group's cell from a file or a paste, with "?" in place of a mark for missing data.
-pub fn imported(cell: Str, feature: Feature) -> Text {
-  mark = unicode.trim(cell)
-  if missing_marks.has(mark) and not feature.values.has(mark) { "?" } else { cell }
+// Reads a trait that's typed, in which the first letters of a value may stand for it.
+pub fn read_typed_trait(text: Str, feature: Feature) -> List<Answer> fails Refusal {
+  if feature.unit is some(unit) { return read_measurement(text, unit) }
+  read_typed(text, feature.values)
 }
 
-// Reads a trait whose values are spelled out. Only a measurement's can be refused.
-pub fn read_trait(text: Str, feature: Feature) -> List<Answer> fails Refusal {
+// Reads a cell of a file or a paste, whose values are in full. A mark for missing data is unknown
+// unless it's among the feature's `earlier_values`, from before any of the cells was read, so that
+// their order doesn't matter.
+pub fn read_imported(cell: Str, feature: Feature, earlier_values: [Text]) -> List<Answer>
+    fails Refusal {
   claim if succeeds { is_of_kind(feature, result) }
 
-  answers = read(text, feature.values)
-  unit = feature.unit else return answers
+  mark = unicode.trim(cell)
+  if missing_marks.has(mark) and not earlier_values.has(mark) { return [] }
+  if feature.unit is some(unit) { return read_measurement(cell, unit) }
+  read(cell, feature.values)
+}
+
+// Unknown and not applicable are written as in any trait, and anything else has to be one range.
+fn read_measurement(text: Str, unit: Unit) -> List<Answer> fails Refusal {
+  answers = read(text, [])
   if answers is [] | [:not_applicable] { return answers }
 
   range = read_range(text, unit) else fail Refusal {
@@ -55,12 +65,6 @@ pub fn read_trait(text: Str, feature: Feature) -> List<Answer> fails Refusal {
   }
 
   [:range(range)]
-}
-
-// Reads a trait that's typed, in which the first letters of a value may stand for it.
-pub fn read_typed_trait(text: Str, feature: Feature) -> List<Answer> fails Refusal {
-  if feature.unit is not none { return read_trait(text, feature) }
-  read_typed(text, feature.values)
 }
 
 // Reads a range that may have the unit after it.

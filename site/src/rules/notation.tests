@@ -132,7 +132,10 @@ test "typing gives only a value that's typed in full, or begun and not up to a d
 }
 
 fn measured(text: Str, unit: Unit = "mm") -> Text {
-  answers = read_trait(text, Feature { id: 0, name: "Length", unit }) catch _ { return "refused" }
+  answers = read_typed_trait(text, Feature { id: 0, name: "Length", unit }) catch _ {
+    return "refused"
+  }
+
   write(answers, unit)
 }
 

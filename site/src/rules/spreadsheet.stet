@@ -73,16 +73,13 @@ pub fn read(text: Str) -> Matrix fails Refusal {
   var features =
     List.filled_by(names.size, at => read_feature(at, names[at], listed[at], units[at], eases[at]))
 
-  // This comes before any group adds a value, so that the order of the rows doesn't matter.
-  for edit line in lines {
-    for at, edit cell in line.cells { cell = notation.imported(cell, features[at]) }
-  }
-
+  declared = features.map(feature => feature.values)
   var groups = List<Group>()
   for id, line in lines {
     invariant features.size == names.size and every at, feature in features { feature.id == at }
 
-    groups.push(Group { id, name: line.name, note: line.note, row: read_row(line, edit features) })
+    row = read_row(line, edit features, declared)
+    groups.push(Group { id, name: line.name, note: line.note, row })
   }
 
   for at in 0..names.size {
@@ -184,13 +181,14 @@ fn read_feature(id: Int, name: Str, values: Str, unit_name: Str, ease_name: Str)
   feature
 }
 
-fn read_row(line: Line, edit features: List<Feature>) -> Row fails Refusal {
+// A feature gains any new values of the row. `declared` has those that the #values row gave each.
+fn read_row(line: Line, edit features: List<Feature>, declared: [List<Text>]) -> Row fails Refusal {
   claim features.size == old features.size
     and every at, feature in features { feature.id == (old features)[at].id }
 
   var row = Row {}
   for at, edit feature in features {
-    answers = notation.read_trait(line.cells[at], feature) catch refusal {
+    answers = notation.read_imported(line.cells[at], feature, declared[at]) catch refusal {
       fail refusal.in_cell(line.name, feature.name)
     }
 

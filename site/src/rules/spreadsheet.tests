@@ -4,7 +4,7 @@ import ./feature_draft { Draft, ValueDraft }
 import ./helpers { four_lengths, matrix_of, random_matrix, with_measurements }
 import ./look_alikes
 import ./sample
-import ./study { Entry, Study }
+import ./study { Content, Entry, Study }
 
 fn refusal(lines: [Text]) -> Text {
   _ = read(lines.join("\n")) catch problem { return problem.reason }
@@ -112,8 +112,10 @@ test "a cell holds what was written in it, and all that's typed survives the tri
   for at, text in texts[6..] {
     (group, feature) = (at % 2, at / 2)
     meant = notation.read(text, study.matrix.features[feature].values)
-    study.write_cells([Entry { group, feature, text: notation.write(meant) }])
-    expect study.matrix.groups[group].row.answers(feature) == meant
+    for content in [Content.pasted(notation.write(meant)), :answers(meant)] {
+      study.write_cells([Entry { group, feature, content }])
+      expect study.matrix.groups[group].row.answers(feature) == meant
+    }
   }
 
   expect read(write(study.matrix)) == study.matrix
@@ -134,8 +136,10 @@ test "any values that the dialog accepts survive the trip, in cells and as a par
   for id in 0..4 {
     answers = color.answers().filter(_ => rng.below(2) == 0)
     study.add_group("G{id}", "")
-    study.write_cells([Entry { group: id, feature: color.id, text: notation.write(answers) }])
-    expect study.matrix.groups[id].row.answers(color.id) == answers
+    for content in [Content.pasted(notation.write(answers)), :answers(answers.reversed())] {
+      study.write_cells([Entry { group: id, feature: color.id, content }])
+      expect study.matrix.groups[id].row.answers(color.id) == answers
+    }
   }
 
   present = color.values.filter(_ => rng.below(2) == 0)

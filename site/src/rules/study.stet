@@ -4,7 +4,8 @@ import json { Json }
 import ./features { Ease, Feature }
 import ./matrix {
   Group, GroupId, Matrix, can_meet, has_answers, has_only_listed_values, have_distinct_ids,
-  have_earlier_parents, is_listed, list_values, only_gains_values, stays_listed, max_groups,
+  have_earlier_parents, is_listed, is_of_kind, list_values, only_gains_values, stays_listed,
+  max_groups,
 }
 import ./notation
 import ./refusal { Refusal }
@@ -34,7 +35,11 @@ pub fn changed_elsewhere(noun: Str) -> Refusal {
 }
 
 // What's to be written in one cell.
-pub data Entry { group: GroupId, feature: FeatureId, text: Text }
+pub data Entry { group: GroupId, feature: FeatureId, content: Content }
+
+// Pasted text is read only when its turn comes, so that a new value is spelled as the first cell
+// that has it spells it.
+pub type Content = answers(List<Answer>) | pasted(Text)
 
 pub fn next_id(ids: [Int]) -> Int {
   claim not ids.has(result)
@@ -71,7 +76,8 @@ pub fn Study.write_cells(edit self, entries: [Entry]) fails Refusal {
 
     line = groups.find_where(group => group.id == entry.group) else continue
     column = features.find_where(feature => feature.id == entry.feature) else continue
-    answers = notation.read_trait(entry.text, features[column]) catch refusal {
+    earlier_values = @matrix.features[column].values
+    answers = entry.content.as_trait(features[column], earlier_values) catch refusal {
       fail refusal.in_cell(groups[line].name, features[column].name)
     }
 
@@ -86,6 +92,21 @@ pub fn Study.write_cells(edit self, entries: [Entry]) fails Refusal {
 
   proof more_values_keep_the_conditions(@matrix.features, features)
   @matrix = Matrix { features, groups }
+}
+
+fn Content.as_trait(self, feature: Feature, earlier_values: [Text]) -> List<Answer> fails Refusal {
+  claim if succeeds { is_of_kind(feature, result) }
+
+  match self {
+    :pasted(text) => notation.read_imported(text, feature, earlier_values)
+    :answers(answers) => {
+      if not feature.can_be_given(answers) {
+        fail Refusal { reason: "It can't be “{notation.write(answers)}”." }
+      }
+
+      feature.in_order(answers)
+    }
+  }
 }
 
 pub fn Study.rate(edit self, id: FeatureId, ease: Ease) {

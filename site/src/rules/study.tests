@@ -15,12 +15,29 @@ fn column(study: Study, feature: FeatureId) -> List<Text> {
 test "a new word becomes one value, however it's spelled in later cells" {
   var study = insects()
   study.write_cells([
-    Entry { group: 0, feature: 1, text: "Many" },
-    Entry { group: 1, feature: 1, text: "many/few" },
+    Entry { group: 0, feature: 1, content: :pasted("Many") },
+    Entry { group: 1, feature: 1, content: :pasted("many/few") },
   ])
   expect study.matrix.features[1].values == ["few", "Many"]
   expect column(study, 1) == ["Many", "few, Many"]
   expect column(study, 0) == ["yes, no", "yes"]
+}
+
+test "a value that another cell of the same paste adds doesn't make NaN a trait" {
+  var study = insects()
+  study.write_cells([
+    Entry { group: 0, feature: 1, content: :pasted("NaN or few") },
+    Entry { group: 1, feature: 1, content: :pasted("NaN") },
+  ])
+  expect column(study, 1) == ["few, NaN", "?"]
+}
+
+test "a cell's answers are put in its feature's order, and then new values and n/a" {
+  var study = insects()
+  answers: List<Answer> = [:not_applicable, :value("half"), :value("no"), :value("yes")]
+  study.write_cells([Entry { group: 1, feature: 0, content: :answers(answers) }])
+  expect column(study, 0) == ["yes, no", "yes, no, half, n/a"]
+  expect study.matrix.features[0].values == ["yes", "no", "half"]
 }
 
 test "a group needs a name of its own" {
@@ -70,10 +87,19 @@ test "cells that are refused leave no new value in another column" {
   before = Study { matrix: matrix_of(["Group,Tail,Length", "#unit,,mm", "Ants,short,4"]) }
   var study = copy before
   expect study.write_cells([
-    Entry { group: 0, feature: 0, text: "long" },
-    Entry { group: 0, feature: 1, text: "long" },
+    Entry { group: 0, feature: 0, content: :pasted("long") },
+    Entry { group: 0, feature: 1, content: :pasted("long") },
   ]) fails Refusal { .. }
   expect study == before
+}
+
+test "a measurement's cell takes no value, and no other cell takes a range" {
+  var study = Study { matrix: matrix_of(["Group,Tail,Length", "#unit,,mm", "Ants,short,4"]) }
+  (feature, other) = each((0, 1), (1, 0))
+  answers = study.matrix.groups[0].row.answers(other).list()
+  expect study.write_cells([
+    Entry { group: 0, feature, content: :answers(answers) },
+  ]) fails Refusal { .. }
 }
 
 test "the key's first question is one of the features, or Automatic" {

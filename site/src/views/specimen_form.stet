@@ -100,7 +100,7 @@ view MeasurementField(feature: Feature, unit: Unit, is_hidden: Bool) {
 
   // Text that's refused stays to be corrected, until the field is left.
   fn record_typed() {
-    seen = notation.read_trait(@typed else return, feature) catch refusal {
+    seen = notation.read_typed_trait(@typed else return, feature) catch refusal {
       return toasts.show(refusal.reason, kind: :warning)
     }
 
