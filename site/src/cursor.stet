@@ -161,7 +161,7 @@ pub fn leave_cell() {
 fn keep_typing() fails Refusal {
   typed = copy (@typing else return)
   column = workbench.matrix.feature(typed.feature) else return
-  answers = notation.read_typed_trait(typed.text, column)
+  answers = notation.read_typed(typed.text, column)
   @typing = none
   write([Entry { group: typed.group, feature: typed.feature, content: :answers(answers) }])
 }

@@ -6,11 +6,11 @@ import ./matrix {
   have_distinct_ids, have_earlier_parents, in_family_order, is_listed, keeps_other_values,
   stays_listed, max_features,
 }
-import ./notation
+import ./naming
 import ./refusal { Refusal }
 import ./study { Study, agree_outside, changed_elsewhere, keeps_other_cells, next_id }
 import ./traits { Answer, FeatureId, Row, differs_only_in }
-import ./naming
+import ./value_text
 
 part proofs/feature_draft
 
@@ -275,7 +275,7 @@ fn finish_values(draft: Draft) -> List<Text> fails Refusal {
       fail Refusal { reason: "Give the value “{was}” a name, or remove it." }
     }
 
-    if not notation.can_be_value(name) {
+    if not value_text.can_be_value(name) {
       fail Refusal {
         reason: "“{name}” can't be a value, since it would mean something else in a cell.",
       }

@@ -1,4 +1,5 @@
 import ./helpers { matrix_of, random_matrix, random_relatives, random_row, random_survey, row_of }
+import ./notation
 import ./spreadsheet
 
 fn insects() -> Study {

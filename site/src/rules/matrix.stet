@@ -2,8 +2,8 @@
 import json { Json }
 
 import ./features { Feature, Need }
-import ./traits { Answer, FeatureId, Row, differs_only_in }
 import ./naming
+import ./traits { Answer, FeatureId, Row, differs_only_in }
 
 // Every pair of groups is compared after each edit. Far past these sizes, a file that was opened by
 // mistake would freeze the page, and do so again at each visit.

@@ -13,10 +13,11 @@ import unicode
 
 import ./features { Ease, Feature, Need, Unit }
 import ./matrix { Group, Matrix, in_family_order, list_values, max_features, max_groups }
+import ./naming
 import ./notation
 import ./refusal { Refusal }
 import ./traits { Answer, Row }
-import ./naming
+import ./value_text
 
 type Detail = values | unit | ease | parent | present
 
@@ -144,8 +145,10 @@ fn take_units(edit lines: List<Line>, listed: [Text]) -> List<Text> {
 fn are_traits(cells: [Text], listed: [Text]) -> Bool {
   for at, cell in cells {
     var feature = Feature { id: at, name: "" }
-    list_values(edit feature, notation.read_values(listed[at]))
-    if cell.is_empty() or not feature.can_have(notation.read(cell, feature.values)) { return false }
+    list_values(edit feature, value_text.declared(listed[at]))
+    if cell.is_empty() or not feature.can_have(value_text.in_full(cell, feature.values)) {
+      return false
+    }
   }
 
   true
@@ -177,7 +180,7 @@ fn read_feature(id: Int, name: Str, values: Str, unit_name: Str, ease_name: Str)
   }
 
   var feature = Feature { id, name, ease }
-  list_values(edit feature, notation.read_values(values))
+  list_values(edit feature, value_text.declared(values))
   feature
 }
 
@@ -209,7 +212,7 @@ fn read_need(name: Str, parent_name: Str, present: Str, features: [Feature]) -> 
     fail Refusal { reason: "“{name}” can't depend on “{parent.name}”, which is a measurement." }
   }
 
-  answers = notation.read(present, parent.values)
+  answers = value_text.in_full(present, parent.values)
   values = parent.values.filter(value => answers.has(:value(value)))
   if values.is_empty() or values.size < answers.size {
     fail Refusal { reason: "The #present cell of “{name}” has to list values of “{parent.name}”." }

@@ -111,7 +111,7 @@ test "a cell holds what was written in it, and all that's typed survives the tri
 
   for at, text in texts[6..] {
     (group, feature) = (at % 2, at / 2)
-    meant = notation.read(text, study.matrix.features[feature].values)
+    meant = value_text.in_full(text, study.matrix.features[feature].values)
     for content in [Content.pasted(notation.write(meant)), :answers(meant)] {
       study.write_cells([Entry { group, feature, content }])
       expect study.matrix.groups[group].row.answers(feature) == meant

@@ -7,10 +7,10 @@ import ./matrix {
   have_earlier_parents, is_listed, is_of_kind, list_values, only_gains_values, stays_listed,
   max_groups,
 }
+import ./naming
 import ./notation
 import ./refusal { Refusal }
 import ./traits { Answer, FeatureId, Row }
-import ./naming
 
 // Any change that's written here has to be proved to keep the conditions of a matrix and a study.
 must only panic explicitly

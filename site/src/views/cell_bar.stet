@@ -15,7 +15,7 @@ data Preview { answers: List<Answer>, problem: Text? = none }
 
 fn preview(group: Group, feature: Feature, typed: Str?) -> Preview {
   text = typed else return Preview { answers: group.row.answers(feature.id) }
-  answers = notation.read_typed_trait(text, feature) catch refusal {
+  answers = notation.read_typed(text, feature) catch refusal {
     return Preview { answers: [], problem: refusal.reason }
   }
 

@@ -93,7 +93,7 @@ view MeasurementForm(feature: Feature, unit: Unit) {
   var problem = ""
 
   fn record() {
-    seen = notation.read_typed_trait(@typed, feature) catch refusal {
+    seen = notation.read_typed(@typed, feature) catch refusal {
       @problem = refusal.reason
       return
     }

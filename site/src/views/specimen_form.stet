@@ -7,6 +7,7 @@ import ../rules/features { Feature, Unit }
 import ../rules/notation
 import ../rules/refusal { Refusal }
 import ../rules/traits { Answer }
+import ../rules/value_text
 import ../workbench
 import ./answer_picker { AnswerPicker }
 import ./group_dialog { GroupDialog }
@@ -100,7 +101,7 @@ view MeasurementField(feature: Feature, unit: Unit, is_hidden: Bool) {
 
   // Text that's refused stays to be corrected, until the field is left.
   fn record_typed() {
-    seen = notation.read_typed_trait(@typed else return, feature) catch refusal {
+    seen = notation.read_typed(@typed else return, feature) catch refusal {
       return toasts.show(refusal.reason, kind: :warning)
     }
 
@@ -171,7 +172,7 @@ view AnswerField(feature: Feature, is_hidden: Bool) {
 
 // Unlike a cell, a specimen can't give its feature a new value.
 fn read_seen(feature: Feature, typed: Str) -> List<Answer> fails Refusal {
-  answers = notation.read_typed_trait(typed, feature)
+  answers = notation.read_typed(typed, feature)
   if answers.any(answer => not feature.answers().has(answer)) {
     fail Refusal { reason: "{feature.name} has no value “{typed}”." }
   }
@@ -188,7 +189,7 @@ fn preview(feature: Feature, typed: Str) -> Text {
 // The answer that's been typed in full comes first, and then those that begin with what's typed. A
 // trait that's typed as unknown, or as several answers, has nothing to pick.
 fn offered(feature: Feature, typed: Str) -> List<Answer> {
-  spelled_out = notation.read(typed, feature.values)
+  spelled_out = value_text.in_full(typed, feature.values)
   if spelled_out.size != 1 and not typed.is_blank() { return [] }
 
   start = text_search.fold(typed.trim())
