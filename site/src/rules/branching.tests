@@ -92,7 +92,7 @@ test "an ending has just the groups that a specimen with its answers could be" (
   if not matrix.groups.is_empty() { check_endings(build(matrix), matrix, Row {}) }
 }
 
-test "the sample's key is sound too" {
+test "the sample's key is whole and sound" {
   expect not totals(build(sample.amber_insects)).is_cut_short
   check_endings(build(sample.amber_insects), sample.amber_insects, Row {})
 }
@@ -159,7 +159,7 @@ test "a key is whole just if its room is enough, to the last question" (seed: u6
   }
 }
 
-// Adds columns of lengths such as 4.27, in which three traits in ten are unknown.
+// Adds columns of lengths such as 4.27 that have no unit, in which three traits in ten are unknown.
 fn with_lengths(matrix: Matrix, count: Size) -> Matrix {
   var rng = random.new(0), features = matrix.features, groups = matrix.groups
   for column in 0..count {
@@ -177,7 +177,7 @@ fn with_lengths(matrix: Matrix, count: Size) -> Matrix {
   Matrix { features, groups }
 }
 
-test "columns of measurements don't change a survey's key" {
+test "columns of lengths that have no unit don't change a survey's key" {
   set_time_limit(120s)
   (group_count, feature_count, lengths) = each((60, 22, 3), (200, 10, 40))
   survey = random_survey(0, Size(group_count), Size(feature_count))

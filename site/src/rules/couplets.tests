@@ -130,25 +130,25 @@ fn with_awkward_names(matrix: Matrix) -> Matrix {
   }
 }
 
-test "it does whatever the groups and the values are called" (seed: u64) {
+test "the printed key leads to each group whatever its names and values are" (seed: u64) {
   for matrix in [random_matrix(seed), random_relatives(seed)] {
     check_printed_key(with_awkward_names(matrix))
   }
 }
 
-test "it does when some features are left out" (seed: u64) {
+test "the printed key leads to each group when some features are left out" (seed: u64) {
   for matrix in [random_matrix(seed), random_relatives(seed)] {
     check_printed_key(with_long_lists(matrix, seed))
   }
 }
 
-test "it does with any number in the group's ranges" (seed: u64) {
+test "the printed key leads to each group by any number in its ranges" (seed: u64) {
   for matrix in [random_matrix(seed), random_relatives(seed), random_survey(seed, 14, 6)] {
     check_printed_key(with_measurements(matrix, seed))
   }
 }
 
-test "it does whichever feature is chosen to start with" (seed: u64) {
+test "the printed key leads to each group whichever feature it starts with" (seed: u64) {
   for drawn in [random_matrix(seed), random_relatives(seed)] {
     for matrix in [with_long_lists(drawn, seed), with_measurements(drawn, seed)] {
       for feature in matrix.features { check_printed_key(matrix, first: feature.id) }
@@ -156,28 +156,28 @@ test "it does whichever feature is chosen to start with" (seed: u64) {
   }
 }
 
-test "it does in the key to a survey too" (seed: u64) {
+test "the printed key leads to each group of a survey" (seed: u64) {
   set_time_limit(120s)
   check_printed_key(random_survey(seed))
 }
 
-test "and in a key that's cut short" {
+test "the printed key leads to each group when it's cut short" {
   set_time_limit(120s)
   matrix = random_survey(1, each(70, 100))
   expect printed_key(matrix).contains(" (cut short)")
   check_printed_key(matrix)
 }
 
-test "and in one whose measurements run out of room" {
+test "the printed key leads to each group when its measurements run out of room" {
   set_time_limit(120s)
   matrix = with_measurements(random_survey(1, 100), 1)
   expect printed_key(matrix).contains(" (cut short)") and printed_key(matrix).contains(" mm ...")
   check_printed_key(matrix)
 }
 
-test "and in the sample's" { check_printed_key(sample.amber_insects) }
+test "the printed key leads to each group of the sample" { check_printed_key(sample.amber_insects) }
 
-test "and in the sample's, whatever it starts with" {
+test "the printed key leads to each group of the sample, whatever it starts with" {
   check_printed_key(sample.amber_insects, first: sample.amber_insects.features[each(0..11)].id)
 }
 

@@ -22,7 +22,8 @@ test split_of {
   ["-", "?"]                      => "none gains 0"
 }
 
-// Every cut that the ticket allows, lowest first.
+// Every cut that lies halfway across a gap between two ranges, in which no other begins or ends.
+// The lowest comes first.
 fn plain_cuts(feature: FeatureId, groups: [Group]) -> List<Int> {
   recorded = groups
     .flat_map(group => group.row.answers(feature).list())

@@ -224,13 +224,13 @@ test "the key's first question follows its feature to a new name and a new place
   expect study.first_question == study.matrix.features[2].id
 }
 
-test "it follows a feature that becomes a measurement" {
+test "the key's first question follows a feature that becomes a measurement" {
   var study = Study { matrix: matrix_of(["Group,Length", "Ants,2-6"]), first_question: 0 }
   save(edit study, Draft { ..Draft.of(study.matrix.features[0]), unit: "mm" })
   expect study.matrix.features[0].unit is not none and study.first_question == 0
 }
 
-test "it goes only with its own feature, and doesn't pass to a new one that has the same id" {
+test "the key's first question goes only with its feature, and doesn't pass to a new one's id" {
   var study = Study { ..insects(), first_question: 3 }
   remove(edit study, insects().matrix.features[2])
   expect study.first_question == 3

@@ -73,7 +73,7 @@ test "the key separates every pair that isn't listed" (seed: u64) {
   check_key_separates(random_matrix(seed))
 }
 
-test "it does by cutting measurements too" (seed: u64) {
+test "the key's cuts in measurements separate every pair that isn't listed" (seed: u64) {
   for matrix in [random_matrix(seed), random_relatives(seed), random_survey(seed, 12, 3)] {
     check_key_separates(with_measurements(matrix, seed))
   }
@@ -192,7 +192,7 @@ test "what's recorded under an absent parent doesn't keep a pair off the list" {
     == ["Flies=Fleas Wings"]
 }
 
-test "nor does a difference there count as a second feature" {
+test "a difference under an absent parent doesn't count as a second feature" {
   expect calls_among(["Fleas,absent,few,short", "Lice,absent,many,long"]) == ["Fleas=Lice Tail"]
 }
 
@@ -249,7 +249,9 @@ test "the close calls are those that hiding each feature in turn finds" (seed: u
   }
 }
 
-test "both lists are right for measurements too" (seed: u64) {
+test "with measurements, the pairs and close calls are those that trying every insect finds" (
+  seed: u64,
+) {
   set_time_limit(120s)
   matrix = with_measurements(random_survey(seed, group_count: 5, feature_count: 3), seed)
   check_pairs(matrix)

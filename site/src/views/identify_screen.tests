@@ -130,7 +130,7 @@ test "the field says what Enter would record, and keeps text that Enter refuses"
   expect tab.value("Tail") == "sh or curly" and tab.is_disabled("Undo")
 }
 
-test "a dash is not applicable here too" {
+test "a dash in a specimen's field is not applicable" {
   tab = open_identify()
   enter(tab, "Wings", "two")
   enter(tab, "Veins", "-")
