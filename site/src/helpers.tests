@@ -1,7 +1,7 @@
 import json
 import test_tabs { BrowserTab, css, open_blank_tab, open_tab }
 
-import ./rules/helpers { matrix_of }
+import ./rules/helpers { matrix_of, wings_veins_tail }
 import ./rules/study { Study }
 
 // It has several values, an unknown, a recorded "not applicable" and a dependent feature.
@@ -20,15 +20,8 @@ pub const small_matrix: List<Text> = [
 ]
 
 // The tail is all that tells Flies from Moths on a specimen whose wings are hidden.
-pub const three_groups: List<Text> = [
-  "Group,Wings,Veins,Tail",
-  "#values,present/absent,few/many,short/long",
-  "#parent,,Wings",
-  "#present,,present",
-  "Flies,present,few,short",
-  "Moths,present,many,long",
-  "Fleas,absent,,short",
-]
+pub const three_groups: List<Text> =
+  wings_veins_tail + ["Flies,present,few,short", "Moths,present,many,long", "Fleas,absent,,short"]
 
 // Opens the page with a matrix already saved in the browser.
 pub fn open_with(lines: [Text] = small_matrix, browser: Str = "tab") -> BrowserTab {

@@ -1,4 +1,6 @@
-import ./helpers { matrix_of, random_matrix, random_relatives, random_row, random_survey, row_of }
+import ./helpers {
+  column, matrix_of, random_matrix, random_relatives, random_row, random_survey, row_of,
+}
 import ./notation
 import ./spreadsheet
 
@@ -28,12 +30,6 @@ fn refusal(at: Int, change: fn(edit Draft)) -> Text {
   "accepted"
 }
 
-fn wings_of(study: Study) -> List<Text> {
-  (study.matrix.groups.map(group => group.row) + [study.specimen]).map(
-    row => notation.write(row.answers(0))
-  )
-}
-
 expect edited(each(0..4), _ => {}) == insects()
 
 test "cells, the specimen and dependents follow values that swap names" {
@@ -42,12 +38,14 @@ test "cells, the specimen and dependents follow values that swap names" {
     draft.values[2].name = "one"
   })
 
-  expect wings_of(study) == ["two, one", "none", "none"]
+  expect column(study.matrix, "Wings") == ["two, one", "none"]
+  expect study.specimen.answers(0) == [Answer.value("none")]
   expect study.matrix.features[1].need == Need { parent: 0, values: ["two", "none"] }
 }
 
 test "a trait whose only value is removed becomes unknown" {
-  expect wings_of(edited(0, draft => _ = draft.values.remove(1))) == ["two, none", "?", "?"]
+  study = edited(0, draft => _ = draft.values.remove(1))
+  expect column(study.matrix, "Wings") == ["two, none", "?"] and not study.specimen.knows(0)
 }
 
 test "a feature moves to follow its new parent, and brings its dependents" {
@@ -189,7 +187,7 @@ fn toes_after(recorded: Str, seen: Str = "?", change: fn(edit Draft) = leave_alo
   change(edit draft)
   save(edit study, draft) catch problem { return problem.reason }
   expect study.matrix.features == [Feature { id: 0, name: "Toes", unit: "mm" }]
-  wings_of(study).join(" and ")
+  (column(study.matrix, "Toes") + [notation.write(study.specimen.answers(0))]).join(" and ")
 }
 
 test "each trait becomes the smallest range that covers its values" {

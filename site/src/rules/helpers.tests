@@ -7,6 +7,14 @@ import ./ranges { Range }
 import ./spreadsheet
 import ./traits { Answer, Row }
 
+// The first lines of a file in which Veins depends on Wings. Its groups' rows come next.
+pub const wings_veins_tail: List<Text> = [
+  "Group,Wings,Veins,Tail",
+  "#values,present/absent,few/many,short/long",
+  "#parent,,Wings",
+  "#present,,present",
+]
+
 pub const four_lengths: List<Text> = [
   "Group,Length", "#unit,mm", "Midges,1-2.5", "Ants,2-6", "Bees,5-12", "Mantises,15+",
 ]
@@ -28,6 +36,12 @@ pub fn row_of(matrix: Matrix, cells: [(Str, Str)]) -> Row {
   }
 
   row
+}
+
+// Each group's trait for the feature, written with no unit.
+pub fn column(matrix: Matrix, feature_name: Str) -> List<Text> {
+  feature = matrix.feature_named(feature_name) else panic("there's no such feature")
+  matrix.groups.map(group => notation.write(group.row.answers(feature.id)))
 }
 
 // A small matrix with chains of dependent features, and every kind of cell in every place.

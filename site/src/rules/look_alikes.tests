@@ -1,7 +1,7 @@
 import ./branching { Branch }
 import ./helpers {
   has_single, matrix_of, random_matrix, random_relatives, random_survey, single_answers,
-  with_measurements,
+  wings_veins_tail, with_measurements,
 }
 import ./matrix { GroupId, family_of }
 import ./sample
@@ -158,14 +158,7 @@ fn calls_of(matrix: Matrix) -> List<Text> {
   close_calls(matrix).map(call => "{names(call.pair, matrix)} {call.feature.name}")
 }
 
-const winged: List<Text> = [
-  "Group,Wings,Veins,Tail",
-  "#values,present/absent,few/many,short/long",
-  "#parent,,Wings",
-  "#present,,present",
-]
-
-fn calls_among(groups: [Text]) -> List<Text> { calls_of(matrix_of(winged + groups)) }
+fn calls_among(groups: [Text]) -> List<Text> { calls_of(matrix_of(wings_veins_tail + groups)) }
 
 test "a close call hangs on one feature" {
   expect calls_of(matrix_of(["Group,F,G", "A,x,x", "B,x,y", "C,y,y", "D,y,y"]))

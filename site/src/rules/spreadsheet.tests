@@ -1,7 +1,7 @@
 import random
 
 import ./feature_draft { Draft, ValueDraft }
-import ./helpers { four_lengths, matrix_of, random_matrix, with_measurements }
+import ./helpers { column, four_lengths, matrix_of, random_matrix, with_measurements }
 import ./look_alikes
 import ./sample
 import ./study { Content, Entry, Study }
@@ -14,9 +14,8 @@ fn refusal(lines: [Text]) -> Text {
 test "a plain spreadsheet needs no rows of details" {
   matrix = matrix_of(["Taxon;Wings;Legs;", "Ants;two/none;?", "Flies; One ;-", "Bees;TWO"])
   expect matrix.features.map(feature => feature.values.join("+")) == ["two+none+One", ""]
-  expect matrix.groups.map(group => notation.write(group.row.answers(0)))
-    == ["two, none", "One", "two"]
-  expect matrix.groups.map(group => notation.write(group.row.answers(1))) == ["?", "n/a", "?"]
+  expect column(matrix, "Wings") == ["two, none", "One", "two"]
+  expect column(matrix, "Legs") == ["?", "n/a", "?"]
 }
 
 fn look_alike_names(matrix: Matrix) -> List<Text> {
@@ -216,13 +215,9 @@ test "a group called #unit survives the trip, with measurements or without" (see
   }
 }
 
-fn first_column(matrix: Matrix) -> List<Text> {
-  matrix.groups.map(group => notation.write(group.row.answers(matrix.features[0].id)))
-}
-
 test "a feature that lists the value NaN keeps it" {
   matrix = matrix_of(["Group,Code", `#values,"NaN, x"`, "Ants,NaN", "Wasps,x", "Bees,NA"])
-  expect first_column(matrix) == ["NaN", "x", "?"]
+  expect column(matrix, "Code") == ["NaN", "x", "?"]
   expect read(write(matrix)) == matrix
 }
 
@@ -242,7 +237,7 @@ test "only a group's whole trait is a mark of missing data, and only in those ca
   matrix = matrix_of([
     "Group,Note,Code", "NA,NA,nan", "NaN,#N/A,NaN", "C,,Na", "D,,N/A", "E,,NA or x", "F,,NaN x",
   ])
-  expect first_column(matrix) == ["nan", "?", "n/a", "n/a", "x, n/a", "NaN x"]
+  expect column(matrix, "Code") == ["nan", "?", "n/a", "n/a", "x, n/a", "NaN x"]
   expect matrix.groups[..2].map(group => "{group.name} {group.note}") == ["NA NA", "NaN #N/A"]
 }
 
@@ -250,7 +245,7 @@ test "a value that another group's cell adds doesn't make NaN a trait" {
   var lines: List<Text> = ["Group,Code", "Ants,NaN or x"]
   at = each(0, 1)
   lines.insert(1 + at, "Wasps,NaN")
-  expect first_column(matrix_of(lines))[at] == "?"
+  expect column(matrix_of(lines), "Code")[at] == "?"
 }
 
 fn in_any_case(name: Str, edit rng: random.Rng) -> Text {

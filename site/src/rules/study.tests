@@ -1,4 +1,4 @@
-import ./helpers { matrix_of, row_of }
+import ./helpers { column, matrix_of, row_of }
 
 fn insects() -> Study {
   Study {
@@ -8,10 +8,6 @@ fn insects() -> Study {
   }
 }
 
-fn column(study: Study, feature: FeatureId) -> List<Text> {
-  study.matrix.groups.map(group => notation.write(group.row.answers(feature)))
-}
-
 test "a new word becomes one value, however it's spelled in later cells" {
   var study = insects()
   study.write_cells([
@@ -19,8 +15,8 @@ test "a new word becomes one value, however it's spelled in later cells" {
     Entry { group: 1, feature: 1, content: :pasted("many/few") },
   ])
   expect study.matrix.features[1].values == ["few", "Many"]
-  expect column(study, 1) == ["Many", "few, Many"]
-  expect column(study, 0) == ["yes, no", "yes"]
+  expect column(study.matrix, "Veins") == ["Many", "few, Many"]
+  expect column(study.matrix, "Wings") == ["yes, no", "yes"]
 }
 
 test "a value that another cell of the same paste adds doesn't make NaN a trait" {
@@ -29,14 +25,14 @@ test "a value that another cell of the same paste adds doesn't make NaN a trait"
     Entry { group: 0, feature: 1, content: :pasted("NaN or few") },
     Entry { group: 1, feature: 1, content: :pasted("NaN") },
   ])
-  expect column(study, 1) == ["few, NaN", "?"]
+  expect column(study.matrix, "Veins") == ["few, NaN", "?"]
 }
 
 test "a cell's answers are put in its feature's order, and then new values and n/a" {
   var study = insects()
   answers: List<Answer> = [:not_applicable, :value("half"), :value("no"), :value("yes")]
   study.write_cells([Entry { group: 1, feature: 0, content: :answers(answers) }])
-  expect column(study, 0) == ["yes, no", "yes, no, half, n/a"]
+  expect column(study.matrix, "Wings") == ["yes, no", "yes, no, half, n/a"]
   expect study.matrix.features[0].values == ["yes", "no", "half"]
 }
 
@@ -56,7 +52,7 @@ test "a group needs a name of its own" {
   study.add_group("Bees", "")
   expect study.matrix.groups.map(group => "{group.name}/{group.note}")
     == ["ANTS/Formicidae", "Bees/"]
-  expect column(study, 0) == ["yes, no", "?"]
+  expect column(study.matrix, "Wings") == ["yes, no", "?"]
 }
 
 test "a feature is either seen or hidden" {

@@ -2,7 +2,9 @@ import test_tabs { BrowserTab, css }
 
 import ../helpers { click_cell, open_file, open_with, type_keys }
 import ../rules/coverage
-import ../rules/helpers as rule_helpers { four_lengths, random_relatives, random_row }
+import ../rules/helpers as rule_helpers {
+  four_lengths, random_relatives, random_row, wings_veins_tail,
+}
 import ../rules/matrix { Matrix }
 import ../rules/spreadsheet
 
@@ -51,14 +53,7 @@ test "a pair that overlaps says where" {
 }
 
 test "a card says nothing of what's recorded under an absent parent" {
-  tab = open_with([
-    "Group,Wings,Veins,Tail",
-    "#values,present/absent,few/many,short/long",
-    "#parent,,Wings",
-    "#present,,present",
-    "Fleas,absent,few/many,short",
-    "Lice,absent,few,short",
-  ])
+  tab = open_with(wings_veins_tail + ["Fleas,absent,few/many,short", "Lice,absent,few,short"])
   expect tab.texts(css(".pair h3")) == ["Fleas ≈ Lice"]
   expect tab.texts(css(".overlap")).is_empty()
 }
