@@ -1,50 +1,10 @@
-import test_tabs { css, open_blank_tab, open_tab }
+import test_tabs { css, open_tab }
 
 import ./helpers { choose_file, click_cell, open_file, open_with, row_text, type_keys }
 
 with test_tabs
 
-test "a downloaded matrix opens in another browser, under its title" {
-  tab = open_with()
-  tab.type("Title", "Baltic drawer 3.1")
-  tab.click("Download CSV")
-  file = tab.downloads()[0]
-
-  other = open_tab("/", browser: "other")
-  choose_file(other, file.name, file.body)
-  expect other.value("Title") == "Baltic drawer 3.1"
-  for line in 0..6 { expect row_text(other, line) == row_text(tab, line) }
-}
-
-test "a file with tabs between its cells can have commas inside them" {
-  tab = open_file(["Group\tTail\tLength", "#unit\t\tmm", "Ants\tshort, long\t2-6", "Bees\tlong\t8"])
-  expect (row_text(tab, 0), row_text(tab, 1)) == ("short, long | 2-6 mm", "long | 8 mm")
-  expect tab.texts(css("#cell-0-0 .value")) == ["short", "long"]
-}
-
-test "a bad file says what's wrong, and changes nothing" {
-  tab = open_with()
-  choose_file(tab, "twice.csv", "Group,Tail\nAnts,short\nAnts,long".bytes)
-  expect tab.has_text(
-    css(".toasts"),
-    "twice.csv couldn't be opened. It has the group “Ants” twice.",
-  )
-  choose_file(tab, "photo.csv", [0xff, 0xd8, 0xff])
-  expect tab.has_text(css(".toasts"), "It isn't UTF-8 text.") and tab.is_disabled("Undo")
-}
-
-test "a curator's own work is replaced only if they agree, and Undo brings it back" {
-  tab = open_with()
-  for (answer, groups) in [("Cancel", 6), ("Replace", 14)] {
-    tab.click("More")
-    tab.click("Load the sample")
-    tab.click(answer)
-    expect tab.count(css("tbody tr")) == groups
-  }
-
-  tab.click("Undo")
-  expect tab.count(css("tbody tr")) == 6
-}
+// Starting, naming and replacing a matrix.
 
 test "a key can be made from nothing" {
   tab = open_tab("/")
@@ -76,35 +36,71 @@ test "a blank title isn't kept" {
   expect tab.value("Title") == "Untitled matrix"
 }
 
-test "saved features that depend on each other are reported, and not followed for ever" {
-  tab = open_blank_tab()
-  feature = `{"id":0,"name":"Loop","values":["x"],"need":{"parent":0,"values":["x"]}}`
-  tab.store(:local, "study", "\{\"matrix\":\{\"features\":[{feature}]}}")
-  tab.visit("/")
-  expect tab.has_text(css(".alert"), "couldn't be read") and tab.count(css("tbody tr")) == 14
-}
-
-test "with the browser's storage full, an edit still shows and can be downloaded" {
+test "a curator's own work is replaced only if they agree, and Undo brings it back" {
   tab = open_with()
-  tab.set_storage_full(true)
-  click_cell(tab, 3, 2)
-  tab.click("long")
-  tab.click("Download CSV")
-  expect tab.downloads()[0].text().contains("Flies,,one,few,long")
+  for (answer, groups) in [("Cancel", 6), ("Replace", 14)] {
+    tab.click("More")
+    tab.click("Load the sample")
+    tab.click(answer)
+    expect tab.count(css("tbody tr")) == groups
+  }
+
+  tab.click("Undo")
+  expect tab.count(css("tbody tr")) == 6
 }
 
-test "a study that was saved before there were measurements opens as it was" {
-  saved = `{"title":"Old","matrix":{"features":[{"id":0,"name":"Length","values":["2-6"],`
-    + `"ease":"easy"}],"groups":[{"id":0,"name":"Ants","note":"","row":{"traits":[[0,`
-    + `[{"value":"2-6"},"not_applicable"]]]}}]},"specimen":{"traits":[[0,`
-    + `[{"value":"2-6"},"not_applicable"]]]},"hidden":[]}`
-  tab = open_blank_tab()
-  tab.store(:local, "study", saved)
-  tab.visit("/")
-  expect tab.value("Title") == "Old" and row_text(tab, 0) == "2-6, n/a"
-  tab.click("Identify")
-  expect tab.texts(css(".chip")) == ["2-6 ×", "n/a ×"]
+// Downloading and opening a file.
+
+test "a downloaded matrix opens in another browser, under its title" {
+  tab = open_with()
+  tab.type("Title", "Baltic drawer 3.1")
+  tab.click("Download CSV")
+  file = tab.downloads()[0]
+
+  other = open_tab("/", browser: "other")
+  choose_file(other, file.name, file.body)
+  expect other.value("Title") == "Baltic drawer 3.1"
+  for line in 0..6 { expect row_text(other, line) == row_text(tab, line) }
 }
+
+test "a file with tabs between its cells can have commas inside them" {
+  tab = open_file(["Group\tTail\tLength", "#unit\t\tmm", "Ants\tshort, long\t2-6", "Bees\tlong\t8"])
+  expect (row_text(tab, 0), row_text(tab, 1)) == ("short, long | 2-6 mm", "long | 8 mm")
+  expect tab.texts(css("#cell-0-0 .value")) == ["short", "long"]
+}
+
+test "a bad file says what's wrong, and changes nothing" {
+  tab = open_with()
+  choose_file(tab, "twice.csv", "Group,Tail\nAnts,short\nAnts,long".bytes)
+  expect tab.has_text(
+    css(".toasts"),
+    "twice.csv couldn't be opened. It has the group “Ants” twice.",
+  )
+  choose_file(tab, "photo.csv", [0xff, 0xd8, 0xff])
+  expect tab.has_text(css(".toasts"), "It isn't UTF-8 text.") and tab.is_disabled("Undo")
+}
+
+test "a column of notes tells no groups apart, and its name is still free for a feature" {
+  tab = open_file(["Group,Tail,Notes", "#Ease,hard,", "Ants,short,common", "Wasps,short,rare"])
+  expect tab.texts(css("#totals")) == ["2 groups · 1 feature · 0 unknown traits"]
+  expect tab.texts(css("tbody small")) == ["common", "rare"]
+  expect tab.attribute("Rate Tail", "data-tip") == "Hard to see"
+  expect tab.count(css(".pair")) == 1
+
+  for (button, name) in [("Add feature", "Notes"), ("Add group", "#Ease"), ("Add group", "#Unit")] {
+    tab.click(button)
+    tab.type("Name", name)
+    tab.click("Save")
+  }
+
+  tab.click("Download CSV")
+  other = open_tab("/", browser: "other")
+  choose_file(other, "again.csv", tab.downloads()[0].body)
+  expect other.texts(css("#grid .name")) == ["Tail", "Notes", "Ants", "Wasps", "#Ease", "#Unit"]
+  expect other.texts(css("#grid tr")) == tab.texts(css("#grid tr"))
+}
+
+// The marks that other programs write for missing data.
 
 const missing_tails: List<Text> = [
   "Group,Tail,Length", "#unit,,mm", "Ants,short,4", "Wasps,NA,NA", "Bees,#N/A,#N/A",
@@ -155,24 +151,4 @@ test "NaN can be typed as a new value, and is still there after a reload" {
   tab.press("enter")
   tab.reload()
   expect row_text(tab, 0) == "NaN"
-}
-
-test "a column of notes tells no groups apart, and its name is still free for a feature" {
-  tab = open_file(["Group,Tail,Notes", "#Ease,hard,", "Ants,short,common", "Wasps,short,rare"])
-  expect tab.texts(css("#totals")) == ["2 groups · 1 feature · 0 unknown traits"]
-  expect tab.texts(css("tbody small")) == ["common", "rare"]
-  expect tab.attribute("Rate Tail", "data-tip") == "Hard to see"
-  expect tab.count(css(".pair")) == 1
-
-  for (button, name) in [("Add feature", "Notes"), ("Add group", "#Ease"), ("Add group", "#Unit")] {
-    tab.click(button)
-    tab.type("Name", name)
-    tab.click("Save")
-  }
-
-  tab.click("Download CSV")
-  other = open_tab("/", browser: "other")
-  choose_file(other, "again.csv", tab.downloads()[0].body)
-  expect other.texts(css("#grid .name")) == ["Tail", "Notes", "Ants", "Wasps", "#Ease", "#Unit"]
-  expect other.texts(css("#grid tr")) == tab.texts(css("#grid tr"))
 }

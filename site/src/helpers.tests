@@ -25,8 +25,13 @@ pub const three_groups: List<Text> =
 
 // Opens the page with a matrix already saved in the browser.
 pub fn open_with(lines: [Text] = small_matrix, browser: Str = "tab") -> BrowserTab {
+  open_stored(json.encode(Study { matrix: matrix_of(lines) }), browser)
+}
+
+// Opens the page with this text as the browser's saved study.
+pub fn open_stored(text: Str, browser: Str = "tab") -> BrowserTab {
   tab = open_blank_tab(browser)
-  tab.store(:local, "study", json.encode(Study { matrix: matrix_of(lines) }))
+  tab.store(:local, "study", text)
   tab.visit("/")
   tab
 }
