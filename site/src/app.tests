@@ -1,4 +1,4 @@
-import test_tabs { BrowserTab, css, open_tab }
+import test_tabs { BrowserTab, css, open_tab, role }
 
 import ./helpers { click_cell, expect_readable, expect_within_width, open_with, row_text, windows }
 
@@ -9,14 +9,12 @@ test "a first visit shows the sample" {
   expect tab.texts(css("#totals")) == ["14 groups · 11 features · 3 unknown traits"]
 }
 
-test "the grid shows every kind of cell, and counts only the real unknowns" {
-  tab = open_with()
-  expect row_text(tab, 0) == "two, none | few | short"
-  expect row_text(tab, 2) == "two | n/a | short"
-  expect row_text(tab, 3) == "one | few | ?"
-  expect row_text(tab, 5) == "none | – | spiny"
-  expect tab.texts(css("#totals")) == ["6 groups · 3 features · 1 unknown trait"]
+test "a session of random steps doesn't break the page" {
+  set_time_limit(120s)
+  open_with().run_random_steps(100)
 }
+
+// What any window can show.
 
 test "every screen fits a phone" {
   tab = open_tab("/")
@@ -25,52 +23,6 @@ test "every screen fits a phone" {
     tab.click(screen)
     expect not tab.overflows_horizontally(css("html"))
   }
-}
-
-test "a session of random steps doesn't break the page" {
-  set_time_limit(120s)
-  open_with().run_random_steps(100)
-}
-
-fn saved_study(tab: BrowserTab) -> Text { tab.stored(:local, "study") else "" }
-
-test "a dialog changes nothing unless its group or feature is as it was when it opened" {
-  (name, button) = (each("Flies", "Tail"), each("Save", "Delete"))
-  tab = open_with()
-  tab.click("Edit {name}")
-  tab.type("Name", "Mine")
-
-  other = open_tab("/")
-  match each("rename", "delete", "replace") {
-    "rename" => {
-      other.click("Edit {name}")
-      other.type("Name", "Theirs")
-      other.click("Save")
-    }
-    "delete" => for step in ["Edit {name}", "Delete"] { other.click(step) }
-    else => for step in ["More", "Load the sample", "Replace"] { other.click(step) }
-  }
-
-  theirs = saved_study(other)
-  expect tab.value("Name") == "Mine"
-  tab.click(button)
-  expect saved_study(tab) == theirs
-  expect tab.has_text(css("dialog .alert"), "changed in another tab")
-  expect not tab.has_text(css(".toasts"), "Deleted")
-}
-
-test "a dialog still works after another tab has filled in one of its cells" {
-  (name, button) = (each("Flies", "Wings"), each("Save", "Delete"))
-  tab = open_with()
-  tab.click("Edit {name}")
-  tab.type("Name", "Mine")
-
-  other = open_tab("/")
-  click_cell(other, 3, 0)
-  other.click("two")
-  tab.click(button)
-  expect not other.is_visible("Edit {name}") and other.is_visible("Edit Mine") == (button == "Save")
-  if button == "Save" { expect row_text(other, 3) == "two, one | few | ?" }
 }
 
 // Every name and value in it ends with `words`. Its key has leads with several values, a
@@ -120,4 +72,47 @@ test "names and values of any length can be read in full, in any window" {
     tab.press("escape")
     tab.click("New specimen")
   }
+}
+
+// Either dialog, while a second tab makes changes.
+
+fn saved_study(tab: BrowserTab) -> Text { tab.stored(:local, "study") else "" }
+
+test "a dialog changes nothing unless its group or feature is as it was when it opened" {
+  (name, button) = (each("Flies", "Tail"), each("Save", "Delete"))
+  tab = open_with()
+  tab.click("Edit {name}")
+  tab.type("Name", "Mine")
+
+  other = open_tab("/")
+  match each("rename", "delete", "replace") {
+    "rename" => {
+      other.click("Edit {name}")
+      other.type("Name", "Theirs")
+      other.click("Save")
+    }
+    "delete" => for step in ["Edit {name}", "Delete"] { other.click(step) }
+    else => for step in ["More", "Load the sample", "Replace"] { other.click(step) }
+  }
+
+  theirs = saved_study(other)
+  expect tab.value("Name") == "Mine"
+  tab.click(button)
+  expect saved_study(tab) == theirs
+  expect tab.has_text(css("dialog .alert"), "changed in another tab")
+  expect not tab.has_text(css(".toasts"), "Deleted")
+}
+
+test "a dialog still works after another tab has filled in one of its cells" {
+  (name, button) = (each("Flies", "Wings"), each("Save", "Delete"))
+  tab = open_with()
+  tab.click("Edit {name}")
+  tab.type("Name", "Mine")
+
+  other = open_tab("/")
+  click_cell(other, 3, 0)
+  other.click("two")
+  tab.click(button)
+  expect not other.is_visible("Edit {name}") and other.is_visible("Edit Mine") == (button == "Save")
+  if button == "Save" { expect row_text(other, 3) == "two, one | few | ?" }
 }

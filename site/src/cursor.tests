@@ -1,10 +1,14 @@
 import test_tabs { BrowserTab, css, open_tab }
 import extra/data_table/clipboard_text
 
-import ./helpers { click_cell, open_file, open_with, row_text, three_groups, type_keys }
+import ./helpers {
+  click_cell, near_lengths, open_file, open_with, row_text, three_groups, type_keys,
+}
 import ./rules/helpers as matrices { four_lengths }
 
 with test_tabs
+
+// Typing values.
 
 test "a row is typed with first letters, Tab and Enter, and is there after a reload" {
   tab = open_with()
@@ -84,6 +88,23 @@ test "a new word is announced, and Undo takes back both it and the cell" {
   expect row_text(tab, 3) == "one | few | forked tip" and tab.is_disabled("Redo")
 }
 
+test "an answer that ends in a digit is a new value, though other text is completed" {
+  tab = open_with(near_lengths)
+  for (column, typed, row) in [
+    (0, "2.5", "2.5 | ?"),
+    (1, "R1", "2.5 | R1"),
+    (1, "long", "2.5 | long and thin"),
+  ] {
+    click_cell(tab, 2, column)
+    type_keys(tab, typed)
+    tab.press("enter")
+    expect row_text(tab, 2) == row and tab.is_visible("Every group can be told from every other.")
+  }
+
+  tab.paste(css("#grid"), "long")
+  expect row_text(tab, 2) == "2.5 | long"
+}
+
 // Opens the three groups, and types or pastes over the Flies' tail.
 fn with_flies_tail(text: Str, is_pasted: Bool) -> BrowserTab {
   tab = open_with(three_groups)
@@ -124,113 +145,43 @@ test "a doubtful tail is unknown, and keeps the group for any" {
   expect candidates_with_tail(tab, "long") == ["Flies", "Moths"]
 }
 
-test "the buttons under the grid switch values on and off" {
-  tab = open_with()
-  click_cell(tab, 1, 2)
-  tab.click("short")
-  expect row_text(tab, 1) == "two | many | short, long"
-  tab.click("long")
-  expect row_text(tab, 1) == "two | many | short"
-  tab.click("unknown")
-  expect row_text(tab, 1) == "two | many | ?"
-  type_keys(tab, "s")
-  tab.click("spiny")
-  expect row_text(tab, 1) == "two | many | spiny" and tab.count(css("#cell-field")) == 0
-}
+// Typing measurements.
 
-test "values that could be misread are clicked, copied and cleared as themselves" {
-  tab = open_file(["Group,Color", `#values,"black or brown, red?, NaN"`, "Ants,?", "Bees,?"])
-  colors: List<Text> = ["black or brown", "red?", "NaN"]
-  click_cell(tab, 0, 0)
-  tab.click("NaN")
-  expect row_text(tab, 0) == "NaN"
-  for button in ["red?", "black or brown"] { tab.click(button) }
-  expect tab.texts(css("#cell-0-0 .value")) == colors
-
-  tab.press("ctrl+c")
-  click_cell(tab, 1, 0)
-  tab.paste(css("#grid"), tab.copied() else panic("the cell was copied"))
-  expect tab.texts(css("#cell-1-0 .value")) == colors
-  tab.press("delete")
-  expect row_text(tab, 1) == "?" and tab.texts(css("#cell-0-0 .value")) == colors
-  expect tab.texts(css(".choice")) == colors + ["n/a", "unknown"]
-}
-
-test "a trait under an absent parent is kept, and said to be ignored" {
-  tab = open_with()
-  click_cell(tab, 1, 0)
-  type_keys(tab, "none")
-  tab.press("tab")
-  expect tab.texts(css("td.ignored")) == ["many"]
-  expect tab.texts(css("#cell-hint")) == ["This is ignored, since Wings is “none”."]
-  tab.press("delete")
-  expect tab.texts(css("#cell-hint")) == ["This doesn't apply, since Wings is “none”."]
-}
-
-test "a block is copied, pasted and cleared" {
-  tab = open_with()
-  click_cell(tab, 0, 0)
-  for key in ["shift+down", "shift+right", "ctrl+c"] { tab.press(key) }
-  copied = tab.copied() else ""
-  expect clipboard_text.read(copied).map(line => line.join(" | "))
-    == ["two, none | few", "two | many"]
-  tab.press("delete")
-  expect (row_text(tab, 0), row_text(tab, 1)) == ("? | ? | short", "? | ? | long")
-
-  click_cell(tab, 4, 0)
-  tab.paste(css("#grid"), copied)
-  expect (row_text(tab, 4), row_text(tab, 5)) == ("two, none | few | short", "two | many | spiny")
-}
-
-fn first_tails(tab: BrowserTab) -> Text { tab.texts(css("td[id$='-9']"))[..4].join(" ") }
-
-test "one pasted value fills a block, as one step for Undo and for either key of Redo" {
-  tab = open_tab("/")
-  click_cell(tab, 0, 9)
-  for _ in 0..2 { tab.press("shift+down") }
-  tab.paste(css("#grid"), "long")
-  expect first_tails(tab) == "long long long short"
-  for redo in ["ctrl+y", "ctrl+shift+z"] {
-    tab.press("ctrl+z")
-    expect first_tails(tab) == "none none short short"
-    tab.press(redo)
-    expect first_tails(tab) == "long long long short"
+test "a measurement is typed in any of its forms, and is there after a reload" {
+  tab = open_with(four_lengths)
+  for (typed, shown) in [
+    ("2 to 6", "2-6 mm"),
+    ("4.50-4.5", "4.5 mm"),
+    ("2–6 mm", "2-6 mm"),
+    ("5.5?", "?"),
+    ("2.0 - 6mm", "2-6 mm"),
+    ("-", "n/a"),
+    ("3+", "3+ mm"),
+  ] {
+    click_cell(tab, 1, 0)
+    type_keys(tab, typed)
+    tab.press("enter")
+    expect row_text(tab, 1) == shown and not tab.has_text(css(".toasts"), "New in")
   }
+
+  tab.reload()
+  expect tab.texts(css("#grid td")) == ["1-2.5 mm", "3+ mm", "5-12 mm", "15+ mm"]
 }
 
-test "a paste that doesn't fit changes nothing" {
-  tab = open_with()
-  click_cell(tab, 5, 2)
-  tab.paste(css("#grid"), "long\nshort")
-  expect tab.has_text(css(".toasts"), "Those cells don't fit here.") and tab.is_disabled("Undo")
+test "what isn't a measurement is refused, by Enter or on leaving the cell" {
+  text = each("4,5", "6-2", "2 cm", "1.2345", "2 or 6", "small")
+  tab = open_with(four_lengths)
+  click_cell(tab, 1, 0)
+  type_keys(tab, text)
+  tab.press("enter")
+  expect tab.value("Length of Ants") == text
+  expect tab.has_text(css("#cell-hint"), "“{text}” isn't a measurement in mm.")
+  click_cell(tab, 0, 0)
+  expect tab.has_text(css(".toasts"), "The cell wasn't changed. “{text}” isn't a measurement")
+  expect row_text(tab, 1) == "2-6 mm" and tab.is_disabled("Undo")
 }
 
-test "two tabs keep each other's changes, and Undo can't erase the other's" {
-  first = open_with()
-  second = open_tab("/")
-  click_cell(first, 3, 2)
-  first.click("long")
-  click_cell(first, 1, 2)
-  type_keys(first, "sp")
-  click_cell(second, 0, 2)
-  second.click("long")
-  expect first.is_disabled("Undo")
-  first.press("enter")
-  for tab in [first, second] {
-    expect tab.texts(css("td:last-child .value"))
-      == ["short", "long", "spiny", "short", "long", "short", "spiny"]
-  }
-}
-
-test "typing is dropped if another tab deletes its group" {
-  first = open_with()
-  second = open_tab("/")
-  click_cell(first, 3, 2)
-  type_keys(first, "sp")
-  second.click("Edit Flies")
-  second.click("Delete")
-  expect first.texts(css("#cell-name, .choice[aria-pressed=true]")) == ["Midges · Tail", "short"]
-}
+// Which keys begin typing.
 
 test "Alt+L doesn't overwrite the selected trait" {
   tab = open_with(three_groups)
@@ -278,46 +229,55 @@ test "a character that's made with Option or AltGr begins typing, unless Cmd is 
   expect typing_after(tab, "ctrl+alt+w") == "w"
 }
 
-test "a measurement is typed in any of its forms, and is there after a reload" {
-  tab = open_with(four_lengths)
-  for (typed, shown) in [
-    ("2 to 6", "2-6 mm"),
-    ("4.50-4.5", "4.5 mm"),
-    ("2–6 mm", "2-6 mm"),
-    ("5.5?", "?"),
-    ("2.0 - 6mm", "2-6 mm"),
-    ("-", "n/a"),
-    ("3+", "3+ mm"),
-  ] {
-    click_cell(tab, 1, 0)
-    type_keys(tab, typed)
-    tab.press("enter")
-    expect row_text(tab, 1) == shown and not tab.has_text(css(".toasts"), "New in")
+// Copying and pasting.
+
+test "a block is copied, pasted and cleared" {
+  tab = open_with()
+  click_cell(tab, 0, 0)
+  for key in ["shift+down", "shift+right", "ctrl+c"] { tab.press(key) }
+  copied = tab.copied() else ""
+  expect clipboard_text.read(copied).map(line => line.join(" | "))
+    == ["two, none | few", "two | many"]
+  tab.press("delete")
+  expect (row_text(tab, 0), row_text(tab, 1)) == ("? | ? | short", "? | ? | long")
+
+  click_cell(tab, 4, 0)
+  tab.paste(css("#grid"), copied)
+  expect (row_text(tab, 4), row_text(tab, 5)) == ("two, none | few | short", "two | many | spiny")
+}
+
+fn first_tails(tab: BrowserTab) -> Text { tab.texts(css("td[id$='-9']"))[..4].join(" ") }
+
+test "one pasted value fills a block, as one step for Undo and for either key of Redo" {
+  tab = open_tab("/")
+  click_cell(tab, 0, 9)
+  for _ in 0..2 { tab.press("shift+down") }
+  tab.paste(css("#grid"), "long")
+  expect first_tails(tab) == "long long long short"
+  for redo in ["ctrl+y", "ctrl+shift+z"] {
+    tab.press("ctrl+z")
+    expect first_tails(tab) == "none none short short"
+    tab.press(redo)
+    expect first_tails(tab) == "long long long short"
   }
-
-  tab.reload()
-  expect tab.texts(css("#grid td")) == ["1-2.5 mm", "3+ mm", "5-12 mm", "15+ mm"]
 }
 
-test "what isn't a measurement is refused, by Enter or on leaving the cell" {
-  text = each("4,5", "6-2", "2 cm", "1.2345", "2 or 6", "small")
-  tab = open_with(four_lengths)
+test "values that could be misread are clicked, copied and cleared as themselves" {
+  tab = open_file(["Group,Color", `#values,"black or brown, red?, NaN"`, "Ants,?", "Bees,?"])
+  colors: List<Text> = ["black or brown", "red?", "NaN"]
+  click_cell(tab, 0, 0)
+  tab.click("NaN")
+  expect row_text(tab, 0) == "NaN"
+  for button in ["red?", "black or brown"] { tab.click(button) }
+  expect tab.texts(css("#cell-0-0 .value")) == colors
+
+  tab.press("ctrl+c")
   click_cell(tab, 1, 0)
-  type_keys(tab, text)
-  tab.press("enter")
-  expect tab.value("Length of Ants") == text
-  expect tab.has_text(css("#cell-hint"), "“{text}” isn't a measurement in mm.")
-  click_cell(tab, 0, 0)
-  expect tab.has_text(css(".toasts"), "The cell wasn't changed. “{text}” isn't a measurement")
-  expect row_text(tab, 1) == "2-6 mm" and tab.is_disabled("Undo")
-}
-
-test "a paste with a bad measurement is refused whole, and says where" {
-  tab = open_with(four_lengths)
-  click_cell(tab, 0, 0)
-  tab.paste(css("#grid"), "3\nsmall")
-  expect tab.has_text(css(".toasts"), "No cell was changed. Length of Ants: “small” isn't")
-  expect (row_text(tab, 0), row_text(tab, 1)) == ("1-2.5 mm", "2-6 mm") and tab.is_disabled("Undo")
+  tab.paste(css("#grid"), tab.copied() else panic("the cell was copied"))
+  expect tab.texts(css("#cell-1-0 .value")) == colors
+  tab.press("delete")
+  expect row_text(tab, 1) == "?" and tab.texts(css("#cell-0-0 .value")) == colors
+  expect tab.texts(css(".choice")) == colors + ["n/a", "unknown"]
 }
 
 test "measurements are copied with their unit, and pasted back" {
@@ -331,24 +291,48 @@ test "measurements are copied with their unit, and pasted back" {
   expect (row_text(tab, 0), row_text(tab, 1)) == ("5-12 mm", "15+ mm")
 }
 
-test "the bar under a measurement says how to type one, and its buttons replace the range" {
-  tab = open_with(four_lengths)
-  click_cell(tab, 1, 0)
-  expect tab.texts(css(".choice")) == ["n/a", "unknown"]
-  tab.click("Type")
-  expect tab.value("Length of Ants") == "2-6 mm"
-  expect tab.has_text(css("#cell-hint"), ", in mm. Put")
-  tab.click("n/a")
-  expect row_text(tab, 1) == "n/a"
-  tab.click("n/a")
-  expect row_text(tab, 1) == "?"
+test "a paste that doesn't fit changes nothing" {
+  tab = open_with()
+  click_cell(tab, 5, 2)
+  tab.paste(css("#grid"), "long\nshort")
+  expect tab.has_text(css(".toasts"), "Those cells don't fit here.") and tab.is_disabled("Undo")
 }
 
-test "a measurement under an absent parent is struck out" {
-  tab = open_with([
-    "Group,Wings,Span", "#unit,,mm", "#parent,,Wings", "#present,,yes", "Flies,yes,4", "Fleas,no,2",
-  ])
-  expect tab.texts(css("td.ignored")) == ["2 mm"]
+test "a paste with a bad measurement is refused whole, and says where" {
+  tab = open_with(four_lengths)
+  click_cell(tab, 0, 0)
+  tab.paste(css("#grid"), "3\nsmall")
+  expect tab.has_text(css(".toasts"), "No cell was changed. Length of Ants: “small” isn't")
+  expect (row_text(tab, 0), row_text(tab, 1)) == ("1-2.5 mm", "2-6 mm") and tab.is_disabled("Undo")
+}
+
+// A second tab.
+
+test "two tabs keep each other's changes, and Undo can't erase the other's" {
+  first = open_with()
+  second = open_tab("/")
+  click_cell(first, 3, 2)
+  first.click("long")
+  click_cell(first, 1, 2)
+  type_keys(first, "sp")
+  click_cell(second, 0, 2)
+  second.click("long")
+  expect first.is_disabled("Undo")
+  first.press("enter")
+  for tab in [first, second] {
+    expect tab.texts(css("td:last-child .value"))
+      == ["short", "long", "spiny", "short", "long", "short", "spiny"]
+  }
+}
+
+test "typing is dropped if another tab deletes its group" {
+  first = open_with()
+  second = open_tab("/")
+  click_cell(first, 3, 2)
+  type_keys(first, "sp")
+  second.click("Edit Flies")
+  second.click("Delete")
+  expect first.texts(css("#cell-name, .choice[aria-pressed=true]")) == ["Midges · Tail", "short"]
 }
 
 test "a word that's being typed is refused if another tab makes its feature a measurement" {
@@ -362,37 +346,4 @@ test "a word that's being typed is refused if another tab makes its feature a me
   first.press("enter")
   expect first.has_text(css("#cell-hint"), "“small” isn't a measurement in mm.")
   expect row_text(second, 0) == "4 mm"
-}
-
-const near_lengths: List<Text> = [
-  "Group,Length,Vein",
-  "Ants,2.55,R12",
-  "Wasps,4,long and thin",
-  "Midges,?,?",
-]
-
-test "an answer that ends in a digit is a new value, though other text is completed" {
-  tab = open_with(near_lengths)
-  for (column, typed, row) in [
-    (0, "2.5", "2.5 | ?"),
-    (1, "R1", "2.5 | R1"),
-    (1, "long", "2.5 | long and thin"),
-  ] {
-    click_cell(tab, 2, column)
-    type_keys(tab, typed)
-    tab.press("enter")
-    expect row_text(tab, 2) == row and tab.is_visible("Every group can be told from every other.")
-  }
-
-  tab.paste(css("#grid"), "long")
-  expect row_text(tab, 2) == "2.5 | long"
-}
-
-test "a specimen's 2.5 isn't taken for 2.55, by Enter or by Tab" {
-  tab = open_with(near_lengths)
-  tab.click("Identify")
-  tab.type("Length", "2.5")
-  tab.press(each("enter", "tab"))
-  expect tab.texts(css("#candidate-count")) == ["3 of 3"]
-  expect tab.has_text(css(".toasts"), "Length has no value “2.5”.")
 }

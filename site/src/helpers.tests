@@ -23,6 +23,14 @@ pub const small_matrix: List<Text> = [
 pub const three_groups: List<Text> =
   wings_veins_tail + ["Flies,present,few,short", "Moths,present,many,long", "Fleas,absent,,short"]
 
+// Some of its values begin with what a curator might type in full.
+pub const near_lengths: List<Text> = [
+  "Group,Length,Vein",
+  "Ants,2.55,R12",
+  "Wasps,4,long and thin",
+  "Midges,?,?",
+]
+
 // Opens the page with a matrix already saved in the browser.
 pub fn open_with(lines: [Text] = small_matrix, browser: Str = "tab") -> BrowserTab {
   open_stored(json.encode(Study { matrix: matrix_of(lines) }), browser)

@@ -1,8 +1,47 @@
 import test_tabs { BrowserTab, css }
 
-import ../helpers { click_cell, open_with, row_text, windows }
+import ../helpers { click_cell, open_with, row_text, type_keys, windows }
+import ../rules/helpers as matrices { four_lengths }
 
 with test_tabs
+
+test "the buttons under the grid switch values on and off" {
+  tab = open_with()
+  click_cell(tab, 1, 2)
+  tab.click("short")
+  expect row_text(tab, 1) == "two | many | short, long"
+  tab.click("long")
+  expect row_text(tab, 1) == "two | many | short"
+  tab.click("unknown")
+  expect row_text(tab, 1) == "two | many | ?"
+  type_keys(tab, "s")
+  tab.click("spiny")
+  expect row_text(tab, 1) == "two | many | spiny" and tab.count(css("#cell-field")) == 0
+}
+
+test "the bar under a measurement says how to type one, and its buttons replace the range" {
+  tab = open_with(four_lengths)
+  click_cell(tab, 1, 0)
+  expect tab.texts(css(".choice")) == ["n/a", "unknown"]
+  tab.click("Type")
+  expect tab.value("Length of Ants") == "2-6 mm"
+  expect tab.has_text(css("#cell-hint"), ", in mm. Put")
+  tab.click("n/a")
+  expect row_text(tab, 1) == "n/a"
+  tab.click("n/a")
+  expect row_text(tab, 1) == "?"
+}
+
+test "a trait under an absent parent is kept, and said to be ignored" {
+  tab = open_with()
+  click_cell(tab, 1, 0)
+  type_keys(tab, "none")
+  tab.press("tab")
+  expect tab.texts(css("td.ignored")) == ["many"]
+  expect tab.texts(css("#cell-hint")) == ["This is ignored, since Wings is “none”."]
+  tab.press("delete")
+  expect tab.texts(css("#cell-hint")) == ["This doesn't apply, since Wings is “none”."]
+}
 
 // The headings and three rows would fit in the part of the grid that's in the window, and the bar
 // isn't cut off.

@@ -1,6 +1,6 @@
 import test_tabs { BrowserTab, css, open_tab, role }
 
-import ../helpers { open_with, row_text, three_groups, type_keys }
+import ../helpers { near_lengths, open_with, row_text, three_groups, type_keys }
 import ../rules/helpers as matrices { four_lengths, winged_spans }
 
 with test_tabs
@@ -391,4 +391,13 @@ test "a dependent measurement opens under its parent, and rules out no group tha
   enter(tab, "Wings", "present")
   enter(tab, "Span", "50")
   expect candidates_of(tab) == "Caddisflies"
+}
+
+test "a specimen's 2.5 isn't taken for 2.55, by Enter or by Tab" {
+  tab = open_with(near_lengths)
+  tab.click("Identify")
+  tab.type("Length", "2.5")
+  tab.press(each("enter", "tab"))
+  expect tab.texts(css("#candidate-count")) == ["3 of 3"]
+  expect tab.has_text(css(".toasts"), "Length has no value “2.5”.")
 }
