@@ -72,6 +72,21 @@ pub fn type_keys(tab: BrowserTab, text: Str) {
   }
 }
 
+pub fn open_identify() -> BrowserTab {
+  tab = open_with()
+  tab.click("Identify")
+  tab
+}
+
+// Types a specimen's trait, and then closes the field's list.
+pub fn enter(tab: BrowserTab, feature: Str, letters: Str) {
+  tab.type(feature, letters)
+  tab.press("enter")
+  tab.press("escape")
+}
+
+pub fn candidates_of(tab: BrowserTab) -> Text { tab.texts(css(".gem b")).join(" ") }
+
 // A wide window and a phone.
 pub const windows: List<(Int, Int)> = [(1400, 813), (390, 800)]
 

@@ -5,6 +5,43 @@ import ../rules/helpers as matrices { winged_spans }
 
 with test_tabs
 
+// Values and ease.
+
+test "values are renamed and removed in every cell" {
+  tab = open_with()
+  tab.click("Edit Tail")
+  expect tab.texts(css(".value-row small")) == ["3 groups", "1 group", "1 group"]
+  tab.type("Value 1", "stubby")
+  tab.click("Remove value 2")
+  tab.click("Save")
+  expect tab.texts(css("td:last-child")) == ["stubby", "?", "stubby", "?", "stubby", "spiny"]
+}
+
+test "values can be put in another order, and the ease set, in the dialog" {
+  tab = open_with()
+  tab.click("Edit Tail")
+  tab.press_in(css(".values li:first-child button:not(.ghost)"), "space")
+  tab.press("down")
+  tab.press("space")
+  tab.click("Hard")
+  tab.click("Save")
+  click_cell(tab, 0, 2)
+  expect tab.texts(css(".choice")) == ["long", "short", "spiny", "n/a", "unknown"]
+  expect row_text(tab, 0) == "two, none | few | short"
+  expect tab.count(css("thead th:last-child .rating .lit")) == 1
+}
+
+test "rating a feature as hard to see changes what the key asks first" {
+  tab = open_with()
+  tab.click("Rate Wings")
+  tab.click(role(:menuitemradio, "Hard to see"))
+  expect tab.count(css("thead th:nth-child(2) .rating .lit")) == 1
+  tab.click("Key")
+  expect tab.texts(css(".diagram > .question")) == ["Tail"]
+}
+
+// Parents.
+
 test "a new dependent feature goes beside its parent, and applies only where that's present" {
   tab = open_with()
   tab.click("Add feature")
@@ -24,39 +61,6 @@ test "a new dependent feature goes beside its parent, and applies only where tha
   expect tab.texts(css(".choice")) == ["knobbed", "flat", "n/a", "unknown"]
 }
 
-test "values are renamed and removed in every cell" {
-  tab = open_with()
-  tab.click("Edit Tail")
-  expect tab.texts(css(".value-row small")) == ["3 groups", "1 group", "1 group"]
-  tab.type("Value 1", "stubby")
-  tab.click("Remove value 2")
-  tab.click("Save")
-  expect tab.texts(css("td:last-child")) == ["stubby", "?", "stubby", "?", "stubby", "spiny"]
-}
-
-test "a refused draft stays open, and Escape then changes nothing" {
-  tab = open_with()
-  tab.click("Edit Wings")
-  tab.click("Remove value 1")
-  tab.click("Remove value 2")
-  tab.click("Save")
-  expect tab.texts(css("dialog .alert"))
-    == ["Veins depends on “two or one”. Change that feature first."]
-  tab.press("escape")
-  expect tab.count(role(:dialog)) == 0 and tab.is_disabled("Undo")
-}
-
-test "a draft doesn't erase a value that another tab has just used" {
-  tab = open_with()
-  tab.click("Edit Tail")
-  other = open_tab("/")
-  click_cell(other, 3, 2)
-  other.paste(css("#grid"), "forked")
-  tab.click("Save")
-  expect tab.has_text(css("dialog .alert"), "changed in another tab")
-  expect row_text(other, 3) == "one | few | forked"
-}
-
 test "deleting a parent frees its dependent" {
   tab = open_with()
   tab.click("Edit Wings")
@@ -64,28 +68,17 @@ test "deleting a parent frees its dependent" {
   expect tab.texts(css("thead .name")) == ["Veins", "Tail"] and row_text(tab, 5) == "? | spiny"
 }
 
-test "rating a feature as hard to see changes what the key asks first" {
-  tab = open_with()
-  tab.click("Rate Wings")
-  tab.click(role(:menuitemradio, "Hard to see"))
-  expect tab.count(css("thead th:nth-child(2) .rating .lit")) == 1
-  tab.click("Key")
-  expect tab.texts(css(".diagram > .question")) == ["Tail"]
+test "a measurement is never offered as a parent" {
+  tab = open_with(winged_spans)
+  for (button, offered) in [("Add feature", 1), ("Edit Wings", 0), ("Edit Span", 1)] {
+    tab.click(button)
+    expect tab.count(css("dialog option[value=Wings]")) == offered
+    expect tab.count(css("dialog option")) == offered + 1
+    tab.click("Cancel")
+  }
 }
 
-test "values can be put in another order, and the ease set, in the dialog" {
-  tab = open_with()
-  tab.click("Edit Tail")
-  tab.press_in(css(".values li:first-child button:not(.ghost)"), "space")
-  tab.press("down")
-  tab.press("space")
-  tab.click("Hard")
-  tab.click("Save")
-  click_cell(tab, 0, 2)
-  expect tab.texts(css(".choice")) == ["long", "short", "spiny", "n/a", "unknown"]
-  expect row_text(tab, 0) == "two, none | few | short"
-  expect tab.count(css("thead th:last-child .rating .lit")) == 1
-}
+// Units.
 
 test "a new feature has a unit in place of values" {
   tab = open_with()
@@ -141,12 +134,27 @@ test "a measurement's unit can be changed, which converts nothing, but not taken
   expect tab.texts(css("td:last-child")) == ["3-5 cm", "10-20 cm", "?", "–"]
 }
 
-test "a measurement is never offered as a parent" {
-  tab = open_with(winged_spans)
-  for (button, offered) in [("Add feature", 1), ("Edit Wings", 0), ("Edit Span", 1)] {
-    tab.click(button)
-    expect tab.count(css("dialog option[value=Wings]")) == offered
-    expect tab.count(css("dialog option")) == offered + 1
-    tab.click("Cancel")
-  }
+// A save that is refused.
+
+test "a refused draft stays open, and Escape then changes nothing" {
+  tab = open_with()
+  tab.click("Edit Wings")
+  tab.click("Remove value 1")
+  tab.click("Remove value 2")
+  tab.click("Save")
+  expect tab.texts(css("dialog .alert"))
+    == ["Veins depends on “two or one”. Change that feature first."]
+  tab.press("escape")
+  expect tab.count(role(:dialog)) == 0 and tab.is_disabled("Undo")
+}
+
+test "a draft doesn't erase a value that another tab has just used" {
+  tab = open_with()
+  tab.click("Edit Tail")
+  other = open_tab("/")
+  click_cell(other, 3, 2)
+  other.paste(css("#grid"), "forked")
+  tab.click("Save")
+  expect tab.has_text(css("dialog .alert"), "changed in another tab")
+  expect row_text(other, 3) == "one | few | forked"
 }

@@ -10,6 +10,14 @@ import ../rules/spreadsheet
 
 with test_tabs
 
+fn close_calls_in(tab: BrowserTab) -> List<Text> {
+  features = tab.texts(css(".close-call small"))
+  pairs = tab.texts(css(".close-call > span"))
+  List.filled_by(pairs.size, at => "{pairs[at]} ({features[at]})")
+}
+
+// The cards of look-alikes.
+
 test "a pair's blank leads to its cell, and filling that in settles the pair" {
   tab = open_with()
   expect tab.texts(css(".pair h3")) == ["Flies ≈ Midges"]
@@ -52,17 +60,47 @@ test "a pair that overlaps says where" {
   expect tab.texts(css(".overlap")) == ["Wings: both can be none.", "Tail: both can be short."]
 }
 
-test "a card says nothing of what's recorded under an absent parent" {
-  tab = open_with(wings_veins_tail + ["Fleas,absent,few/many,short", "Lice,absent,few,short"])
-  expect tab.texts(css(".pair h3")) == ["Fleas ≈ Lice"]
-  expect tab.texts(css(".overlap")).is_empty()
+test "ranges look alike where they overlap, even at one end" {
+  tab = open_with(four_lengths)
+  expect tab.texts(css(".pair h3, .overlap")) == [
+    "Midges ≈ Ants",
+    "Length: both can be 2-2.5 mm.",
+    "Ants ≈ Bees",
+    "Length: both can be 5-6 mm.",
+  ]
+  expect close_calls_in(tab) == [
+    "Midges and Bees (Length)",
+    "Midges and Mantises (Length)",
+    "Ants and Mantises (Length)",
+    "Bees and Mantises (Length)",
+  ]
+
+  click_cell(tab, 2, 0)
+  type_keys(tab, "6-12")
+  tab.press("enter")
+  expect tab.texts(css(".overlap"))
+    == ["Length: both can be 2-2.5 mm.", "Length: both can be 6 mm."]
+
+  click_cell(tab, 2, 0)
+  type_keys(tab, "6.001-12")
+  tab.press("enter")
+  expect tab.texts(css(".pair h3")) == ["Midges ≈ Ants"]
 }
 
-fn close_calls_in(tab: BrowserTab) -> List<Text> {
-  features = tab.texts(css(".close-call small"))
-  pairs = tab.texts(css(".close-call > span"))
-  List.filled_by(pairs.size, at => "{pairs[at]} ({features[at]})")
+test "a card gives no overlap for equal ranges, or for a blank" {
+  tab = open_with(["Group,Length,Sting", "#unit,mm,mm", "Ants,2-6,?", "Bees,2-6,n/a"])
+  expect tab.texts(css(".pair h3, .overlap, .gap > :first-child"))
+    == ["Ants ≈ Bees", "Sting of Ants"]
 }
+
+test "a long list of pairs comes in batches" {
+  tab = open_with(["Group,Tail", "A", "B", "C", "D", "E", "F"])
+  expect tab.texts(css("#pair-count")) == ["15 pairs"] and tab.count(css(".pair")) == 12
+  tab.click("Show more pairs")
+  expect tab.count(css(".pair")) == 15 and not tab.is_visible("Show more pairs")
+}
+
+// One feature apart.
 
 test "pairs that hang on one feature are listed with it" {
   expect close_calls_in(open_with()) == [
@@ -75,6 +113,22 @@ test "pairs that hang on one feature are listed with it" {
     "Ants and Fleas (Tail)",
     "Flies and Fleas (Wings)",
   ]
+}
+
+test "a long list of close calls comes in batches" {
+  tab = open_file(["Group,Code"] + List.filled_by(6, at => "G{at + 1},c{at + 1}"))
+  expect close_calls_in(tab).size == 12
+  tab.click("Show more close calls")
+  expect close_calls_in(tab).size == 15 and close_calls_in(tab).last() == "G5 and G6 (Code)"
+  expect not tab.is_visible("Show more close calls")
+}
+
+// What's recorded under an absent parent.
+
+test "a card says nothing of what's recorded under an absent parent" {
+  tab = open_with(wings_veins_tail + ["Fleas,absent,few/many,short", "Lice,absent,few,short"])
+  expect tab.texts(css(".pair h3")) == ["Fleas ≈ Lice"]
+  expect tab.texts(css(".overlap")).is_empty()
 }
 
 test "a pair stays listed when a trait that doesn't apply is typed" {
@@ -116,52 +170,4 @@ test "what's recorded under an absent parent changes nothing in the panel" {
   }
 
   expect panel_of(Matrix { ..matrix, groups }) == panel_of(matrix)
-}
-
-test "a long list of pairs comes in batches" {
-  tab = open_with(["Group,Tail", "A", "B", "C", "D", "E", "F"])
-  expect tab.texts(css("#pair-count")) == ["15 pairs"] and tab.count(css(".pair")) == 12
-  tab.click("Show more pairs")
-  expect tab.count(css(".pair")) == 15 and not tab.is_visible("Show more pairs")
-}
-
-test "a long list of close calls comes in batches" {
-  tab = open_file(["Group,Code"] + List.filled_by(6, at => "G{at + 1},c{at + 1}"))
-  expect close_calls_in(tab).size == 12
-  tab.click("Show more close calls")
-  expect close_calls_in(tab).size == 15 and close_calls_in(tab).last() == "G5 and G6 (Code)"
-  expect not tab.is_visible("Show more close calls")
-}
-
-test "ranges look alike where they overlap, even at one end" {
-  tab = open_with(four_lengths)
-  expect tab.texts(css(".pair h3, .overlap")) == [
-    "Midges ≈ Ants",
-    "Length: both can be 2-2.5 mm.",
-    "Ants ≈ Bees",
-    "Length: both can be 5-6 mm.",
-  ]
-  expect close_calls_in(tab) == [
-    "Midges and Bees (Length)",
-    "Midges and Mantises (Length)",
-    "Ants and Mantises (Length)",
-    "Bees and Mantises (Length)",
-  ]
-
-  click_cell(tab, 2, 0)
-  type_keys(tab, "6-12")
-  tab.press("enter")
-  expect tab.texts(css(".overlap"))
-    == ["Length: both can be 2-2.5 mm.", "Length: both can be 6 mm."]
-
-  click_cell(tab, 2, 0)
-  type_keys(tab, "6.001-12")
-  tab.press("enter")
-  expect tab.texts(css(".pair h3")) == ["Midges ≈ Ants"]
-}
-
-test "a card gives no overlap for equal ranges, or for a blank" {
-  tab = open_with(["Group,Length,Sting", "#unit,mm,mm", "Ants,2-6,?", "Bees,2-6,n/a"])
-  expect tab.texts(css(".pair h3, .overlap, .gap > :first-child"))
-    == ["Ants ≈ Bees", "Sting of Ants"]
 }

@@ -9,6 +9,8 @@ fn advice_of(tab: BrowserTab) -> Text { tab.texts(css(".lead-in, .next-look h2")
 
 fn answer_with(tab: BrowserTab, value: Str) { tab.click(css(".answer b", text: value)) }
 
+// Answering one question at a time.
+
 test "following the advice identifies a specimen" {
   tab = open_with()
   tab.click("Identify")
@@ -25,6 +27,31 @@ test "following the advice identifies a specimen" {
   answer_with(tab, "n/a")
   expect advice_of(tab) == "Only one group fits: Beetles"
 }
+
+test "a specimen may fit no group" {
+  tab = open_with()
+  tab.click("Identify")
+  answer_with(tab, "none")
+  answer_with(tab, "long")
+  expect advice_of(tab) == "No match: No group fits this specimen"
+}
+
+test "a double click answers only one question" {
+  tab = open_with()
+  tab.click("Identify")
+  tab.double_click(css(".answer:first-child"))
+  expect advice_of(tab) == "Look next at: Tail"
+}
+
+test "long answers stay inside a phone's screen" {
+  tab = open_with(long_pronotums)
+  tab.resize(390, 800)
+  tab.click("Identify")
+  expect tab.count(css(".answer b")) == 3
+  expect_within_width(tab, css(".answer, .answer b"), 390)
+}
+
+// Features that can't be seen.
 
 test "hidden wings rule nothing out, and their veins are never asked about" {
   tab = open_with()
@@ -76,6 +103,8 @@ test "a feature that can't be seen stays so until a trait is typed for it" {
   expect tab.texts(css(".gem b")) == ["Ants", "Bees"]
 }
 
+// Long shots.
+
 test "between look-alikes, a feature that one of them has recorded is a long shot" {
   tab = open_with()
   tab.click("Identify")
@@ -83,21 +112,6 @@ test "between look-alikes, a feature that one of them has recorded is a long sho
   expect advice_of(tab) == "A long shot: Tail"
   answer_with(tab, "long")
   expect advice_of(tab) == "Only one group fits: Flies"
-}
-
-test "a specimen may fit no group" {
-  tab = open_with()
-  tab.click("Identify")
-  answer_with(tab, "none")
-  answer_with(tab, "long")
-  expect advice_of(tab) == "No match: No group fits this specimen"
-}
-
-test "a double click answers only one question" {
-  tab = open_with()
-  tab.click("Identify")
-  tab.double_click(css(".answer:first-child"))
-  expect advice_of(tab) == "Look next at: Tail"
 }
 
 test "the page doesn't give up while a dependent could still rule a group out" {
@@ -115,6 +129,19 @@ test "the page doesn't give up while a dependent could still rule a group out" {
   answer_with(tab, "few")
   expect advice_of(tab) == "Only one group fits: Alienopterids"
 }
+
+test "ranges that overlap make a measurement a long shot, and the key has no question" {
+  tab = open_with(four_lengths)
+  for step in ["Edit Midges", "Delete", "Edit Mantises", "Delete", "Key"] { tab.click(step) }
+  expect tab.has_text(css(".empty"), "There's nothing to ask yet.")
+  tab.click("Identify")
+  expect advice_of(tab) == "A long shot: Length"
+  tab.type("Length in mm", "5.5")
+  tab.press("enter")
+  expect advice_of(tab) == "As far as it goes: 2 groups still fit"
+}
+
+// A suggested measurement.
 
 test "a suggested measurement takes a typed trait, and says why it refuses one" {
   tab = open_with(four_lengths)
@@ -142,23 +169,4 @@ test "a suggested measurement may be out of sight, or not applicable" {
   tab.click("Can't see it")
   expect advice_of(tab) == "Look next at: Length" and tab.value("Length in mm") == ""
   expect tab.texts(css(".answers b")).is_empty()
-}
-
-test "ranges that overlap make a measurement a long shot, and the key has no question" {
-  tab = open_with(four_lengths)
-  for step in ["Edit Midges", "Delete", "Edit Mantises", "Delete", "Key"] { tab.click(step) }
-  expect tab.has_text(css(".empty"), "There's nothing to ask yet.")
-  tab.click("Identify")
-  expect advice_of(tab) == "A long shot: Length"
-  tab.type("Length in mm", "5.5")
-  tab.press("enter")
-  expect advice_of(tab) == "As far as it goes: 2 groups still fit"
-}
-
-test "long answers stay inside a phone's screen" {
-  tab = open_with(long_pronotums)
-  tab.resize(390, 800)
-  tab.click("Identify")
-  expect tab.count(css(".answer b")) == 3
-  expect_within_width(tab, css(".answer, .answer b"), 390)
 }
