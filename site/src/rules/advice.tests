@@ -12,6 +12,8 @@ fn ranking(matrix: Matrix, seen: [(Str, Str)] = [], hidden: [FeatureId] = []) ->
     .join(", ")
 }
 
+// What a feature is worth.
+
 test "an even split beats a lopsided one, and no split isn't suggested" {
   matrix = matrix_of(["Group,Same,Odd,Even", "A,x,x,x", "B,x,y,x", "C,x,y,y", "D,x,y,y"])
 
@@ -43,6 +45,25 @@ test "a parent that separates nothing is suggested for the sake of its dependent
   expect ranking(matrix, hidden: [1]) == ""
 }
 
+test "an easy dependent is no easier to reach than its hard parent" {
+  matrix = matrix_of([
+    "Group,Eyes,Color", "#ease,hard,easy", "#parent,,Eyes", "#present,,yes", "A,yes,red",
+    "B,yes,black",
+  ])
+  expect ranking(matrix) == "Eyes 60"
+}
+
+test "a measurement is worth its best cut, and its parent half of that" {
+  matrix = matrix_of([
+    "Group,Length,Wings,Span", "#unit,mm,,mm", "#ease,hard,easy,tricky", "#parent,,,Wings",
+    "#present,,,yes", "A,1-2,yes,3", "B,2-3,yes,4", "C,4+,yes,5",
+  ])
+  expect ranking(matrix) == "Wings 240, Length 240"
+  expect ranking(matrix, [("Wings", "yes"), ("Length", "0+")]) == "Span 480"
+}
+
+// Long shots, and giving up.
+
 test "a feature that only one of two groups has recorded is a long shot" {
   matrix = matrix_of(["Group,Same,Half,Neither", "A,x,x,?", "B,x,?,?"])
   expect ranking(matrix) == ""
@@ -50,12 +71,36 @@ test "a feature that only one of two groups has recorded is a long shot" {
     == ["Half"]
 }
 
-test "an easy dependent is no easier to reach than its hard parent" {
+test "a long shot through a dependent is as hard as that dependent" {
   matrix = matrix_of([
-    "Group,Eyes,Color", "#ease,hard,easy", "#parent,,Eyes", "#present,,yes", "A,yes,red",
-    "B,yes,black",
+    "Group,Wings,Veins,Tail", "#ease,easy,hard,tricky", "#parent,,Wings", "#present,,yes",
+    "A,yes,few,long", "B,yes,?,?",
   ])
-  expect ranking(matrix) == "Eyes 60"
+  expect long_shots(matrix.features, matrix.groups, Row {}, []).map(feature => feature.name)
+    == ["Tail", "Wings"]
+}
+
+fn advice_for(first: Str, second: Str) -> Text {
+  matrix = matrix_of(["Group,Length", "#unit,mm", "A,{first}", "B,{second}"])
+  if ranking(matrix) != "" { return "suggested" }
+  if long_shots(matrix.features, matrix.groups, Row {}, []).is_empty() {
+    "none"
+  } else {
+    "long shot"
+  }
+}
+
+test advice_for {
+  "2-6", "7"           => "suggested"
+  "2-6", "n/a"         => "suggested"
+  "2-6", "5-12"        => "long shot"
+  "2-6", "2+"          => "long shot"
+  "0+", "?"            => "long shot"
+  "n/a", "?"           => "long shot"
+  "2-6", "2-6"         => "none"
+  "2+", "2-999999.999" => "none"
+  "n/a", "n/a"         => "none"
+  "?", "?"             => "none"
 }
 
 // Every row that the specimen could have once more of it has been looked at.
@@ -95,45 +140,4 @@ test "there's advice just if looking further could rule out some candidates and 
       }
     }
   }
-}
-
-test "a long shot through a dependent is as hard as that dependent" {
-  matrix = matrix_of([
-    "Group,Wings,Veins,Tail", "#ease,easy,hard,tricky", "#parent,,Wings", "#present,,yes",
-    "A,yes,few,long", "B,yes,?,?",
-  ])
-  expect long_shots(matrix.features, matrix.groups, Row {}, []).map(feature => feature.name)
-    == ["Tail", "Wings"]
-}
-
-test "a measurement is worth its best cut, and its parent half of that" {
-  matrix = matrix_of([
-    "Group,Length,Wings,Span", "#unit,mm,,mm", "#ease,hard,easy,tricky", "#parent,,,Wings",
-    "#present,,,yes", "A,1-2,yes,3", "B,2-3,yes,4", "C,4+,yes,5",
-  ])
-  expect ranking(matrix) == "Wings 240, Length 240"
-  expect ranking(matrix, [("Wings", "yes"), ("Length", "0+")]) == "Span 480"
-}
-
-fn advice_for(first: Str, second: Str) -> Text {
-  matrix = matrix_of(["Group,Length", "#unit,mm", "A,{first}", "B,{second}"])
-  if ranking(matrix) != "" { return "suggested" }
-  if long_shots(matrix.features, matrix.groups, Row {}, []).is_empty() {
-    "none"
-  } else {
-    "long shot"
-  }
-}
-
-test advice_for {
-  "2-6", "7"           => "suggested"
-  "2-6", "n/a"         => "suggested"
-  "2-6", "5-12"        => "long shot"
-  "2-6", "2+"          => "long shot"
-  "0+", "?"            => "long shot"
-  "n/a", "?"           => "long shot"
-  "2-6", "2-6"         => "none"
-  "2+", "2-999999.999" => "none"
-  "n/a", "n/a"         => "none"
-  "?", "?"             => "none"
 }

@@ -32,6 +32,27 @@ fn key_of(lines: [Text], budget: Size = 100) -> Text {
   outline(build(matrix, budget), matrix)
 }
 
+// Checks each ending against the answers that lead to it. It says that it was cut short just if
+// there's still something to ask.
+fn check_endings(branch: Branch, matrix: Matrix, seen: Row) {
+  match branch {
+    :ending(ids, is_cut_short) => {
+      remaining = candidates.remaining(matrix, seen)
+      expect not ids.is_empty() and ids == remaining.map(group => group.id)
+      expect is_cut_short == not advice.suggest(matrix.features, remaining, seen).is_empty()
+    }
+    :question(feature, leads) => {
+      answers = leads.flat_map(lead => lead.answers)
+      expect not seen.knows(feature.id) and Set.of(answers).size == answers.size
+      for lead in leads {
+        check_endings(lead.next, matrix, seen.recording(feature.id, lead.answers))
+      }
+    }
+  }
+}
+
+// Questions and endings.
+
 expect key_of(["Group,Wings"]) == ""
 expect key_of(["Group,Wings", "A,yes"]) == "A"
 expect key_of(["Group,Wings", "A,yes", "B,?"]) == "A B"
@@ -57,35 +78,6 @@ test "veins are asked about only under wings, even if every group has wings" {
     == "Wings(yes: Veins(few: A | many: B) | no: A B)"
 }
 
-test "a key that runs out of room says where it stopped" {
-  expect key_of(["Group,F,G", "A,x,x", "B,x,y", "C,y,y"], budget: 1) == "F(x: A B… | y: C)"
-  expect totals(build(matrix_of(["Group,F,G", "A,x,x", "B,x,y", "C,y,y"]), 1)).is_cut_short
-}
-
-test "a key never has more questions than its budget" (seed: u64) {
-  budget = each(0, 1, 2, 5)
-  expect totals(build(random_matrix(seed), budget)).questions <= budget
-}
-
-// Checks each ending against the answers that lead to it. It says that it was cut short just if
-// there's still something to ask.
-fn check_endings(branch: Branch, matrix: Matrix, seen: Row) {
-  match branch {
-    :ending(ids, is_cut_short) => {
-      remaining = candidates.remaining(matrix, seen)
-      expect not ids.is_empty() and ids == remaining.map(group => group.id)
-      expect is_cut_short == not advice.suggest(matrix.features, remaining, seen).is_empty()
-    }
-    :question(feature, leads) => {
-      answers = leads.flat_map(lead => lead.answers)
-      expect not seen.knows(feature.id) and Set.of(answers).size == answers.size
-      for lead in leads {
-        check_endings(lead.next, matrix, seen.recording(feature.id, lead.answers))
-      }
-    }
-  }
-}
-
 test "an ending has just the groups that a specimen with its answers could be" (seed: u64) {
   matrix = random_matrix(seed)
   expect not totals(build(matrix)).is_cut_short
@@ -101,6 +93,45 @@ test "the key to a survey is sound, whether or not it's cut short" (seed: u64) {
   set_time_limit(120s)
   matrix = random_survey(seed)
   check_endings(build(matrix), matrix, Row {})
+}
+
+// Measurements.
+
+test "a measurement under a parent is cut there, and a group with none goes down both leads" {
+  expect key_of(winged_spans)
+    == "Wings(present: Span(under 7.5 mm: Flies Caddisflies | at least 7.5 mm: Moths Caddisflies)"
+      + " | absent: Fleas)"
+}
+
+test "a measurement with no gap and no n/a isn't asked about" {
+  expect key_of(["Group,Length", "#unit,mm", "Ants,2-6", "Bees,{each("5-12", "6+", "?")}"])
+    == "Ants Bees"
+}
+
+test "ranges that miss by a thousandth are cut between" {
+  expect key_of(["Group,Length", "#unit,mm", "A,0", "B,0.001-999999.998", "C,999999.999+"])
+    == "Length(under 0.0005 mm: A | at least 0.0005 mm: "
+      + "Length(under 999999.9985 mm: B | at least 999999.9985 mm: C))"
+}
+
+test "a measurement is cut again and again, however many numbers it has" {
+  matrix = matrix_of(["Group,Length", "#unit,mm"] + List.filled_by(13, at => "G{at + 1},{at + 1}"))
+  root = build(matrix)
+  expect totals(root) == Totals { questions: 12, endings: 13, longest_route: 4 }
+  expect outline(root, matrix).starts_with("Length(under 6.5 mm: ")
+  expect key_features.omissions(matrix).is_empty()
+}
+
+// Running out of room.
+
+test "a key that runs out of room says where it stopped" {
+  expect key_of(["Group,F,G", "A,x,x", "B,x,y", "C,y,y"], budget: 1) == "F(x: A B… | y: C)"
+  expect totals(build(matrix_of(["Group,F,G", "A,x,x", "B,x,y", "C,y,y"]), 1)).is_cut_short
+}
+
+test "a key never has more questions than its budget" (seed: u64) {
+  budget = each(0, 1, 2, 5)
+  expect totals(build(random_matrix(seed), budget)).questions <= budget
 }
 
 // Whether `short` is `whole` with some of its questions replaced by endings that say so.
@@ -159,6 +190,8 @@ test "a key is whole just if its room is enough, to the last question" (seed: u6
   }
 }
 
+// Features that are left out.
+
 // Adds columns of lengths such as 4.27 that have no unit, in which three traits in ten are unknown.
 fn with_lengths(matrix: Matrix, count: Size) -> Matrix {
   var rng = random.new(0), features = matrix.features, groups = matrix.groups
@@ -211,30 +244,7 @@ test "the key is just the one that the matrix would have without its finest feat
   }
 }
 
-test "a measurement under a parent is cut there, and a group with none goes down both leads" {
-  expect key_of(winged_spans)
-    == "Wings(present: Span(under 7.5 mm: Flies Caddisflies | at least 7.5 mm: Moths Caddisflies)"
-      + " | absent: Fleas)"
-}
-
-test "a measurement with no gap and no n/a isn't asked about" {
-  expect key_of(["Group,Length", "#unit,mm", "Ants,2-6", "Bees,{each("5-12", "6+", "?")}"])
-    == "Ants Bees"
-}
-
-test "ranges that miss by a thousandth are cut between" {
-  expect key_of(["Group,Length", "#unit,mm", "A,0", "B,0.001-999999.998", "C,999999.999+"])
-    == "Length(under 0.0005 mm: A | at least 0.0005 mm: "
-      + "Length(under 999999.9985 mm: B | at least 999999.9985 mm: C))"
-}
-
-test "a measurement is cut again and again, however many numbers it has" {
-  matrix = matrix_of(["Group,Length", "#unit,mm"] + List.filled_by(13, at => "G{at + 1},{at + 1}"))
-  root = build(matrix)
-  expect totals(root) == Totals { questions: 12, endings: 13, longest_route: 4 }
-  expect outline(root, matrix).starts_with("Length(under 6.5 mm: ")
-  expect key_features.omissions(matrix).is_empty()
-}
+// A chosen first question.
 
 fn key_from(name: Str, lines: [Text]) -> Text {
   matrix = matrix_of(lines)

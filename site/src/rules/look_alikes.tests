@@ -10,17 +10,7 @@ fn names(pair: Pair, matrix: Matrix) -> Text {
   "{matrix.groups[pair.first].name}={matrix.groups[pair.second].name}"
 }
 
-fn pairs_of(lines: [Text]) -> Text {
-  matrix = matrix_of(lines)
-  find(matrix).map(pair => names(pair, matrix)).join(" ")
-}
-
 const wings: List<Text> = ["Group,Wings,Veins", "#parent,,Wings", "#present,,yes"]
-
-expect pairs_of(["Group,Tail", "A,x", "B,y", "C,?", "D,y/z"]) == "A=C B=C B=D C=D"
-expect pairs_of(wings + ["A,yes/no,few", "B,yes,many"]) == ""
-expect pairs_of(wings + ["A,yes/no,few", "B,yes/no,many"]) == "A=B"
-expect pairs_of(wings + ["A,no,few", "B,no,many", "C,yes,few"]) == "A=B"
 
 // Every insect that there could be. It has an answer for just the features that apply to it.
 fn every_insect(features: [Feature]) -> List<Row> {
@@ -39,6 +29,37 @@ fn matches(insect: Row, group: Group) -> Bool {
   insect.traits.all((id, seen) => has_single(group.row.answers(id), seen[0]))
 }
 
+// Look-alikes.
+
+fn pairs_of(lines: [Text]) -> Text {
+  matrix = matrix_of(lines)
+  find(matrix).map(pair => names(pair, matrix)).join(" ")
+}
+
+expect pairs_of(["Group,Tail", "A,x", "B,y", "C,?", "D,y/z"]) == "A=C B=C B=D C=D"
+expect pairs_of(wings + ["A,yes/no,few", "B,yes,many"]) == ""
+expect pairs_of(wings + ["A,yes/no,few", "B,yes/no,many"]) == "A=B"
+expect pairs_of(wings + ["A,no,few", "B,no,many", "C,yes,few"]) == "A=B"
+
+test "the sample has two pairs of look-alikes" {
+  matrix = sample.amber_insects
+  expect find(matrix).map(pair => names(pair, matrix))
+    == ["Cockroaches=Alienopterids", "Biting midges=Lake midges"]
+}
+
+// If each of a parent's two present values had its own search, this would take 2^99 steps.
+test "a chain of 100 dependents is followed to its end" {
+  cells = ",x/y".repeat(99)
+  expect pairs_of([
+    "Group," + List.filled_by(100, n => "F{n}").join(","),
+    "#parent,," + List.filled_by(99, n => "F{n}").join(","),
+    "#present,{cells}",
+    "A{cells},x",
+    "B{cells},y",
+    "C{cells},x",
+  ]) == "A=C"
+}
+
 fn check_pairs(matrix: Matrix) {
   insects = every_insect(matrix.features)
   expect find(matrix) == every_pair(matrix.groups.size).filter(pair => {
@@ -52,6 +73,8 @@ fn check_pairs(matrix: Matrix) {
 test "a pair is listed just if some insect fits both groups" (seed: u64) {
   check_pairs(random_matrix(seed))
 }
+
+// The key separates all the other pairs.
 
 fn share_an_ending(branch: Branch, a: Group, b: Group) -> Bool {
   match branch {
@@ -97,24 +120,7 @@ test "in the key to a survey, only look-alikes share an ending that isn't cut sh
   }
 }
 
-// If each of a parent's two present values had its own search, this would take 2^99 steps.
-test "a chain of 100 dependents is followed to its end" {
-  cells = ",x/y".repeat(99)
-  expect pairs_of([
-    "Group," + List.filled_by(100, n => "F{n}").join(","),
-    "#parent,," + List.filled_by(99, n => "F{n}").join(","),
-    "#present,{cells}",
-    "A{cells},x",
-    "B{cells},y",
-    "C{cells},x",
-  ]) == "A=C"
-}
-
-test "the sample has two pairs of look-alikes" {
-  matrix = sample.amber_insects
-  expect find(matrix).map(pair => names(pair, matrix))
-    == ["Cockroaches=Alienopterids", "Biting midges=Lake midges"]
-}
+// A card's gaps and overlaps.
 
 test "a gap is a blank that could settle the matter" {
   matrix = matrix_of([
@@ -130,6 +136,21 @@ test "a gap is a blank that could settle the matter" {
   expect gaps(a, b, matrix.features).map(gap => "{gap.group.name} {gap.feature.name}")
     == ["B Tail", "A Toes"]
   expect overlaps(a.row, b.row, matrix.features).map(feature => feature.name) == ["Legs"]
+}
+
+test "a blank measurement is a gap just if some number, or n/a, would settle the matter" (
+  seed: u64,
+) {
+  matrix = with_measurements(random_matrix(seed), seed)
+  for pair in find(matrix) {
+    (a, b) = (matrix.groups[pair.first], matrix.groups[pair.second])
+    listed = gaps_of(a, b, matrix.features).map(gap => gap.feature)
+    expect listed == matrix.features.filter(feature => {
+      not a.row.knows(feature.id) and single_answers(feature).any(answer => {
+        can_tell_apart(a.row.recording(feature.id, [answer]), b.row, matrix.features)
+      })
+    })
+  }
 }
 
 fn overlaps_of(first: Str, second: Str) -> List<Text> {
@@ -153,6 +174,8 @@ test overlaps_of {
   "yes,net/few,forked/plain", "yes,few,forked"   => ["Veins"]
   "-,net/few,forked", "?,net,forked"             => []
 }
+
+// Close calls.
 
 fn calls_of(matrix: Matrix) -> List<Text> {
   close_calls(matrix).map(call => "{names(call.pair, matrix)} {call.feature.name}")
@@ -249,19 +272,4 @@ test "with measurements, the pairs and close calls are those that trying every i
   matrix = with_measurements(random_survey(seed, group_count: 5, feature_count: 3), seed)
   check_pairs(matrix)
   expect calls_of(matrix) == calls_by_trial(matrix)
-}
-
-test "a blank measurement is a gap just if some number, or n/a, would settle the matter" (
-  seed: u64,
-) {
-  matrix = with_measurements(random_matrix(seed), seed)
-  for pair in find(matrix) {
-    (a, b) = (matrix.groups[pair.first], matrix.groups[pair.second])
-    listed = gaps_of(a, b, matrix.features).map(gap => gap.feature)
-    expect listed == matrix.features.filter(feature => {
-      not a.row.knows(feature.id) and single_answers(feature).any(answer => {
-        can_tell_apart(a.row.recording(feature.id, [answer]), b.row, matrix.features)
-      })
-    })
-  }
 }

@@ -8,6 +8,8 @@ fn insects() -> Study {
   }
 }
 
+// Cells.
+
 test "a new word becomes one value, however it's spelled in later cells" {
   var study = insects()
   study.write_cells([
@@ -36,6 +38,27 @@ test "a cell's answers are put in its feature's order, and then new values and n
   expect study.matrix.features[0].values == ["yes", "no", "half"]
 }
 
+test "cells that are refused leave no new value in another column" {
+  before = Study { matrix: matrix_of(["Group,Tail,Length", "#unit,,mm", "Ants,short,4"]) }
+  var study = copy before
+  expect study.write_cells([
+    Entry { group: 0, feature: 0, content: :pasted("long") },
+    Entry { group: 0, feature: 1, content: :pasted("long") },
+  ]) fails Refusal { .. }
+  expect study == before
+}
+
+test "a measurement's cell takes no value, and no other cell takes a range" {
+  var study = Study { matrix: matrix_of(["Group,Tail,Length", "#unit,,mm", "Ants,short,4"]) }
+  (feature, other) = each((0, 1), (1, 0))
+  answers = study.matrix.groups[0].row.answers(other).list()
+  expect study.write_cells([
+    Entry { group: 0, feature, content: :answers(answers) },
+  ]) fails Refusal { .. }
+}
+
+// Groups.
+
 test "a group needs a name of its own" {
   var study = insects()
   expect study.add_group("  ", "") fails Refusal { reason: "Give the group a name." }
@@ -55,6 +78,16 @@ test "a group needs a name of its own" {
   expect column(study.matrix, "Wings") == ["yes, no", "?"]
 }
 
+test "no group is added that would stop the matrix from being opened again" {
+  var study = Study { matrix: matrix_of(List.filled_by(500, n => "G{n}")) }
+  study.add_group("The 500th", "")
+  expect study.add_group("Another", "") fails Refusal {
+    reason: "A matrix can have up to 500 groups.",
+  }
+}
+
+// The specimen, and the key's first question.
+
 test "a feature is either seen or hidden" {
   var study = insects()
   study.observe(0, [:value("yes")])
@@ -69,33 +102,6 @@ test "veins aren't observed on a specimen that has turned out to be wingless" {
   study.observe(1, [:value("few")])
   study.observe(0, [:value("no")])
   expect study.observed() == row_of(study.matrix, [("Wings", "no")])
-}
-
-test "no group is added that would stop the matrix from being opened again" {
-  var study = Study { matrix: matrix_of(List.filled_by(500, n => "G{n}")) }
-  study.add_group("The 500th", "")
-  expect study.add_group("Another", "") fails Refusal {
-    reason: "A matrix can have up to 500 groups.",
-  }
-}
-
-test "cells that are refused leave no new value in another column" {
-  before = Study { matrix: matrix_of(["Group,Tail,Length", "#unit,,mm", "Ants,short,4"]) }
-  var study = copy before
-  expect study.write_cells([
-    Entry { group: 0, feature: 0, content: :pasted("long") },
-    Entry { group: 0, feature: 1, content: :pasted("long") },
-  ]) fails Refusal { .. }
-  expect study == before
-}
-
-test "a measurement's cell takes no value, and no other cell takes a range" {
-  var study = Study { matrix: matrix_of(["Group,Tail,Length", "#unit,,mm", "Ants,short,4"]) }
-  (feature, other) = each((0, 1), (1, 0))
-  answers = study.matrix.groups[0].row.answers(other).list()
-  expect study.write_cells([
-    Entry { group: 0, feature, content: :answers(answers) },
-  ]) fails Refusal { .. }
 }
 
 test "the key's first question is one of the features, or Automatic" {
