@@ -1,24 +1,14 @@
+import ./feature_deletion
 import ./helpers {
   column, matrix_of, random_matrix, random_relatives, random_row, random_survey, row_of,
+  veined_study,
 }
 import ./notation
 import ./spreadsheet
 
-fn insects() -> Study {
-  matrix = matrix_of([
-    "Group,Wings,Veins,Tips,Tail",
-    "#values,two/one/none,net/few,forked/plain,short/long",
-    "#parent,,Wings,Veins",
-    "#present,,two/one,net",
-    "Ants,two/none,few,,short",
-    "Flies,one,few,,-",
-  ])
-  Study { matrix, specimen: row_of(matrix, [("Wings", "one")]), hidden: [1] }
-}
-
 // Returns the study after one of its features has been edited.
 fn edited(at: Int, change: fn(edit Draft)) -> Study {
-  var study = insects()
+  var study = veined_study()
   var draft = Draft.of(study.matrix.features[at])
   change(edit draft)
   save(edit study, draft)
@@ -30,7 +20,7 @@ fn refusal(at: Int, change: fn(edit Draft)) -> Text {
   "accepted"
 }
 
-expect edited(each(0..4), _ => {}) == insects()
+expect edited(each(0..4), _ => {}) == veined_study()
 
 test "cells, the specimen and dependents follow values that swap names" {
   study = edited(0, draft => {
@@ -49,7 +39,7 @@ test "a trait whose only value is removed becomes unknown" {
 }
 
 test "a feature moves to follow its new parent, and brings its dependents" {
-  study = edited(1, draft => draft.depend_on(insects().matrix.features[3]))
+  study = edited(1, draft => draft.depend_on(veined_study().matrix.features[3]))
   expect study.matrix.features.map(feature => feature.name) == ["Wings", "Tail", "Veins", "Tips"]
 }
 
@@ -69,13 +59,6 @@ test "a draft that would spoil the matrix is refused" {
     .contains("another tab")
 }
 
-test "when a feature is deleted, its dependents need what it did" {
-  var study = insects()
-  remove(edit study, insects().matrix.features[1])
-  expect study.matrix.features[1].need == Need { parent: 0, values: ["two", "one"] }
-  expect study.hidden.is_empty()
-}
-
 type Few = Int where 0 <= it <= 5
 
 type Step =
@@ -90,8 +73,10 @@ fn take_step(edit study: Study, step: Step) fails Refusal {
   features = copy study.matrix.features
   var draft = match step {
     :add => Draft { name: "New {features.size}" }
-    :delete(id) =>
-      return remove(edit study, features.first_where(feature => feature.id == id) else return)
+    :delete(id) => return feature_deletion.remove(
+      edit study,
+      features.first_where(feature => feature.id == id) else return,
+    )
     :drop_value(at, _) | :rename_value(at, _, _) | :depend(at, _) | :measure(at) =>
       Draft.of(features.get(at) else return)
   }
@@ -213,7 +198,7 @@ expect refusal(1, draft => draft.unit = "mm")
   == "Veins can't be a measurement, since Tips depends on it."
 
 test "the key's first question follows its feature to a new name and a new place" {
-  var study = Study { ..insects(), first_question: 1 }
+  var study = Study { ..veined_study(), first_question: 1 }
   var draft = Draft.of(study.matrix.features[1])
   draft.name = "Venation"
   draft.depend_on(study.matrix.features[3])
@@ -226,13 +211,4 @@ test "the key's first question follows a feature that becomes a measurement" {
   var study = Study { matrix: matrix_of(["Group,Length", "Ants,2-6"]), first_question: 0 }
   save(edit study, Draft { ..Draft.of(study.matrix.features[0]), unit: "mm" })
   expect study.matrix.features[0].unit is not none and study.first_question == 0
-}
-
-test "the key's first question goes only with its feature, and doesn't pass to a new one's id" {
-  var study = Study { ..insects(), first_question: 3 }
-  remove(edit study, insects().matrix.features[2])
-  expect study.first_question == 3
-  remove(edit study, insects().matrix.features[3])
-  for name in ["Eyes", "Legs"] { save(edit study, Draft { name }) }
-  expect study.matrix.feature(3)?.name == "Legs" and study.first_question is none
 }

@@ -5,6 +5,7 @@ import ./matrix { Group, Matrix }
 import ./notation
 import ./ranges { Range }
 import ./spreadsheet
+import ./study { Study }
 import ./traits { Answer, Row }
 
 // The first lines of a file in which Veins depends on Wings. Its groups' rows come next.
@@ -42,6 +43,19 @@ pub fn row_of(matrix: Matrix, cells: [(Str, Str)]) -> Row {
 pub fn column(matrix: Matrix, feature_name: Str) -> List<Text> {
   feature = matrix.feature_named(feature_name) else panic("there's no such feature")
   matrix.groups.map(group => notation.write(group.row.answers(feature.id)))
+}
+
+// Tips depend on Veins, which depend on Wings. The specimen has one pair, and its veins are hidden.
+pub fn veined_study() -> Study {
+  matrix = matrix_of([
+    "Group,Wings,Veins,Tips,Tail",
+    "#values,two/one/none,net/few,forked/plain,short/long",
+    "#parent,,Wings,Veins",
+    "#present,,two/one,net",
+    "Ants,two/none,few,,short",
+    "Flies,one,few,,-",
+  ])
+  Study { matrix, specimen: row_of(matrix, [("Wings", "one")]), hidden: [1] }
 }
 
 // A small matrix with chains of dependent features, and every kind of cell in every place.

@@ -4,6 +4,7 @@ import extra/sortable { Sortable }
 import widgets/dialog
 import widgets/toasts
 
+import ../rules/feature_deletion
 import ../rules/feature_draft { Draft, ValueDraft }
 import ../rules/features { Ease, Feature }
 import ../workbench
@@ -30,7 +31,7 @@ pub view FeatureDialog(feature: Feature? = none, on.close) {
   }
 
   fn delete(known: Feature) {
-    workbench.change(it => feature_draft.remove(edit it, known)) catch refusal {
+    workbench.change(it => feature_deletion.remove(edit it, known)) catch refusal {
       @problem = refusal.reason
       return
     }
