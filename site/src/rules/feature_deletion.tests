@@ -1,4 +1,5 @@
-import ./feature_draft { Draft, save }
+import ./feature_draft { Draft }
+import ./feature_saving { save }
 import ./features { Need }
 import ./helpers { veined_study }
 

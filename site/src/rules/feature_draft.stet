@@ -1,20 +1,11 @@
-// A feature while it's being added or edited, and what saving it does to the study.
-import ./conversion { is_converted }
-import ./features { Ease, Feature, Need, Unit }
-import ./matrix {
-  Group, Matrix, can_meet, family_of, follows_parent, includes_dependents, has_only_listed_values,
-  have_distinct_ids, have_earlier_parents, in_family_order, is_listed, keeps_other_values,
-  stays_listed, max_features,
-}
+// A feature while it's being added or edited in its dialog. draft_checks.stet says whether it can be
+// saved, and feature_saving.stet saves it.
+import ./features { Ease, Feature }
+import ./matrix { family_of, includes_dependents }
 import ./naming
-import ./refusal { Refusal }
-import ./study { Study, agree_outside, changed_elsewhere, keeps_other_cells, next_id }
-import ./traits { Answer, FeatureId, Row, differs_only_in }
-import ./value_text
+import ./study { next_id }
+import ./traits { FeatureId }
 
-part proofs/feature_draft
-
-// Any change that's written here has to be proved to keep the conditions of a matrix and a study.
 must only panic explicitly
 
 // `was` is the value's name before the edit, by which its cells follow a new name.
@@ -31,9 +22,6 @@ pub data Draft {
   present: List<Text> = [],
   unit: Text = "",
 }
-
-// From each old value that's kept to its new name.
-type Renames = Map<Text, Text>
 
 // It has room for two values, and one that's left blank is dropped.
 pub fn Draft.blank() -> Draft {
@@ -96,369 +84,29 @@ pub fn Draft.depend_on(edit self, parent: Feature?) {
     (parent?.values else []).filter(value => value.lower_ascii() is not "absent" | "none" | "no")
 }
 
-pub fn save(edit study: Study, draft: Draft) fails Refusal {
-  spec before = old study.matrix.features
-  spec id = draft.original?.id else next_id(before.map(feature => feature.id))
-  claim never panics except [next_id, "deep recursion"]
-  claim if fails { identical(study, old study) }
-  claim study.first_question == old study.first_question
-  claim if succeeds and draft.original is some(original) { before.has(original) }
-  claim if succeeds and draft.original?.unit is not none { draft.has_unit() }
-  claim if succeeds {
-    keeps_other_cells(old study, study, id) and study.hidden == old study.hidden
-  }
-
-  claim if succeeds {
-    is_saved_as((old study).specimen.answers(id), study.specimen.answers(id), draft)
-      and every at, group in study.matrix.groups {
-        is_saved_as((old study).matrix.groups[at].row.answers(id), group.row.answers(id), draft)
-      }
-  }
-
-  claim if succeeds {
-    keeps_other_features(before, study.matrix.features, id, draft)
-  }
-
-  claim if succeeds {
-    any feature in study.matrix.features {
-      feature.id == id
-        and is_as_drafted(feature, draft)
-        and (feature.unit else "") == naming.tidy(draft.unit)
-    }
-  }
-
-  if draft.original is some(original) and study.matrix.feature(original.id) != original {
-    fail changed_elsewhere("feature")
-  }
-
-  if draft.original is none and study.matrix.features.size >= max_features {
-    fail Refusal { reason: "A matrix can have up to {max_features} features." }
-  }
-
-  unit = finish_unit(draft)
-  feature = finish(draft, study.matrix)
-
-  // A new feature has no dependents yet, so any parent is outside its family.
-  prove every column in 0..before.size {
-    if draft.original is none { not is_in_family(column, feature.id, before) }
-  }
-
-  renames = renames_of(draft)
-  features = with_feature(study.matrix.features, feature, renames)
-  prove every was in before {
-    every other in features {
-      if is_following(was, other, feature.id, renames) {
-        other.id == was.id and is_kept(was, other, id, draft)
-      }
-    }
-  } by {
-    following_keeps_a_feature(was, other, id, renames, draft)
-  }
-
-  // Values are renamed first, so one save can put "none" right as "0" and give the unit.
-  next = revised(study, features, feature.id, renames)
-  prove follows_draft(study.specimen.answers(id), next.specimen.answers(id), draft)
-  prove every at, group in next.matrix.groups {
-    follows_draft(study.matrix.groups[at].row.answers(id), group.row.answers(id), draft)
-  }
-
-  study = if unit is some(word) { conversion.measured(next, feature, word) } else { next }
-}
-
-fn finish_unit(draft: Draft) -> Unit? fails Refusal {
-  if not draft.has_unit() {
-    if draft.original?.unit is none { return none }
-    fail Refusal { reason: "A measurement needs a unit. Only Undo gives it values again." }
-  }
-
-  Unit.of(naming.tidy(draft.unit))
-    else fail Refusal { reason: "A unit is one word of letters, such as mm or segments." }
-}
-
-// The feature has the draft's values, and the unit that it had before.
-fn finish(draft: Draft, matrix: Matrix) -> Feature fails Refusal {
-  claim if succeeds {
-    result.id == (draft.original?.id else next_id(matrix.features.map(feature => feature.id)))
-  }
-
-  claim if succeeds {
-    is_as_drafted(result, draft)
-      and names_kept_values(result.values, draft)
-      and result.unit == draft.original?.unit
-  }
-
-  claim if succeeds and result.need is some(need) {
-    has_outside_parent(need, draft.original?.id, matrix.features)
-  }
-
-  id = draft.original?.id else next_id(matrix.features.map(feature => feature.id))
-  name = naming.tidy(draft.name)
-  if name.is_empty() { fail Refusal { reason: "Give the feature a name." } }
-  if matrix.feature_named(name) is some(other) and other.id != id {
-    fail Refusal { reason: "There's already a feature called “{other.name}”." }
-  }
-
-  values = finish_values(draft)
-  unit = draft.original?.unit
-  if unit is not none and not values.is_empty() {
-    fail Refusal { reason: "A measurement has no values." }
-  }
-
-  Feature { id, name, values, ease: draft.ease, need: finish_need(draft, matrix), unit }
-}
-
-fn finish_values(draft: Draft) -> List<Text> fails Refusal {
-  claim if succeeds { names_kept_values(result, draft) }
-
-  var names = List<Text>()
-  for value in draft.values {
-    if value.was is none and draft.has_unit() { continue }
-
-    name = naming.tidy(value.name)
-    if name.is_empty() {
-      was = value.was else continue
-      fail Refusal { reason: "Give the value “{was}” a name, or remove it." }
-    }
-
-    if not value_text.can_be_value(name) {
-      fail Refusal {
-        reason: "“{name}” can't be a value, since it would mean something else in a cell.",
-      }
-    }
-
-    if names.any(other => naming.is_same_name(other, name)) {
-      fail Refusal { reason: "“{name}” is listed twice." }
-    }
-
-    names.push(name)
-  }
-
-  names
-}
-
-fn finish_need(draft: Draft, matrix: Matrix) -> Need? fails Refusal {
-  claim if succeeds { result?.parent == draft.parent }
-  claim if succeeds and result is some(need) {
-    has_outside_parent(need, draft.original?.id, matrix.features)
-  }
-
-  id = try draft.parent
-  parents = draft.possible_parents(matrix.features)
-  parent = parents.first_where(feature => feature.id == id)
-    else fail Refusal { reason: "Choose another feature to depend on." }
-
-  values = parent.values.filter(value => draft.present.has(value))
-  if values.is_empty() {
-    fail Refusal { reason: "Tick the values of {parent.name} that mean it's present." }
-  }
-
-  Need { parent: id, values }
-}
-
-fn renames_of(draft: Draft) -> Renames {
-  claim are_renames_of(result, draft)
-
-  var renames = Renames()
-  for value in draft.values {
-    if value.was is some(was) { renames[was] = naming.tidy(value.name) }
-  }
-
-  renames
-}
-
-// Puts the feature in place of the one with its id, or adds it.
-fn with_feature(features: [Feature], feature: Feature, renames: Renames) -> List<Feature>
-    fails Refusal {
-  proved require have_distinct_ids(features) and have_earlier_parents(features)
-  proved require every _, name in renames { feature.values.has(name) }
-  proved require if feature.need is some(need) { has_outside_parent(need, feature.id, features) }
-  claim if succeeds {
-    have_distinct_ids(result) and have_earlier_parents(result) and result.has(feature)
-  }
-
-  claim if succeeds {
-    every was in features {
-      was.id == feature.id or any other in result { is_following(was, other, feature.id, renames) }
-    }
-  }
-
-  claim if succeeds {
-    every other in result {
-      other == feature or any was in features { was.id == other.id }
-    }
-  }
-
-  var changed = List<Feature>()
-  for at, other in features {
-    invariant changed.size == at and every column in 0..at {
-      changed[column].id == features[column].id
-        and if features[column].id == feature.id {
-          changed[column] == feature
-        } else {
-          is_following(features[column], changed[column], feature.id, renames)
-        }
-    }
-
-    changed.push(
-      if other.id == feature.id { feature } else { following(other, feature.id, renames) }
-    )
-  }
-
-  if not features.any(other => other.id == feature.id) { changed.push(feature) }
-
-  // A dependent may now come before its parent, but none depends on itself, so none is left out.
-  ordered = in_family_order(changed)
-  proof no_feature_is_lost(features, changed, ordered, feature, renames)
-  ordered
-}
-
-// Brings a dependent of `parent` into line with that one's new values.
-fn following(feature: Feature, parent: FeatureId, renames: Renames) -> Feature fails Refusal {
-  claim if succeeds { is_following(feature, result, parent, renames) }
-
-  need = feature.need else return feature
-  if need.parent != parent { return feature }
-
-  values = need.values.filter_map(value => renames.get(value))
-  if values.is_empty() {
-    fail Refusal {
-      reason: "{feature.name} depends on “{need.values.join(" or ")}”. Change that feature first.",
-    }
-  }
-
-  Feature { ..feature, need: Need { parent, values } }
-}
-
-fn revised(study: Study, features: List<Feature>, id: FeatureId, renames: Renames) -> Study {
-  spec before = study.matrix.features
-  proved require have_distinct_ids(features) and have_earlier_parents(features)
-  proved require keeps_other_values(before, features, id)
-  proved require any feature in features {
-    feature.id == id
-      and (every _, name in renames { feature.values.has(name) })
-      and every was in before { was.id != id or was.unit == feature.unit }
-  }
-
-  claim never panics
-  claim keeps_other_cells(study, result, id)
-    and result.hidden == study.hidden
-    and result.first_question == study.first_question
-    and result.matrix.features == features
-  claim are_renamed(study.specimen.answers(id), result.specimen.answers(id), renames)
-  claim every at, group in result.matrix.groups {
-    are_renamed(study.matrix.groups[at].row.answers(id), group.row.answers(id), renames)
-  }
-
-  groups = study.matrix.groups.map(group => Group { ..group, row: renamed(group.row, id, renames) })
-  specimen = renamed(study.specimen, id, renames)
-  prove every at, group in groups { is_listed(group.row, features) } by {
-    stays_listed(study.matrix.groups[at].row, before, group.row, features, id)
-  }
-
-  Study {
-    title: study.title,
-    matrix: Matrix { features, groups },
-    specimen,
-    hidden: copy study.hidden,
-    first_question: study.first_question,
-  }
-}
-
-// A trait that loses its only value becomes unknown.
-fn renamed(row: Row, id: FeatureId, renames: Renames) -> Row {
-  claim differs_only_in(row, result, id, result.answers(id)) and agree_outside(row, result, id)
-  claim are_renamed(row.answers(id), result.answers(id), renames)
-  claim result.answers(id).size <= row.answers(id).size
-
-  row.recording(id, row.answers(id).filter_map(answer => {
-    :value(value) = answer else return answer
-    Answer.value(try renames.get(value))
-  }))
-}
-
-// A cell follows the draft's values, and then if there's a unit, those become a range.
-spec fn is_saved_as(before: [Answer], after: [Answer], draft: Draft) -> Bool {
-  unit = Unit.of(naming.tidy(draft.unit)) else return follows_draft(before, after, draft)
-  any between: List<Answer> {
-    follows_draft(before, between, draft) and is_converted(between, after, unit)
-  }
-}
-
-// A cell keeps "not applicable" or its range, and has the new name of each of its values that the
-// draft keeps.
-spec fn follows_draft(before: [Answer], after: [Answer], draft: Draft) -> Bool {
-  agree_but_for_values(before, after)
-    and (every answer in after {
-      if answer is :value(name) {
-        any earlier in before { earlier is :value(was) and gives_name(draft, was, name) }
-      }
-    })
-    and every answer in before {
-      if answer is :value(was) and keeps_value(draft, was) {
-        any later in after { later is :value(name) and gives_name(draft, was, name) }
-      }
-    }
-}
-
-spec fn agree_but_for_values(before: [Answer], after: [Answer]) -> Bool {
-  every answer: Answer {
-    answer is :value(_) or before.has(answer) == after.has(answer)
-  }
-}
-
-spec fn keeps_other_features(
-  before: [Feature],
-  after: [Feature],
-  id: FeatureId,
-  draft: Draft,
-) -> Bool {
-  (every was in before {
-    was.id == id or any feature in after { is_kept(was, feature, id, draft) }
-  })
-    and every feature in after {
-      feature.id == id or any was in before { was.id == feature.id }
-    }
-}
-
-spec fn is_as_drafted(feature: Feature, draft: Draft) -> Bool {
-  feature.name == naming.tidy(draft.name)
-    and feature.ease == draft.ease
-    and feature.need?.parent == draft.parent
-}
-
-// Another feature is unchanged, except that what it needs of feature `id` follows the draft.
-spec fn is_kept(before: Feature, after: Feature, id: FeatureId, draft: Draft) -> Bool {
-  if before.need is some(need) and need.parent == id {
-    after == Feature { ..before, need: after.need }
-      and after.need is some(now)
-      and now.parent == id
-      and (every name in now.values {
-        any was in need.values { gives_name(draft, was, name) }
-      })
-      and every was in need.values {
-        if keeps_value(draft, was) {
-          any name in now.values { gives_name(draft, was, name) }
-        }
-      }
-  } else {
-    after == before
-  }
-}
-
-spec fn keeps_value(draft: Draft, was: Text) -> Bool {
-  any value in draft.values { value.was == was }
-}
-
-spec fn gives_name(draft: Draft, was: Text, name: Text) -> Bool {
-  any value in draft.values { value.was == was and naming.tidy(value.name) == name }
-}
-
 // The feature in this column is feature `id`, or depends on it, directly or not.
-spec fn is_in_family(column: Int, id: FeatureId, features: [Feature]) -> Bool {
+pub spec fn is_in_family(column: Int, id: FeatureId, features: [Feature]) -> Bool {
   decreases max(column, 0)
 
   feature = features.get(column) else return false
   feature.id == id or any parent in 0..column {
     feature.need?.parent == features[parent].id and is_in_family(parent, id, features)
+  }
+}
+
+proof fn family_is_whole(family: [Feature], id: FeatureId, column: Int, features: [Feature]) {
+  require includes_dependents(family, features) and any head in family { head.id == id }
+  require 0 <= column < features.size
+  decreases column
+  claim if is_in_family(column, id, features) {
+    any member in family { member.id == features[column].id }
+  }
+
+  prove every parent in 0..column {
+    if is_in_family(parent, id, features) {
+      any member in family { member.id == features[parent].id }
+    }
+  } by {
+    family_is_whole(family, id, parent, features)
   }
 }

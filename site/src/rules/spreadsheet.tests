@@ -1,6 +1,7 @@
 import random
 
 import ./feature_draft { Draft, ValueDraft }
+import ./feature_saving
 import ./helpers { column, four_lengths, matrix_of, random_matrix, with_measurements }
 import ./look_alikes
 import ./sample
@@ -234,7 +235,7 @@ test "a cell holds what was written in it, and all that's typed survives the tri
 
   // The endings keep the names from being blank or alike.
   for n in 0..2 {
-    feature_draft.save(edit study, Draft { name: "{texts[n]}x{n}" })
+    feature_saving.save(edit study, Draft { name: "{texts[n]}x{n}" })
     study.add_group("{texts[2 + n]}x{n}", texts[4 + n])
   }
 
@@ -253,12 +254,12 @@ test "a cell holds what was written in it, and all that's typed survives the tri
 test "any values that the dialog accepts survive the trip, in cells and as a parent's" (seed: u64) {
   var rng = random.new(seed), study = Study {}
   words: List<Text> = ["or", "OR", "?", "red", "red?", "n", "a", "-", "unknown"]
-  feature_draft.save(edit study, Draft { name: "Color" })
+  feature_saving.save(edit study, Draft { name: "Color" })
   for _ in 0..6 {
     var draft = Draft.of(study.matrix.features[0])
     name = List.filled_by(1 + rng.below(3), _ => words[rng.below(words.size)]).join(" ")
     draft.values.push(ValueDraft { id: draft.values.size, was: none, name })
-    feature_draft.save(edit study, draft) catch _ { continue }
+    feature_saving.save(edit study, draft) catch _ { continue }
   }
 
   color = copy study.matrix.features[0]
@@ -273,7 +274,7 @@ test "any values that the dialog accepts survive the trip, in cells and as a par
 
   present = color.values.filter(_ => rng.below(2) == 0)
   if not present.is_empty() {
-    feature_draft.save(edit study, Draft { name: "Sheen", parent: color.id, present })
+    feature_saving.save(edit study, Draft { name: "Sheen", parent: color.id, present })
   }
 
   expect read(write(study.matrix)) == study.matrix
@@ -310,7 +311,7 @@ test "a matrix survives the trip when all in it is named by a file's own words" 
       draft.name = feature_names[id]
       values = shuffled_names(file_words, edit rng)
       for at, edit value in draft.values { value.name = values[at] }
-      feature_draft.save(edit study, draft)
+      feature_saving.save(edit study, draft)
     }
 
     group_names = shuffled_names(file_words + ["NA", "#N/A"], edit rng)

@@ -6,6 +6,7 @@ import widgets/toasts
 
 import ../rules/feature_deletion
 import ../rules/feature_draft { Draft, ValueDraft }
+import ../rules/feature_saving
 import ../rules/features { Ease, Feature }
 import ../workbench
 import ./marks { EaseDots }
@@ -22,7 +23,7 @@ pub view FeatureDialog(feature: Feature? = none, on.close) {
     feature?.unit is none and (not @draft.has_unit() or (feature?.values.size else 0) > 0)
 
   fn save() {
-    workbench.change(it => feature_draft.save(edit it, @draft)) catch refusal {
+    workbench.change(it => feature_saving.save(edit it, @draft)) catch refusal {
       @problem = refusal.reason
       return
     }

@@ -1,14 +1,10 @@
 // Why saving a feature keeps the matrix's conditions, and loses no other feature.
-part of feature_draft
+part of feature_saving
 
 spec fn are_renames_of(renames: Renames, draft: Draft) -> Bool {
   (every was, name in renames { gives_name(draft, was, name) }) and every value in draft.values {
     if value.was is some(was) { renames.has(was) }
   }
-}
-
-spec fn names_kept_values(names: [Text], draft: Draft) -> Bool {
-  every value in draft.values { value.was is none or names.has(naming.tidy(value.name)) }
 }
 
 spec fn are_renamed(before: [Answer], after: [Answer], renames: Renames) -> Bool {
@@ -23,7 +19,7 @@ spec fn are_renamed(before: [Answer], after: [Answer], renames: Renames) -> Bool
     }
 }
 
-spec fn is_following(before: Feature, after: Feature, id: FeatureId, renames: Renames) -> Bool {
+spec fn is_updated(before: Feature, after: Feature, id: FeatureId, renames: Renames) -> Bool {
   if before.need is some(need) and need.parent == id {
     after == Feature { ..before, need: after.need }
       and after.need is some(now)
@@ -37,14 +33,6 @@ spec fn is_following(before: Feature, after: Feature, id: FeatureId, renames: Re
       }
   } else {
     after == before
-  }
-}
-
-// The need can be met, by a feature that's outside the family of feature `id`.
-spec fn has_outside_parent(need: Need, id: FeatureId?, features: [Feature]) -> Bool {
-  any column in 0..features.size {
-    can_meet(features[column], need)
-      and if id is some(head) { not is_in_family(column, head, features) }
   }
 }
 
@@ -63,26 +51,9 @@ spec fn is_revision(
       if was.id == feature.id {
         after[column] == feature
       } else {
-        is_following(was, after[column], feature.id, renames)
+        is_updated(was, after[column], feature.id, renames)
       }
     }
-}
-
-proof fn family_is_whole(family: [Feature], id: FeatureId, column: Int, features: [Feature]) {
-  require includes_dependents(family, features) and any head in family { head.id == id }
-  require 0 <= column < features.size
-  decreases column
-  claim if is_in_family(column, id, features) {
-    any member in family { member.id == features[column].id }
-  }
-
-  prove every parent in 0..column {
-    if is_in_family(parent, id, features) {
-      any member in family { member.id == features[parent].id }
-    }
-  } by {
-    family_is_whole(family, id, parent, features)
-  }
 }
 
 // The features outside the family are reached as before. The saved feature's parent is one of
@@ -139,13 +110,13 @@ proof fn column_is_reached(
   }
 }
 
-proof fn following_keeps_a_feature(
+proof fn updating_keeps_a_feature(
   before: Feature,
   after: Feature,
   id: FeatureId,
   renames: Renames,
   draft: Draft,
 ) {
-  require are_renames_of(renames, draft) and is_following(before, after, id, renames)
+  require are_renames_of(renames, draft) and is_updated(before, after, id, renames)
   claim after.id == before.id and is_kept(before, after, id, draft)
 }
