@@ -1,85 +1,36 @@
-// What giving a feature a unit does to the study.
+// What a feature needs to become a measurement, and how its traits then become ranges.
 import ./features { Feature, Unit }
-import ./matrix { Group, Matrix, is_listed }
 import ./notation
 import ./ranges { Range }
 import ./refusal { Refusal }
-import ./study { Study, agree_outside, keeps_other_cells }
-import ./traits { Answer, Row }
+import ./traits { Answer }
 
-// Any change that's written here has to be proved to keep the conditions of a matrix and a study.
+// Saving a feature relies on these, so nothing here may be left to a guard.
 must only panic explicitly
 
-// Makes the feature a measurement. If it's one already, only its unit changes.
-pub fn measured(study: Study, feature: Feature, unit: Unit) -> Study fails Refusal {
-  proved require study.matrix.features.has(feature)
-  spec id = feature.id
-  claim never panics
-  claim if succeeds {
-    keeps_other_cells(study, result, id)
-      and result.hidden == study.hidden
-      and result.first_question == study.first_question
+// A measurement has no values that could count as present, so nothing can depend on it.
+pub fn check_no_dependents(feature: Feature, features: [Feature]) fails Refusal {
+  claim succeeds == every other in features { other.need?.parent != feature.id }
+
+  dependent = features.first_where(other => other.need?.parent == feature.id) else return
+  fail Refusal {
+    reason: "{feature.name} can't be a measurement, since {dependent.name} depends on it.",
   }
-
-  claim if succeeds {
-    result.matrix.features.size == study.matrix.features.size
-      and every at, was in study.matrix.features {
-        was.need?.parent != id
-          and result.matrix.features[at]
-            == if was.id == id { Feature { ..was, values: [], unit } } else { was }
-      }
-  }
-
-  claim if succeeds {
-    is_converted(study.specimen.answers(id), result.specimen.answers(id), unit)
-      and every at, group in result.matrix.groups {
-        is_converted(study.matrix.groups[at].row.answers(id), group.row.answers(id), unit)
-      }
-  }
-
-  before = study.matrix.features
-  if before.first_where(other => other.need?.parent == feature.id) is some(dependent) {
-    fail Refusal {
-      reason: "{feature.name} can't be a measurement, since {dependent.name} depends on it.",
-    }
-  }
-
-  features = before.map(other => {
-    if other.id == feature.id { Feature { ..other, values: [], unit } } else { other }
-  })
-
-  var groups = List<Group>()
-  for at, group in study.matrix.groups {
-    invariant groups.size == at and every line, done in groups {
-      was = study.matrix.groups[line]
-      (done.id, done.name, done.note) == (was.id, was.name, was.note)
-        and agree_outside(was.row, done.row, id)
-        and is_converted(was.row.answers(id), done.row.answers(id), unit)
-        and is_listed(done.row, features)
-    }
-
-    groups.push(Group { ..group, row: converted(group.row, feature, unit, group.name) })
-  }
-
-  specimen = converted(study.specimen, feature, unit, "the specimen")
-  Study { ..study, matrix: Matrix { features, groups }, specimen }
 }
 
-fn converted(row: Row, feature: Feature, unit: Unit, owner: Str) -> Row fails Refusal {
-  claim if succeeds {
-    agree_outside(row, result, feature.id)
-      and is_converted(row.answers(feature.id), result.answers(feature.id), unit)
-  }
+// `owner` is the group or the specimen that has the trait, which a refusal names.
+pub fn converted(answers: [Answer], feature: Feature, unit: Unit, owner: Str) -> List<Answer>
+    fails Refusal {
+  claim if succeeds { is_converted(answers, result, unit) }
 
-  answers = row.answers(feature.id)
-  if not answers.any(answer => answer is :value(_)) { return row }
+  if not answers.any(answer => answer is :value(_)) { return answers }
 
   range = covering(answers, unit) else fail Refusal {
     reason: "{feature.name} can't be a measurement in {unit}, "
       + "since it's “{notation.write(answers)}” for {owner}.",
   }
 
-  row.recording(feature.id, [:range(range)])
+  [:range(range)]
 }
 
 // The smallest range that covers the answers, if each is a value that reads as a range.

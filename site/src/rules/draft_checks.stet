@@ -11,7 +11,8 @@ import ./value_text
 // Saving relies on these checks, so none may be left to a guard.
 must only panic explicitly
 
-// The feature has the draft's values, and the unit that it had before.
+// A measurement lists no values. Any that its draft keeps are still checked, since its traits take
+// their new names before they become ranges.
 pub fn checked_feature(draft: Draft, matrix: Matrix) -> Feature fails Refusal {
   claim if succeeds {
     result.id == (draft.original?.id else next_id(matrix.features.map(feature => feature.id)))
@@ -19,14 +20,16 @@ pub fn checked_feature(draft: Draft, matrix: Matrix) -> Feature fails Refusal {
 
   claim if succeeds {
     is_as_drafted(result, draft)
-      and names_kept_values(result.values, draft)
-      and result.unit == draft.original?.unit
+      and (result.unit else "") == naming.tidy(draft.unit)
+      and (result.unit is not none
+        or (draft.original?.unit is none and names_kept_values(result.values, draft)))
   }
 
   claim if succeeds and result.need is some(need) {
     has_outside_parent(need, draft.original?.id, matrix.features)
   }
 
+  unit = checked_unit(draft)
   id = draft.original?.id else next_id(matrix.features.map(feature => feature.id))
   name = naming.tidy(draft.name)
   if name.is_empty() { fail Refusal { reason: "Give the feature a name." } }
@@ -35,15 +38,15 @@ pub fn checked_feature(draft: Draft, matrix: Matrix) -> Feature fails Refusal {
   }
 
   values = checked_values(draft)
-  unit = draft.original?.unit
-  if unit is not none and not values.is_empty() {
+  if draft.original?.unit is not none and not values.is_empty() {
     fail Refusal { reason: "A measurement has no values." }
   }
 
-  Feature { id, name, values, ease: draft.ease, need: checked_need(draft, matrix), unit }
+  need = checked_need(draft, matrix)
+  Feature { id, name, values: if unit is none { values } else { [] }, ease: draft.ease, need, unit }
 }
 
-pub fn checked_unit(draft: Draft) -> Unit? fails Refusal {
+fn checked_unit(draft: Draft) -> Unit? fails Refusal {
   if not draft.has_unit() {
     if draft.original?.unit is none { return none }
     fail Refusal { reason: "A measurement needs a unit. Only Undo gives it values again." }
@@ -107,7 +110,7 @@ pub spec fn is_as_drafted(feature: Feature, draft: Draft) -> Bool {
     and feature.need?.parent == draft.parent
 }
 
-pub spec fn names_kept_values(names: [Text], draft: Draft) -> Bool {
+spec fn names_kept_values(names: [Text], draft: Draft) -> Bool {
   every value in draft.values { value.was is none or names.has(naming.tidy(value.name)) }
 }
 

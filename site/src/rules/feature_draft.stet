@@ -1,5 +1,5 @@
-// A feature while it's being added or edited in its dialog. draft_checks.stet says whether it can be
-// saved, and feature_saving.stet saves it.
+// A feature while it's being added or edited in its dialog. draft_checks.stet says whether it can
+// be saved, and feature_saving.stet saves it.
 import ./features { Ease, Feature }
 import ./matrix { family_of, includes_dependents }
 import ./naming

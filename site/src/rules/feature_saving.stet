@@ -1,6 +1,6 @@
 // What saving a feature's draft does to the study.
 import ./conversion { is_converted }
-import ./draft_checks { checked_feature, checked_unit, has_outside_parent, is_as_drafted }
+import ./draft_checks { checked_feature, has_outside_parent, is_as_drafted }
 import ./feature_draft { Draft, is_in_family }
 import ./features { Feature, Need, Unit }
 import ./matrix {
@@ -59,7 +59,6 @@ pub fn save(edit study: Study, draft: Draft) fails Refusal {
     fail Refusal { reason: "A matrix can have up to {max_features} features." }
   }
 
-  unit = checked_unit(draft)
   feature = checked_feature(draft, study.matrix)
 
   // A new feature has no dependents yet, so any parent is outside its family.
@@ -79,14 +78,18 @@ pub fn save(edit study: Study, draft: Draft) fails Refusal {
     updating_keeps_a_feature(was, other, id, renames, draft)
   }
 
-  // Values are renamed first, so one save can put "none" right as "0" and give the unit.
-  next = with_renamed_traits(study, features, feature.id, renames)
-  prove follows_draft(study.specimen.answers(id), next.specimen.answers(id), draft)
-  prove every at, group in next.matrix.groups {
-    follows_draft(study.matrix.groups[at].row.answers(id), group.row.answers(id), draft)
+  prove (feature.unit else "") == naming.tidy(draft.unit) and id == feature.id
+  prove every row: Row {
+    every new_row: Row {
+      if is_carried_over(row, new_row, feature, renames) {
+        is_saved_as(row.answers(id), new_row.answers(id), draft)
+      }
+    }
+  } by {
+    carrying_over_follows_the_draft(row, new_row, feature, renames, draft)
   }
 
-  study = if unit is some(word) { conversion.measured(next, feature, word) } else { next }
+  save_traits(edit study, features, feature, renames)
 }
 
 fn renames_of(draft: Draft) -> Renames {
@@ -104,7 +107,7 @@ fn renames_of(draft: Draft) -> Renames {
 fn with_feature(features: [Feature], feature: Feature, renames: Renames) -> List<Feature>
     fails Refusal {
   proved require have_distinct_ids(features) and have_earlier_parents(features)
-  proved require every _, name in renames { feature.values.has(name) }
+  proved require has_new_names(feature, renames)
   proved require if feature.need is some(need) { has_outside_parent(need, feature.id, features) }
   claim if succeeds {
     have_distinct_ids(result) and have_earlier_parents(result) and result.has(feature)
@@ -138,6 +141,7 @@ fn with_feature(features: [Feature], feature: Feature, renames: Renames) -> List
     )
   }
 
+  if feature.unit is not none { conversion.check_no_dependents(feature, features) }
   if not features.any(other => other.id == feature.id) { changed.push(feature) }
 
   // A dependent may now come before its parent, but none depends on itself, so none is left out.
@@ -164,50 +168,76 @@ fn updated_dependent(feature: Feature, parent: FeatureId, renames: Renames) -> F
   Feature { ..feature, need: Need { parent, values } }
 }
 
-fn with_renamed_traits(
-  study: Study,
-  features: List<Feature>,
-  id: FeatureId,
-  renames: Renames,
-) -> Study {
-  spec before = study.matrix.features
+// Gives the study its new features, and brings each trait for the saved one into line with it.
+fn save_traits(edit study: Study, features: List<Feature>, feature: Feature, renames: Renames)
+    fails Refusal {
+  spec before = old study.matrix.features
+  spec id = feature.id
   proved require have_distinct_ids(features) and have_earlier_parents(features)
-  proved require keeps_other_values(before, features, id)
-  proved require any feature in features {
-    feature.id == id
-      and (every _, name in renames { feature.values.has(name) })
-      and every was in before { was.id != id or was.unit == feature.unit }
+  proved require keeps_other_values(before, features, id) and features.has(feature)
+  proved require has_new_names(feature, renames)
+  proved require every was in before {
+    was.id != id or was.unit is none or feature.unit is not none
   }
 
   claim never panics
-  claim keeps_other_cells(study, result, id)
-    and result.hidden == study.hidden
-    and result.first_question == study.first_question
-    and result.matrix.features == features
-  claim are_renamed(study.specimen.answers(id), result.specimen.answers(id), renames)
-  claim every at, group in result.matrix.groups {
-    are_renamed(study.matrix.groups[at].row.answers(id), group.row.answers(id), renames)
+  claim if fails { identical(study, old study) }
+  claim if succeeds {
+    keeps_other_cells(old study, study, id)
+      and study.hidden == old study.hidden
+      and study.first_question == old study.first_question
+      and study.matrix.features == features
   }
 
-  groups = study.matrix.groups.map(group => Group { ..group, row: renamed(group.row, id, renames) })
-  specimen = renamed(study.specimen, id, renames)
-  prove every at, group in groups { is_listed(group.row, features) } by {
-    stays_listed(study.matrix.groups[at].row, before, group.row, features, id)
+  claim if succeeds {
+    is_carried_over((old study).specimen, study.specimen, feature, renames)
+      and every at, group in study.matrix.groups {
+        is_carried_over((old study).matrix.groups[at].row, group.row, feature, renames)
+      }
   }
 
-  Study { ..study, matrix: Matrix { features, groups }, specimen }
+  var groups = List<Group>()
+  for at, group in study.matrix.groups {
+    invariant groups.size == at and every line, done in groups {
+      was = study.matrix.groups[line]
+      (done.id, done.name, done.note) == (was.id, was.name, was.note)
+        and agree_outside(was.row, done.row, id)
+        and is_carried_over(was.row, done.row, feature, renames)
+        and is_listed(done.row, features)
+    }
+
+    row = saved_row(group.row, feature, renames, group.name)
+    proof stays_listed(group.row, before, row, features, id)
+    groups.push(Group { ..group, row })
+  }
+
+  specimen = saved_row(study.specimen, feature, renames, "the specimen")
+  proof stays_listed(study.specimen, before, specimen, features, id)
+  study = Study { ..study, matrix: Matrix { features, groups }, specimen }
+}
+
+// Values are renamed first, so one save can put "none" right as "0" and give the unit.
+fn saved_row(row: Row, feature: Feature, renames: Renames, owner: Str) -> Row fails Refusal {
+  spec id = feature.id
+  claim if succeeds {
+    differs_only_in(row, result, id, result.answers(id))
+      and agree_outside(row, result, id)
+      and is_carried_over(row, result, feature, renames)
+  }
+
+  answers = renamed(row.answers(feature.id), renames)
+  unit = feature.unit else return row.recording(feature.id, answers)
+  row.recording(feature.id, conversion.converted(answers, feature, unit, owner))
 }
 
 // A trait that loses its only value becomes unknown.
-fn renamed(row: Row, id: FeatureId, renames: Renames) -> Row {
-  claim differs_only_in(row, result, id, result.answers(id)) and agree_outside(row, result, id)
-  claim are_renamed(row.answers(id), result.answers(id), renames)
-  claim result.answers(id).size <= row.answers(id).size
+fn renamed(answers: [Answer], renames: Renames) -> List<Answer> {
+  claim are_renamed(answers, result, renames) and result.size <= answers.size
 
-  row.recording(id, row.answers(id).filter_map(answer => {
+  answers.filter_map(answer => {
     :value(value) = answer else return answer
     Answer.value(try renames.get(value))
-  }))
+  })
 }
 
 // A cell follows the draft's values, and then if there's a unit, those become a range.

@@ -19,6 +19,20 @@ spec fn are_renamed(before: [Answer], after: [Answer], renames: Renames) -> Bool
     }
 }
 
+// The row's values for the feature are renamed, and then if there's a unit, they become a range.
+spec fn is_carried_over(row: Row, new_row: Row, feature: Feature, renames: Renames) -> Bool {
+  (before, after) = (row.answers(feature.id), new_row.answers(feature.id))
+  unit = feature.unit else return are_renamed(before, after, renames)
+  any between: List<Answer> {
+    are_renamed(before, between, renames) and is_converted(between, after, unit)
+  }
+}
+
+// The feature lists each value's new name, unless it's a measurement.
+spec fn has_new_names(feature: Feature, renames: Renames) -> Bool {
+  feature.unit is not none or every _, name in renames { feature.values.has(name) }
+}
+
 spec fn is_updated(before: Feature, after: Feature, id: FeatureId, renames: Renames) -> Bool {
   if before.need is some(need) and need.parent == id {
     after == Feature { ..before, need: after.need }
@@ -119,4 +133,24 @@ proof fn updating_keeps_a_feature(
 ) {
   require are_renames_of(renames, draft) and is_updated(before, after, id, renames)
   claim after.id == before.id and is_kept(before, after, id, draft)
+}
+
+proof fn carrying_over_follows_the_draft(
+  row: Row,
+  new_row: Row,
+  feature: Feature,
+  renames: Renames,
+  draft: Draft,
+) {
+  require are_renames_of(renames, draft) and (feature.unit else "") == naming.tidy(draft.unit)
+  claim if is_carried_over(row, new_row, feature, renames) {
+    is_saved_as(row.answers(feature.id), new_row.answers(feature.id), draft)
+  }
+
+  prove Unit.of(naming.tidy(draft.unit)) == feature.unit
+  prove every between: List<Answer> {
+    if are_renamed(row.answers(feature.id), between, renames) {
+      follows_draft(row.answers(feature.id), between, draft)
+    }
+  }
 }
