@@ -67,7 +67,7 @@ pub fn long_shots(
 // The weight of the easiest way to rule out some groups and keep others, starting at this feature,
 // or 0 if there's none. A way through a dependent is only as easy as its hardest step.
 fn ease_of_narrowing(feature: Feature, features: [Feature], groups: [Group]) -> Int {
-  answers = answers_to_try(feature, groups)
+  answers = extreme_answers(feature, groups)
   if answers.any(answer => 0 < allowing(groups, feature.id, answer) < groups.size) {
     return feature.ease.weight
   }
@@ -85,7 +85,7 @@ fn ease_of_narrowing(feature: Feature, features: [Feature], groups: [Group]) -> 
 
 // If any number fits some of the groups' ranges and not others, then the lowest or the highest
 // does.
-fn answers_to_try(feature: Feature, groups: [Group]) -> List<Answer> {
+fn extreme_answers(feature: Feature, groups: [Group]) -> List<Answer> {
   if feature.unit is none { return feature.answers() }
 
   recorded = groups.filter_map(group => {

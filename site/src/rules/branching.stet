@@ -5,7 +5,7 @@ import ./features { Feature }
 import ./key_features
 import ./matrix { Group, GroupId, Matrix, is_of_kind }
 import ./ranges { Amount }
-import ./traits { Answer, FeatureId, Row, fits, meet }
+import ./traits { Answer, FeatureId, Row, number_fits, meet }
 
 // A group with an unknown trait goes down every branch, so a matrix that's mostly blank could give
 // a key of millions of questions.
@@ -201,7 +201,7 @@ fn choices_for(feature: Feature, features: [Feature], groups: [Group]) -> List<L
   proved require are_of_kind(feature, groups)
   claim every answers in result { answers.size > 0 }
   claim if feature.unit is not none {
-    every number: Amount { result.count(answers => fits(number, answers)) == 1 }
+    every number: Amount { result.count(answers => number_fits(number, answers)) == 1 }
   }
 
   claim every group in groups {
@@ -266,7 +266,7 @@ spec fn are_of_kind(feature: Feature, groups: [Group]) -> Bool {
 spec fn places_every_number(branch: Branch) -> Bool {
   :question(feature, leads) = branch else return true
   (feature.unit is none
-      or every number: Amount { leads.count(lead => fits(number, lead.answers)) == 1 })
+      or every number: Amount { leads.count(lead => number_fits(number, lead.answers)) == 1 })
     and every lead in leads { places_every_number(lead.next) }
 }
 
@@ -289,7 +289,7 @@ spec fn has_lead(answer: Answer, leads: [Lead]) -> Bool {
   :range(range) = answer else return any lead in leads { lead.answers.has(answer) }
   every number: Amount {
     if range.has(number) {
-      any lead in leads { fits(number, lead.answers) }
+      any lead in leads { number_fits(number, lead.answers) }
     }
   }
 }

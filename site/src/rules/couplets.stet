@@ -7,7 +7,7 @@ import ./features { Feature }
 import ./matrix { Group, GroupId, Matrix }
 import ./notation
 import ./ranges { Amount }
-import ./traits { Answer, FeatureId, fits }
+import ./traits { Answer, FeatureId, number_fits }
 
 part proofs/couplets
 
@@ -165,7 +165,7 @@ spec fn has_line(answer: Answer, lines: [Line]) -> Bool {
   :range(range) = answer else return any line in lines { line.answers.has(answer) }
   every number: Amount {
     if range.has(number) {
-      any line in lines { fits(number, line.answers) }
+      any line in lines { number_fits(number, line.answers) }
     }
   }
 }

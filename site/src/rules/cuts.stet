@@ -3,7 +3,7 @@ import ./advice { parts }
 import ./features { Feature }
 import ./matrix { Group }
 import ./ranges { Amount, Range }
-import ./traits { Answer, FeatureId, fits }
+import ./traits { Answer, FeatureId, number_fits }
 
 // The best question about a measurement. With no `cut`, all its numbers share one lead. `gain` is
 // what a feature would gain that had the question's leads as its values.
@@ -65,7 +65,7 @@ fn gain(sides: Sides) -> Int {
 
 // The answer that each lead is taken for. "Under" ends at the last amount before the cut.
 pub fn Split.leads(self) -> List<Answer> {
-  claim every number: Amount { result.count(lead => fits(number, [lead])) == 1 }
+  claim every number: Amount { result.count(lead => number_fits(number, [lead])) == 1 }
   claim result.has(:not_applicable) == @has_not_applicable
 
   var leads = List<Answer>()

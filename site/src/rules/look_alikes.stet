@@ -2,7 +2,7 @@
 import ./features { Feature }
 import ./matrix { Group, Matrix, has_only_listed_values, have_distinct_ids }
 import ./ranges { Range }
-import ./traits { Answer, FeatureId, Row }
+import ./traits { Answer, FeatureId, Row, number_fits }
 
 part proofs/insects
 part proofs/look_alikes
@@ -294,7 +294,7 @@ pub fn gaps(a: Group, b: Group, features: [Feature]) -> List<Gap> {
 fn gaps_of(group: Group, other: Group, features: [Feature]) -> List<Gap> {
   features
     .filter(feature => {
-      not group.row.knows(feature.id) and answers_to_try(feature).any(answer => {
+      not group.row.knows(feature.id) and ways_to_fill_in(feature).any(answer => {
         can_tell_apart(group.row.recording(feature.id, [answer]), other.row, features)
       })
     })
@@ -302,7 +302,7 @@ fn gaps_of(group: Group, other: Group, features: [Feature]) -> List<Gap> {
 }
 
 // For a measurement one number will do, since it differs from n/a, and n/a differs from any range.
-fn answers_to_try(feature: Feature) -> List<Answer> {
+fn ways_to_fill_in(feature: Feature) -> List<Answer> {
   if feature.unit is none { feature.answers() } else { [:range(Range.exactly(0)), :not_applicable] }
 }
 
@@ -374,8 +374,8 @@ spec fn tells_below(
 spec fn one_insect_fits_both(a: Row, b: Row, features: [Feature], hidden: FeatureId?) -> Bool {
   any insect: List<Answer> {
     is_insect(insect, features)
-      and fits(insect, a, features, hidden)
-      and fits(insect, b, features, hidden)
+      and insect_fits(insect, a, features, hidden)
+      and insect_fits(insect, b, features, hidden)
   }
 }
 
@@ -390,13 +390,13 @@ spec fn is_insect(insect: [Answer], features: [Feature]) -> Bool {
 }
 
 // All that the insect shows is either recorded for the group, or unknown.
-spec fn fits(insect: [Answer], group: Row, features: [Feature], hidden: FeatureId?) -> Bool {
+spec fn insect_fits(insect: [Answer], group: Row, features: [Feature], hidden: FeatureId?) -> Bool {
   insect.size == features.size and every column in 0..features.size {
     recorded = group.answers(features[column].id)
     if shows(insect, column, features, hidden) {
       recorded.size == 0
         or if insect[column] is :range(number) {
-          number.high == number.low and traits.fits(number.low, recorded)
+          number.high == number.low and number_fits(number.low, recorded)
         } else {
           recorded.has(insect[column])
         }

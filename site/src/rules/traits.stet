@@ -86,7 +86,8 @@ pub spec fn meet(a: Answer, b: Answer) -> Bool {
   any number: Int { first.has(number) and second.has(number) }
 }
 
-pub spec fn fits(number: Int, answers: [Answer]) -> Bool {
+// One of the answers is a range that has the number.
+pub spec fn number_fits(number: Int, answers: [Answer]) -> Bool {
   any answer in answers { answer is :range(range) and range.has(number) }
 }
 

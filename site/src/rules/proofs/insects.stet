@@ -6,7 +6,7 @@ proof fn no_insect_fits(a: Row, b: Row, features: [Feature], hidden: FeatureId?)
   claim not one_insect_fits_both(a, b, features, hidden)
 
   prove every insect: List<Answer> {
-    if fits(insect, a, features, hidden) and fits(insect, b, features, hidden) {
+    if insect_fits(insect, a, features, hidden) and insect_fits(insect, b, features, hidden) {
       every head in 0..features.size { not root_tells(head, features, a, b, hidden) }
     }
   } by {
@@ -27,7 +27,7 @@ proof fn shown_family_is_silent(
   features: [Feature],
   hidden: FeatureId?,
 ) {
-  require fits(insect, a, features, hidden) and fits(insect, b, features, hidden)
+  require insect_fits(insect, a, features, hidden) and insect_fits(insect, b, features, hidden)
   require 0 <= head < features.size and shows(insect, head, features, hidden)
   decreases features.size - head
   claim not family_tells(head, features, a, b, hidden)
