@@ -1,12 +1,9 @@
 // Which feature to look at next. Both the key and the help with a specimen go by this.
-import ./cuts
+import ./cuts { parts }
 import ./features { Feature }
 import ./matrix { Group }
 import ./ranges { Range }
 import ./traits { Answer, FeatureId, Row }
-
-// Gains are counted in sixtieths of a group, so that they're whole numbers.
-pub const parts = 60
 
 // `worth` is how many groups the feature is expected to rule out, weighted by its ease.
 pub data Suggestion { feature: Feature, worth: Int }

@@ -1,9 +1,12 @@
 // Where a question cuts a measurement in two, and how much that tells.
-import ./advice { parts }
 import ./features { Feature }
 import ./matrix { Group }
 import ./ranges { Amount, Range }
 import ./traits { Answer, FeatureId, number_fits }
+
+// Gains are counted in sixtieths of a group, here and in advice.stet, so that they're whole
+// numbers.
+pub const parts = 60
 
 // The best question about a measurement. With no `cut`, all its numbers share one lead. `gain` is
 // what a feature would gain that had the question's leads as its values.

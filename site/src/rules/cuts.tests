@@ -1,3 +1,4 @@
+import ./advice
 import ./features { Feature }
 import ./helpers { four_lengths, matrix_of, random_survey, with_measurements }
 import ./traits { Row }
