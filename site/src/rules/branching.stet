@@ -45,22 +45,6 @@ pub fn build(matrix: Matrix, budget: Size = max_questions, first: FeatureId? = n
   root
 }
 
-// Tells the curator why the key that was built for their choice doesn't begin with it, if it
-// doesn't.
-pub fn why_not_first(chosen: Feature, root: Branch, matrix: Matrix) -> Text? {
-  if root is :question(feature, _) and feature.id == chosen.id { return none }
-
-  reason = if chosen.values.size > key_features.max_values {
-    "it has more than {key_features.max_values} values"
-  } else if chosen.need is some(need) and matrix.feature(need.parent) is some(parent) {
-    "it depends on “{parent.name}”, which has to be asked about before it"
-  } else {
-    "it tells no two groups apart, and is worth nothing as a question"
-  }
-
-  "The key can't begin with “{chosen.name}”, since {reason}. This is the Automatic key."
-}
-
 // Whether an insect with these traits could take the lead. With an unknown trait, it could take
 // any.
 pub fn is_open_to(answers: [Answer], feature: FeatureId, row: Row) -> Bool {

@@ -5,6 +5,7 @@ import ./helpers {
   is_too_fine, matrix_of, random_matrix, random_relatives, random_row, random_survey, winged_spans,
   with_long_lists, with_measurements,
 }
+import ./key_messages
 import ./matrix { family_of, list_values, max_features, max_groups }
 import ./notation
 import ./sample
@@ -119,7 +120,7 @@ test "a measurement is cut again and again, however many numbers it has" {
   root = build(matrix)
   expect totals(root) == Totals { questions: 12, endings: 13, longest_route: 4 }
   expect outline(root, matrix).starts_with("Length(under 6.5 mm: ")
-  expect key_features.omissions(matrix).is_empty()
+  expect key_messages.omissions(matrix).is_empty()
 }
 
 // Running out of room.
@@ -326,7 +327,7 @@ fn check_each_choice(matrix: Matrix, budget: Size) {
   check_asks_the_best(automatic, usable, matrix.groups, Row {})
   for chosen in matrix.features {
     root = build(matrix, budget, first: chosen.id)
-    message = why_not_first(chosen, root, matrix)
+    message = key_messages.why_not_first(chosen, root, matrix)
     expect (message is none) == can_start(chosen, matrix)
     if message is some(text) {
       expect root == automatic and is_true_of(text, chosen, matrix)

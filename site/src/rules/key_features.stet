@@ -24,28 +24,3 @@ pub fn usable(matrix: Matrix) -> List<Feature> {
 
   kept
 }
-
-// Tells the key's reader which features it leaves out, in a sentence for each reason that applies.
-pub fn omissions(matrix: Matrix) -> List<Text> {
-  kept = usable(matrix)
-  var too_fine = List<Text>(), dependents = List<Text>()
-  for feature in matrix.features {
-    if kept.has(feature) { continue }
-    if feature.values.size > max_values {
-      too_fine.push("“{feature.name}”")
-    } else if feature.need is some(need) and matrix.feature(need.parent) is some(parent) {
-      dependents.push("“{feature.name}” (on “{parent.name}”)")
-    }
-  }
-
-  var sentences = List<Text>()
-  if not too_fine.is_empty() {
-    sentences.push("Left out for having more than {max_values} values: {too_fine.join(", ")}.")
-  }
-
-  if not dependents.is_empty() {
-    sentences.push("Left out for depending on a feature that's left out: {dependents.join(", ")}.")
-  }
-
-  sentences
-}

@@ -1,4 +1,5 @@
 import ./helpers { is_too_fine, matrix_of, random_relatives, with_long_lists }
+import ./key_messages { omissions }
 
 fn numbers(count: Size) -> Text { List.filled_by(count, n => "{n}").join("/") }
 

@@ -5,7 +5,7 @@ import icons { Icon }
 import ../rules/branching { Totals }
 import ../rules/couplets
 import ../rules/features { Feature }
-import ../rules/key_features
+import ../rules/key_messages
 import ../rules/matrix { Group }
 import ../workbench
 import ./key_diagram { KeyDiagram }
@@ -22,7 +22,7 @@ pub view KeyScreen() {
   live root = branching.build(workbench.matrix, first: workbench.first_question)
   live totals = branching.totals(@root)
   live numbered = couplets.number(@root, workbench.matrix)
-  live omissions = key_features.omissions(workbench.matrix)
+  live omissions = key_messages.omissions(workbench.matrix)
   live followed: Group? = workbench.matrix.group_named(@followed_name)
 
   fn download() {
@@ -76,7 +76,7 @@ pub view KeyScreen() {
       }
     </header>
     if @chosen is some(feature)
-        and branching.why_not_first(feature, @root, workbench.matrix) is some(message) {
+        and key_messages.why_not_first(feature, @root, workbench.matrix) is some(message) {
       <p class="alert warning unmet-choice" role="status">{message}</p>
     }
     for sentence in @omissions { <p class="alert">{sentence}</p> }
