@@ -7,6 +7,8 @@ import ./matrix { Group, GroupId, Matrix, is_of_kind }
 import ./ranges { Amount }
 import ./traits { Answer, FeatureId, Row, number_fits, meet }
 
+part proofs/branching
+
 // A group with an unknown trait goes down every branch, so a matrix that's mostly blank could give
 // a key of millions of questions.
 pub const max_questions = 1000
@@ -242,10 +244,6 @@ fn outcome(
   (left.map(group => group.id), opened.map(other => other.id))
 }
 
-spec fn are_of_kind(feature: Feature, groups: [Group]) -> Bool {
-  every group in groups { is_of_kind(feature, group.row.answers(feature.id)) }
-}
-
 // At each question about a measurement, every number fits exactly one lead.
 spec fn places_every_number(branch: Branch) -> Bool {
   :question(feature, leads) = branch else return true
@@ -333,40 +331,8 @@ pub spec fn respects_parents(branch: Branch, features: [Feature], seen: Taken) -
   }
 }
 
-spec fn agrees_with(taken: Taken, seen: Row) -> Bool {
-  every id: FeatureId {
-    not seen.knows(id) or (taken.get(id) else []) == seen.answers(id)
-  }
-}
-
 pub spec fn shows_parent(seen: Taken, feature: Feature) -> Bool {
   need = feature.need else return true
   given = seen.get(need.parent) else return false
   given.size > 0 and every answer in given { answer is :value(value) and need.values.has(value) }
-}
-
-// A question keeps a group if its leads cover the group's answers, and each open one keeps it.
-proof fn question_keeps(feature: Feature, leads: List<Lead>, group: Group) {
-  require leads.size > 0 and every lead in leads { lead.answers.size > 0 }
-  require every answer in group.row.answers(feature.id) { has_lead(answer, leads) }
-  require every lead in leads {
-    if is_open_to(lead.answers, feature.id, group.row) { always_reaches(lead.next, group) }
-  }
-
-  claim always_reaches(:question(feature, leads), group)
-}
-
-// A key that's made from some of the features is a key of them all, and has none of the others.
-proof fn asks_only_usable_features(branch: Branch, usable: [Feature], all: [Feature], seen: Taken) {
-  require respects_parents(branch, usable, seen)
-  require every feature in usable { all.has(feature) and feature.values.size <= 12 }
-  claim respects_parents(branch, all, seen) and asks_among_few_values(branch)
-
-  :question(feature, leads) = branch else return
-  prove every lead in leads {
-    respects_parents(lead.next, all, seen.with_entry(feature.id, lead.answers))
-      and asks_among_few_values(lead.next)
-  } by {
-    asks_only_usable_features(lead.next, usable, all, seen.with_entry(feature.id, lead.answers))
-  }
 }
