@@ -3,8 +3,11 @@ import storage
 import extra/undo
 
 import ./rules/candidates
+import ./rules/features { Feature }
 import ./rules/look_alikes
+import ./rules/refusal { Refusal }
 import ./rules/sample
+import ./rules/specimen_entry
 import ./rules/study { Study }
 
 const max_undo_steps = 200
@@ -40,6 +43,12 @@ pub fn change<E>(make_change: fn(edit Study) fails E) fails E {
 
   @history.record(@saved.value)
   @saved.set(next)
+}
+
+// Records a trait that's been typed for the specimen.
+pub fn observe_typed(typed: Str, feature: Feature) fails Refusal {
+  answers = specimen_entry.trait_after(typed, feature, @specimen)
+  change(it => it.observe(feature.id, answers))
 }
 
 pub fn undo_change() {

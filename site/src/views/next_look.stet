@@ -92,17 +92,16 @@ view MeasurementForm(feature: Feature, unit: Unit) {
   var typed = ""
   var problem = ""
 
-  fn record() {
-    seen = notation.read_typed(@typed, feature) catch refusal {
+  fn submit() {
+    workbench.observe_typed(@typed, feature) catch refusal {
       @problem = refusal.reason
       return
     }
 
-    workbench.change(it => it.observe(feature.id, seen))
     @typed = ""
   }
 
-  <form on.submit={record()} on.input={@problem = ""}>
+  <form on.submit={submit()} on.input={@problem = ""}>
     <input
       aria-label="{feature.name} in {unit}"
       autocomplete="off"

@@ -1,13 +1,10 @@
 // The specimen's row, with a field for each feature.
 import icons { Icon }
-import text_search
 import widgets/toasts
 
 import ../rules/features { Feature, Unit }
 import ../rules/notation
-import ../rules/refusal { Refusal }
-import ../rules/traits { Answer }
-import ../rules/value_text
+import ../rules/specimen_entry
 import ../workbench
 import ./answer_picker { AnswerPicker }
 import ./group_dialog { GroupDialog }
@@ -92,21 +89,25 @@ fn why_locked(feature: Feature) -> Text {
   "Only if {workbench.matrix.feature(need.parent)?.name else ""} is {need.values.join(" or ")}"
 }
 
-// A measurement has one answer, so what's typed replaces it.
+// Returns false if the text is refused. It then stays to be corrected, until its field is left.
+fn record(typed: Str, feature: Feature) -> Bool {
+  workbench.observe_typed(typed, feature) catch refusal {
+    toasts.show(refusal.reason, kind: :warning)
+    return false
+  }
+
+  true
+}
+
+// The field shows the recorded trait, except while another is being `typed`.
 view MeasurementField(feature: Feature, unit: Unit, is_hidden: Bool) {
   var typed: Text? = none
 
   live answers = workbench.specimen.answers(feature.id).list()
   live recorded = if @answers.is_empty() { "" } else { notation.write(@answers, unit) }
 
-  // Text that's refused stays to be corrected, until the field is left.
-  fn record_typed() {
-    seen = notation.read_typed(@typed else return, feature) catch refusal {
-      return toasts.show(refusal.reason, kind: :warning)
-    }
-
-    workbench.change(it => it.observe(feature.id, seen))
-    @typed = none
+  fn submit() {
+    if @typed is some(text) and record(text, feature) { @typed = none }
   }
 
   <input
@@ -117,9 +118,9 @@ view MeasurementField(feature: Feature, unit: Unit, is_hidden: Bool) {
     placeholder={if is_hidden { "can't be seen" } else { "? {unit}" }}
     value={@typed else @recorded}
     on.input={@typed = value}
-    on.keydown.enter={record_typed()}
+    on.keydown.enter={submit()}
     on.blur={
-      record_typed()
+      submit()
       @typed = none
     }
   />
@@ -128,21 +129,8 @@ view MeasurementField(feature: Feature, unit: Unit, is_hidden: Bool) {
 view AnswerField(feature: Feature, is_hidden: Bool) {
   var search = ""
 
-  // Text that's refused stays to be corrected, until the field is left.
-  fn record_typed() {
-    if @search.is_blank() { return }
-    answers = read_seen(feature, @search) catch refusal {
-      return toasts.show(refusal.reason, kind: :warning)
-    }
-
-    workbench.change(it => {
-      it.observe(
-        feature.id,
-        if answers.is_empty() { [] } else { it.specimen.answers(feature.id) + answers },
-      )
-    })
-
-    @search = ""
+  fn submit() {
+    if not @search.is_blank() and record(@search, feature) { @search = "" }
   }
 
   <AnswerPicker
@@ -159,45 +147,19 @@ view AnswerField(feature: Feature, is_hidden: Bool) {
     }
     text={edit @search}
     chosen={workbench.specimen.answers(feature.id)}
-    options={offered(feature, @search)}
-    no_options={preview(feature, @search)}
+    options={specimen_entry.offered(@search, feature)}
+    no_options={preview(@search, feature)}
     on.change={workbench.change(it => it.observe(feature.id, value))}
-    on.enter={record_typed()}
+    on.enter={submit()}
     on.leave={
-      record_typed()
+      submit()
       @search = ""
     }
   />
 }
 
-// Unlike a cell, a specimen can't give its feature a new value.
-fn read_seen(feature: Feature, typed: Str) -> List<Answer> fails Refusal {
-  answers = notation.read_typed(typed, feature)
-  if answers.any(answer => not feature.answers().has(answer)) {
-    fail Refusal { reason: "{feature.name} has no value “{typed}”." }
-  }
-
-  answers
-}
-
 // What the list says when it has nothing to offer.
-fn preview(feature: Feature, typed: Str) -> Text {
-  answers = read_seen(feature, typed) catch _ { return "No matches" }
+fn preview(typed: Str, feature: Feature) -> Text {
+  answers = specimen_entry.read_seen(typed, feature) catch _ { return "No matches" }
   "Enter records {if answers.is_empty() { "unknown" } else { notation.describe(answers) }}"
-}
-
-// The answer that's been typed in full comes first, and then those that begin with what's typed. A
-// trait that's typed as unknown, or as several answers, has nothing to pick.
-fn offered(feature: Feature, typed: Str) -> List<Answer> {
-  spelled_out = value_text.in_full(typed, feature.values)
-  if spelled_out.size != 1 and not typed.is_blank() { return [] }
-
-  start = text_search.fold(typed.trim())
-  feature.answers()
-    .filter(
-      answer => spelled_out == [answer] or text_search.contains(notation.label(answer), start)
-    )
-    .sorted_by(answer => {
-      (spelled_out != [answer], not text_search.fold(notation.label(answer)).starts_with(start))
-    })
 }
