@@ -1,80 +1,50 @@
 // The dialog that adds a feature, or changes or deletes one.
 import icons { Icon }
 import extra/sortable { Sortable }
-import widgets/dialog
-import widgets/toasts
 
 import ../rules/feature_deletion
 import ../rules/feature_draft { Draft, ValueDraft }
 import ../rules/feature_saving
 import ../rules/features { Ease, Feature }
 import ../workbench
+import ./edit_dialog { EditDialog }
 import ./marks { EaseDots }
 
 // Without a `feature` it adds one.
 pub view FeatureDialog(feature: Feature? = none, on.close) {
   var draft = if feature is some(known) { Draft.of(known) } else { Draft.blank() }
-  var problem = ""
-
-  live title = if feature is none { "Add a feature" } else { "Edit the feature" }
 
   // Values that are about to become ranges stay, so that one such as "none" can be renamed.
   live shows_values =
     feature?.unit is none and (not @draft.has_unit() or (feature?.values.size else 0) > 0)
 
-  fn save() {
-    workbench.change(it => feature_saving.save(edit it, @draft)) catch refusal {
-      @problem = refusal.reason
-      return
-    }
-
-    on.close()
-  }
-
-  fn delete(known: Feature) {
-    workbench.change(it => feature_deletion.remove(edit it, known)) catch refusal {
-      @problem = refusal.reason
-      return
-    }
-
-    toasts.show("Deleted {known.name}. Undo brings it back.")
-    on.close()
-  }
-
-  <dialog.AlertDialog aria-label={@title} on.close={on.close()}>
-    <form on.submit={save()} on.input={@problem = ""}>
-      <h2>{@title}</h2>
-      <label>"Name" <input autofocus autocomplete="off" value={edit @draft.name}/></label>
-      <UnitField draft={edit @draft}/>
-      if @shows_values { <ValueFields draft={edit @draft}/> }
-      <fieldset>
-        <legend>"How easily is it seen in amber?"</legend>
-        <div class="segmented">
-          for ease in Ease.all {
-            <button
-              type="button"
-              aria-label={ease.label}
-              aria-pressed={@draft.ease == ease}
-              on.click={@draft.ease = ease}
-            >
-              <EaseDots ease={ease}/>{ease.label}
-            </button>
-          }
-        </div>
-      </fieldset>
-      <ParentFields draft={edit @draft}/>
-      if not @problem.is_empty() { <p class="alert danger" role="alert">{@problem}</p> }
-      <footer>
-        if feature is some(known) {
-          <button type="button" class="ghost danger apart" on.click={delete(known)}>
-            "Delete"
+  <EditDialog
+    noun="feature"
+    name={feature?.name}
+    save={it => feature_saving.save(edit it, @draft)}
+    delete={it => if feature is some(known) { feature_deletion.remove(edit it, known) }}
+    on.close={on.close()}
+  >
+    <label>"Name" <input autofocus autocomplete="off" value={edit @draft.name}/></label>
+    <UnitField draft={edit @draft}/>
+    if @shows_values { <ValueFields draft={edit @draft}/> }
+    <fieldset>
+      <legend>"How easily is it seen in amber?"</legend>
+      <div class="segmented">
+        for ease in Ease.all {
+          <button
+            type="button"
+            aria-label={ease.label}
+            aria-pressed={@draft.ease == ease}
+            on.click={@draft.ease = ease}
+          >
+            <EaseDots ease={ease}/>{ease.label}
           </button>
         }
-        <button type="button" on.click={on.close()}>"Cancel"</button>
-        <button class="primary">"Save"</button>
-      </footer>
-    </form>
-  </dialog.AlertDialog>
+      </div>
+    </fieldset>
+    <ParentFields draft={edit @draft}/>
+  </EditDialog>
 }
 
 view UnitField(edit draft: Draft) {
