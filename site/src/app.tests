@@ -1,12 +1,67 @@
 import test_tabs { BrowserTab, css, open_tab, role }
 
-import ./helpers { click_cell, expect_readable, expect_within_width, open_with, row_text, windows }
+import ./helpers {
+  candidates_of, choose_file, click_cell, enter, expect_readable, expect_within_width, open_with,
+  row_text, windows,
+}
 
 with test_tabs
 
 test "a first visit shows the sample" {
   tab = open_tab("/")
   expect tab.texts(css("#totals")) == ["14 groups · 11 features · 3 unknown traits"]
+}
+
+test "README.md's example goes from a file to its look-alikes, its key and a named specimen" {
+  tab = open_tab("/")
+  file = """
+    Group,Wings,Veins,Tail
+    #ease,easy,hard,tricky
+    #parent,,Wings,
+    #present,,present,
+    Ants,present or absent,few,short
+    Mayflies,present,many,long
+    Lacewings,present,many,?
+    Silverfish,absent,,long
+    """
+  choose_file(tab, "drawer.csv", file.bytes)
+  expect tab.texts(css(".pair h3, .gap > :first-child"))
+    == ["Mayflies ≈ Lacewings", "Tail of Lacewings"]
+
+  for step in ["Key", "Numbered", "Download"] { tab.click(step) }
+  expect tab.downloads()[0].text() == """
+    Key to drawer
+
+    1
+      Wings: present ... 2
+      Wings: absent ... 4
+
+    2 (1)
+      Tail: short ... 3
+      Tail: long ... Mayflies or Lacewings
+
+    3 (2)
+      Veins: few ... Ants
+      Veins: many ... Lacewings
+
+    4 (1)
+      Tail: short ... Ants
+      Tail: long ... Silverfish
+
+    """
+
+  tab.click("Identify")
+  for (feature, typed, left) in [
+    ("Wings", "present", "Ants Mayflies Lacewings"),
+    ("Tail", "short", "Ants Lacewings"),
+    ("Veins", "few", "Ants"),
+  ] {
+    expect tab.texts(css(".lead-in, .next-look h2")) == ["Look next at", feature]
+    enter(tab, feature, typed)
+    expect candidates_of(tab) == left
+  }
+
+  expect tab.texts(css(".lead-in, .next-look h2")) == ["Only one group fits", "Ants"]
 }
 
 test "a session of random steps doesn't break the page" {
