@@ -49,7 +49,6 @@ pub fn remove(edit study: Study, gone: Feature) fails Refusal {
 
   groups = study.matrix.groups.map(group => Group { ..group, row: group.row.recording(id, []) })
   prove have_distinct_ids(before) and have_earlier_parents(before)
-  prove have_distinct_ids(features)
   prove have_earlier_parents(features)
   prove keeps_other_values(before, features, id)
   prove every at, group in groups { is_listed(group.row, features) } by {

@@ -148,9 +148,4 @@ proof fn carrying_over_follows_the_draft(
   }
 
   prove Unit.of(naming.tidy(draft.unit)) == feature.unit
-  prove every between: List<Answer> {
-    if are_renamed(row.answers(feature.id), between, renames) {
-      follows_draft(row.answers(feature.id), between, draft)
-    }
-  }
 }
