@@ -2,7 +2,7 @@ import random
 
 import ./candidates
 import ./helpers {
-  is_too_fine, matrix_of, random_matrix, random_relatives, random_row, random_survey, winged_spans,
+  is_too_fine, matrix_of, random_matrix, random_relatives, random_survey, winged_spans,
   with_long_lists, with_measurements,
 }
 import ./key_messages

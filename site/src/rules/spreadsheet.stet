@@ -16,7 +16,7 @@ import ./matrix { Group, Matrix, in_family_order, list_values, max_features, max
 import ./naming
 import ./notation
 import ./refusal { Refusal }
-import ./traits { Answer, Row }
+import ./traits { Row }
 import ./value_text
 
 type Detail = values | unit | ease | parent | present

@@ -3,9 +3,8 @@ import json { Json }
 
 import ./features { Ease, Feature }
 import ./matrix {
-  Group, GroupId, Matrix, can_meet, has_answers, has_only_listed_values, have_distinct_ids,
-  have_earlier_parents, is_listed, is_of_kind, list_values, only_gains_values, stays_listed,
-  max_groups,
+  Group, GroupId, Matrix, has_only_listed_values, have_distinct_ids, have_earlier_parents,
+  is_listed, is_of_kind, list_values, only_gains_values, max_groups,
 }
 import ./naming
 import ./notation

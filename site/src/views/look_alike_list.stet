@@ -3,7 +3,7 @@ import icons { Icon }
 
 import ../cursor
 import ../rules/features { Feature }
-import ../rules/look_alikes { CloseCall }
+import ../rules/look_alikes
 import ../rules/matrix { Group }
 import ../rules/notation
 import ../workbench
