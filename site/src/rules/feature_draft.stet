@@ -6,6 +6,7 @@ import ./naming
 import ./study { next_id }
 import ./traits { FeatureId }
 
+// Saving relies on which parents are possible, so nothing here may be left to a guard.
 must only panic explicitly
 
 // `was` is the value's name before the edit, by which its cells follow a new name.
